@@ -1,0 +1,39 @@
+# Notes
+
+## Open questions
+The brief doesn't settle these. Each says what the app does today.
+
+- **Does a party that grows keep its passes?** It does, since otherwise it could be passed more often than the limit. So a party at the limit may have others ahead of it. Seats are saved from those behind it, and those ahead still go first.
+- **Does a party that already has seats go to the back if it grows?** It does, and it gives up its seats. It's seated again at once if the line allows that. The patron is told which it will be before they decide.
+- **Is it a pass when a newcomer takes a free seat while others wait?** It is. A newcomer joins at the back like anyone else.
+- **May an organizer change the limit later?** They can't raise it while anyone is waiting, since that would break a promise, or lower it below the passes that a party has already had. So saved seats may stay empty if too few people cancel.
+
+## Rules that must always hold
+### The line
+1. A party is seated whole or keeps waiting. A workshop never gives out more seats than it has.
+2. Parties wait in the order of their tickets. A party is only passed by a smaller one, when it doesn't fit the free seats itself.
+3. Whenever a party is seated, each party that's still waiting ahead of it has one pass counted.
+4. No party is passed more often than the workshop's limit. Once it's at the limit, nobody behind it is seated until it is.
+5. A seat is never left free if a waiting party could take it by these rules.
+6. A party keeps its seats and its ticket unless it grows, leaves or is removed.
+7. A party that grows goes to the back. One that shrinks keeps its place.
+8. Nothing about a workshop changes once it has started or been canceled.
+
+### Who may do what
+9. Only the person who signed up can change a party's size. Not even an organizer can, and nobody can sign up in another's name.
+10. Only that person or an organizer can take a party off the list.
+11. Only organizers post, edit and cancel workshops. Any organizer may look after any workshop.
+12. The history of a line is never rewritten.
+
+### Who may see what
+- **Visitors** see the workshops, their seats, their lines and each line's history. A party appears there as a ticket number and a size, and never by name.
+- **Patrons** also see which party is theirs, and their own note. Anyone can join as a patron.
+- **Organizers** also see each party's name, email address and note. They can invite and disable patrons, and can sign up like anyone else.
+- **Admins** are organizers who also give out roles.
+
+## Other rules that a user would notice
+- A patron has at most one party in each workshop. Leaving and signing up again makes a new party, at the back and with no passes.
+- A workshop has 1 to 500 seats, and a limit of 0 to 20 passes. With a limit of 0, it's strictly first come, first served.
+- A party can't be larger than the workshop, since it would hold up the line for ever.
+- Seats can't be cut below those that are taken, or below the size of a waiting party.
+- A workshop starts in the future, and ends later on the same day. Its times are in the time zone of the device that posted it.
