@@ -1,0 +1,39 @@
+// A workshop as it's saved. A form shows the message that follows each `where`.
+import time
+
+pub type Title = Text
+  where not it.is_blank() and it.char_count() <= 100, "Enter a title of up to 100 characters."
+
+pub type Room = Text
+  where not it.is_blank() and it.char_count() <= 80, "Say where it is, in up to 80 characters."
+
+pub type Description = Text
+  where it.char_count() <= 2_000, "Keep the description to 2,000 characters."
+
+pub type Audience = all_ages | children | teens | adults
+
+// What the poster says. The date and the times are those on the library's own clock.
+pub data Listing {
+  title: Title,
+  description: Description,
+  audience: Audience = :all_ages,
+  room: Room,
+  date: time.Date,
+  start_time: time.TimeOfDay,
+  end_time: time.TimeOfDay,
+}
+
+pub data Workshop {
+  listing: Listing,
+  time_zone: Text,
+  starts: Moment,  // This is the listing's date and start time, in that zone.
+  is_canceled: Bool = false,
+}
+
+pub type Stage = open | started | canceled
+
+pub fn Workshop.stage(self, now: Moment) -> Stage {
+  claim (result is :open) == (not @is_canceled and now < @starts)
+
+  if @is_canceled { :canceled } else if now >= @starts { :started } else { :open }
+}
