@@ -1,0 +1,120 @@
+// Decides which of the waiting parties get the empty seats. It knows nothing of accounts or of the
+// store. Each list of parties here has both the seated and the waiting, in their tickets' order.
+
+pub type Seats = Int where 1 <= it <= 500, "Enter a number from 1 to 500."
+pub type PassLimit = Int where 0 <= it <= 20, "Enter a number from 0 to 20."
+
+// What the organizer decides about a line.
+pub data Terms { seats: Seats, pass_limit: PassLimit }
+
+// A party takes a new ticket each time that it joins the back of the line. It's seated whole or not
+// at all. `passes` counts the times that a party behind it was seated while it waited.
+pub data Party {
+  ticket: Int,
+  patron_id: Text,
+  size: Seats,
+  passes: Size = 0,
+  is_seated: Bool = false,
+}
+
+pub fn taken_seats(parties: [Party]) -> Int {
+  parties.sum(party => if party.is_seated { party.size } else { 0 })
+}
+
+pub fn Party.is_at_limit(self, terms: Terms) -> Bool {
+  not @is_seated and @passes >= terms.pass_limit
+}
+
+// Whether the party at this position is waiting, fits, and may pass everyone who is ahead of it.
+pub fn can_seat(parties: [Party], terms: Terms, position: Int) -> Bool {
+  party = parties[position]
+  not party.is_seated
+    and taken_seats(parties) <= terms.seats - party.size
+    and every ahead in 0..position { not parties[ahead].is_at_limit(terms) }
+}
+
+// Offers the empty seats to each waiting party, from the front to the back.
+pub fn fill_seats(edit parties: List<Party>, terms: Terms) {
+  spec was = old parties
+
+  // Nobody is added, dropped, moved, resized or unseated.
+  claim parties.size == was.size
+  claim every i, party in parties {
+    party == Party { ..was[i], passes: party.passes, is_seated: party.is_seated }
+  }
+
+  claim every i, party in was {
+    if party.is_seated { parties[i].is_seated }
+  }
+
+  // The room is never overfilled, and nobody is passed more often than the limit.
+  claim if taken_seats(was) <= terms.seats { taken_seats(parties) <= terms.seats }
+  claim every i, party in parties {
+    was[i].passes <= party.passes <= max(terms.pass_limit, was[i].passes)
+  }
+
+  // A party that's left waiting gets one pass for each party that's newly seated behind it.
+  claim are_passes_counted(was, parties)
+
+  // A party is only passed by a smaller one.
+  claim are_passers_smaller(was, parties)
+
+  // No seat is left empty that a waiting party could have.
+  claim every i in 0..parties.size { not can_seat(parties, terms, i) }
+
+  for position in 0..parties.size {
+    invariant every i in position..parties.size { parties[i] == was[i] }
+    invariant every i in 0..position { not can_seat(parties, terms, i) }
+    invariant are_passes_counted(was, parties) and are_passers_smaller(was, parties)
+
+    if can_seat(parties, terms, position) { seat(edit parties, position) }
+  }
+}
+
+fn seat(edit parties: List<Party>, position: Int) {
+  require 0 <= position < parties.size and not parties[position].is_seated
+  spec was = old parties
+  claim parties.size == was.size
+  claim every i, party in was {
+    parties[i]
+      == if i == position {
+        Party { ..party, is_seated: true }
+      } else {
+        Party { ..party, passes: parties[i].passes }
+      }
+  }
+
+  claim every i, party in was {
+    parties[i].passes == party.passes + if i < position and not party.is_seated { 1 } else { 0 }
+  }
+
+  claim taken_seats(parties) == taken_seats(was) + was[position].size
+  claim every i in 0..parties.size {
+    seated_behind(parties, i) == seated_behind(was, i) + if i < position { 1 } else { 0 }
+  }
+
+  for ahead in 0..position {
+    if not parties[ahead].is_seated { parties[ahead].passes += 1 }
+  }
+
+  parties[position].is_seated = true
+}
+
+spec fn seated_behind(parties: [Party], position: Int) -> Int {
+  parties[position + 1..].count(party => party.is_seated)
+}
+
+spec fn are_passes_counted(was: [Party], now: [Party]) -> Bool {
+  every i, party in now {
+    passers = if party.is_seated { 0 } else { seated_behind(now, i) - seated_behind(was, i) }
+    party.passes == was[i].passes + passers
+  }
+}
+
+spec fn are_passers_smaller(was: [Party], now: [Party]) -> Bool {
+  every i, party in now {
+    if party.is_seated and not was[i].is_seated {
+      every ahead in 0..i { now[ahead].is_seated or now[ahead].size > party.size }
+    }
+  }
+}
