@@ -1,0 +1,128 @@
+// One workshop's line, and the four things that can happen to it. Each gives a new Line, in which
+// the empty seats have already been offered to those who wait.
+import ./seating { Party, Seats, Terms, can_seat, fill_seats, taken_seats }
+
+// `parties` has both the seated and the waiting. The `where` means that no code can make or save a
+// line that's overfilled, out of order, or has passed someone too often.
+pub data Line { terms: Terms, parties: List<Party> = [], last_ticket: Int = 0 }
+  where is_in_order(@parties, @last_ticket)
+    and keeps_terms(@parties, @terms)
+    and is_settled(@parties, @terms)
+
+// The tickets go up, and nobody has two parties.
+pub fn is_in_order(parties: [Party], last_ticket: Int) -> Bool {
+  every i, party in parties {
+    party.ticket <= last_ticket and every ahead in 0..i {
+      parties[ahead].ticket < party.ticket and parties[ahead].patron_id != party.patron_id
+    }
+  }
+}
+
+pub fn keeps_terms(parties: [Party], terms: Terms) -> Bool {
+  taken_seats(parties) <= terms.seats
+    and parties.all(party => party.size <= terms.seats and party.passes <= terms.pass_limit)
+}
+
+// Nobody is waiting who could be seated.
+pub fn is_settled(parties: [Party], terms: Terms) -> Bool {
+  every position in 0..parties.size { not can_seat(parties, terms, position) }
+}
+
+pub type Refusal =
+  | already_signed_up
+  | not_signed_up
+  | larger_than_workshop(seats: Int)
+  | seats_are_taken(taken: Int)
+  | waiting_party_needs(seats: Int)
+  | limit_is_promised(pass_limit: Int)
+  | already_passed(passes: Int)
+
+pub fn Line.party_of(self, patron_id: Str) -> Party? {
+  @parties.first_where(party => party.patron_id == patron_id)
+}
+
+// A newcomer starts at the back, so taking an empty seat counts as passing everyone who waits.
+pub fn Line.after_joining(self, patron_id: Str, size: Seats) -> Line {
+  claim succeeds
+    == (size <= @terms.seats and every party in @parties { party.patron_id != patron_id })
+  claim if succeeds {
+    result.parties.last() is some(last) and last.patron_id == patron_id and last.size == size
+  }
+
+  if @party_of(patron_id) is not none { fail Refusal.already_signed_up }
+  if size > @terms.seats { fail Refusal.larger_than_workshop(@terms.seats) }
+  newcomer = Party { ticket: @last_ticket + 1, patron_id, size }
+  settled(@terms, @parties + [newcomer], newcomer.ticket)
+}
+
+pub fn Line.after_leaving(self, patron_id: Str) -> Line {
+  claim succeeds == any party in @parties { party.patron_id == patron_id }
+  claim if succeeds {
+    every party in result.parties { party.patron_id != patron_id }
+  }
+
+  var parties = @parties
+  _ = parties.remove(@position_of(patron_id))
+  settled(@terms, parties, @last_ticket)
+}
+
+// A party that shrinks stays where it is. One that grows gives up any seats and takes a new ticket.
+// It keeps its passes, or growing would let it be passed more often than the limit.
+pub fn Line.after_resizing(self, patron_id: Str, size: Seats) -> Line {
+  claim succeeds
+    == (size <= @terms.seats and any party in @parties { party.patron_id == patron_id })
+  claim if succeeds {
+    any party in result.parties { party.patron_id == patron_id and party.size == size }
+  }
+
+  position = @position_of(patron_id)
+  if size > @terms.seats { fail Refusal.larger_than_workshop(@terms.seats) }
+
+  var parties = @parties
+  if size <= parties[position].size {
+    parties[position].size = size
+    return settled(@terms, parties, @last_ticket)
+  }
+
+  grown = Party { ..parties.remove(position), ticket: @last_ticket + 1, size, is_seated: false }
+  settled(@terms, parties + [grown], grown.ticket)
+}
+
+pub fn Line.with_terms(self, terms: Terms) -> Line {
+  claim if succeeds { result.terms == terms }
+  claim if terms.seats >= @terms.seats and terms.pass_limit == @terms.pass_limit { succeeds }
+
+  taken = taken_seats(@parties)
+  if terms.seats < taken { fail Refusal.seats_are_taken(taken) }
+  if @parties.max_by(it => it.size) is some(largest) and terms.seats < largest.size {
+    fail Refusal.waiting_party_needs(largest.size)
+  }
+
+  if @parties.max_by(it => it.passes) is some(most_passed)
+      and terms.pass_limit < most_passed.passes {
+    fail Refusal.already_passed(most_passed.passes)
+  }
+
+  if terms.pass_limit > @terms.pass_limit and @parties.any(it => not it.is_seated) {
+    fail Refusal.limit_is_promised(@terms.pass_limit)
+  }
+
+  settled(terms, @parties, @last_ticket)
+}
+
+fn Line.position_of(self, patron_id: Str) -> Int {
+  @parties.find_where(party => party.patron_id == patron_id) else fail Refusal.not_signed_up
+}
+
+fn settled(terms: Terms, take parties: List<Party>, last_ticket: Int) -> Line {
+  proved require is_in_order(parties, last_ticket) and keeps_terms(parties, terms)
+  claim result.terms == terms
+
+  fill_seats(edit parties, terms)
+
+  // So Line's `where` never has to stop one of the changes above.
+  prove is_in_order(parties, last_ticket)
+    and keeps_terms(parties, terms)
+    and is_settled(parties, terms)
+  Line { terms, parties, last_ticket }
+}

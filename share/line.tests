@@ -1,0 +1,86 @@
+import ./seating { PassLimit }
+
+// Six seats. Ann's 4 and Bo's 2 have them, and Cy's 5 and Di's 2 are waiting.
+pub fn full_line(pass_limit: PassLimit = 1) -> Line {
+  Line { terms: Terms { seats: 6, pass_limit } }
+    .after_joining("ann", 4)
+    .after_joining("bo", 2)
+    .after_joining("cy", 5)
+    .after_joining("di", 2)
+}
+
+// The seated come before the bar and the waiting after it, with a star for each pass.
+fn drawn(line: Line) -> Text {
+  seated = line.parties.filter(it => it.is_seated).map(drawn_party)
+  waiting = line.parties.filter(it => not it.is_seated).map(drawn_party)
+  Text("{seated.join(" ")} | {waiting.join(" ")}".trim())
+}
+
+fn drawn_party(party: Party) -> Text { "{party.patron_id}{party.size}{"*".repeat(party.passes)}" }
+
+test "a large party is passed up to the limit, and then seats are saved until it fits" {
+  var line = full_line()
+  expect drawn(line) == "ann4 bo2 | cy5 di2"
+  line = line.after_leaving("bo")
+  expect drawn(line) == "ann4 di2 | cy5*"
+  line = line.after_leaving("ann").after_joining("ed", 1)
+  expect drawn(line) == "di2 | cy5* ed1"
+  line = line.after_resizing("di", 1)
+  expect drawn(line) == "cy5* di1 | ed1"
+}
+
+test "a newcomer who takes an empty seat passes those who wait" {
+  line = full_line().after_resizing("bo", 1).after_joining("ed", 1)
+  expect drawn(line) == "ann4 bo1 ed1 | cy5* di2*"
+}
+
+test "saved seats are released if their party leaves or grows" {
+  saving = full_line(pass_limit: 0).after_leaving("bo")
+  expect drawn(saving) == "ann4 | cy5 di2"
+  expect drawn(saving.after_leaving("cy")) == "ann4 di2 |"
+  expect drawn(saving.after_resizing("cy", 6)) == "ann4 di2 | cy6"
+}
+
+test "a party that shrinks or stays the same keeps its place" {
+  expect drawn(full_line().after_resizing("cy", 3)) == "ann4 bo2 | cy3 di2"
+  expect full_line().after_resizing("cy", 5) == full_line()
+}
+
+test "a seated party that grows gives up its seats" {
+  expect drawn(full_line().after_resizing("bo", 3)) == "ann4 di2 | cy5* bo3"
+}
+
+test "a party that grows is seated again if nobody is in the way" {
+  line =
+    Line { terms: Terms { seats: 6, pass_limit: 1 } }.after_joining("ann", 2).after_joining("bo", 1)
+  expect drawn(line.after_resizing("ann", 5)) == "bo1 ann5 |"
+}
+
+test "a party that grows keeps its passes, and can't be passed again" {
+  line = full_line().after_leaving("bo").after_resizing("cy", 6).after_leaving("di")
+  expect drawn(line.after_joining("ed", 1)) == "ann4 | cy6* ed1"
+}
+
+test "mistakes are refused" {
+  line = full_line()
+  expect line.after_joining("di", 1) fails Refusal.already_signed_up
+  expect line.after_joining("ed", 7) fails Refusal.larger_than_workshop(6)
+  expect line.after_resizing("di", 7) fails Refusal.larger_than_workshop(6)
+  expect line.after_resizing("ed", 1) fails Refusal.not_signed_up
+  expect line.after_leaving("ed") fails Refusal.not_signed_up
+}
+
+test "added seats go to the line like any others" {
+  expect drawn(full_line().with_terms(Terms { seats: 8, pass_limit: 1 })) == "ann4 bo2 di2 | cy5*"
+  expect drawn(full_line().with_terms(Terms { seats: 11, pass_limit: 1 })) == "ann4 bo2 cy5 | di2"
+}
+
+test "new terms can't break a promise" {
+  passed = full_line().after_leaving("bo").after_leaving("di")
+  expect passed.with_terms(Terms { seats: 3, pass_limit: 1 }) fails Refusal.seats_are_taken(4)
+  expect passed.with_terms(Terms { seats: 4, pass_limit: 1 }) fails Refusal.waiting_party_needs(5)
+  expect passed.with_terms(Terms { seats: 6, pass_limit: 0 }) fails Refusal.already_passed(1)
+  expect passed.with_terms(Terms { seats: 6, pass_limit: 2 }) fails Refusal.limit_is_promised(1)
+  expect drawn(passed.with_terms(Terms { seats: 5, pass_limit: 1 })) == "ann4 | cy5*"
+  expect drawn(passed.after_leaving("cy").with_terms(Terms { seats: 4, pass_limit: 9 })) == "ann4 |"
+}
