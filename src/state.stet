@@ -5,6 +5,8 @@ import server/saved_state
 import server/store
 import ./roles { Role }
 import ./workshop { Workshop }
+import ./fairness
+import ../share/line { Line }
 
 // A form shows the message that follows each `where`.
 pub type UserName = Text
@@ -53,7 +55,62 @@ pub State is saved_state.Stored {
     only_own_name = names.all_changes(before.names, (member_id, _, _) => member_id == tx.user_id)
     tx.guard_rule("only an organizer can set someone else's name", only_own_name or is_organizer)
 
-    are_unchanged = workshops.all_changes(before.workshops, (_, _, _) => false)
-    tx.guard_rule("only an organizer posts, edits or cancels", is_organizer or are_unchanged)
+    only_parties_change = workshops.all_changes(before.workshops, (_, was, now) => {
+      was is some(earlier) and now is some(later) and has_same_setup(earlier, later)
+    })
+
+    kept_setup = tx.keeps_rule(
+      "only an organizer posts, edits or cancels",
+      is_organizer or only_parties_change,
+    )
+    proved require kept_setup
+
+    were_open =
+      workshops.all_old_rows(before.workshops, was => not was.is_canceled and tx.now < was.starts)
+    kept_closed =
+      tx.keeps_rule("a workshop that has started or been canceled never changes", were_open)
+    proved require kept_closed
+
+    sizes_are_own =
+      all_lines(before, after, (was, now) => fairness.only_sets_own_size(was, now, tx.user_id))
+    kept_sizes = tx.keeps_rule("only the person who signs up sets a party's size", sizes_are_own)
+    proved require kept_sizes
+
+    others_stay =
+      all_lines(before, after, (was, now) => fairness.only_removes_own(was, now, tx.user_id))
+    kept_parties =
+      tx.keeps_rule("only an organizer removes someone else's party", is_organizer or others_stay)
+    proved require kept_parties
+
+    places_stay = all_lines(before, after, fairness.keeps_places)
+    kept_places =
+      tx.keeps_rule("a party that doesn't grow keeps its place and its seats", places_stay)
+    proved require kept_places
+
+    join_at_back = all_lines(before, after, fairness.sends_growth_to_back)
+    kept_order = tx.keeps_rule("a party that's new or larger goes to the back", join_at_back)
+    proved require kept_order
+
+    limit_stays = all_lines(before, after, fairness.keeps_promised_limit)
+    kept_limit = tx.keeps_rule("the limit isn't raised while anyone waits", limit_stays)
+    proved require kept_limit
+
+    tx.guard_rule("every pass is counted", all_lines(before, after, fairness.counts_every_pass))
   }
+}
+
+// Whether everything that an organizer decides is the same in both.
+fn has_same_setup(was: Workshop, now: Workshop) -> Bool {
+  now == Workshop { ..was, line: now.line } and now.line.terms == was.line.terms
+}
+
+// Tests each changed workshop's line. A workshop that isn't there counts as having an empty line,
+// so adding or removing one is no way around a rule.
+fn all_lines(before: State, after: State, rule: fn(Line, Line) -> Bool) -> Bool {
+  after.workshops.all_changes(before.workshops, (_, was, now) => match (was, now) {
+    (some(earlier), some(later)) => rule(earlier.line, later.line)
+    (none, some(added)) => rule(Line { terms: added.line.terms }, added.line)
+    (some(removed), none) => rule(removed.line, Line { terms: removed.line.terms })
+    (none, none) => true
+  })
 }

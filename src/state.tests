@@ -1,25 +1,100 @@
 // These tests break each rule in `State.rules` on purpose. The mutations never do, so nothing else
 // would notice if a rule were weakened or removed.
+import ../share/line { full_line }
+import ../share/seating { Party, Terms }
 import ./workshop { sample_workshop }
 
-// Returns whether the rules let `user_id` make this edit, starting from a State with one workshop.
-fn is_allowed(user_id: Str, role: Int = 0, make_edit: fn(edit State)) -> Bool {
+// Returns the rule that this edit breaks, if any. It starts from one workshop, whose line is
+// `full_line`. Olga is an organizer.
+fn broken_rule(user_id: Str, now: Moment = Moment.epoch(), make_edit: fn(edit State)) -> Text? {
+  role = if user_id == "olga" { Role.organizer } else { Role.patron }
   var before = State {}
   before.workshops.insert("1", sample_workshop())
-  var after = copy before, tx = saved_state.fake_tx(user_id, Moment.epoch(), role)
+  var after = copy before, tx = saved_state.fake_tx(user_id, now, role.rank())
   make_edit(edit after)
   saved_state.run_rules(before, after, edit tx)
-  tx.broken_rule is none  // It's an Error, whose text() is the rule's message, or else its name.
+  tx.broken_rule.map(rule => Text("{rule.text()}"))
+}
+
+// The same, for saving this line in place of the workshop's.
+fn broken_by_line(user_id: Str, line: Line, now: Moment = Moment.epoch()) -> Text? {
+  broken_rule(user_id, now, db => db.workshops.put("1", Workshop { ..sample_workshop(), line }))
+}
+
+// Makes a line by hand, with none of the checks that a Line's own methods have.
+fn forged(make_edit: fn(edit List<Party>)) -> Line {
+  var parties = full_line().parties
+  make_edit(edit parties)
+  Line { ..full_line(), parties }
 }
 
 test "only an organizer can set someone else's name" {
-  expect is_allowed("ann", current => current.names.put("ann", "Ann"))
-  expect not is_allowed("bo", current => current.names.put("ann", "Ann"))
-  expect is_allowed("bo", Role.organizer.rank(), current => current.names.put("ann", "Ann"))
+  expect broken_rule(each("ann", "olga"), db => db.names.put("ann", "Ann")) is none
+  expect broken_rule("bo", db => db.names.put("ann", "Ann")) is not none
 }
 
 test "only an organizer posts, edits or cancels" {
-  (id, canceled) = (each("1", "2"), Workshop { ..sample_workshop(), is_canceled: true })
-  expect is_allowed("olga", Role.organizer.rank(), current => current.workshops.put(id, canceled))
-  expect not is_allowed("ann", current => current.workshops.put(id, canceled))
+  workshop = sample_workshop()
+  terms = Terms { seats: 20, pass_limit: 1 }
+  (id, saved) = each(
+    ("2", Workshop { ..workshop, line: Line { terms } }),
+    ("1", Workshop { ..workshop, line: workshop.line.with_terms(terms) }),
+    ("1", Workshop { ..workshop, is_canceled: true }),
+  )
+  expect broken_rule("olga", db => db.workshops.put(id, saved)) is none
+  expect broken_rule("ann", db => db.workshops.put(id, saved))
+    == "only an organizer posts, edits or cancels"
+}
+
+test "a workshop that has started never changes" {
+  (starts, line) = (sample_workshop().starts, full_line().after_leaving("di"))
+  expect broken_by_line("di", line, now: starts - 1ms) is none
+  expect broken_by_line("di", line, now: starts)
+    == "a workshop that has started or been canceled never changes"
+}
+
+test "only the person who signs up sets a party's size" {
+  (owner, line) =
+    each(("cy", full_line().after_resizing("cy", 4)), ("ed", full_line().after_joining("ed", 1)))
+  expect broken_by_line(owner, line) is none
+  expect broken_by_line(each("ann", "olga"), line)
+    == "only the person who signs up sets a party's size"
+}
+
+test "only an organizer removes someone else's party" {
+  line = full_line().after_leaving("bo")
+  expect broken_by_line(each("bo", "olga"), line) is none
+  expect broken_by_line("di", line) == "only an organizer removes someone else's party"
+}
+
+test "not even an organizer can give a party's seats to another" {
+  swapped = forged(parties => {
+    parties[0].is_seated = false
+    parties[1].is_seated = false
+    parties[2].is_seated = true
+  })
+
+  expect broken_by_line("olga", swapped)
+    == "a party that doesn't grow keeps its place and its seats"
+}
+
+test "a party can't grow where it stands" {
+  grown = forged(parties => { parties[2].size = 6 })
+  expect broken_by_line("cy", grown) == "a party that's new or larger goes to the back"
+}
+
+test "the limit isn't raised while anyone waits" {
+  raised = Line { ..full_line(), terms: Terms { seats: 6, pass_limit: 2 } }
+  expect broken_by_line("olga", raised) == "the limit isn't raised while anyone waits"
+}
+
+test "a pass can't be left out or made up" {
+  uncounted = forged(parties => {
+    parties[3].is_seated = true
+    _ = parties.remove(1)
+  })
+
+  expect broken_by_line("bo", uncounted) == "every pass is counted"
+  expect broken_by_line("cy", forged(parties => { parties[2].passes = 1 }))
+    == "every pass is counted"
 }

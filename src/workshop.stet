@@ -1,5 +1,6 @@
 // A workshop as it's saved. A form shows the message that follows each `where`.
 import time
+import ../share/line { Line }
 
 pub type Title = Text
   where not it.is_blank() and it.char_count() <= 100, "Enter a title of up to 100 characters."
@@ -27,6 +28,7 @@ pub data Workshop {
   listing: Listing,
   time_zone: Text,
   starts: Moment,  // This is the listing's date and start time, in that zone.
+  line: Line,
   is_canceled: Bool = false,
 }
 

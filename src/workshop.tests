@@ -1,3 +1,5 @@
+import ../share/line { full_line }
+
 // Scenes start on Monday, March 1, 2027, so this is on the Saturday after.
 pub fn sample_listing(title: Str = "Bookbinding") -> Listing {
   Listing {
@@ -16,7 +18,12 @@ pub fn o_clock(hour: time.Hour) -> time.TimeOfDay {
 
 pub fn sample_workshop() -> Workshop {
   listing = sample_listing()
-  Workshop { listing, time_zone: "UTC", starts: listing.date.at(listing.start_time) }
+  Workshop {
+    listing,
+    time_zone: "UTC",
+    starts: listing.date.at(listing.start_time),
+    line: full_line(),
+  }
 }
 
 test "a workshop is open until the moment that it starts" {

@@ -1,0 +1,58 @@
+// What makes a change to a line fair. `State.rules` asks these about every change that's saved.
+// They only compare the line before and after, and share no code with what moves it.
+import ../share/line { Line }
+
+// Every party but the user's own was there before, at the same size.
+pub fn only_sets_own_size(was: Line, now: Line, user_id: Str) -> Bool {
+  now.parties.all(party => {
+    party.patron_id == user_id
+      or was.parties.any(
+        earlier => earlier.patron_id == party.patron_id and earlier.size == party.size
+      )
+  })
+}
+
+// Every party but the user's own is still there.
+pub fn only_removes_own(was: Line, now: Line, user_id: Str) -> Bool {
+  was.parties.all(earlier => {
+    earlier.patron_id == user_id or now.parties.any(party => party.patron_id == earlier.patron_id)
+  })
+}
+
+// A party that hasn't grown has the same ticket, and still has any seats that it had.
+pub fn keeps_places(was: Line, now: Line) -> Bool {
+  now.parties.all(party => {
+    was.parties.all(earlier => {
+      earlier.patron_id != party.patron_id
+        or party.size > earlier.size
+        or (party.ticket == earlier.ticket and (party.is_seated or not earlier.is_seated))
+    })
+  })
+}
+
+// A party that's new or has grown is behind every ticket that was given out before.
+pub fn sends_growth_to_back(was: Line, now: Line) -> Bool {
+  now.parties.all(party => {
+    party.ticket > was.last_ticket
+      or was.parties.any(
+        earlier => earlier.patron_id == party.patron_id and party.size <= earlier.size
+      )
+  })
+}
+
+// A party that's still waiting has one more pass for each later ticket that has just been seated.
+// Nobody else's count has changed.
+pub fn counts_every_pass(was: Line, now: Line) -> Bool {
+  had_seats = Set.of(was.parties.filter(it => it.is_seated).map(it => it.ticket))
+  just_seated = now.parties.filter(it => it.is_seated and not had_seats.has(it.ticket))
+  earlier_passes = Map.of(was.parties, it => (it.patron_id, it.passes))
+  now.parties.all(party => {
+    passers = if party.is_seated { 0 } else { just_seated.count(it => it.ticket > party.ticket) }
+    party.passes == (earlier_passes.get(party.patron_id) else 0) + passers
+  })
+}
+
+// The limit hasn't been raised on anyone who was waiting.
+pub fn keeps_promised_limit(was: Line, now: Line) -> Bool {
+  now.terms.pass_limit <= was.terms.pass_limit or was.parties.all(party => party.is_seated)
+}
