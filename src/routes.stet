@@ -7,6 +7,7 @@ import ./catalog
 import ./people
 import ./reset
 import ./state { database }
+import ./posting
 
 pub fn config() -> http.Config {
   http.Config {
@@ -19,6 +20,7 @@ pub fn add(edit router: backend.Router) {
   account.add_routes(edit router)
   catalog.add_routes(edit router)
   people.add_routes(edit router)
+  posting.add_routes(edit router)
   reset.add_routes(edit router)
   backend.add_sign_out(edit router, database)
   router.background(() => account_mail.send_codes(database))

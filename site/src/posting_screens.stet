@@ -1,0 +1,107 @@
+// The forms with which an organizer posts, copies and edits a workshop.
+import editing { Draft }
+import locale
+import router
+import time
+import ../../src/posting { Details }
+import ../../src/workshop { Audience, Listing }
+import ../../share/seating { Terms }
+import ./layout { Field, Shell }
+import ./wording
+
+// A copy has everything but the original's date.
+fn fill_in(edit draft: Draft<Details>, original: Details?) {
+  if original is some(details) {
+    draft.set(details)
+    draft.listing.date = Draft<time.Date>.blank()
+  } else {
+    draft.terms.set(Terms { seats: 12, pass_limit: 2 })
+  }
+}
+
+view NewWorkshopScreen(copy_of: Text? = none) at "/desk/new" in Shell {
+  live original = await Server.posting.original(copy_of)
+  var draft = Draft<Details>.blank().preset((edit blank) => fill_in(edit blank, @original))
+
+  <title>"Post a workshop"</title>
+  <h1>"Post a workshop"</h1>
+  <form
+    class="posting"
+    edits={edit @draft}
+    key={copy_of else ""}
+    on.submit={
+      _ = await Server.posting.post(locale.zone_name() else "UTC", form)
+      router.push("/")
+    }
+  >
+    <ListingFields listing={edit @draft.listing}/>
+    <TermsFields terms={edit @draft.terms}/>
+    <footer><button class="primary">"Post workshop"</button></footer>
+  </form>
+}
+
+view EditWorkshopScreen(id: Text) at "/desk/{id}/edit" in Shell {
+  live saved = await Server.posting.details(id)
+  var draft = Draft.of(@saved)
+
+  <title>"Edit {@saved.listing.title}"</title>
+  <h1>"Edit {@saved.listing.title}"</h1>
+  <form
+    class="posting"
+    edits={edit @draft}
+    key={id}
+    on.submit={
+      await Server.posting.update(id, form)
+      router.push("/")
+    }
+  >
+    <ListingFields listing={edit @draft.listing}/>
+    <TermsFields terms={edit @draft.terms}/>
+    <footer>
+      <button class="primary">"Save changes"</button>
+      <button type="button" on.click={router.push("/")}>"Discard"</button>
+    </footer>
+  </form>
+}
+
+view ListingFields(edit listing: Draft<Listing>) {
+  <div class="card stack">
+    <h2>"What and when"</h2>
+    <Field label="Title" value={edit @listing.title} required/>
+    <div>
+      <label>"Description" <textarea rows="4" value={edit @listing.description}></textarea></label>
+    </div>
+    <div class="fields">
+      <Field label="Room" value={edit @listing.room} required/>
+      <label>
+        "Who it's for"
+        <select value={edit @listing.audience}>
+          for audience in Audience.all {
+            <option value={audience.name}>{wording.audience_label(audience)}</option>
+          }
+        </select>
+      </label>
+    </div>
+    <div class="fields">
+      <Field label="Date" type="date" value={edit @listing.date} required/>
+      <Field label="Starts" type="time" value={edit @listing.start_time} required/>
+      <Field label="Ends" type="time" value={edit @listing.end_time} required/>
+    </div>
+  </div>
+}
+
+view TermsFields(edit terms: Draft<Terms>) {
+  <div class="card stack">
+    <h2>"Seats and the line"</h2>
+    <div class="fields">
+      <Field label="Seats" type="number" value={edit @terms.seats} required/>
+      <Field label="Pass limit" type="number" value={edit @terms.pass_limit} required/>
+    </div>
+    if @terms.pass_limit.value() is some(pass_limit) {
+      <p class="alert primary">{wording.promise(pass_limit)}</p>
+    }
+    <p class="muted">
+      "A higher limit keeps the room fuller. A lower one gets large families in sooner. You can't raise it while anyone is waiting."
+    </p>
+  </div>
+}

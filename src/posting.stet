@@ -1,0 +1,84 @@
+// How organizers post, edit and cancel workshops.
+import calls { Edit, Seen }
+import tzdata
+import zone
+import server/backend { Now, Staff, Tx }
+import ../share/line { Line }
+import ../share/seating { Terms }
+import ./access
+import ./refusals
+import ./state { State }
+import ./workshop { Listing, Workshop }
+
+// All that's on an organizer's form.
+pub data Details { listing: Listing, terms: Terms }
+
+fn details_of(workshop: Workshop) -> Details {
+  Details { listing: workshop.listing, terms: workshop.line.terms }
+}
+
+export query details(_: Staff, db: State, id: Text) -> Details {
+  details_of(access.workshop(db, id))
+}
+
+// What a new workshop's form starts from, if it's a copy of another.
+export query original(_: Staff, db: State, id: Text?) -> Details? {
+  details_of(access.workshop(db, try id))
+}
+
+// Returns the new workshop's id.
+export mutation post(
+  _: Staff,
+  edit db: State,
+  edit tx: Tx,
+  time_zone: Text,
+  posted: Details,
+) -> Text {
+  Details { listing, terms } = posted
+  starts = start_of(listing, time_zone, tx.now)
+  id = tx.new_id()
+  db.workshops.insert(id, Workshop { listing, time_zone, starts, line: Line { terms } })
+  id
+}
+
+export mutation update(
+  _: Staff,
+  edit db: State,
+  edit tx: Tx,
+  id: Text,
+  change: Edit<Details>,
+) -> Details {
+  saved = access.open_workshop(db, id, tx.now)
+  Details { listing, terms } = change.over(details_of(saved))
+  starts = start_of(listing, saved.time_zone, tx.now)
+  line = saved.line.with_terms(terms) catch refusal { fail refusals.explain(refusal) }
+  db.workshops.put(id, Workshop { ..saved, listing, starts, line })
+  Details { listing, terms }
+}
+
+export mutation cancel(_: Staff, edit db: State, edit tx: Tx, id: Text, seen: Seen<Listing>) {
+  saved = access.open_workshop(db, id, tx.now)
+  seen.check_unchanged(saved.listing)
+  db.workshops.put(id, Workshop { ..saved, is_canceled: true })
+}
+
+// Returns the moment that a workshop starts, or refuses times that can't be right.
+fn start_of(listing: Listing, time_zone: Str, now: Moment) -> Moment {
+  if listing.end_time <= listing.start_time {
+    fail calls.invalid("It has to end after it starts.", field: "listing.end_time")
+  }
+
+  clocks = tzdata.load(time_zone)
+    else fail calls.invalid("This device's time zone isn't one that we know.")
+  starts = match clocks.to_moment(zone.LocalTime { date: listing.date, time: listing.start_time }) {
+    :unique(moment) | :ambiguous(moment, _) => moment
+    :skipped(_, _) =>
+      fail calls.invalid("The clocks skip that time on that day.", field: "listing.start_time")
+  }
+
+  if starts <= now {
+    fail calls.invalid("That date and time have already passed.", field: "listing.date")
+  }
+
+  starts
+}

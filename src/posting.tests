@@ -1,0 +1,137 @@
+import test_tabs { BrowserTab, open_blank_tab }
+import server/scenarios { TestClient, anonymous, wait }
+import ../share/seating { PassLimit, Seats }
+import ./account { joined, sign_in_by_form, signed_in }
+import ./catalog
+import ./main { play }
+import ./workshop { o_clock, sample_listing }
+
+with scenarios
+
+// Has the admin post a workshop, and returns its id.
+pub fn posted(
+  seats: Seats = 6,
+  pass_limit: PassLimit = 1,
+  listing: Listing = sample_listing(),
+) -> Text {
+  terms = Terms { seats, pass_limit }
+  signed_in("admin").send(Server.posting.post("UTC", Details { listing, terms }))
+}
+
+pub fn edit_details(id: Str, make_edit: fn(edit Details)) {
+  admin = signed_in("admin")
+  saved = admin.send(Server.posting.details(id))
+  var edited = copy saved
+  make_edit(edit edited)
+  _ = admin.send(Server.posting.update(id, Edit.of(saved, edited)))
+}
+
+pub fn call_off(id: Str) {
+  admin = signed_in("admin")
+  admin.send(Server.posting.cancel(id, Seen.of(admin.send(Server.posting.details(id)).listing)))
+}
+
+fn fill_in(tab: BrowserTab) {
+  tab.type("Title", "Bookbinding")
+  tab.type("Description", "Sew a notebook to take home.")
+  tab.type("Room", "Maker Room")
+  tab.type("Date", "2027-03-06")
+  tab.type("Starts", "10:00")
+  tab.type("Ends", "12:00")
+  tab.type("Seats", "6")
+  tab.type("Pass limit", "1")
+}
+
+fn upcoming_ids() -> List<Text> { anonymous().send(Server.catalog.upcoming()).map(it => it.id) }
+
+test "an organizer posts a workshop once, even if the reply is lost" with test_tabs {
+  play(() => {
+    admin = signed_in("admin")
+    tab = admin.open_tab("/desk/new")
+    fill_in(tab)
+    tab.set_network(each(:ok, :lost_reply(1)))
+    tab.click("Post workshop")
+    wait(20s)
+
+    [id] = upcoming_ids() else panic("there should be one workshop")
+    expect admin.send(Server.posting.details(id))
+      == Details { listing: sample_listing(), terms: Terms { seats: 6, pass_limit: 1 } }
+  })
+}
+
+test "a mistake on the form is explained, and nothing is posted" with test_tabs {
+  play(() => {
+    tab = signed_in("admin").open_tab("/desk/new")
+    mistakes = [
+      ("Date", "2027-02-28", "That date and time have already passed."),
+      ("Ends", "10:00", "It has to end after it starts."),
+      ("Seats", "0", "Enter a number from 1 to 500."),
+      ("Pass limit", "21", "Enter a number from 0 to 20."),
+    ]
+
+    for (field, typed, message) in mistakes {
+      fill_in(tab)
+      tab.type(field, typed)
+      tab.click("Post workshop")
+      expect tab.is_visible(message) and upcoming_ids().is_empty()
+    }
+  })
+}
+
+test "a workshop starts by the clock of the organizer who posted it" with test_tabs {
+  play(() => {
+    tab = open_blank_tab()
+    tab.set_time_zone("America/Chicago")
+    tab.visit("/desk/new")
+    sign_in_by_form(tab, "admin", "a-password")
+    fill_in(tab)
+    tab.type("Date", "2027-03-01")
+    tab.click("Post workshop")
+    tab.close()
+
+    // It's 09:00 in UTC, and 10:00 in Chicago is 16:00.
+    wait(6h + 55m)
+    expect upcoming_ids().size == 1
+    wait(5m)
+    expect upcoming_ids().is_empty()
+  })
+}
+
+test "a copy has everything but the date" with test_tabs {
+  play(() => {
+    tab = signed_in("admin").open_tab("/desk/new?copy_of={posted(seats: 9)}")
+    expect ["Title", "Seats", "Date"].map(field => tab.value(field)) == ["Bookbinding", "9", ""]
+    tab.type("Date", "2027-03-13")
+    tab.click("Post workshop")
+    expect upcoming_ids().size == 2
+  })
+}
+
+test "one organizer's edit doesn't undo another's" with test_tabs {
+  play(() => {
+    (admin, id) = (signed_in("admin"), posted())
+    original = admin.send(Server.posting.details(id))
+    tab = admin.open_tab("/desk/{id}/edit")
+    tab.type("Room", "Garden")
+    tab.click("Save changes")
+
+    late = Edit.of(original, Details { ..original, listing: sample_listing("Zines") })
+    expect admin.send(Server.posting.update(id, late)) fails e and e.code == "changed_elsewhere"
+    expect admin.send(Server.posting.cancel(id, Seen.of(original.listing))) fails e
+      and e.code == "changed_elsewhere"
+    expect admin.send(Server.posting.details(id)).listing
+      == Listing { ..sample_listing(), room: "Garden" }
+  })
+}
+
+test "a patron can't post, edit or cancel" {
+  play(() => {
+    (ann, id) = (joined("ann"), posted())
+    saved = signed_in("admin").send(Server.posting.details(id))
+    expect ann.send(Server.posting.post("UTC", saved)) fails e and e.kind is :forbidden
+    expect ann.send(Server.posting.update(id, Edit.of(saved, saved))) fails e
+      and e.kind is :forbidden
+    expect ann.send(Server.posting.cancel(id, Seen.of(saved.listing))) fails e
+      and e.kind is :forbidden
+  })
+}

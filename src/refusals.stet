@@ -1,0 +1,16 @@
+// Puts a line's refusals into words.
+import calls { CallError }
+import ../share/line { Refusal }
+
+pub fn explain(refusal: Refusal) -> CallError {
+  calls.invalid(match refusal {
+    :already_signed_up => "You've already signed up for this workshop."
+    :not_signed_up => "That party is no longer signed up."
+    :larger_than_workshop(seats) => "This workshop has only {seats.with_noun("seat", "seats")}, so a party can't be larger than that."
+    :seats_are_taken(taken) => "{taken} seats are already taken, so there can't be fewer."
+    :waiting_party_needs(seats) =>
+      "A party of {seats} is waiting, so there have to be at least {seats} seats."
+    :limit_is_promised(pass_limit) => "The parties in line were promised a limit of {pass_limit}. It can't go up while anyone is waiting."
+    :already_passed(passes) => "A party has already been passed {passes.with_noun("time", "times")}, so the limit can't be lower."
+  })
+}
