@@ -1,0 +1,66 @@
+// A line as anyone may see it. It has tickets and sizes, and doesn't say whose they are.
+import ./line { Line }
+import ./seating { Party, Terms, taken_seats }
+
+pub data Place {
+  key ticket: Int,
+  size: Int,
+  passes: Int,
+  position: Int?,     // This is 1 at the front of the line, and none for a party that's seated.
+  saved_seats: Int?,  // Only the party that seats are being saved for has this.
+}
+
+pub fn Place.is_seated(self) -> Bool { @position is none }
+
+pub data Board { terms: Terms, places: List<Place>, my_ticket: Int? }
+
+pub fn Board.new(line: Line, viewer_id: Str?) -> Board {
+  my_ticket = if viewer_id is some(id) { line.party_of(id)?.ticket } else { none }
+  Board { terms: line.terms, places: places_in(line), my_ticket }
+}
+
+// Returns each party's place, in the order of `line.parties`.
+pub fn places_in(line: Line) -> List<Place> {
+  claim result.size == line.parties.size
+  claim every i, place in result { is_true_to(line, i, place) }
+
+  empty_seats = line.terms.seats - taken_seats(line.parties)
+  saving_for = line.parties.find_where(party => party.is_at_limit(line.terms))
+  var places = List<Place>(), waiting = 0
+  for i, party in line.parties {
+    if not party.is_seated { waiting += 1 }
+    places.push(Place {
+      ticket: party.ticket,
+      size: party.size,
+      passes: party.passes,
+      position: if party.is_seated { none } else { waiting },
+      saved_seats: if saving_for == i { empty_seats } else { none },
+    })
+  }
+
+  places
+}
+
+// A position counts the waiting parties up to this one. All the empty seats are saved for the first
+// waiting party that's at the limit.
+spec fn is_true_to(line: Line, i: Int, place: Place) -> Bool {
+  (party, ahead, limit) = (line.parties[i], line.parties[..i], line.terms.pass_limit)
+  is_first_at_limit = not party.is_seated
+    and party.passes == limit
+    and ahead.all(it => it.is_seated or it.passes < limit)
+  (place.ticket, place.size, place.passes) == (party.ticket, party.size, party.passes)
+    and (place.position is none) == party.is_seated
+    and (party.is_seated or place.position == 1 + ahead.count(it => not it.is_seated))
+    and (place.saved_seats is not none) == is_first_at_limit
+    and (not is_first_at_limit or place.saved_seats == line.terms.seats - taken_seats(line.parties))
+}
+
+pub fn Board.mine(self) -> Place? { @places.first_where(place => @my_ticket == place.ticket) }
+pub fn Board.seated(self) -> List<Place> { @places.filter(place => place.is_seated()) }
+pub fn Board.waiting(self) -> List<Place> { @places.filter(place => not place.is_seated()) }
+
+pub fn Board.taken_seats(self) -> Int { @seated().sum(place => place.size) }
+pub fn Board.saved_seats(self) -> Int { @places.sum(place => place.saved_seats else 0) }
+
+// The seats that a newcomer could take.
+pub fn Board.free_seats(self) -> Int { @terms.seats - @taken_seats() - @saved_seats() }
