@@ -6,6 +6,12 @@
   --font-heading: "Iowan Old Style", Charter, Georgia, "Liberation Serif", serif;
   --font-size: 1rem;
   --radius: 0.625rem;
+
+  /* Amber always means a pass, or a seat that's being saved. */
+  --saved: #e9a820;
+  --saved-text: light-dark(#7a4e00, #f5c965);
+  --saved-tint: color-mix(in srgb, var(--saved) 16%, var(--card));
+  --primary-tint: color-mix(in srgb, var(--primary) 13%, var(--card));
 }
 
 .short-form { max-width: 28rem }

@@ -1,5 +1,7 @@
 // Phrases that several screens use.
-import ../../src/workshop { Audience }
+import locale
+import ../../src/catalog { Poster }
+import ../../src/workshop { Audience, Listing }
 
 pub table audience_label(audience: Audience) -> Str {
   :all_ages => "All ages"
@@ -23,4 +25,22 @@ pub fn promise(pass_limit: Int) -> Text {
   }
 
   "A waiting party is passed at most {times(pass_limit)}. After that, seats are saved for it."
+}
+
+pub fn seats(count: Int) -> Text { count.with_noun("seat", "seats") }
+pub fn parties(count: Int) -> Text { count.with_noun("party", "parties") }
+
+pub fn hours(listing: Listing) -> Text {
+  "{locale.time(listing.start_time)} – {locale.time(listing.end_time)}"
+}
+
+pub fn availability(poster: Poster) -> Text {
+  (free, waiting) = (poster.board.free_seats(), poster.board.waiting().size)
+  room: Text = if free == 0 { "Full" } else { "{seats(free)} free" }
+  match poster.stage {
+    :canceled => "Canceled"
+    :started => "Closed"
+    :open if waiting == 0 => room
+    :open => "{room} · {parties(waiting)} waiting"
+  }
 }
