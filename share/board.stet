@@ -12,6 +12,17 @@ pub data Place {
 
 pub fn Place.is_seated(self) -> Bool { @position is none }
 
+// What a decision about a party depends on. Its position is left out, since that keeps moving.
+pub data Booking { ticket: Int, size: Int, is_seated: Bool }
+
+pub fn Booking.new(party: Party) -> Booking {
+  Booking { ticket: party.ticket, size: party.size, is_seated: party.is_seated }
+}
+
+pub fn Place.booking(self) -> Booking {
+  Booking { ticket: @ticket, size: @size, is_seated: @is_seated() }
+}
+
 pub data Board { terms: Terms, places: List<Place>, my_ticket: Int? }
 
 pub fn Board.new(line: Line, viewer_id: Str?) -> Board {

@@ -1,7 +1,11 @@
 // Who may see and do what. Queries and mutations get their rows from these functions, and don't
 // test the user themselves.
 import calls
-import ./state { State }
+import server/backend { User }
+import server/private_rows
+import ../share/seating { Party }
+import ./roles { Role }
+import ./state { Note, State }
 import ./workshop { Workshop }
 
 // Anyone may see the workshops that haven't started. The soonest comes first.
@@ -22,4 +26,22 @@ pub fn open_workshop(db: State, id: Str, now: Moment) -> Workshop {
     :started => fail calls.invalid("This workshop has already started, so its list is closed.")
     :canceled => fail calls.invalid("This workshop has been canceled.")
   }
+}
+
+pub fn is_organizer(user: User) -> Bool { user.role >= Role.organizer.rank() }
+
+// A patron never names the party that they're changing, so they can't name another's.
+pub fn own_party(saved: Workshop, user: User) -> Party {
+  saved.line.party_of(user.id) else fail calls.invalid("You aren't signed up for this workshop.")
+}
+
+// Only its writer and the organizers may read a note. To anyone else, it's blank.
+pub fn note(db: State, user: User, workshop_id: Str, patron_id: Str) -> Note {
+  claim result == ""
+    or is_organizer(user)
+    or db.notes.row((workshop_id, patron_id))?.owner == user.id
+
+  stored = db.notes.get((workshop_id, patron_id)) else return ""
+  if stored.owner != user.id and not is_organizer(user) { return "" }
+  stored.read(private_rows.read_as(stored.owner)) else ""
 }

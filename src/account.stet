@@ -5,6 +5,7 @@ import ../share/joining { anyone_may_join }
 import ./account_mail
 import ./roles { Role }
 import ./state { database, State }
+import ./access
 
 pub type UserName = state.UserName
 
@@ -14,10 +15,7 @@ pub data Profile { name: Text, is_organizer: Bool }
 
 // A visitor has none.
 export query my_profile(user: User?, db: State) -> Profile? by anyone {
-  user.map(it => Profile {
-    name: name_of(db, it.id),
-    is_organizer: it.role >= Role.organizer.rank(),
-  })
+  user.map(it => Profile { name: name_of(db, it.id), is_organizer: access.is_organizer(it) })
 }
 
 export query my_name(user: User, db: State) -> Text { name_of(db, user.id) }

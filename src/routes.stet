@@ -8,6 +8,7 @@ import ./people
 import ./reset
 import ./state { database }
 import ./posting
+import ./parties
 
 pub fn config() -> http.Config {
   http.Config {
@@ -19,6 +20,7 @@ pub fn config() -> http.Config {
 pub fn add(edit router: backend.Router) {
   account.add_routes(edit router)
   catalog.add_routes(edit router)
+  parties.add_routes(edit router)
   people.add_routes(edit router)
   posting.add_routes(edit router)
   reset.add_routes(edit router)

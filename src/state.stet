@@ -1,6 +1,7 @@
 // What the server saves, and the rules that it follows. Rows are held in memory, and each change is
 // synced to a log on disk before the reply is sent.
 import server/members
+import server/private_rows { Private }
 import server/saved_state
 import server/store
 import ./roles { Role }
@@ -12,6 +13,9 @@ import ../share/line { Line }
 pub type UserName = Text
   where not it.is_blank() and it.char_count() <= 100, "Enter a name of up to 100 characters."
 
+// What a patron tells the organizers, such as their children's ages or someone's disability.
+pub type Note = Text where it.char_count() <= 300, "Keep the note to 300 characters."
+
 pub data WorkshopIndexes { starts: store.Index<Moment> }
 
 pub WorkshopIndexes is store.Indexes<Text, Workshop> {
@@ -19,9 +23,11 @@ pub WorkshopIndexes is store.Indexes<Text, Workshop> {
 }
 
 pub type State {
-  // By user id. Show these to others, and not email addresses.
-  pub names: store.Table<Text, UserName> = store.Table(),
+  pub names: store.Table<Text, UserName> = store.Table(),  // by user id
   pub workshops: store.Table<Text, Workshop, store.InMemory, WorkshopIndexes> = store.Table(),
+
+  // By the ids of the workshop and the patron.
+  pub notes: store.Table<(Text, Text), Private<Note>> = store.Table(),
 }
 
 pub State is store.Tables
@@ -48,12 +54,18 @@ pub State is saved_state.Stored {
   // nothing is saved. state.tests breaks each one on purpose.
   fn rules(before: State, after: State, edit tx: saved_state.Tx) {
     // A new table won't compile until it's listed here. Give it a rule, or write `name: _`.
-    State { names, workshops } = after
+    State { names, workshops, notes } = after
 
     is_organizer = tx.role >= Role.organizer.rank()
 
     only_own_name = names.all_changes(before.names, (member_id, _, _) => member_id == tx.user_id)
     tx.guard_rule("only an organizer can set someone else's name", only_own_name or is_organizer)
+
+    only_own_notes = notes.all_changes(before.notes, ((_, patron_id), _, note) => {
+      patron_id == tx.user_id or (is_organizer and note is none)
+    })
+
+    tx.guard_rule("nobody writes someone else's note", only_own_notes)
 
     only_parties_change = workshops.all_changes(before.workshops, (_, was, now) => {
       was is some(earlier) and now is some(later) and has_same_setup(earlier, later)

@@ -98,3 +98,9 @@ test "a pass can't be left out or made up" {
   expect broken_by_line("cy", forged(parties => { parties[2].passes = 1 }))
     == "every pass is counted"
 }
+
+test "nobody writes someone else's note" {
+  note = Private<Note>("ann", "Two toddlers")
+  expect broken_rule("ann", db => db.notes.put(("1", "ann"), note)) is none
+  expect broken_rule(each("bo", "olga"), db => db.notes.put(("1", "ann"), note)) is not none
+}

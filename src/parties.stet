@@ -1,0 +1,98 @@
+// How a patron signs up, changes their party and leaves.
+import calls { Edit, Seen }
+import server/backend { Now, Tx, User }
+import server/private_rows { Private }
+import ../share/board { Board, Booking, Place }
+import ../share/line { Line }
+import ../share/seating { Seats }
+import ./access
+import ./refusals
+import ./state { Note, State }
+import ./workshop { Workshop }
+
+// Where a party would end up, and how many others it would pass to get there.
+pub data Forecast { place: Place, parties_passed: Int }
+
+// Says what would happen if the user signed up with this size, or changed to it.
+export query forecast(user: User, db: State, now: Now, id: Text, size: Seats) -> Forecast {
+  line = access.open_workshop(db, id, now).line
+  after = if line.party_of(user.id) is none {
+    joined_line(line, user, size)
+  } else {
+    resized_line(line, user, size)
+  }
+
+  board = Board(after, user.id)
+  place = board.mine() else panic("the party has just been placed")
+  ahead = board.waiting().count(other => other.ticket < place.ticket)
+  Forecast { place, parties_passed: if place.is_seated() { ahead } else { 0 } }
+}
+
+export mutation sign_up(
+  user: User,
+  edit db: State,
+  edit tx: Tx,
+  id: Text,
+  size: Seats,
+  note: Note,
+) {
+  saved = access.open_workshop(db, id, tx.now)
+  db.workshops.put(id, Workshop { ..saved, line: joined_line(saved.line, user, size) })
+  db.notes.put((id, user.id), Private(user.id, note))
+}
+
+// The line may have moved since the patron read their forecast. So a seated party only loses its
+// seats if they've agreed to that, with `may_lose_seats`.
+export mutation resize(
+  user: User,
+  edit db: State,
+  edit tx: Tx,
+  id: Text,
+  seen: Seen<Booking>,
+  size: Seats,
+  may_lose_seats: Bool,
+) {
+  saved = access.open_workshop(db, id, tx.now)
+  party = access.own_party(saved, user)
+  seen.check_unchanged(Booking(party))
+
+  line = resized_line(saved.line, user, size)
+  if party.is_seated and line.party_of(user.id)?.is_seated == false and not may_lose_seats {
+    fail calls.invalid(
+      "The line has moved, and a party of {size} would now have to wait. You still have your seats."
+    )
+  }
+
+  db.workshops.put(id, Workshop { ..saved, line })
+}
+
+export mutation leave(user: User, edit db: State, edit tx: Tx, id: Text, seen: Seen<Booking>) {
+  saved = access.open_workshop(db, id, tx.now)
+  seen.check_unchanged(Booking(access.own_party(saved, user)))
+  line = saved.line.after_leaving(user.id) catch refusal { fail refusals.explain(refusal) }
+  db.workshops.put(id, Workshop { ..saved, line })
+  db.notes.remove((id, user.id))
+}
+
+export query my_note(user: User, db: State, id: Text) -> Note { access.note(db, user, id, user.id) }
+
+export mutation set_note(
+  user: User,
+  edit db: State,
+  edit tx: Tx,
+  id: Text,
+  change: Edit<Note>,
+) -> Note {
+  _ = access.own_party(access.open_workshop(db, id, tx.now), user)
+  note = change.over(access.note(db, user, id, user.id))
+  db.notes.put((id, user.id), Private(user.id, note))
+  note
+}
+
+fn joined_line(line: Line, user: User, size: Seats) -> Line {
+  line.after_joining(user.id, size) catch refusal { fail refusals.explain(refusal) }
+}
+
+fn resized_line(line: Line, user: User, size: Seats) -> Line {
+  line.after_resizing(user.id, size) catch refusal { fail refusals.explain(refusal) }
+}

@@ -1,0 +1,160 @@
+import tasks
+import server/scenarios { TestClient, anonymous, kill, start, wait }
+import ./account { joined, signed_in }
+import ./catalog
+import ./main { play }
+import ./posting { call_off, edit_details, posted }
+
+with scenarios
+
+// Has a new patron sign up.
+pub fn signed_up(name: Str, id: Str, size: Seats, note: Note = "") -> TestClient {
+  patron = joined(name)
+  patron.send(Server.parties.sign_up(id, size, note))
+  patron
+}
+
+pub data FullWorkshop { id: Text, ann: TestClient, bo: TestClient, cy: TestClient, di: TestClient }
+
+// Six seats. Ann's 4 and Bo's 2 have them, and Cy's 5 and Di's 2 are waiting.
+pub fn full_workshop(pass_limit: Int = 1) -> FullWorkshop {
+  id = posted(seats: 6, pass_limit: pass_limit)
+  (ann, bo) = (signed_up("ann", id, 4), signed_up("bo", id, 2))
+  (cy, di) = (signed_up("cy", id, 5, note: "One wheelchair"), signed_up("di", id, 2))
+  FullWorkshop { id, ann, bo, cy, di }
+}
+
+pub fn place_of(patron: TestClient, id: Str) -> Place {
+  patron.send(Server.catalog.one(id)).board.mine() else panic("they have no party")
+}
+
+pub fn booking_of(patron: TestClient, id: Str) -> Seen<Booking> {
+  Seen.of(place_of(patron, id).booking())
+}
+
+pub fn drop_out(patron: TestClient, id: Str) {
+  patron.send(Server.parties.leave(id, booking_of(patron, id)))
+}
+
+pub fn change_size(patron: TestClient, id: Str, size: Seats) {
+  patron.send(Server.parties.resize(id, booking_of(patron, id), size, true))
+}
+
+// The sizes of the seated parties, and then those of the waiting.
+pub fn sizes_in(id: Str) -> (List<Int>, List<Int>) {
+  board = anonymous().send(Server.catalog.one(id)).board
+  (board.seated().map(it => it.size), board.waiting().map(it => it.size))
+}
+
+test "a party's passes and saved seats last through a restart" {
+  play(() => {
+    FullWorkshop { id, ann, bo, cy, di } = full_workshop()
+    drop_out(bo, id)
+    drop_out(ann, id)
+    kill()
+    start([])
+    _ = signed_up("ed", id, 1)
+    expect place_of(cy, id) == Place { ticket: 3, size: 5, passes: 1, position: 1, saved_seats: 4 }
+    drop_out(di, id)
+    expect sizes_in(id) == ([5, 1], [])
+  })
+}
+
+test "five people race for the empty seats, and only as many pass as the limit allows" {
+  play(() => {
+    simulate(only: [], () => {
+      id = posted(seats: 6, pass_limit: 2)
+      (_, family) = (signed_up("ann", id, 1), signed_up("bo", id, 6))
+      racers = ["cy", "di", "ed", "flo", "gus"].map(name => joined(name))
+      replies =
+        tasks.map_index(racers.size, i => racers[i].post_call(Server.parties.sign_up(id, 1, "")))
+      expect replies.all(reply => reply.status() == 200)
+      expect sizes_in(id) == ([1, 1, 1], [6, 1, 1, 1]) and place_of(family, id).passes == 2
+    })
+  })
+}
+
+test "a sign-up is saved once, even if the server crashes or its disk fails" {
+  play(() => {
+    (id, ann) = (posted(), joined("ann").with_header("idempotency-key", "first"))
+    _ = simulate(() => ann.post_call(Server.parties.sign_up(id, 3, "")))
+    ann.send(Server.parties.sign_up(id, 3, ""))
+    expect sizes_in(id) == ([3], [])
+  })
+}
+
+test "a patron's mistakes are explained" {
+  play(() => {
+    (id, ann) = (posted(), joined("ann"))
+    expect ann.send(Server.parties.sign_up(id, 7, "")) fails e
+      and e.message == "This workshop has only 6 seats, so a party can't be larger than that."
+    ann.send(Server.parties.sign_up(id, 2, ""))
+    expect ann.send(Server.parties.sign_up(id, 1, "")) fails e
+      and e.message == "You've already signed up for this workshop."
+    expect ann.send(Server.parties.sign_up("other", 1, "")) fails e and e.kind is :not_found
+    expect anonymous().send(Server.parties.sign_up(id, 1, "")) fails e and e.kind is :signed_out
+  })
+}
+
+test "nobody else can resize a party or leave for it, not even an organizer" {
+  play(() => {
+    FullWorkshop { id, ann, cy, .. } = full_workshop()
+    (anns, other) = (booking_of(ann, id), each(cy, joined("ed"), signed_in("admin")))
+    expect other.send(Server.parties.resize(id, anns, 1, true)) fails _
+    expect other.send(Server.parties.leave(id, anns)) fails _
+    expect sizes_in(id) == ([4, 2], [5, 2])
+  })
+}
+
+test "a party that has just been seated doesn't lose that to a screen that's out of date" {
+  play(() => {
+    FullWorkshop { id, bo, di, .. } = full_workshop()
+    while_waiting = booking_of(di, id)
+    drop_out(bo, id)
+    expect di.send(Server.parties.resize(id, while_waiting, 3, true)) fails e
+      and e.code == "changed_elsewhere"
+    expect di.send(Server.parties.leave(id, while_waiting)) fails e
+      and e.code == "changed_elsewhere"
+    expect place_of(di, id).is_seated()
+  })
+}
+
+test "a seated party that grows only loses its seats if it agreed to" {
+  play(() => {
+    FullWorkshop { id, bo, .. } = full_workshop()
+    expect bo.send(Server.parties.resize(id, booking_of(bo, id), 3, false)) fails e
+      and e.message.ends_with("You still have your seats.")
+    change_size(bo, id, 3)
+    expect sizes_in(id) == ([4, 2], [5, 3])
+  })
+}
+
+test "an organizer can add seats, but can't take any back or raise the limit" {
+  play(() => {
+    id = full_workshop().id
+    expect edit_details(id, it => { it.terms.seats = 5 }) fails e
+      and e.message == "6 seats are already taken, so there can't be fewer."
+    expect edit_details(id, it => { it.terms.pass_limit = 2 }) fails e
+      and e.message.starts_with("The parties in line were promised a limit of 1.")
+    edit_details(id, it => { it.terms.seats = 11 })
+    expect sizes_in(id) == ([4, 2, 5], [2])
+  })
+}
+
+test "nothing changes once a workshop has started or been canceled" {
+  play(() => {
+    id = posted()
+    (ann, reason) = (signed_up("ann", id, 2), each("already started", "been canceled"))
+    if reason == "been canceled" { call_off(id) } else { wait(121h) }
+
+    expect joined("bo").send(Server.parties.sign_up(id, 1, "")) fails e
+      and e.message.contains(reason)
+    expect change_size(ann, id, 1) fails e and e.message.contains(reason)
+    expect drop_out(ann, id) fails e and e.message.contains(reason)
+    expect ann.send(Server.parties.set_note(id, Edit.of("", "Hi"))) fails e
+      and e.message.contains(reason)
+    expect edit_details(id, it => { it.listing.date.day = 20 }) fails e
+      and e.message.contains(reason)
+    expect call_off(id) fails e and e.message.contains(reason)
+  })
+}
