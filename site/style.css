@@ -14,6 +14,9 @@
   --primary-tint: color-mix(in srgb, var(--primary) 13%, var(--card));
 }
 
+h1 { font-size: 2rem; line-height: 1.2 }
+h2 { font-size: 1.35rem }
+.brand { font: 700 1.2rem var(--font-heading) }
 .short-form { max-width: 28rem }
 .doorway { max-width: 28rem; padding-top: 10vh }
 .doorway > .brand { display: flex; gap: 0.5rem; align-items: center; justify-content: center }

@@ -1,9 +1,10 @@
-import test_tabs { css, open_tab }
+import test_tabs { BrowserTab, css, open_tab }
 import time
 import server/scenarios { wait }
 import ./main { play }
 import ./posting { call_off, posted }
 import ./workshop { Audience, sample_listing }
+import ./parties { change_size, drop_out, full_workshop, signed_up }
 
 with scenarios, test_tabs
 
@@ -47,5 +48,53 @@ test "a visitor searches, and narrows the list to an age" {
     expect tab.texts(css(".poster h3")) == ["Stars"]
     tab.type("Search workshops", "puppets")
     expect tab.is_visible("No workshops match that.")
+  })
+}
+
+// Counts the seats that are drawn as taken, saved and free, and checks the legend against them.
+pub fn drawn_seats(tab: BrowserTab) -> (Int, Int, Int) {
+  taken = tab.count(css(".taken .seat"))
+  saved = tab.count(css(".saved .seat"))
+  free = tab.count(css(".free .seat"))
+  expect tab.texts(css(".legend li"))[..3] == ["{taken} taken", "{saved} saved", "{free} free"]
+  (taken, saved, free)
+}
+
+test "a visitor watches the seats and the line as they change" {
+  play(() => {
+    full = full_workshop()
+    tab = open_tab("/")
+    expect tab.texts(css(".availability")) == ["Full · 2 parties waiting"]
+    tab.click("Bookbinding")
+    expect drawn_seats(tab) == (6, 0, 0)
+
+    change_size(full.ann, full.id, 3)
+    wait(2s)
+    expect drawn_seats(tab) == (5, 0, 1)
+    expect tab.texts(css(".line li"))
+      == ["1st Party of 5 Ticket 3 Passed 0 of 1", "2nd Party of 2 Ticket 4 Passed 0 of 1"]
+
+    drop_out(full.ann, full.id)
+    _ = signed_up("ed", full.id, 1)
+    wait(2s)
+    expect drawn_seats(tab) == (4, 2, 0)
+    expect (
+      tab.count(css(".pip")),
+      tab.count(css("li:first-child .pip.used")),
+      tab.count(css(".pip.used")),
+    ) == (2, 1, 1)
+    expect tab.texts(css(".line li")) == [
+      "1st Party of 5 Ticket 3 2 of 5 seats saved Passed 1 of 1",
+      "2nd Party of 1 Ticket 5 Passed 0 of 1",
+    ]
+  })
+}
+
+test "a patron's own seats and place are marked" {
+  play(() => {
+    full = full_workshop()
+    expect full.bo.open_tab("/workshops/{full.id}").count(css(".mine .seat")) == 2
+    expect full.di.open_tab("/workshops/{full.id}").texts(css(".line strong"))
+      == ["Party of 5", "Your party of 2"]
   })
 }

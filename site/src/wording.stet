@@ -44,3 +44,17 @@ pub fn availability(poster: Poster) -> Text {
     :open => "{room} · {parties(waiting)} waiting"
   }
 }
+
+pub fn seats_saved(saved: Int, needed: Int) -> Text { "{saved} of {seats(needed)} saved" }
+
+pub fn ordinal(number: Int) -> Text { "{number}{ordinal_suffix(number % 100, number % 10)}" }
+
+table ordinal_suffix(last_two_digits: Int, last_digit: Int) -> Str {
+  11..=13 | _ => "th"
+  _       | 1 => "st"
+  _       | 2 => "nd"
+  _       | 3 => "rd"
+  _       | _ => "th"
+}
+
+expect [1, 2, 3, 4, 11, 13, 21, 112].map(ordinal).join(" ") == "1st 2nd 3rd 4th 11th 13th 21st 112th"

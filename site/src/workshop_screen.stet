@@ -1,0 +1,56 @@
+// One workshop, with its seats and its line.
+import icons { Icon }
+import locale
+import ../../src/catalog { Poster }
+import ./layout { Shell }
+import ./poster_card { AudienceBadge, DateTile }
+import ./seat_map { SeatMap }
+import ./waiting_line { WaitingLine }
+import ./wording
+
+view WorkshopScreen(id: Text) at "/workshops/{id}" in Shell {
+  live poster = await Server.catalog.one(id)
+  live board = @poster.board
+
+  <title>{@poster.listing.title}</title>
+  <WorkshopHeading poster={@poster}/>
+  <div class="workshop">
+    <div class="stack">
+      if not @poster.listing.description.is_blank() {
+        <p class="description">{@poster.listing.description}</p>
+      }
+      <div class="card stack">
+        <h2>{wording.seats(@board.terms.seats)}</h2>
+        <SeatMap board={@board}/>
+      </div>
+      <div class="card stack">
+        <hgroup>
+          <h2>"The line"</h2>
+          <p>{wording.promise(@board.terms.pass_limit)}</p>
+        </hgroup>
+        <WaitingLine board={@board}/>
+      </div>
+    </div>
+  </div>
+}
+
+// `children` are the buttons beside the title.
+pub view WorkshopHeading(poster: Poster, children: view()) {
+  live listing = poster.listing
+
+  <header class="heading">
+    <DateTile date={@listing.date}/>
+    <div class="title">
+      <h1>{@listing.title}</h1>
+      <p class="details">
+        <span><Icon name={icons.calendar}/>{locale.date(@listing.date, :full)}</span>
+        <span><Icon name={icons.clock}/>{wording.hours(@listing)}</span>
+        <span><Icon name={icons.map_pin}/>{@listing.room}</span>
+        <AudienceBadge audience={@listing.audience}/>
+      </p>
+    </div>
+    children()
+  </header>
+  if poster.stage is :canceled { <p class="alert danger">"This workshop has been canceled."</p> }
+  if poster.stage is :started { <p class="alert">"The list closed when this workshop started."</p> }
+}
