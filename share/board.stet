@@ -1,10 +1,10 @@
 // A line as anyone may see it. It has tickets and sizes, and doesn't say whose they are.
 import ./line { Line }
-import ./seating { Party, Terms, taken_seats }
+import ./seating { Party, Seats, Terms, taken_seats }
 
 pub data Place {
   key ticket: Int,
-  size: Int,
+  size: Seats,
   passes: Int,
   position: Int?,     // This is 1 at the front of the line, and none for a party that's seated.
   saved_seats: Int?,  // Only the party that seats are being saved for has this.

@@ -41,7 +41,7 @@ pub fn change_size(patron: TestClient, id: Str, size: Seats) {
 }
 
 // The sizes of the seated parties, and then those of the waiting.
-pub fn sizes_in(id: Str) -> (List<Int>, List<Int>) {
+pub fn sizes_in(id: Str) -> (List<Seats>, List<Seats>) {
   board = anonymous().send(Server.catalog.one(id)).board
   (board.seated().map(it => it.size), board.waiting().map(it => it.size))
 }

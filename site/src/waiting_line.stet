@@ -8,7 +8,11 @@ pub view WaitingLine(board: Board) {
   } else {
     <ol class="line">
       for place in board.waiting() {
-        <WaitingParty place={place} pass_limit={board.terms.pass_limit} is_mine={board.my_ticket == place.ticket}/>
+        <WaitingParty
+          place={place}
+          pass_limit={board.terms.pass_limit}
+          is_mine={board.my_ticket == place.ticket}
+        />
       }
     </ol>
   }
@@ -16,16 +20,21 @@ pub view WaitingLine(board: Board) {
 
 view WaitingParty(place: Place, pass_limit: Int, is_mine: Bool) {
   position = place.position else return
+
   <li class.mine={is_mine}>
     <b class="position">{wording.ordinal(position)}</b>
     <div class="who">
-      <strong>if is_mine { "Your party of {place.size}" } else { "Party of {place.size}" }</strong>
+      <strong>
+        if is_mine { "Your party of {place.size}" } else { "Party of {place.size}" }
+      </strong>
       <small class="muted">"Ticket {place.ticket}"</small>
     </div>
     if place.saved_seats is some(saved) {
       <span class="saving">{wording.seats_saved(saved, place.size)}</span>
     }
-    if pass_limit > 0 { <PassCount passes={place.passes} pass_limit={pass_limit}/> }
+    if pass_limit > 0 {
+      <PassCount passes={place.passes} pass_limit={pass_limit}/>
+    }
   </li>
 }
 

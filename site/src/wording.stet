@@ -2,6 +2,7 @@
 import locale
 import ../../src/catalog { Poster }
 import ../../src/workshop { Audience, Listing }
+import ../../share/board { Place }
 
 pub table audience_label(audience: Audience) -> Str {
   :all_ages => "All ages"
@@ -47,6 +48,11 @@ pub fn availability(poster: Poster) -> Text {
 
 pub fn seats_saved(saved: Int, needed: Int) -> Text { "{saved} of {seats(needed)} saved" }
 
+// How a party stood when its workshop started or was canceled.
+pub fn ending(place: Place) -> Text {
+  "Your party of {place.size} {if place.is_seated() { "was in" } else { "was still waiting" }}"
+}
+
 pub fn ordinal(number: Int) -> Text { "{number}{ordinal_suffix(number % 100, number % 10)}" }
 
 table ordinal_suffix(last_two_digits: Int, last_digit: Int) -> Str {
@@ -57,4 +63,5 @@ table ordinal_suffix(last_two_digits: Int, last_digit: Int) -> Str {
   _       | _ => "th"
 }
 
-expect [1, 2, 3, 4, 11, 13, 21, 112].map(ordinal).join(" ") == "1st 2nd 3rd 4th 11th 13th 21st 112th"
+expect [1, 2, 3, 4, 11, 13, 21, 112].map(ordinal).join(" ")
+  == "1st 2nd 3rd 4th 11th 13th 21st 112th"

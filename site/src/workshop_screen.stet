@@ -7,14 +7,20 @@ import ./poster_card { AudienceBadge, DateTile }
 import ./seat_map { SeatMap }
 import ./waiting_line { WaitingLine }
 import ./wording
+import ./party_panel { PartyPanel }
+import ../../src/account
 
 view WorkshopScreen(id: Text) at "/workshops/{id}" in Shell {
   live poster = await Server.catalog.one(id)
+  live profile = await Server.account.my_profile()
   live board = @poster.board
 
   <title>{@poster.listing.title}</title>
   <WorkshopHeading poster={@poster}/>
   <div class="workshop">
+    <aside aria-label="Your party">
+      <PartyPanel poster={@poster} is_signed_in={@profile is not none}/>
+    </aside>
     <div class="stack">
       if not @poster.listing.description.is_blank() {
         <p class="description">{@poster.listing.description}</p>
@@ -51,6 +57,10 @@ pub view WorkshopHeading(poster: Poster, children: view()) {
     </div>
     children()
   </header>
-  if poster.stage is :canceled { <p class="alert danger">"This workshop has been canceled."</p> }
-  if poster.stage is :started { <p class="alert">"The list closed when this workshop started."</p> }
+  if poster.stage is :canceled {
+    <p class="alert danger">"This workshop has been canceled."</p>
+  }
+  if poster.stage is :started {
+    <p class="alert">"The list closed when this workshop started."</p>
+  }
 }

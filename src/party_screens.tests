@@ -1,0 +1,114 @@
+// What a patron sees and does on a workshop's screen.
+import test_tabs { BrowserTab, css, open_tab }
+import server/scenarios { TestClient, wait }
+import ./account { join_by_form, joined }
+import ./main { play }
+import ./parties { change_size, drop_out, full_workshop, signed_up, sizes_in }
+import ./posting { call_off, posted }
+
+with scenarios, test_tabs
+
+const size_field = "How many are coming, counting you?"
+
+fn open_workshop(patron: TestClient, id: Str) -> BrowserTab { patron.open_tab("/workshops/{id}") }
+
+// Returns the ticket's headline, and for a party that waits, its passes and its saved seats.
+fn ticket(tab: BrowserTab) -> List<Text> {
+  wait(2s)
+  tab.texts(css(".ticket h2, .ticket dd"))
+}
+
+fn forecast_for(tab: BrowserTab, size: Int) -> Text {
+  tab.type(size_field, "{size}")
+  wait(1s)
+  tab.texts(css(".forecast")).join("")
+}
+
+test "a visitor joins from a workshop's screen, and signs up a family" {
+  play(() => {
+    id = posted()
+    tab = open_tab("/workshops/{id}")
+    tab.click("Sign in to get seats")
+    join_by_form(tab, "ann")
+    for button in ["One more", "One more", "One more", "One fewer"] { tab.click(button) }
+    tab.set_network(each(:ok, :lost_reply(1)))
+    tab.click("Sign up")
+    wait(20s)
+    expect ticket(tab) == ["You're in"] and tab.is_visible("Party of 3 · Ticket 1")
+    expect sizes_in(id) == ([3], [])
+  })
+}
+
+test "a patron is told where each size would put them" {
+  play(() => {
+    id = posted(seats: 6, pass_limit: 1)
+    _ = signed_up("ann", id, 3)
+    tab = open_workshop(joined("ed"), id)
+    expect forecast_for(tab, 3) == "There's room. You'd be in right away."
+    _ = signed_up("bo", id, 4)
+    expect forecast_for(tab, 2) == "You'd be in right away, passing 1 larger party."
+    expect tab.texts(css("option")) == ["1", "2", "3", "4", "5", "6"]
+    expect forecast_for(tab, 4) == "You'd be 2nd in line."
+    tab.click("Join the line")
+    expect ticket(tab) == ["You're 2nd in line", "0 of 1", "0 of 4"]
+  })
+}
+
+test "a family watches its passes run out, its seats add up, and then gets in" {
+  play(() => {
+    full = full_workshop(pass_limit: 2)
+    (ed, tab) = (signed_up("ed", full.id, 1), open_workshop(full.cy, full.id))
+    expect ticket(tab) == ["You're 1st in line", "0 of 2", "0 of 5"]
+
+    drop_out(full.bo, full.id)
+    expect ticket(tab) == ["You're 1st in line", "1 of 2", "0 of 5"]
+    expect tab.has_text(css(".outlook"), "may pass you 1 more time.")
+
+    drop_out(full.ann, full.id)
+    expect ticket(tab) == ["You're 1st in line", "2 of 2", "3 of 5"]
+    expect tab.has_text(css(".outlook"), "you need 2 more seats.")
+
+    drop_out(ed, full.id)
+    expect ticket(tab) == ["You're 1st in line", "2 of 2", "4 of 5"]
+    change_size(full.di, full.id, 1)
+    expect ticket(tab) == ["You're in"]
+  })
+}
+
+test "of two people who both see the last seats as free, the slower one waits" {
+  play(() => {
+    id = posted(seats: 1)
+    (ann, bo) = (open_workshop(joined("ann"), id), open_workshop(joined("bo"), id))
+    bo.set_network(:late_request(1s))
+    bo.click("Sign up")
+    ann.click("Sign up")
+    wait(5s)
+    expect ticket(ann) == ["You're in"] and ticket(bo)[0] == "You're 1st in line"
+  })
+}
+
+test "a patron is asked before they give up their seats" {
+  play(() => {
+    full = full_workshop()
+    tab = open_workshop(full.ann, full.id)
+    tab.click("Give up our seats")
+    tab.click("Stay")
+    expect sizes_in(full.id) == ([4, 2], [5, 2])
+    tab.click("Give up our seats")
+    tab.click("Leave")
+    expect sizes_in(full.id) == ([2, 2], [5])
+    expect tab.is_visible("You're off the list. Thanks for letting us know.")
+  })
+}
+
+test "a canceled workshop says so, and offers nothing to press" {
+  play(() => {
+    full = full_workshop()
+    tab = open_workshop(full.cy, full.id)
+    expect tab.is_visible("Leave the line")
+    call_off(full.id)
+    wait(2s)
+    expect tab.is_visible("This workshop has been canceled.")
+    expect tab.texts(css(".party")) == ["Your party of 5 was still waiting"]
+  })
+}
