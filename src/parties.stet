@@ -7,8 +7,10 @@ import ../share/line { Line }
 import ../share/seating { Seats }
 import ./access
 import ./refusals
-import ./state { Note, State }
+import ./state { State }
 import ./workshop { Workshop }
+
+pub type Note = state.Note
 
 // Where a party would end up, and how many others it would pass to get there.
 pub data Forecast { place: Place, parties_passed: Int }

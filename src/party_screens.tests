@@ -112,3 +112,59 @@ test "a canceled workshop says so, and offers nothing to press" {
     expect tab.texts(css(".party")) == ["Your party of 5 was still waiting"]
   })
 }
+
+test "a waiting party keeps its place if it shrinks, and goes to the back if it grows" {
+  play(() => {
+    full = full_workshop()
+    tab = open_workshop(full.cy, full.id)
+    tab.click("Change size")
+    expect forecast_for(tab, 3) == "You'd be 1st in line."
+    tab.click("Save size")
+    expect ticket(tab) == ["You're 1st in line", "0 of 1", "0 of 3"]
+
+    tab.click("Change size")
+    expect forecast_for(tab, 4) == "You'd be 2nd in line."
+    tab.click("Save size")
+    expect ticket(tab) == ["You're 2nd in line", "0 of 1", "0 of 4"]
+  })
+}
+
+test "a seated party has to agree before growing costs it its seats" {
+  play(() => {
+    full = full_workshop()
+    tab = open_workshop(full.bo, full.id)
+    tab.click("Change size")
+    expect forecast_for(tab, 3) == "You'd be 2nd in line." and tab.is_disabled("Save size")
+    tab.click("Give up our 2 seats and wait")
+    tab.click("Save size")
+    expect ticket(tab) == ["You're 2nd in line", "0 of 1", "0 of 3"]
+  })
+}
+
+test "a party keeps its seats if the room to grow goes while its change is on the way" {
+  play(() => {
+    id = posted()
+    tab = open_workshop(signed_up("ann", id, 4), id)
+    tab.click("Change size")
+    expect forecast_for(tab, 6) == "There's room. You'd be in right away."
+    tab.set_network(:late_request(5s))
+    tab.click("Save size")
+    _ = signed_up("bo", id, 1)
+    wait(15s)
+    expect tab.has_text(css("dialog"), "You still have your seats.")
+      and sizes_in(id) == ([4, 1], [])
+  })
+}
+
+test "a patron leaves a note, and changes it without losing their ticket" {
+  play(() => {
+    tab = open_workshop(joined("ann"), posted())
+    tab.type("Note for the organizers", "Left-handed")
+    tab.click("Sign up")
+    expect tab.texts(css("q")) == ["Left-handed"]
+    tab.click("Edit note")
+    tab.type("Note for the organizers", "Hard of hearing")
+    tab.click("Save note")
+    expect tab.texts(css("q")) == ["Hard of hearing"] and tab.is_visible("Party of 1 · Ticket 1")
+  })
+}

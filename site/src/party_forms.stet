@@ -1,10 +1,14 @@
 // The forms about a party. Each says where a size would put them before they commit to it.
 import calls
+import calls
+import editing { Draft }
 import icons { Icon }
+import widgets/dialog
 import ../../share/seating { Seats }
 import ../../src/catalog { Poster }
-import ../../src/parties { Forecast }
+import ../../src/parties { Forecast, Note }
 import ./wording
+import ../../share/board { Place }
 
 pub view SignUpForm(poster: Poster) {
   var size: Seats = 1
@@ -16,21 +20,102 @@ pub view SignUpForm(poster: Poster) {
   <form on.submit={await Server.parties.sign_up(poster.id, @size, form)}>
     <SizePicker size={edit @size} most={poster.board.terms.seats}/>
     <ForecastNote forecast={@forecast} problem={@forecast.failure?.message}/>
-    <div>
-      <label>
-        "Note for the organizers"
-        <textarea
-          name="note"
-          rows="2"
-          placeholder="Optional, such as ages or access needs"
-        ></textarea>
-      </label>
-    </div>
+    <NoteField name="note"/>
     <button class="primary">
       if @forecast?.place.position is none { "Sign up" } else { "Join the line" }
     </button>
     <small class="muted">"Only organizers see your name and your note."</small>
   </form>
+}
+
+pub view ResizeDialog(poster: Poster, place: Place, on.close) {
+  var size: Seats = place.size
+  live forecast = Server.parties.forecast(poster.id, @size)
+  live is_growing = @size > place.size
+  live loses_seats = place.is_seated() and @forecast?.place.is_seated() == false
+  live decision = calls.deciding_on(place.booking())
+
+  // They agree with a checkbox, since a button's words could change just as it's being pressed.
+  var may_lose_seats = false
+
+  <dialog.Dialog aria-label="Your party's size" on.close={on.close()}>
+    <form
+      on.submit={
+        await Server.parties.resize(
+          poster.id,
+          @decision.seen,
+          @size,
+          @loses_seats and @may_lose_seats,
+        )
+        on.close()
+      }
+    >
+      <h2>"Change your party's size"</h2>
+      <SizePicker size={edit @size} most={poster.board.terms.seats}/>
+      if @is_growing {
+        <p class="alert warning">
+          "A larger party goes to the back of the line, with a new ticket."
+        </p>
+      } else {
+        <p class="muted">"A smaller party keeps its place. A larger one goes to the back."</p>
+      }
+      if @is_growing or (@size < place.size and not place.is_seated()) {
+        <ForecastNote forecast={@forecast} problem={@forecast.failure?.message}/>
+      }
+      if @loses_seats {
+        <label>
+          <input type="checkbox" checked={edit @may_lose_seats}/>
+          "Give up our {wording.seats(place.size)} and wait"
+        </label>
+      }
+      <footer>
+        <button type="button" on.click={on.close()}>"Cancel"</button>
+        <button
+          class="primary"
+          disabled={@size == place.size or (@loses_seats and not @may_lose_seats)}
+        >
+          "Save size"
+        </button>
+      </footer>
+    </form>
+  </dialog.Dialog>
+}
+
+pub view NoteDialog(id: Str, note: Note, on.close) {
+  var draft = Draft.of(note)
+
+  <dialog.Dialog aria-label="Your note" on.close={on.close()}>
+    <form
+      edits={edit @draft}
+      key={id}
+      on.submit={
+        await Server.parties.set_note(id, form)
+        on.close()
+      }
+    >
+      <h2>"Your note"</h2>
+      <NoteField value={edit @draft}/>
+      <footer>
+        <button type="button" on.click={on.close()}>"Cancel"</button>
+        <button class="primary">"Save note"</button>
+      </footer>
+    </form>
+  </dialog.Dialog>
+}
+
+// People share a library's computers, so an unsent note isn't kept on the device.
+view NoteField(...textarea) {
+  <div>
+    <label>
+      "Note for the organizers"
+      <textarea
+        rows="2"
+        placeholder="Optional, such as ages or access needs"
+        data-never-store=""
+        ...
+      ></textarea>
+    </label>
+  </div>
 }
 
 view SizePicker(edit size: Seats, most: Seats) {

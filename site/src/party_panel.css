@@ -28,3 +28,4 @@ dl > div { display: block; grid-column: auto }
 dt { font-size: 0.875rem }
 dd { margin: 0; font: 700 1.5rem var(--font-heading) }
 .buttons > * { flex: auto }
+.note { color: var(--muted-foreground); overflow-wrap: anywhere }

@@ -7,14 +7,14 @@ import ../../share/board { Place }
 import ../../src/account
 import ../../src/catalog { Poster }
 import ../../src/parties
-import ./party_forms { SignUpForm }
+import ./party_forms { NoteDialog, ResizeDialog, SignUpForm }
 import ./sign_in { SignInButton }
 import ./wording
 
 pub view PartyPanel(poster: Poster, is_signed_in: Bool) {
   <div class="card stack party" tabindex="-1">
     match (poster.board.mine(), poster.stage) {
-      (some(place), :open) => <OwnParty poster={poster} place={place}/>
+      (some(place), :open) => <OwnParty key={poster.id} poster={poster} place={place}/>
       (some(place), _) => <h2>{wording.ending(place)}</h2>
       (none, :open) if is_signed_in => <SignUpForm poster={poster}/>
       (none, :open) => <Invitation/>
@@ -32,6 +32,7 @@ view Invitation() {
 view OwnParty(poster: Poster, place: Place) {
   live decision = calls.deciding_on(place.booking())
   live leaving: Str = if place.is_seated() { "Give up our seats" } else { "Leave the line" }
+  var is_resizing = false
 
   action leave() {
     skip if running
@@ -56,9 +57,31 @@ view OwnParty(poster: Poster, place: Place) {
       <Seated place={place}/>
     }
   </div>
+  <OwnNote id={poster.id}/>
   <div class="row buttons">
-    <button class="ghost" on.click={leave()}>{@leaving}</button>
+    <button on.click={@is_resizing = true}>"Change size"</button>
+    <button on.click={leave()}>{@leaving}</button>
   </div>
+  if @is_resizing {
+    <ResizeDialog poster={poster} place={place} on.close={@is_resizing = false}/>
+  }
+}
+
+view OwnNote(id: Str) {
+  live saved = Server.parties.my_note(id)
+  var is_editing = false
+
+  note = @saved else return
+
+  <p class="note">
+    if not note.is_blank() { <q>{note}</q> " " }
+    <button class="link" on.click={@is_editing = true}>
+      if note.is_blank() { "Add a note for the organizers" } else { "Edit note" }
+    </button>
+  </p>
+  if @is_editing {
+    <NoteDialog id={id} note={note} on.close={@is_editing = false}/>
+  }
 }
 
 view Seated(place: Place) {
