@@ -70,6 +70,10 @@ pub fn Board.mine(self) -> Place? { @places.first_where(place => @my_ticket == p
 pub fn Board.seated(self) -> List<Place> { @places.filter(place => place.is_seated()) }
 pub fn Board.waiting(self) -> List<Place> { @places.filter(place => not place.is_seated()) }
 
+pub fn Board.saving_for(self) -> Place? {
+  @places.first_where(place => place.saved_seats is not none)
+}
+
 pub fn Board.taken_seats(self) -> Int { @seated().sum(place => place.size) }
 pub fn Board.saved_seats(self) -> Int { @places.sum(place => place.saved_seats else 0) }
 

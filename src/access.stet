@@ -3,10 +3,12 @@
 import calls
 import server/backend { User }
 import server/private_rows
+import server/store
 import ../share/seating { Party }
 import ./roles { Role }
 import ./state { Note, State }
 import ./workshop { Workshop }
+import ./events { Entry }
 
 // Anyone may see the workshops that haven't started. The soonest comes first.
 pub fn upcoming_workshops(db: State, now: Moment) -> List<(Text, Workshop)> {
@@ -26,6 +28,12 @@ pub fn open_workshop(db: State, id: Str, now: Moment) -> Workshop {
     :started => fail calls.invalid("This workshop has already started, so its list is closed.")
     :canceled => fail calls.invalid("This workshop has been canceled.")
   }
+}
+
+// Anyone may read a line's history. The newest entries come first, each with its id.
+pub fn history(db: State, workshop_id: Str, before: Str, count: Int) -> store.Page<(Text, Entry)> {
+  newest_first = db.history.all().under(workshop_id).reversed()
+  newest_first.page(before, count, ((_, id), entry) => some((Text(id), copy entry)))
 }
 
 pub fn is_organizer(user: User) -> Bool { user.role >= Role.organizer.rank() }

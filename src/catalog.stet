@@ -4,6 +4,7 @@ import ../share/board { Board }
 import ./access
 import ./state { State }
 import ./workshop { Listing, Stage, Workshop }
+import ./events { Event }
 
 // A workshop as the page gets it.
 pub data Poster { key id: Text, listing: Listing, stage: Stage, board: Board }
@@ -23,4 +24,23 @@ export query upcoming(user: User?, db: State, now: Now) -> List<Poster> by anyon
 
 export query one(user: User?, db: State, now: Now, id: Text) -> Poster by anyone {
   Poster(id, access.workshop(db, id), user?.id, now)
+}
+
+pub data HistoryItem { key id: Text, at: Moment, event: Event }
+
+// `next` is what to pass as `before` for the following page, if there is one.
+pub data History { items: List<HistoryItem>, next: Text? }
+
+const history_page_size = 8
+
+export query history(db: State, id: Text, before: Text) -> History by anyone {
+  page = access.history(db, id, before, history_page_size)
+  History {
+    items: page.items.map(((entry_id, entry)) => HistoryItem {
+      id: entry_id,
+      at: entry.at,
+      event: entry.event,
+    }),
+    next: page.next,
+  }
 }

@@ -9,6 +9,7 @@ import ./access
 import ./refusals
 import ./state { State }
 import ./workshop { Workshop }
+import ./changes
 
 pub type Note = state.Note
 
@@ -39,7 +40,11 @@ export mutation sign_up(
   note: Note,
 ) {
   saved = access.open_workshop(db, id, tx.now)
-  db.workshops.put(id, Workshop { ..saved, line: joined_line(saved.line, user, size) })
+  changes.save(edit db, edit tx, id, saved, Workshop {
+    ..saved,
+    line: joined_line(saved.line, user, size),
+  })
+
   db.notes.put((id, user.id), Private(user.id, note))
 }
 
@@ -65,14 +70,14 @@ export mutation resize(
     )
   }
 
-  db.workshops.put(id, Workshop { ..saved, line })
+  changes.save(edit db, edit tx, id, saved, Workshop { ..saved, line })
 }
 
 export mutation leave(user: User, edit db: State, edit tx: Tx, id: Text, seen: Seen<Booking>) {
   saved = access.open_workshop(db, id, tx.now)
   seen.check_unchanged(Booking(access.own_party(saved, user)))
   line = saved.line.after_leaving(user.id) catch refusal { fail refusals.explain(refusal) }
-  db.workshops.put(id, Workshop { ..saved, line })
+  changes.save(edit db, edit tx, id, saved, Workshop { ..saved, line })
   db.notes.remove((id, user.id))
 }
 

@@ -9,6 +9,7 @@ import ./access
 import ./refusals
 import ./state { State }
 import ./workshop { Listing, Workshop }
+import ./changes
 
 // All that's on an organizer's form.
 pub data Details { listing: Listing, terms: Terms }
@@ -52,14 +53,14 @@ export mutation update(
   Details { listing, terms } = change.over(details_of(saved))
   starts = start_of(listing, saved.time_zone, tx.now)
   line = saved.line.with_terms(terms) catch refusal { fail refusals.explain(refusal) }
-  db.workshops.put(id, Workshop { ..saved, listing, starts, line })
+  changes.save(edit db, edit tx, id, saved, Workshop { ..saved, listing, starts, line })
   Details { listing, terms }
 }
 
 export mutation cancel(_: Staff, edit db: State, edit tx: Tx, id: Text, seen: Seen<Listing>) {
   saved = access.open_workshop(db, id, tx.now)
   seen.check_unchanged(saved.listing)
-  db.workshops.put(id, Workshop { ..saved, is_canceled: true })
+  changes.save(edit db, edit tx, id, saved, Workshop { ..saved, is_canceled: true })
 }
 
 // Returns the moment that a workshop starts, or refuses times that can't be right.

@@ -8,6 +8,7 @@ import ./roles { Role }
 import ./workshop { Workshop }
 import ./fairness
 import ../share/line { Line }
+import ./events { Entry }
 
 // A form shows the message that follows each `where`.
 pub type UserName = Text
@@ -28,6 +29,9 @@ pub type State {
 
   // By the ids of the workshop and the patron.
   pub notes: store.Table<(Text, Text), Private<Note>> = store.Table(),
+
+  // By the ids of the workshop and the entry, which puts them in the order that they happened.
+  pub history: store.Table<(Text, Text), Entry> = store.Table(),
 }
 
 pub State is store.Tables
@@ -54,7 +58,7 @@ pub State is saved_state.Stored {
   // nothing is saved. state.tests breaks each one on purpose.
   fn rules(before: State, after: State, edit tx: saved_state.Tx) {
     // A new table won't compile until it's listed here. Give it a rule, or write `name: _`.
-    State { names, workshops, notes } = after
+    State { names, workshops, notes, history } = after
 
     is_organizer = tx.role >= Role.organizer.rank()
 
@@ -66,6 +70,8 @@ pub State is saved_state.Stored {
     })
 
     tx.guard_rule("nobody writes someone else's note", only_own_notes)
+
+    tx.guard_rule("history is never rewritten", history.all_old_rows(before.history, _ => false))
 
     only_parties_change = workshops.all_changes(before.workshops, (_, was, now) => {
       was is some(earlier) and now is some(later) and has_same_setup(earlier, later)

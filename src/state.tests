@@ -10,6 +10,7 @@ fn broken_rule(user_id: Str, now: Moment = Moment.epoch(), make_edit: fn(edit St
   role = if user_id == "olga" { Role.organizer } else { Role.patron }
   var before = State {}
   before.workshops.insert("1", sample_workshop())
+  before.history.insert(("1", "a"), Entry { at: now, event: :signed_up(1, 4) })
   var after = copy before, tx = saved_state.fake_tx(user_id, now, role.rank())
   make_edit(edit after)
   saved_state.run_rules(before, after, edit tx)
@@ -103,4 +104,11 @@ test "nobody writes someone else's note" {
   note = Private<Note>("ann", "Two toddlers")
   expect broken_rule("ann", db => db.notes.put(("1", "ann"), note)) is none
   expect broken_rule(each("bo", "olga"), db => db.notes.put(("1", "ann"), note)) is not none
+}
+
+test "history is never rewritten" {
+  entry = Entry { at: Moment.epoch(), event: :left(1, 4) }
+  expect broken_rule("olga", db => db.history.put(("1", "b"), entry)) is none
+  expect broken_rule("olga", db => db.history.put(("1", "a"), entry)) is not none
+  expect broken_rule("olga", db => db.history.remove(("1", "a"))) is not none
 }

@@ -9,6 +9,7 @@ import ./waiting_line { WaitingLine }
 import ./wording
 import ./party_panel { PartyPanel }
 import ../../src/account
+import ./line_history { LineHistory }
 
 view WorkshopScreen(id: Text) at "/workshops/{id}" in Shell {
   live poster = await Server.catalog.one(id)
@@ -35,6 +36,10 @@ view WorkshopScreen(id: Text) at "/workshops/{id}" in Shell {
           <p>{wording.promise(@board.terms.pass_limit)}</p>
         </hgroup>
         <WaitingLine board={@board}/>
+      </div>
+      <div class="card stack">
+        <h2>"What's happened"</h2>
+        <LineHistory id={id}/>
       </div>
     </div>
   </div>

@@ -1,0 +1,57 @@
+// What has happened to a line. Events name tickets and never people, so anyone may read them.
+import ../share/board { Board }
+import ../share/line { Line }
+import ../share/seating { Party }
+
+pub type Event =
+  | signed_up(ticket: Int, size: Int)
+  | left(ticket: Int, size: Int)
+  | removed(ticket: Int, size: Int)
+  | shrank(ticket: Int, size: Int)
+  | grew(ticket: Int, size: Int, new_ticket: Int)
+  | seated(ticket: Int, size: Int, passed_tickets: List<Int>)
+  | saving_began(ticket: Int, size: Int)
+  | seats_set(seats: Int)
+  | limit_set(pass_limit: Int)
+
+pub data Entry { at: Moment, event: Event }
+
+// Returns what the user did to the line, and then what followed from that.
+pub fn between(was: Line, now: Line, user_id: Str) -> List<Event> {
+  var events = List<Event>()
+  if now.terms.seats != was.terms.seats { events.push(:seats_set(now.terms.seats)) }
+  if now.terms.pass_limit != was.terms.pass_limit { events.push(:limit_set(now.terms.pass_limit)) }
+
+  events += was.parties.filter_map(earlier => change_to(earlier, now, user_id))
+  for party in now.parties {
+    if party.ticket > was.last_ticket and was.party_of(party.patron_id) is none {
+      events.push(:signed_up(party.ticket, party.size))
+    }
+  }
+
+  events + outcomes(Board(was, none), Board(now, none))
+}
+
+fn change_to(earlier: Party, now: Line, user_id: Str) -> Event? {
+  match now.party_of(earlier.patron_id) {
+    none if earlier.patron_id == user_id => :left(earlier.ticket, earlier.size)
+    none => :removed(earlier.ticket, earlier.size)
+    some(party) if party.size < earlier.size => :shrank(earlier.ticket, party.size)
+    some(party) if party.size > earlier.size => :grew(earlier.ticket, party.size, party.ticket)
+    some(_) => none
+  }
+}
+
+fn outcomes(was: Board, now: Board) -> List<Event> {
+  had_seats = Set.of(was.seated().map(it => it.ticket))
+  waiting = now.waiting().map(it => it.ticket)
+  var events = now.seated()
+    .filter(it => not had_seats.has(it.ticket))
+    .map(it => Event.seated(it.ticket, it.size, waiting.filter(ticket => ticket < it.ticket)))
+
+  if now.saving_for() is some(place) and was.saving_for()?.ticket != place.ticket {
+    events.push(:saving_began(place.ticket, place.size))
+  }
+
+  events
+}
