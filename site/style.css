@@ -6,6 +6,7 @@
   --font-heading: "Iowan Old Style", Charter, Georgia, "Liberation Serif", serif;
   --font-size: 1rem;
   --radius: 0.625rem;
+  --spacing: 4.5px;
 
   /* Amber always means a pass, or a seat that's being saved. */
   --saved: #e9a820;
@@ -15,7 +16,11 @@
 }
 
 h1 { font-size: 2rem; line-height: 1.2 }
-h2 { font-size: 1.35rem }
+h2 { font: 700 1.4rem/1.25 var(--font-heading); letter-spacing: normal }
+
+/* Every screen here spaces things with gaps. */
+h1, h2, p { margin-block: 0 }
+
 .brand { font: 700 1.2rem var(--font-heading) }
 .short-form { max-width: 28rem }
 .doorway { max-width: 28rem; padding-top: 10vh }

@@ -1,0 +1,91 @@
+// A library with a realistic month in it. Use `fill_library` in `stet eval` to take pictures.
+import test_tabs { css }
+import time
+import server/scenarios { TestClient }
+import ./account { joined }
+import ./main { play }
+import ./parties { drop_out }
+import ./posting { posted }
+import ./workshop { Audience, Listing, o_clock }
+
+fn listing(
+  title: Str,
+  audience: Audience,
+  room: Str,
+  day: Int,
+  hour: Int,
+  description: Str,
+) -> Listing {
+  date = time.Date { year: 2027, month: 3, day }
+  Listing {
+    title,
+    description,
+    audience,
+    room,
+    date,
+    start_time: o_clock(hour),
+    end_time: o_clock(hour + 2),
+  }
+}
+
+// Each patron signs up with the size at their position, unless that's 0.
+fn sign_up_all(patrons: [TestClient], id: Str, sizes: [Int]) {
+  for i, size in sizes {
+    note = if size == 5 { "The children are 4, 7 and 9. We'll have a stroller." } else { "" }
+    if size > 0 { patrons[i].send(Server.parties.sign_up(id, size, note)) }
+  }
+}
+
+// Returns Priya, and the workshop where seats are being saved for her family.
+pub fn fill_library() -> (TestClient, Text) {
+  names = ["Marisol", "Tom", "Wei", "Grace", "Priya", "Jonas", "Amara", "Felix", "Noor"]
+  patrons = names.map(name => joined(name))
+
+  about_books = "Fold, sew and cover a notebook of your own. We supply the paper, thread and marbled covers. Children under 8 need a grown-up beside them."
+  books = posted(
+    seats: 14,
+    pass_limit: 2,
+    listing: listing("Family Bookbinding", :all_ages, "Maker Room", 6, 10, about_books),
+  )
+  sign_up_all(patrons, books, [4, 3, 4, 3, 5, 2, 1, 4, 2])
+  for leaver in [1, 3] { drop_out(patrons[leaver], books) }
+
+  about_puppets = "Turn an odd sock into a star, and put on a show at the end."
+  puppets = posted(
+    seats: 20,
+    listing: listing("Sock Puppet Theater", :children, "Story Corner", 9, 15, about_puppets),
+  )
+  sign_up_all(patrons, puppets, [3, 0, 2, 0, 4, 3])
+
+  about_zines = "Cut, paste and photocopy an eight-page zine, and swap copies."
+  zines =
+    posted(seats: 8, listing: listing("Make a Zine", :teens, "Teen Loft", 12, 16, about_zines))
+  sign_up_all(patrons, zines, [2, 2, 1, 2, 0, 3])
+
+  about_roots = "Learn to search census records and old newspapers with our archivist."
+  _ = posted(
+    seats: 10,
+    listing: listing(
+      "Tracing Your Family History Online",
+      :adults,
+      "Computer Lab",
+      17,
+      18,
+      about_roots,
+    ),
+  )
+  (patrons[4], books)
+}
+
+test "a patron's screens fit on a phone" with scenarios, test_tabs {
+  set_time_limit(2m)
+  play(() => {
+    (priya, id) = fill_library()
+    tab = priya.open_tab("/")
+    tab.resize(360, 740)
+    for address in ["/", "/workshops/{id}"] {
+      tab.visit(address)
+      expect not tab.overflows_horizontally(css("html"))
+    }
+  })
+}
