@@ -38,6 +38,12 @@ pub fn history(db: State, workshop_id: Str, before: Str, count: Int) -> store.Pa
 
 pub fn is_organizer(user: User) -> Bool { user.role >= Role.organizer.rank() }
 
+// The workshops in which the user has a party. The earliest comes first.
+pub fn own_workshops(db: State, user: User) -> List<(Text, Workshop)> {
+  found = db.workshops.all_with_key(it => it.patrons, user.id).to_list()
+  found.sorted_by(((_, saved)) => saved.starts)
+}
+
 // A patron never names the party that they're changing, so they can't name another's.
 pub fn own_party(saved: Workshop, user: User) -> Party {
   saved.line.party_of(user.id) else fail calls.invalid("You aren't signed up for this workshop.")

@@ -83,7 +83,7 @@ test "a patron's screens fit on a phone" with scenarios, test_tabs {
     (priya, id) = fill_library()
     tab = priya.open_tab("/")
     tab.resize(360, 740)
-    for address in ["/", "/workshops/{id}"] {
+    for address in ["/", "/my-seats", "/workshops/{id}"] {
       tab.visit(address)
       expect not tab.overflows_horizontally(css("html"))
     }

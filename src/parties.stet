@@ -10,8 +10,13 @@ import ./refusals
 import ./state { State }
 import ./workshop { Workshop }
 import ./changes
+import ./catalog { Poster }
 
 pub type Note = state.Note
+
+export query my_workshops(user: User, db: State, now: Now) -> List<Poster> {
+  access.own_workshops(db, user).map(((id, workshop)) => Poster(id, workshop, user.id, now))
+}
 
 // Where a party would end up, and how many others it would pass to get there.
 pub data Forecast { place: Place, parties_passed: Int }

@@ -5,6 +5,7 @@ import ./account { join_by_form, joined }
 import ./main { play }
 import ./parties { change_size, drop_out, full_workshop, signed_up, sizes_in }
 import ./posting { call_off, posted }
+import ./workshop { Listing, o_clock, sample_listing }
 
 with scenarios, test_tabs
 
@@ -166,5 +167,26 @@ test "a patron leaves a note, and changes it without losing their ticket" {
     tab.type("Note for the organizers", "Hard of hearing")
     tab.click("Save note")
     expect tab.texts(css("q")) == ["Hard of hearing"] and tab.is_visible("Party of 1 · Ticket 1")
+  })
+}
+
+test "a patron sees how each of their own parties stands" {
+  play(() => {
+    (full, _) = (full_workshop(), posted(listing: sample_listing("Taxes")))
+    zines = posted(listing: Listing { ..sample_listing("Zines"), start_time: o_clock(9) })
+    full.cy.send(Server.parties.sign_up(zines, 2, ""))
+    drop_out(full.ann, full.id)
+
+    tab = full.cy.open_tab("/my-seats")
+    expect tab.texts(css("h2, h3")) == ["Zines", "Bookbinding"]
+    expect tab.texts(css(".standing")) == [
+      "Your party of 2 is in",
+      "Your party of 5 is 1st in line Passed 1 of 1 · 2 of 5 seats saved",
+    ]
+
+    call_off(zines)
+    wait(2s)
+    expect tab.texts(css("h2, h3")) == ["Bookbinding", "Past and canceled", "Zines"]
+    expect full.ann.open_tab("/my-seats").is_visible("Find a workshop")
   })
 }

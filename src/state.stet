@@ -17,10 +17,13 @@ pub type UserName = Text
 // What a patron tells the organizers, such as their children's ages or someone's disability.
 pub type Note = Text where it.char_count() <= 300, "Keep the note to 300 characters."
 
-pub data WorkshopIndexes { starts: store.Index<Moment> }
+pub data WorkshopIndexes { starts: store.Index<Moment>, patrons: store.Index<Text> }
 
 pub WorkshopIndexes is store.Indexes<Text, Workshop> {
-  fn add_keys(edit self, _id: Text, workshop: Workshop) { @starts.add(workshop.starts) }
+  fn add_keys(edit self, _id: Text, workshop: Workshop) {
+    @starts.add(workshop.starts)
+    for party in workshop.line.parties { @patrons.add(party.patron_id) }
+  }
 }
 
 pub type State {

@@ -10,6 +10,7 @@ import ./reset_screens
 import ./sign_in { SignInForm }
 import ./posting_screens
 import ./workshop_screen
+import ./my_seats_screen
 
 // The page's settings, which an ordinary app leaves as they are.
 const config = site.Config {}

@@ -36,6 +36,11 @@ pub view Shell(children: view()) in Layout {
       <Brand/>
       <nav aria-label="Main">
         <NavLink section="" href="/"><Icon name={icons.calendar_days}/>"Workshops"</NavLink>
+        if @profile is not none {
+          <NavLink section="my-seats" href="/my-seats">
+            <Icon name={icons.ticket}/>"My seats"
+          </NavLink>
+        }
         if @profile?.is_organizer == true {
           <NavLink section="people" href="/people"><Icon name={icons.users}/>"People"</NavLink>
         }

@@ -38,6 +38,10 @@ h3 a::after { content: ""; position: absolute; inset: 0 }
 .foot { grid-column: 1 / -1; display: grid; gap: 0.625rem }
 .availability { margin-inline-end: auto; font-size: 0.875rem; font-weight: 600 }
 
+.standing { display: grid; padding: 0.5rem 0.75rem; border-radius: var(--radius); background: var(--muted); font-size: 0.875rem }
+.standing.seated { background: var(--primary-tint); color: var(--primary-text) }
+.standing.saving { background: var(--saved-tint); color: var(--saved-text) }
+
 .date-tile {
   display: grid;
   flex: none;

@@ -28,6 +28,7 @@ view PosterCard(poster: Poster) {
     </div>
     <p class="blurb">{@listing.description}</p>
     <div class="foot">
+      <Standing poster={poster}/>
       if poster.stage is :open { <SeatBar board={poster.board}/> }
       <div class="row">
         <span class="availability">{wording.availability(poster)}</span>
@@ -35,6 +36,25 @@ view PosterCard(poster: Poster) {
       </div>
     </div>
   </li>
+}
+
+// How the user's own party stands, if they have one.
+view Standing(poster: Poster) {
+  place = poster.board.mine() else return
+
+  if poster.stage is not :open {
+    <p class="standing">{wording.ending(place)}</p>
+  } else if place.position is some(position) {
+    <p class="standing" class.saving={place.saved_seats is not none}>
+      <strong>"Your party of {place.size} is {wording.ordinal(position)} in line"</strong>
+      <span>
+        "Passed {place.passes} of {poster.board.terms.pass_limit}"
+        if place.saved_seats is some(saved) { " · {wording.seats_saved(saved, place.size)}" }
+      </span>
+    </p>
+  } else {
+    <p class="standing seated"><strong>"Your party of {place.size} is in"</strong></p>
+  }
 }
 
 pub view DateTile(date: time.Date) {
