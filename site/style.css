@@ -34,3 +34,7 @@ h1, h2, p { margin-block: 0 }
 .sign-in-again > .row { order: -1 }
 .sign-in-again::backdrop { background: var(--background) }
 fieldset[name=code] { display: contents }
+
+@media print {
+  .screen-only { display: none }
+}

@@ -1,7 +1,7 @@
 // Who may see and do what. Queries and mutations get their rows from these functions, and don't
 // test the user themselves.
 import calls
-import server/backend { User }
+import server/backend { Staff, User }
 import server/private_rows
 import server/store
 import ../share/seating { Party }
@@ -9,6 +9,7 @@ import ./roles { Role }
 import ./state { Note, State }
 import ./workshop { Workshop }
 import ./events { Entry }
+import ../share/board { Place, places_in }
 
 // Anyone may see the workshops that haven't started. The soonest comes first.
 pub fn upcoming_workshops(db: State, now: Moment) -> List<(Text, Workshop)> {
@@ -37,6 +38,13 @@ pub fn history(db: State, workshop_id: Str, before: Str, count: Int) -> store.Pa
 }
 
 pub fn is_organizer(user: User) -> Bool { user.role >= Role.organizer.rank() }
+
+// Only organizers may know whose each party is. Each place comes with its patron's id.
+pub fn named_places(db: State, _: Staff, workshop_id: Str) -> List<(Text, Place)> {
+  line = workshop(db, workshop_id).line
+  places = places_in(line)
+  List.filled_by(places.size, i => (line.parties[i].patron_id, places[i]))
+}
 
 // The workshops in which the user has a party. The earliest comes first.
 pub fn own_workshops(db: State, user: User) -> List<(Text, Workshop)> {

@@ -9,6 +9,7 @@ import ./reset
 import ./state { database }
 import ./posting
 import ./parties
+import ./desk
 
 pub fn config() -> http.Config {
   http.Config {
@@ -20,6 +21,7 @@ pub fn config() -> http.Config {
 pub fn add(edit router: backend.Router) {
   account.add_routes(edit router)
   catalog.add_routes(edit router)
+  desk.add_routes(edit router)
   parties.add_routes(edit router)
   people.add_routes(edit router)
   posting.add_routes(edit router)

@@ -11,6 +11,7 @@ import ./sign_in { SignInForm }
 import ./posting_screens
 import ./workshop_screen
 import ./my_seats_screen
+import ./roster_screen
 
 // The page's settings, which an ordinary app leaves as they are.
 const config = site.Config {}

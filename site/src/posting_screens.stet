@@ -30,8 +30,8 @@ view NewWorkshopScreen(copy_of: Text? = none) at "/desk/new" in Shell {
     edits={edit @draft}
     key={copy_of else ""}
     on.submit={
-      _ = await Server.posting.post(locale.zone_name() else "UTC", form)
-      router.push("/")
+      id = await Server.posting.post(locale.zone_name() else "UTC", form)
+      router.push("/desk/{id}")
     }
   >
     <ListingFields listing={edit @draft.listing}/>
@@ -52,14 +52,14 @@ view EditWorkshopScreen(id: Text) at "/desk/{id}/edit" in Shell {
     key={id}
     on.submit={
       await Server.posting.update(id, form)
-      router.push("/")
+      router.push("/desk/{id}")
     }
   >
     <ListingFields listing={edit @draft.listing}/>
     <TermsFields terms={edit @draft.terms}/>
     <footer>
       <button class="primary">"Save changes"</button>
-      <button type="button" on.click={router.push("/")}>"Discard"</button>
+      <button type="button" on.click={router.push("/desk/{id}")}>"Discard"</button>
     </footer>
   </form>
 }

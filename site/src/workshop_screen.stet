@@ -17,7 +17,11 @@ view WorkshopScreen(id: Text) at "/workshops/{id}" in Shell {
   live board = @poster.board
 
   <title>{@poster.listing.title}</title>
-  <WorkshopHeading poster={@poster}/>
+  <WorkshopHeading poster={@poster}>
+    if @profile?.is_organizer == true {
+      <a class="button" href="/desk/{id}"><Icon name={icons.clipboard_list}/>"Roster"</a>
+    }
+  </WorkshopHeading>
   <div class="workshop">
     <aside aria-label="Your party">
       <PartyPanel poster={@poster} is_signed_in={@profile is not none}/>

@@ -1,0 +1,102 @@
+// A table of a workshop's seated parties, or of its waiting ones.
+import calls
+import fields
+import icons { Icon }
+import extra/data_table { Column, column }
+import widgets/dialog
+import ../../share/board { Booking }
+import ../../src/catalog { Poster }
+import ../../src/desk { Guest }
+
+data Row {
+  name: Text,
+  email: Text,
+  position: Int?,
+  ticket: Int,
+  size: Int,
+  passes: Int,
+  saved_seats: Int?,
+  note: Text,
+}
+
+Row is fields.Fields
+
+fn row_for(guest: Guest) -> Row {
+  Guest { place, name, email, note } = guest
+  Row {
+    name,
+    email,
+    position: place.position,
+    ticket: place.ticket,
+    size: place.size,
+    passes: place.passes,
+    saved_seats: place.saved_seats,
+    note,
+  }
+}
+
+fn columns_for(are_seated: Bool) -> List<Column> {
+  [
+    column("name", "Name"),
+    column("email", "Email"),
+    column("position", "Position", hidden: are_seated),
+    column("ticket", "Ticket"),
+    column("size", "People"),
+    column("passes", "Passed", hidden: are_seated),
+    column("saved_seats", "Saved", hidden: are_seated),
+    column("note", "Note", cell_class: "wrap"),
+    data_table.actions_column("Remove"),
+  ]
+}
+
+pub view GuestTable(poster: Poster, guests: [Guest], are_seated: Bool) {
+  live rows = guests.filter(it => it.place.is_seated() == are_seated).map(row_for)
+  live columns = columns_for(are_seated)
+  live table = data_table.table(@rows, row => "{row.ticket}", @columns, is_paged: false)
+
+  <data_table.Table
+    table={@table}
+    label={if are_seated { "Coming" } else { "Waiting" }}
+    empty={if are_seated { "Nobody has signed up." } else { "Nobody is waiting." }}
+    style.max-height="80vh"
+  >
+    view cell(row, field) {
+      match field {
+        "actions" => if poster.stage is :open { <RemoveButton id={poster.id} row={row}/> }
+        else => "{@table.cell_text(row, field)}"
+      }
+    }
+  </data_table.Table>
+}
+
+view RemoveButton(id: Str, row: Row) {
+  live decision = calls.deciding_on(Booking {
+    ticket: row.ticket,
+    size: row.size,
+    is_seated: row.position is none,
+  })
+
+  action remove() {
+    skip if running
+
+    question = "Remove {row.name}'s party of {row.size}?"
+    detail = "The line moves at once, so this can't be undone."
+    if await dialog.confirm(
+      question,
+      detail: detail,
+      accept: "Remove party",
+      is_destructive: true,
+    ) {
+      await Server.desk.remove(id, @decision.seen)
+    }
+  }
+
+  <button
+    class="ghost icon screen-only"
+    aria-label="Remove {row.name}"
+    data-tip="Remove"
+    on.click={remove()}
+  >
+    <Icon name={icons.user_round_x}/>
+  </button>
+}

@@ -1,0 +1,62 @@
+// An organizer's screen for one workshop, with who is coming and who is waiting.
+import calls
+import icons { Icon }
+import widgets/dialog
+import widgets/menus
+import ../../src/catalog { Poster }
+import ../../src/desk
+import ../../src/posting
+import ./guest_table { GuestTable }
+import ./layout { Shell }
+import ./workshop_screen { WorkshopHeading }
+
+view RosterScreen(id: Text) at "/desk/{id}" in Shell {
+  live poster = await Server.catalog.one(id)
+  live guests = await Server.desk.guests(id)
+  live board = @poster.board
+
+  <title>"Roster for {@poster.listing.title}"</title>
+  <WorkshopHeading poster={@poster}><Toolbar poster={@poster}/></WorkshopHeading>
+  <dl class="stats">
+    <div><dt>"Seats taken"</dt><dd>"{@board.taken_seats()} of {@board.terms.seats}"</dd></div>
+    <div><dt>"Seats saved"</dt><dd>"{@board.saved_seats()}"</dd></div>
+    <div><dt>"People waiting"</dt><dd>"{@board.waiting().sum(it => it.size)}"</dd></div>
+    <div><dt>"Pass limit"</dt><dd>"{@board.terms.pass_limit}"</dd></div>
+  </dl>
+  <h2>"Coming"</h2>
+  <GuestTable poster={@poster} guests={@guests} are_seated={true}/>
+  <h2>"Waiting"</h2>
+  <GuestTable poster={@poster} guests={@guests} are_seated={false}/>
+}
+
+view Toolbar(poster: Poster) {
+  live decision = calls.deciding_on(poster.listing)
+
+  action cancel() {
+    skip if running
+
+    is_sure = await dialog.confirm(
+      "Cancel {poster.listing.title}?",
+      detail: "This can't be undone.",
+      accept: "Cancel it",
+      decline: "Keep it",
+      is_destructive: true,
+    )
+    if is_sure { await Server.posting.cancel(poster.id, @decision.seen) }
+  }
+
+  <div class="row screen-only">
+    if poster.stage is :open {
+      <a class="button" href="/desk/{poster.id}/edit"><Icon name={icons.pencil}/>"Edit"</a>
+    }
+    <button on.click={Window.print()}><Icon name={icons.printer}/>"Print"</button>
+    <menus.Menu class="icon" aria-label="More">
+      view label() { <Icon name={icons.ellipsis}/> }
+      <menus.MenuLink href="/workshops/{poster.id}">"See it as patrons do"</menus.MenuLink>
+      <menus.MenuLink href="/desk/new?copy_of={poster.id}">"Post another session"</menus.MenuLink>
+      if poster.stage is :open {
+        <menus.MenuItem class="danger" on.click={cancel()}>"Cancel workshop"</menus.MenuItem>
+      }
+    </menus.Menu>
+  </div>
+}

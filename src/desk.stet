@@ -1,0 +1,37 @@
+// What organizers see of the workshops and of who is coming, and how they remove a party.
+import calls { Seen }
+import server/backend { Now, Staff, Tx, User }
+import ../share/board { Booking, Place }
+import ./access
+import ./account
+import ./catalog { Poster }
+import ./changes
+import ./refusals
+import ./state { database, State }
+import ./workshop { Workshop }
+
+pub data Guest { place: Place, name: Text, email: Text, note: Text }
+
+// Returns every party, in the order of their tickets. Email addresses are kept with the accounts,
+// which a query that takes `db` can't read.
+export query guests(staff: Staff, id: Text) -> List<Guest> {
+  (db, members) = (database.state(), database.members())
+  access.named_places(db, staff, id).map(((patron_id, place)) => Guest {
+    place,
+    name: account.name_of(db, patron_id),
+    email: members.get(patron_id)?.name else "",
+    note: access.note(db, User.of_staff(staff), id, patron_id),
+  })
+}
+
+// For a patron who cancels by phone, say. Their seats go to the line, as if they had left.
+export mutation remove(_: Staff, edit db: State, edit tx: Tx, id: Text, seen: Seen<Booking>) {
+  saved = access.open_workshop(db, id, tx.now)
+  party = saved.line.parties.first_where(it => it.ticket == seen.value.ticket)
+    else fail calls.invalid("That party has just left, or taken a new ticket.")
+  seen.check_unchanged(Booking(party))
+
+  line = saved.line.after_leaving(party.patron_id) catch refusal { fail refusals.explain(refusal) }
+  changes.save(edit db, edit tx, id, saved, Workshop { ..saved, line })
+  db.notes.remove((id, party.patron_id))
+}

@@ -1,0 +1,73 @@
+import test_tabs { BrowserTab, css }
+import server/scenarios { wait }
+import ./account { signed_in }
+import ./main { play }
+import ./parties { booking_of, change_size, drop_out, full_workshop, signed_up, sizes_in }
+
+with scenarios, test_tabs
+
+fn rows(tab: BrowserTab, table: Str) -> List<Text> {
+  tab.texts(css("table[aria-label={table}] tbody tr")).filter(row => not row.is_blank())
+}
+
+test "an organizer watches who is coming and who is waiting" {
+  play(() => {
+    full = full_workshop()
+    tab = signed_in("admin").open_tab("/workshops/{full.id}")
+    tab.click("Roster")
+    drop_out(full.ann, full.id)
+    _ = signed_up("ed", full.id, 3)
+    wait(5s)
+
+    expect tab.texts(css(".stats dd")) == ["4 of 6", "2", "8", "1"]
+    expect rows(tab, "Coming") == ["bo bo@example.com 2 2", "di di@example.com 4 2"]
+    expect rows(tab, "Waiting")
+      == ["cy cy@example.com 1 3 5 1 2 One wheelchair", "ed ed@example.com 2 5 3 0"]
+  })
+}
+
+test "an organizer removes a party, and its note goes with it" {
+  play(() => {
+    full = full_workshop()
+    tab = signed_in("admin").open_tab("/desk/{full.id}")
+    for name in ["cy", "ann"] {
+      tab.click("Remove {name}")
+      tab.click("Remove party")
+    }
+
+    expect sizes_in(full.id) == ([2, 2], [])
+    expect full.cy.send(Server.parties.my_note(full.id)) == ""
+  })
+}
+
+test "a party that has changed since the organizer looked isn't removed" {
+  play(() => {
+    full = full_workshop()
+    seen = booking_of(full.cy, full.id)
+    change_size(full.cy, full.id, each(4, 6))
+    expect signed_in("admin").send(Server.desk.remove(full.id, seen)) fails _
+    expect sizes_in(full.id).1.size == 2
+  })
+}
+
+test "an organizer cancels a workshop, and can then change nothing in it" {
+  play(() => {
+    (full, admin) = (full_workshop(), signed_in("admin"))
+    tab = admin.open_tab("/desk/{full.id}")
+    expect tab.is_visible("Edit") and tab.is_visible("Remove ann")
+    for button in ["More", "Cancel workshop", "Cancel it"] { tab.click(button) }
+    expect not tab.is_visible("Edit") and not tab.is_visible("Remove ann")
+    expect admin.send(Server.desk.remove(full.id, booking_of(full.ann, full.id))) fails e
+      and e.message == "This workshop has been canceled."
+  })
+}
+
+test "a patron can't see the roster or remove anyone" {
+  play(() => {
+    full = full_workshop()
+    expect not full.cy.open_tab("/workshops/{full.id}").is_visible("Roster")
+    expect full.cy.send(Server.desk.guests(full.id)) fails e and e.kind is :forbidden
+    expect full.cy.send(Server.desk.remove(full.id, booking_of(full.ann, full.id))) fails e
+      and e.kind is :forbidden
+  })
+}
