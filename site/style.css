@@ -35,6 +35,10 @@ h1, h2, p { margin-block: 0 }
 .sign-in-again::backdrop { background: var(--background) }
 fieldset[name=code] { display: contents }
 
+@media screen {
+  .guest-table { max-height: 80vh }
+}
+
 @media print {
   .screen-only { display: none }
 }

@@ -16,6 +16,11 @@ pub fn upcoming_workshops(db: State, now: Moment) -> List<(Text, Workshop)> {
   db.workshops.all_by(it => it.starts).after(now).to_list()
 }
 
+// The rest of the workshops. The latest comes first.
+pub fn past_workshops(db: State, now: Moment) -> List<(Text, Workshop)> {
+  db.workshops.all_by(it => it.starts).through(now).reversed().to_list()
+}
+
 // Anyone may see any workshop, though not who is in its line.
 pub fn workshop(db: State, id: Str) -> Workshop {
   db.workshops.get(id) else fail calls.not_found("There's no such workshop.")

@@ -10,6 +10,17 @@ import ./refusals
 import ./state { database, State }
 import ./workshop { Workshop }
 
+pub type Period = upcoming | past
+
+export query workshops(staff: Staff, db: State, now: Now, period: Period) -> List<Poster> {
+  found = match period {
+    :upcoming => access.upcoming_workshops(db, now)
+    :past => access.past_workshops(db, now)
+  }
+
+  found.map(((id, workshop)) => Poster(id, workshop, staff.id, now))
+}
+
 pub data Guest { place: Place, name: Text, email: Text, note: Text }
 
 // Returns every party, in the order of their tickets. Email addresses are kept with the accounts,

@@ -3,6 +3,8 @@ import server/scenarios { wait }
 import ./account { signed_in }
 import ./main { play }
 import ./parties { booking_of, change_size, drop_out, full_workshop, signed_up, sizes_in }
+import ./posting { call_off, posted }
+import ./workshop { Listing, o_clock, sample_listing }
 
 with scenarios, test_tabs
 
@@ -69,5 +71,29 @@ test "a patron can't see the roster or remove anyone" {
     expect full.cy.send(Server.desk.guests(full.id)) fails e and e.kind is :forbidden
     expect full.cy.send(Server.desk.remove(full.id, booking_of(full.ann, full.id))) fails e
       and e.kind is :forbidden
+  })
+}
+
+test "the desk has each workshop's figures, before and after it starts" {
+  play(() => {
+    full = full_workshop()
+    drop_out(full.ann, full.id)
+    call_off(posted(seats: 9, listing: Listing {
+      ..sample_listing("Zines"),
+      start_time: o_clock(9),
+    }))
+
+    zines = "Zines Canceled Mar 6, 2027, 9:00 AM Maker Room 9 0 0 0"
+    books = "Bookbinding Mar 6, 2027, 10:00 AM Maker Room 6 4 2 5"
+
+    before = signed_in("admin").open_tab("/desk")
+    expect rows(before, "Workshops") == [zines, books]
+    before.close()
+
+    wait(120h)
+    tab = signed_in("admin").open_tab("/desk")
+    expect rows(tab, "Workshops") == [books]
+    tab.click("Started or over")
+    expect rows(tab, "Workshops") == [zines]
   })
 }

@@ -12,6 +12,7 @@ import ./posting_screens
 import ./workshop_screen
 import ./my_seats_screen
 import ./roster_screen
+import ./desk_screen
 
 // The page's settings, which an ordinary app leaves as they are.
 const config = site.Config {}

@@ -58,7 +58,7 @@ pub view GuestTable(poster: Poster, guests: [Guest], are_seated: Bool) {
     table={@table}
     label={if are_seated { "Coming" } else { "Waiting" }}
     empty={if are_seated { "Nobody has signed up." } else { "Nobody is waiting." }}
-    style.max-height="80vh"
+    class="guest-table"
   >
     view cell(row, field) {
       match field {

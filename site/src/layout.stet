@@ -44,6 +44,7 @@ pub view Shell(children: view()) in Layout {
           </NavLink>
         }
         if @profile?.is_organizer == true {
+          <NavLink section="desk" href="/desk"><Icon name={icons.clipboard_list}/>"Desk"</NavLink>
           <NavLink section="people" href="/people"><Icon name={icons.users}/>"People"</NavLink>
         }
       </nav>

@@ -1,0 +1,87 @@
+// The organizers' table of workshops.
+import fields
+import icons { Icon }
+import locale
+import time
+import extra/data_table { DataTable, column }
+import widgets/tabs
+import ../../src/catalog { Poster }
+import ../../src/desk { Period }
+import ./layout { Shell }
+
+data Row {
+  id: Text,
+  title: Text,
+  is_canceled: Bool,
+  when: Moment,  // This is the time on the library's clock, as though that were in UTC.
+  room: Text,
+  seats: Int,
+  taken: Int,
+  saved: Int,
+  waiting: Int,
+}
+
+Row is fields.Fields
+
+fn row_for(poster: Poster) -> Row {
+  Poster { id, listing, stage, board } = poster
+  Row {
+    id,
+    title: listing.title,
+    is_canceled: stage is :canceled,
+    when: listing.date.at(listing.start_time),
+    room: listing.room,
+    seats: board.terms.seats,
+    taken: board.taken_seats(),
+    saved: board.saved_seats(),
+    waiting: board.waiting().sum(it => it.size),
+  }
+}
+
+view DeskScreen(edit period: Period = :upcoming) at "/desk" in Shell {
+  live posters = await Server.desk.workshops(@period)
+
+  <title>"Organizer's desk"</title>
+  <header>
+    <h1>"Organizer's desk"</h1>
+    <a class="button primary" href="/desk/new"><Icon name={icons.plus}/>"Post a workshop"</a>
+  </header>
+  <tabs.Tabs
+    id="period"
+    aria-label="Period"
+    items={Period.all}
+    selected={@period}
+    on.select={@period = value}
+  >
+    view label(tab) {
+      if tab is :upcoming { "Coming up" } else { "Started or over" }
+    }
+  </tabs.Tabs>
+  <tabs.Panel id="period"><WorkshopTable posters={@posters}/></tabs.Panel>
+}
+
+view WorkshopTable(posters: [Poster]) {
+  live columns = [
+    column("title", "Workshop", cell_class: "wrap"),
+    column("when", "When"),
+    column("room", "Room"),
+    column("seats", "Seats"),
+    column("taken", "Taken"),
+    column("saved", "Saved"),
+    column("waiting", "People waiting"),
+  ]
+  live table = data_table.table(posters.map(row_for), row => row.id, @columns)
+
+  <DataTable table={@table} label="Workshops" empty="There are no workshops here yet.">
+    view cell(row, field) {
+      match field {
+        "title" => {
+          <a class="row-link" href="/desk/{row.id}">{row.title}</a>
+          if row.is_canceled { " " <span class="badge danger">"Canceled"</span> }
+        }
+        "when" => "{locale.date(time.date(row.when))}, {locale.time(time.time_of_day(row.when))}"
+        else => "{@table.cell_text(row, field)}"
+      }
+    }
+  </DataTable>
+}
