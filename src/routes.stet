@@ -10,6 +10,7 @@ import ./state { database }
 import ./posting
 import ./parties
 import ./desk
+import ./notice_mail
 
 pub fn config() -> http.Config {
   http.Config {
@@ -29,6 +30,7 @@ pub fn add(edit router: backend.Router) {
   backend.add_sign_out(edit router, database)
   router.background(() => account_mail.send_codes(database))
   router.background(() => account_mail.send_links(database))
+  router.background(() => notice_mail.send_all())
 }
 
 // Says who sent each request.

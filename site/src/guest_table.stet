@@ -80,7 +80,7 @@ view RemoveButton(id: Str, row: Row) {
     skip if running
 
     question = "Remove {row.name}'s party of {row.size}?"
-    detail = "The line moves at once, so this can't be undone."
+    detail = "We'll email them. The line moves at once, so this can't be undone."
     if await dialog.confirm(
       question,
       detail: detail,

@@ -104,7 +104,7 @@ view Waiting(place: Place, position: Int, pass_limit: Int) {
       <div><dt>"Seats saved"</dt><dd>"{place.saved_seats else 0} of {place.size}"</dd></div>
     </dl>
   </div>
-  <p class="outlook">{outlook(place, pass_limit)}</p>
+  <p class="outlook">"{outlook(place, pass_limit)} We'll email you if you get in."</p>
 }
 
 // Says what will happen next to a party that's waiting.

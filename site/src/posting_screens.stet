@@ -45,7 +45,10 @@ view EditWorkshopScreen(id: Text) at "/desk/{id}/edit" in Shell {
   var draft = Draft.of(@saved)
 
   <title>"Edit {@saved.listing.title}"</title>
-  <h1>"Edit {@saved.listing.title}"</h1>
+  <hgroup>
+    <h1>"Edit {@saved.listing.title}"</h1>
+    <p>"If you change the room, the date or the times, we'll email everyone who signed up."</p>
+  </hgroup>
   <form
     class="posting"
     edits={edit @draft}

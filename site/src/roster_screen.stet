@@ -37,7 +37,7 @@ view Toolbar(poster: Poster) {
 
     is_sure = await dialog.confirm(
       "Cancel {poster.listing.title}?",
-      detail: "This can't be undone.",
+      detail: "We'll email everyone who signed up. This can't be undone.",
       accept: "Cancel it",
       decline: "Keep it",
       is_destructive: true,

@@ -1,0 +1,55 @@
+// Writes and sends the mail that tells a patron what has happened to their party.
+import error
+import smtp
+import zone
+import server/jobs { Queue }
+import server/mail
+import ./mail_settings
+import ./notices { News, Notice, Outbox }
+import ./state { database }
+import ./workshop { Listing }
+
+// Sends the notices until the server stops. One that fails is tried again later.
+pub fn send_all() {
+  Outbox {}.run_calls(database, :one_peer, job => send(job.value))
+}
+
+fn send(notice: Notice) {
+  workshop = database.state().workshops.get(notice.workshop_id) else return
+  patron = database.members().get(notice.patron_id) else return
+  if patron.disabled or not notice.is_still_true(workshop) { return }
+
+  address =
+    smtp.Address.parse_international(patron.name) else fail jobs.give_up(error.other("bad address"))
+  (mailer, listing) = (mail_settings.mailer(), workshop.listing)
+  link: Href = "{mail_settings.site_url()}/workshops/{notice.workshop_id}"
+  message = smtp.Mail {
+    sender: smtp.Mailbox { name: "Seats Together", address: mailer.sender },
+    to: [smtp.Mailbox { name: "", address }],
+    subject: "{headline(notice.news)}: {listing.title.words().list().join(" ")}",
+    text: "{explanation(notice.news)}\n\n{listing.title}\n{when(listing)}\n{listing.room}\n\n{link}\n",
+  }
+
+  with mail.Transport = mailer.relay { jobs.require_sent(mail.try_send("", message)) }
+}
+
+table headline(news: News) -> Str {
+  :seated       => "You're in"
+  :saving_began => "We're saving seats for you"
+  :removed      => "You're off the list"
+  :moved        => "New time or place"
+  :canceled     => "Canceled"
+}
+
+table explanation(news: News) -> Str {
+  :seated       => "Your whole party has seats. If you can no longer come, please give them up."
+  :saving_began => "Nobody can pass your party now. We'll write again if you all get seats."
+  :removed      => "An organizer has removed your party. If that's a surprise, please ask us."
+  :moved        => "This workshop's time or place has changed. Your party keeps its ticket."
+  :canceled     => "We're sorry, but this workshop has been canceled."
+}
+
+fn when(listing: Listing) -> Text {
+  start = zone.format("%A, %B %-d, %Y, %-I:%M %p", listing.date.at(listing.start_time))
+  "{start} to {zone.format("%-I:%M %p", listing.date.at(listing.end_time))}"
+}

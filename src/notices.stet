@@ -1,0 +1,59 @@
+// Decides who should be emailed about a change. notice_mail.stet writes and sends the mail.
+import json { Json }
+import server/jobs
+import ./events { Event }
+import ./workshop { Listing, Workshop }
+
+pub type News = seated | saving_began | removed | moved | canceled
+pub News is Json { is_saved = true }
+
+pub data Notice { workshop_id: Text, patron_id: Text, news: News }
+pub Notice is Json { is_saved = true }
+
+pub data Outbox {}
+
+pub Outbox is jobs.Queue {
+  name = "notices"
+  Value = Notice
+}
+
+// Returns each piece of news, with the id of the patron that it's for.
+pub fn news_of(was: Workshop, now: Workshop, events: [Event]) -> List<(Text, News)> {
+  var found = List<(Text, News)>()
+  for party in was.line.parties {
+    for news in events.filter_map(event => news_for(party.ticket, event)) {
+      found.push((party.patron_id, news))
+    }
+
+    if has_moved(was.listing, now.listing) { found.push((party.patron_id, :moved)) }
+    if now.is_canceled { found.push((party.patron_id, :canceled)) }
+  }
+
+  found
+}
+
+fn news_for(own_ticket: Int, event: Event) -> News? {
+  match event {
+    :seated(ticket, _, _) if ticket == own_ticket => :seated
+    :saving_began(ticket, _) if ticket == own_ticket => :saving_began
+    :removed(ticket, _) if ticket == own_ticket => :removed
+    else => none
+  }
+}
+
+fn has_moved(was: Listing, now: Listing) -> Bool {
+  (was.room, was.date, was.start_time, was.end_time)
+    != (now.room, now.date, now.start_time, now.end_time)
+}
+
+// Mail can be held up. This keeps "You're in" from reaching a party that has since left its seats.
+pub fn Notice.is_still_true(self, workshop: Workshop) -> Bool {
+  party = workshop.line.party_of(@patron_id)
+  match @news {
+    :canceled => true
+    :removed => party is none
+    :moved => party is not none and not workshop.is_canceled
+    :seated => party?.is_seated == true and not workshop.is_canceled
+    :saving_began => party?.is_at_limit(workshop.line.terms) == true and not workshop.is_canceled
+  }
+}

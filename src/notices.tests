@@ -1,0 +1,65 @@
+import server/scenarios { checkpoint, kill, last_as_reply, set_peer, start, wait }
+import ./account { signed_in }
+import ./desk
+import ./main { play }
+import ./parties { booking_of, change_size, drop_out, full_workshop }
+import ./posting { call_off, edit_details }
+
+with scenarios
+
+// Returns who was mailed during a step and the half hour after it, with each mail's first sentence.
+fn mail_after(step: fn()) -> List<Text> {
+  since = checkpoint()
+  step()
+  wait(30m)
+  ["ann", "bo", "cy", "di"].flat_map(name => {
+    since.outgoing_calls("MAIL {name}@example.com")
+      .map(sent => Text("{name}: {last_as_reply([sent]).body.cut('.').0}"))
+  })
+}
+
+test "a patron is mailed when they get in, when seats are saved for them, and if they're removed" {
+  play(() => {
+    full = full_workshop()
+    expect mail_after(() => drop_out(full.bo, full.id))
+      == ["cy: Nobody can pass your party now", "di: Your whole party has seats"]
+
+    removing = Server.desk.remove(full.id, booking_of(full.ann, full.id))
+    expect mail_after(() => signed_in("admin").send(removing))
+      == ["ann: An organizer has removed your party"]
+
+    // This seats Cy, who is looking at the screen.
+    expect mail_after(() => change_size(full.cy, full.id, 4)).is_empty()
+  })
+}
+
+test "everyone hears of a move or a cancellation, but not of a new description" {
+  play(() => {
+    id = full_workshop().id
+    expect mail_after(() => edit_details(id, it => { it.listing.description = "" })).is_empty()
+
+    since = checkpoint()
+    expect mail_after(() => edit_details(id, it => { it.listing.room = "Garden" })).size == 4
+    expect last_as_reply(since.outgoing_calls("MAIL cy@example.com")).body.lines()[2..] == [
+      "Bookbinding",
+      "Saturday, March 6, 2027, 10:00 AM to 12:00 PM",
+      "Garden",
+      "",
+      "https://app.example/workshops/{id}",
+    ]
+
+    expect mail_after(() => call_off(id)).count(it => it.ends_with("has been canceled")) == 4
+  })
+}
+
+test "mail outlasts an outage and a restart, unless it has stopped being true" {
+  play(() => {
+    full = full_workshop()
+    set_peer("smtp", :down)
+    drop_out(full.bo, full.id)
+    change_size(full.di, full.id, 3)
+    kill()
+    set_peer("smtp", :ok)
+    expect mail_after(() => start([])) == ["cy: Nobody can pass your party now"]
+  })
+}
