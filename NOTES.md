@@ -37,7 +37,7 @@ The brief doesn't settle these. Each says what the app does today.
 - A party can't be larger than the workshop, since it would hold up the line for ever.
 - Seats can't be cut below those that are taken, or below the size of a waiting party.
 - A workshop starts in the future, and ends later on the same day. Its times are in the time zone of the device that posted it.
-- A party that reaches enough seats is seated at once. There's no offer to accept.
+- A waiting party is seated as soon as its turn comes. There's no offer to accept.
 - A patron is emailed when someone else's change seats their party, starts saving seats for it or removes it, and when their workshop is moved or canceled. Mail that has stopped being true before it's sent is dropped.
 - A canceled workshop stays in the list, marked as canceled, until it would have started.
 - Disabling an account leaves its parties where they are, for an organizer to remove.

@@ -98,3 +98,23 @@ test "a patron's own seats and place are marked" {
       == ["Party of 5", "Your party of 2"]
   })
 }
+
+test "the example shows what its captions say" {
+  play(() => {
+    tab = open_tab("/how-it-works")
+    story = [
+      ((8, 0, 0), "Passed 0 of 2"),
+      ((8, 0, 0), "Passed 1 of 2"),
+      ((8, 0, 0), "0 of 5 seats saved Passed 2 of 2"),
+      ((5, 3, 0), "3 of 5 seats saved Passed 2 of 2"),
+    ]
+
+    for (seats, standing) in story {
+      expect drawn_seats(tab) == seats
+      expect tab.texts(css("li.mine")) == ["1st Your party of 5 Ticket 5 {standing}"]
+      tab.click("Next")
+    }
+
+    expect tab.count(css(".mine .seat")) == 5 and tab.is_visible("Start over")
+  })
+}

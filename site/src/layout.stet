@@ -47,6 +47,9 @@ pub view Shell(children: view()) in Layout {
           <NavLink section="desk" href="/desk"><Icon name={icons.clipboard_list}/>"Desk"</NavLink>
           <NavLink section="people" href="/people"><Icon name={icons.users}/>"People"</NavLink>
         }
+        <NavLink section="how-it-works" href="/how-it-works">
+          <Icon name={icons.info}/>"How it works"
+        </NavLink>
       </nav>
       <div class="row">
         if @profile is some(profile) {
