@@ -1,9 +1,14 @@
+import calls { Edit }
 import server/access_test { Customer }
-import server/scenarios { anonymous }
+import server/scenarios { TestClient, anonymous }
 import server/two_worlds
 import ./account { joined, signed_in }
 import ./main { play }
 import ./people { invited }
+import ./catalog
+import ./desk
+import ./parties { booking_of, change_size, drop_out, signed_up }
+import ./posting { call_off, edit_details, posted }
 
 // This fails if a user can see or change what's another's, or use what's only for organizers. It
 // finds each export by itself, so the list has only what the app is meant to share.
@@ -13,6 +18,7 @@ test "each route keeps users apart" with scenarios {
     :shared("/_calls/account/join"),
     :shared("/_calls/reset/*"),
     :shared("/_calls/catalog/*"),
+    :shared_input("/_calls/parties/*", "id"),  // Anyone may sign up for any workshop.
   ])
 }
 
@@ -31,6 +37,45 @@ test "only organizers can tell what a member's email address is" with scenarios 
   })
 }
 
+test "only organizers can tell who has signed up" with scenarios {
+  set_time_limit(5m)
+  two_worlds.run(play, worlds => {
+    (id, ann, bo) = (posted(), joined("ann"), joined("bo"))
+    (cy, signing_up) = (joined("cy"), Server.parties.sign_up(id, 2, ""))
+    _ = worlds.secretly_either(
+      owner: signed_in("admin"),
+      outsiders: [cy, anonymous()],
+      () => ann.post_call(signing_up),
+      () => bo.post_call(signing_up),
+    )
+    try_everything(cy, id, "Hello")
+  })
+}
+
+test "only organizers can tell what a patron's note says" with scenarios {
+  set_time_limit(5m)
+  two_worlds.run(play, worlds => {
+    (id, ann, cy) = (posted(), joined("ann"), joined("cy"))
+    _ = worlds.secretly_either(
+      owner: signed_in("admin"),
+      outsiders: [cy, anonymous()],
+      () => ann.post_call(Server.parties.sign_up(id, 2, "Deaf")),
+      () => ann.post_call(Server.parties.sign_up(id, 2, "Late")),
+    )
+    try_everything(cy, id, "Hello")
+  })
+}
+
+// Makes each call that a patron can, which shows the tests above how. It leaves them signed up.
+fn try_everything(patron: TestClient, id: Str, note: Str) {
+  _ = patron.send(Server.parties.forecast(id, 2))
+  patron.send(Server.parties.sign_up(id, 2, ""))
+  _ = patron.send(Server.parties.set_note(id, Edit.of("", note)))
+  change_size(patron, id, 1)
+  drop_out(patron, id)
+  patron.send(Server.parties.sign_up(id, 2, note))
+}
+
 // List what a lower role may use after `except`, so that a route that's added later is refused too.
 const only_for_admins = """
   /_calls/people/* except /_calls/people/list /_calls/people/invite /_calls/people/withdraw
@@ -44,6 +89,15 @@ fn set_up_users(name: Str) -> Customer {
   expect signed_out.post("/_calls/sign_out", "").status() == 204
   ((clerk, _), (leaver, leaver_id)) =
     (invited("clerk-{name}", :organizer), invited("left-{name}", :organizer))
+
+  id = posted()
+  try_everything(user, id, "A note from {name}")
+  leaver.send(Server.parties.sign_up(id, 1, ""))
+  admin.send(Server.desk.remove(id, booking_of(leaver, id)))
+  _ = admin.send(Server.posting.original(id))
+  edit_details(id, it => { it.terms.seats = 8 })
+  call_off(posted())
+
   Customer {
     people: [user],
     staff: [copy admin, copy clerk],  // They may see every user's data.
