@@ -52,7 +52,7 @@ pub fn Line.after_joining(self, patron_id: Str, size: Seats) -> Line {
   if @party_of(patron_id) is not none { fail Refusal.already_signed_up }
   if size > @terms.seats { fail Refusal.larger_than_workshop(@terms.seats) }
   newcomer = Party { ticket: @last_ticket + 1, patron_id, size }
-  settled(@terms, @parties + [newcomer], newcomer.ticket)
+  settled(@terms, copy @parties + [newcomer], newcomer.ticket)
 }
 
 pub fn Line.after_leaving(self, patron_id: Str) -> Line {
@@ -61,7 +61,7 @@ pub fn Line.after_leaving(self, patron_id: Str) -> Line {
     every party in result.parties { party.patron_id != patron_id }
   }
 
-  var parties = @parties
+  var parties = copy @parties
   _ = parties.remove(@position_of(patron_id))
   settled(@terms, parties, @last_ticket)
 }
@@ -78,7 +78,7 @@ pub fn Line.after_resizing(self, patron_id: Str, size: Seats) -> Line {
   position = @position_of(patron_id)
   if size > @terms.seats { fail Refusal.larger_than_workshop(@terms.seats) }
 
-  var parties = @parties
+  var parties = copy @parties
   if size <= parties[position].size {
     parties[position].size = size
     return settled(@terms, parties, @last_ticket)

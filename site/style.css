@@ -18,10 +18,12 @@
 h1 { font-size: 2rem; line-height: 1.2 }
 h2 { font: 700 1.4rem/1.25 var(--font-heading); letter-spacing: normal }
 
-/* Every screen here spaces things with gaps. */
-h1, h2, p { margin-block: 0 }
+/* Cards and dialogs space what's in them with gaps. */
+:is(.card, dialog) :where(h2, p) { margin-block: 0 }
+.card hgroup > p, dialog.confirm p { margin-top: 0.375rem }
 
 .brand { font: 700 1.2rem var(--font-heading) }
+.person { display: grid; padding-block: 0.375rem; overflow-wrap: anywhere }
 .short-form { max-width: 28rem }
 .doorway { max-width: 28rem; padding-top: 10vh }
 .doorway > .brand { display: flex; gap: 0.5rem; align-items: center; justify-content: center }

@@ -5,7 +5,6 @@ import server/two_worlds
 import ./account { joined, signed_in }
 import ./main { play }
 import ./people { invited }
-import ./catalog
 import ./desk
 import ./parties { booking_of, change_size, drop_out, signed_up }
 import ./posting { call_off, edit_details, posted }

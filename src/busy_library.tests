@@ -1,4 +1,5 @@
-// A library with a realistic month in it. Use `fill_library` in `stet eval` to take pictures.
+// A library with a realistic month in it. To take pictures, call `fill_library` inside `play`, in
+// `stet eval src/busy_library.tests`.
 import test_tabs { css }
 import time
 import server/scenarios { TestClient }
@@ -83,7 +84,7 @@ test "a patron's screens fit on a phone" with scenarios, test_tabs {
     (priya, id) = fill_library()
     tab = priya.open_tab("/")
     tab.resize(360, 740)
-    for address in ["/", "/my-seats", "/workshops/{id}"] {
+    for address in ["/", "/my-seats", "/how-it-works", "/workshops/{id}"] {
       tab.visit(address)
       expect not tab.overflows_horizontally(css("html"))
     }

@@ -24,7 +24,7 @@ test "an organizer watches who is coming and who is waiting" {
     expect tab.texts(css(".stats dd")) == ["4 of 6", "2", "8", "1"]
     expect rows(tab, "Coming") == ["bo bo@example.com 2 2", "di di@example.com 4 2"]
     expect rows(tab, "Waiting")
-      == ["cy cy@example.com 1 3 5 1 2 One wheelchair", "ed ed@example.com 2 5 3 0"]
+      == ["cy cy@example.com One wheelchair 3 5 1 1 2", "ed ed@example.com 5 3 2 0"]
   })
 }
 

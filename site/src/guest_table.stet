@@ -37,14 +37,13 @@ fn row_for(guest: Guest) -> Row {
 
 fn columns_for(are_seated: Bool) -> List<Column> {
   [
-    column("name", "Name"),
-    column("email", "Email"),
-    column("position", "Position", hidden: are_seated),
-    column("ticket", "Ticket"),
-    column("size", "People"),
-    column("passes", "Passed", hidden: are_seated),
-    column("saved_seats", "Saved", hidden: are_seated),
+    column("name", "Name", width: 280, cell_class: "wrap"),
     column("note", "Note", cell_class: "wrap"),
+    column("ticket", "Ticket", width: 96),
+    column("size", "People", width: 104),
+    column("position", "Position", hidden: are_seated, width: 112),
+    column("passes", "Passed", hidden: are_seated, width: 104),
+    column("saved_seats", "Saved", hidden: are_seated, width: 104),
     data_table.actions_column("Remove"),
   ]
 }
@@ -62,6 +61,7 @@ pub view GuestTable(poster: Poster, guests: [Guest], are_seated: Bool) {
   >
     view cell(row, field) {
       match field {
+        "name" => <div class="person">{row.name}<small class="muted">{row.email}</small></div>
         "actions" => if poster.stage is :open { <RemoveButton id={poster.id} row={row}/> }
         else => "{@table.cell_text(row, field)}"
       }

@@ -1,4 +1,4 @@
-.posting { display: grid; gap: 1.5rem; align-items: start }
+.posting { display: grid; gap: 1.5rem; max-width: none; align-items: start }
 .posting > footer { grid-column: 1 / -1 }
 
 .fields {

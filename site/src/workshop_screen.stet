@@ -22,14 +22,14 @@ view WorkshopScreen(id: Text) at "/workshops/{id}" in Shell {
       <a class="button" href="/desk/{id}"><Icon name={icons.clipboard_list}/>"Roster"</a>
     }
   </WorkshopHeading>
+  if not @poster.listing.description.is_blank() {
+    <p class="description">{@poster.listing.description}</p>
+  }
   <div class="workshop">
     <aside aria-label="Your party">
       <PartyPanel poster={@poster} is_signed_in={@profile is not none}/>
     </aside>
     <div class="stack">
-      if not @poster.listing.description.is_blank() {
-        <p class="description">{@poster.listing.description}</p>
-      }
       <div class="card stack">
         <h2>{wording.seats(@board.terms.seats)}</h2>
         <SeatMap board={@board}/>
