@@ -1,6 +1,7 @@
 // One workshop's line, and the four things that can happen to it. Each gives a new Line, in which
 // the empty seats have already been offered to those who wait.
 import ./seating { Party, Seats, Terms, can_seat, fill_seats, taken_seats }
+import ./fairness { respects_others }
 
 // `parties` has both the seated and the waiting. The `where` means that no code can make or save a
 // line that's overfilled, out of order, or has passed someone too often.
@@ -49,6 +50,8 @@ pub fn Line.after_joining(self, patron_id: Str, size: Seats) -> Line {
     result.parties.last() is some(last) and last.patron_id == patron_id and last.size == size
   }
 
+  claim if succeeds { respects_others(self, result, patron_id) }
+
   if @party_of(patron_id) is not none { fail Refusal.already_signed_up }
   if size > @terms.seats { fail Refusal.larger_than_workshop(@terms.seats) }
   newcomer = Party { ticket: @last_ticket + 1, patron_id, size }
@@ -60,6 +63,8 @@ pub fn Line.after_leaving(self, patron_id: Str) -> Line {
   claim if succeeds {
     every party in result.parties { party.patron_id != patron_id }
   }
+
+  claim if succeeds { respects_others(self, result, patron_id) }
 
   var parties = copy @parties
   _ = parties.remove(@position_of(patron_id))
@@ -74,6 +79,8 @@ pub fn Line.after_resizing(self, patron_id: Str, size: Seats) -> Line {
   claim if succeeds {
     any party in result.parties { party.patron_id == patron_id and party.size == size }
   }
+
+  claim if succeeds { respects_others(self, result, patron_id) }
 
   position = @position_of(patron_id)
   if size > @terms.seats { fail Refusal.larger_than_workshop(@terms.seats) }

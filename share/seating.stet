@@ -56,11 +56,25 @@ pub fn fill_seats(edit parties: List<Party>, terms: Terms) {
   // A party that's left waiting gets one pass for each party that's newly seated behind it.
   claim are_passes_counted(was, parties)
 
+  // While a party that had reached the limit is still waiting, nobody behind it is seated.
+  claim every i, party in was {
+    if party.passes >= terms.pass_limit and not parties[i].is_seated {
+      every behind in i..was.size { parties[behind].is_seated == was[behind].is_seated }
+    }
+  }
+
   // A party is only passed by a smaller one.
   claim are_passers_smaller(was, parties)
 
-  // No seat is left empty that a waiting party could have.
+  // A party that fits is only left waiting behind one that's at the limit.
   claim every i in 0..parties.size { not can_seat(parties, terms, i) }
+  claim every i, party in parties {
+    if not party.is_seated and taken_seats(parties) + party.size <= terms.seats {
+      any ahead in 0..i {
+        not parties[ahead].is_seated and parties[ahead].passes >= terms.pass_limit
+      }
+    }
+  }
 
   for position in 0..parties.size {
     invariant every i in position..parties.size { parties[i] == was[i] }

@@ -6,7 +6,7 @@ import server/saved_state
 import server/store
 import ./roles { Role }
 import ./workshop { Workshop }
-import ./fairness
+import ../share/fairness
 import ../share/line { Line }
 import ./events { Entry }
 

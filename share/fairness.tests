@@ -1,4 +1,4 @@
-import ../share/seating { Terms }
+import ./seating { Terms }
 
 type Patron = ann | bo | cy | di | ed | flo | gus
 type SmallParty = Int where 1 <= it <= 5

@@ -1,6 +1,6 @@
 // What makes a change to a line fair. `State.rules` asks these about every change that's saved.
 // They only compare the line before and after, and share no code with what moves it.
-import ../share/line { Line }
+import ./line { Line }
 
 // Every party but the user's own was there before, at the same size.
 pub fn only_sets_own_size(was: Line, now: Line, user_id: Str) -> Bool {
@@ -55,4 +55,12 @@ pub fn counts_every_pass(was: Line, now: Line) -> Bool {
 // The limit hasn't been raised on anyone who was waiting.
 pub fn keeps_promised_limit(was: Line, now: Line) -> Bool {
   now.terms.pass_limit <= was.terms.pass_limit or was.parties.all(party => party.is_seated)
+}
+
+// The rules about whose party may change and where it goes, for a Line's methods to claim.
+pub spec fn respects_others(was: Line, now: Line, user_id: Str) -> Bool {
+  only_sets_own_size(was, now, user_id)
+    and only_removes_own(was, now, user_id)
+    and keeps_places(was, now)
+    and sends_growth_to_back(was, now)
 }
