@@ -90,3 +90,11 @@ test "a patron's screens fit on a phone" with scenarios, test_tabs {
     }
   })
 }
+
+test "random presses on a workshop's screen break nothing" with scenarios, test_tabs {
+  set_time_limit(2m)
+  play(() => {
+    (priya, id) = fill_library()
+    priya.open_tab("/workshops/{id}").run_random_steps(60)
+  })
+}

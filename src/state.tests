@@ -112,3 +112,23 @@ test "history is never rewritten" {
   expect broken_rule("olga", db => db.history.put(("1", "a"), entry)) is not none
   expect broken_rule("olga", db => db.history.remove(("1", "a"))) is not none
 }
+
+test "the largest workshop is filled from a line of a thousand parties in one change" {
+  parties = List.filled_by(1_000, i => Party {
+    ticket: i + 1,
+    patron_id: "patron-{i}",
+    size: 1,
+    is_seated: i == 0,
+  })
+
+  long_line = Line { terms: Terms { seats: 1, pass_limit: 2 }, parties, last_ticket: 1_000 }
+  filled = long_line.with_terms(Terms { seats: 500, pass_limit: 2 })
+  expect filled.parties.all(party => party.is_seated == (party.ticket <= 500))
+
+  var before = State {}
+  before.workshops.put("1", Workshop { ..sample_workshop(), line: long_line })
+  var after = copy before, tx = saved_state.fake_tx("olga", Moment.epoch(), Role.organizer.rank())
+  after.workshops.put("1", Workshop { ..sample_workshop(), line: filled })
+  saved_state.run_rules(before, after, edit tx)
+  expect tx.broken_rule is none
+}
