@@ -48,6 +48,7 @@ test "everyone hears of a move or a cancellation, but not of a new description" 
       "https://app.example/workshops/{id}",
     ]
 
+    expect mail_after(() => edit_details(id, it => { it.listing.date.day = 7 })).size == 4
     expect mail_after(() => call_off(id)).count(it => it.ends_with("has been canceled")) == 4
   })
 }

@@ -158,3 +158,12 @@ test "nothing changes once a workshop has started or been canceled" {
     expect call_off(id) fails e and e.message.contains(reason)
   })
 }
+
+test "a note is deleted when its party leaves" {
+  play(() => {
+    FullWorkshop { id, cy, .. } = full_workshop()
+    expect cy.send(Server.parties.my_note(id)) == "One wheelchair"
+    drop_out(cy, id)
+    expect cy.send(Server.parties.my_note(id)) == ""
+  })
+}

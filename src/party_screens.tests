@@ -190,3 +190,20 @@ test "a patron sees how each of their own parties stands" {
     expect full.ann.open_tab("/my-seats").is_visible("Find a workshop")
   })
 }
+
+test "a party at the limit that grows keeps its passes, and is told that others go first" {
+  play(() => {
+    full = full_workshop()
+    drop_out(full.ann, full.id)
+    _ = signed_up("ed", full.id, 3)
+    tab = open_workshop(full.cy, full.id)
+    expect not tab.has_text(css(".outlook"), "still goes first")
+
+    tab.click("Change size")
+    expect forecast_for(tab, 2) == "There's room. You'd be in right away."
+    expect forecast_for(tab, 6) == "You'd be 2nd in line, with 2 of 6 seats saved."
+    tab.click("Save size")
+    expect ticket(tab) == ["You're 2nd in line", "1 of 1", "2 of 6"]
+    expect tab.has_text(css(".outlook"), "still goes first")
+  })
+}
