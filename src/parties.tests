@@ -4,6 +4,7 @@ import ./account { joined, signed_in }
 import ./catalog
 import ./main { play }
 import ./posting { call_off, edit_details, posted }
+import ./desk
 
 with scenarios
 
@@ -71,6 +72,22 @@ test "five people race for the empty seats, and only as many pass as the limit a
       expect replies.all(reply => reply.status() == 200)
       expect sizes_in(id) == ([1, 1, 1], [6, 1, 1, 1]) and place_of(family, id).passes == 2
     })
+  })
+}
+
+test "a patron leaves just as an organizer removes them, and the seats are given out once" {
+  play(() => {
+    (full, admin) = (full_workshop(), signed_in("admin"))
+    seen = booking_of(full.bo, full.id)
+    both = [
+      full.bo.new_call(Server.parties.leave(full.id, seen)),
+      admin.new_call(Server.desk.remove(full.id, seen)),
+    ]
+    simulate(only: [], () => {
+      expect tasks.map_index(2, i => both[i].send()).count(reply => reply.status() == 200) == 1
+    })
+
+    expect sizes_in(full.id) == ([4, 2], [5]) and place_of(full.cy, full.id).passes == 1
   })
 }
 
