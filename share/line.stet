@@ -1,6 +1,6 @@
 // One workshop's line, and the four things that can happen to it. Each gives a new Line, in which
 // the empty seats have already been offered to those who wait.
-import ./seating { Party, Seats, Terms, can_seat, fill_seats, taken_seats }
+import ./seating { Party, Seats, Terms, can_seat, fill_seats, seated_people, taken_seats }
 import ./fairness { respects_others }
 
 // `parties` has both the seated and the waiting. The `where` means that no code can make or save a
@@ -27,6 +27,30 @@ pub fn keeps_terms(parties: [Party], terms: Terms) -> Bool {
 // Nobody is waiting who could be seated.
 pub fn is_settled(parties: [Party], terms: Terms) -> Bool {
   every position in 0..parties.size { not can_seat(parties, terms, position) }
+}
+
+// Line's `where` calls the same helpers as the code that seats people. This says what it has to
+// mean without them, so that a slip in one can't loosen both.
+pub proof fn every_line_is_sound(line: Line) {
+  spec empty_seats = line.terms.seats - seated_people(line.parties)
+  claim empty_seats >= 0
+  claim every party in line.parties {
+    party.passes <= line.terms.pass_limit and party.size <= line.terms.seats
+  }
+
+  // A party that fits is only left waiting behind one that's at the limit.
+  claim every party in line.parties {
+    if not party.is_seated and party.size <= empty_seats {
+      any ahead in line.parties {
+        ahead.ticket < party.ticket
+          and not ahead.is_seated
+          and ahead.passes == line.terms.pass_limit
+      }
+    }
+  }
+
+  // So saving seats can't jam a line: nobody waits outside an empty room.
+  claim line.parties.is_empty() or any party in line.parties { party.is_seated }
 }
 
 pub type Refusal =

@@ -17,7 +17,14 @@ pub data Party {
   is_seated: Bool = false,
 }
 
+// How many people would come. This is for claims, so keep it apart from the code's own sum below.
+pub spec fn seated_people(parties: [Party]) -> Int {
+  parties.filter(party => party.is_seated).sum(party => party.size)
+}
+
 pub fn taken_seats(parties: [Party]) -> Int {
+  claim result == seated_people(parties)
+
   parties.sum(party => if party.is_seated { party.size } else { 0 })
 }
 

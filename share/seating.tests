@@ -11,6 +11,11 @@ fn filled(seats: Seats, pass_limit: PassLimit, take parties: List<Party>) -> Lis
   parties
 }
 
+test "each person in a seated party takes a seat, and nobody who waits does" {
+  expect taken_seats([seated(4), waiting(5), seated(2, passes: 1), waiting(1)]) == 6
+  expect taken_seats([]) == 0
+}
+
 test "parties that fit are seated in order, and nobody is passed" {
   expect filled(5, 2, [waiting(3), waiting(2), waiting(1)]) == [seated(3), seated(2), waiting(1)]
   expect filled(5, 2, []).is_empty()
