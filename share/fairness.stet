@@ -40,6 +40,10 @@ pub fn sends_growth_to_back(was: Line, now: Line) -> Bool {
   })
 }
 
+// The count of tickets hasn't gone back. With the two rules above, a party either has the ticket
+// that it had, or one that nobody has ever had.
+pub fn never_rewinds_tickets(was: Line, now: Line) -> Bool { now.last_ticket >= was.last_ticket }
+
 // A party that's still waiting has one more pass for each later ticket that has just been seated.
 // Nobody else's count has changed.
 pub fn counts_every_pass(was: Line, now: Line) -> Bool {
@@ -63,4 +67,5 @@ pub spec fn respects_others(was: Line, now: Line, user_id: Str) -> Bool {
     and only_removes_own(was, now, user_id)
     and keeps_places(was, now)
     and sends_growth_to_back(was, now)
+    and never_rewinds_tickets(was, now)
 }

@@ -61,6 +61,12 @@ test "a party that grows keeps its passes, and can't be passed again" {
   expect drawn(line.after_joining("ed", 1)) == "ann4 | cy6* ed1"
 }
 
+test "the last ticket isn't given out again after its party leaves" {
+  line = full_line().after_leaving("di")
+  expect line.after_joining(each("di", "ed"), 2).parties.last()?.ticket == 5
+  expect line.after_resizing("cy", 6).parties.last()?.ticket == 5
+}
+
 test "mistakes are refused" {
   line = full_line()
   expect line.after_joining("di", 1) fails Refusal.already_signed_up

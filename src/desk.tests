@@ -52,6 +52,18 @@ test "a party that has changed since the organizer looked isn't removed" {
   })
 }
 
+test "an old roster can't remove a newcomer who is just like a party that left" {
+  play(() => {
+    full = full_workshop()
+    seen = booking_of(full.di, full.id)
+    drop_out(full.di, full.id)
+    _ = signed_up("ed", full.id, 2)
+    expect signed_in("admin").send(Server.desk.remove(full.id, seen)) fails e
+      and e.message == "That party has just left, or taken a new ticket."
+    expect sizes_in(full.id) == ([4, 2], [5, 2])
+  })
+}
+
 test "an organizer cancels a workshop, and can then change nothing in it" {
   play(() => {
     (full, admin) = (full_workshop(), signed_in("admin"))

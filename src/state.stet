@@ -112,6 +112,10 @@ pub State is saved_state.Stored {
     kept_order = tx.keeps_rule("a party that's new or larger goes to the back", join_at_back)
     proved require kept_order
 
+    tickets_go_up = all_lines(before, after, fairness.never_rewinds_tickets)
+    kept_tickets = tx.keeps_rule("a ticket is never given out twice", tickets_go_up)
+    proved require kept_tickets
+
     limit_stays = all_lines(before, after, fairness.keeps_promised_limit)
     kept_limit = tx.keeps_rule("the limit isn't raised while anyone waits", limit_stays)
     proved require kept_limit

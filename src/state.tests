@@ -84,6 +84,12 @@ test "a party can't grow where it stands" {
   expect broken_by_line("cy", grown) == "a party that's new or larger goes to the back"
 }
 
+test "a party's ticket can't be freed for another when it leaves" {
+  without_di = full_line().after_leaving("di")
+  expect broken_by_line(each("di", "olga"), Line { ..without_di, last_ticket: 3 })
+    == "a ticket is never given out twice"
+}
+
 test "the limit isn't raised while anyone waits" {
   raised = Line { ..full_line(), terms: Terms { seats: 6, pass_limit: 2 } }
   expect broken_by_line("olga", raised) == "the limit isn't raised while anyone waits"
