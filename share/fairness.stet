@@ -19,6 +19,16 @@ pub fn only_removes_own(was: Line, now: Line, user_id: Str) -> Bool {
   })
 }
 
+// The same parties are there, in the same order, with the same tickets and sizes.
+pub fn keeps_everyone(was: Line, now: Line) -> Bool {
+  now.parties.size == was.parties.size and every i, party in now.parties {
+    earlier = was.parties[i]
+    party.patron_id == earlier.patron_id
+      and party.ticket == earlier.ticket
+      and party.size == earlier.size
+  }
+}
+
 // A party that hasn't grown has the same ticket, and still has any seats that it had.
 pub fn keeps_places(was: Line, now: Line) -> Bool {
   now.parties.all(party => {

@@ -35,6 +35,7 @@ test "whatever people do, each change to the line is fair" (
     expect keeps_places(was, now) and sends_growth_to_back(was, now)
     expect counts_every_pass(was, now) and keeps_promised_limit(was, now)
     expect never_rewinds_tickets(was, now)
+    if step is :set_terms(_, _) { expect keeps_everyone(was, now) }
     was = now
   }
 }

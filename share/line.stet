@@ -1,7 +1,7 @@
 // One workshop's line, and the four things that can happen to it. Each gives a new Line, in which
 // the empty seats have already been offered to those who wait.
 import ./seating { Party, Seats, Terms, can_seat, fill_seats, seated_people, taken_seats }
-import ./fairness { respects_others }
+import ./fairness { keeps_everyone, keeps_places, respects_others }
 
 // `parties` has both the seated and the waiting. The `where` means that no code can make or save a
 // line that's overfilled, out of order, or has passed someone too often.
@@ -122,6 +122,16 @@ pub fn Line.after_resizing(self, patron_id: Str, size: Seats) -> Line {
 pub fn Line.with_terms(self, terms: Terms) -> Line {
   claim if succeeds { result.terms == terms }
   claim if terms.seats >= @terms.seats and terms.pass_limit == @terms.pass_limit { succeeds }
+
+  // Terms are refused just when they would break a promise.
+  claim succeeds
+    == (seated_people(@parties) <= terms.seats and every party in @parties {
+      party.size <= terms.seats
+        and party.passes <= terms.pass_limit
+        and (party.is_seated or terms.pass_limit <= @terms.pass_limit)
+    })
+
+  claim if succeeds { keeps_everyone(self, result) and keeps_places(self, result) }
 
   taken = taken_seats(@parties)
   if terms.seats < taken { fail Refusal.seats_are_taken(taken) }

@@ -37,6 +37,16 @@ export query guests(staff: Staff, id: Text) -> List<Guest> {
 
 // For a patron who cancels by phone, say. Their seats go to the line, as if they had left.
 export mutation remove(_: Staff, edit db: State, edit tx: Tx, id: Text, seen: Seen<Booking>) {
+  // `State.rules` lets an organizer remove anyone. The party with this ticket goes, and no other.
+  claim if succeeds {
+    (old db).workshops.row(id) is some(was)
+      and db.workshops.row(id) is some(now)
+      and every party in was.line.parties {
+        (party.ticket != seen.value.ticket)
+          == any kept in now.line.parties { kept.patron_id == party.patron_id }
+      }
+  }
+
   saved = access.open_workshop(db, id, tx.now)
   party = saved.line.parties.first_where(it => it.ticket == seen.value.ticket)
     else fail calls.invalid("That party has just left, or taken a new ticket.")

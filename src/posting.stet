@@ -49,6 +49,9 @@ export mutation update(
   id: Text,
   change: Edit<Details>,
 ) -> Details {
+  // To `State.rules`, an edit that changes no detail but drops a party would look like a removal.
+  claim if succeeds { state.has_same_parties(old db, db, id) }
+
   saved = access.open_workshop(db, id, tx.now)
   Details { listing, terms } = change.over(details_of(saved))
   starts = start_of(listing, saved.time_zone, tx.now)

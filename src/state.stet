@@ -103,6 +103,18 @@ pub State is saved_state.Stored {
       tx.keeps_rule("only an organizer removes someone else's party", is_organizer or others_stay)
     proved require kept_parties
 
+    // The rule above lets an organizer off, so this one covers their edits.
+    edits_keep_parties = workshops.all_changes(before.workshops, (_, was, now) => match (was, now) {
+      (some(earlier), some(later)) =>
+        has_same_setup(earlier, later) or fairness.keeps_everyone(earlier.line, later.line)
+      (some(removed), none) => removed.line.parties.is_empty()
+      (none, _) => true
+    })
+
+    kept_everyone =
+      tx.keeps_rule("editing or canceling a workshop keeps every party", edits_keep_parties)
+    proved require kept_everyone
+
     places_stay = all_lines(before, after, fairness.keeps_places)
     kept_places =
       tx.keeps_rule("a party that doesn't grow keeps its place and its seats", places_stay)
@@ -122,6 +134,13 @@ pub State is saved_state.Stored {
 
     tx.guard_rule("every pass is counted", all_lines(before, after, fairness.counts_every_pass))
   }
+}
+
+// For claims. Whether a workshop is in both states, with all the same parties.
+pub spec fn has_same_parties(before: State, after: State, id: Str) -> Bool {
+  before.workshops.row(id) is some(was)
+    and after.workshops.row(id) is some(now)
+    and fairness.keeps_everyone(was.line, now.line)
 }
 
 // Whether everything that an organizer decides is the same in both.

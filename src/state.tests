@@ -2,7 +2,7 @@
 // would notice if a rule were weakened or removed.
 import ../share/line { full_line }
 import ../share/seating { Party, Terms }
-import ./workshop { sample_workshop }
+import ./workshop { sample_listing, sample_workshop }
 
 // Returns the rule that this edit breaks, if any. It starts from one workshop, whose line is
 // `full_line`. Olga is an organizer.
@@ -66,6 +66,18 @@ test "only an organizer removes someone else's party" {
   line = full_line().after_leaving("bo")
   expect broken_by_line(each("bo", "olga"), line) is none
   expect broken_by_line("di", line) == "only an organizer removes someone else's party"
+}
+
+test "an organizer's edit can't drop a party" {
+  (workshop, without_di) = (sample_workshop(), full_line().after_leaving("di"))
+  saved = each(
+    Workshop { ..workshop, line: without_di.with_terms(Terms { seats: 7, pass_limit: 1 }) },
+    Workshop { ..workshop, line: without_di, listing: sample_listing("Zines") },
+    Workshop { ..workshop, line: without_di, is_canceled: true },
+  )
+  rule = "editing or canceling a workshop keeps every party"
+  expect broken_rule("olga", db => db.workshops.put("1", saved)) == rule
+  expect broken_rule("olga", db => db.workshops.remove("1")) == rule
 }
 
 test "not even an organizer can give a party's seats to another" {
