@@ -70,8 +70,9 @@ pub fn fill_seats(edit parties: List<Party>, terms: Terms) {
     }
   }
 
-  // A party is only passed by a smaller one.
+  // A party is only passed by a smaller one, and only if it doesn't fit the empty seats itself.
   claim are_passers_smaller(was, parties)
+  claim are_passed_too_large(was, parties, terms)
 
   // A party that fits is only left waiting behind one that's at the limit.
   claim every i in 0..parties.size { not can_seat(parties, terms, i) }
@@ -87,6 +88,7 @@ pub fn fill_seats(edit parties: List<Party>, terms: Terms) {
     invariant every i in position..parties.size { parties[i] == was[i] }
     invariant every i in 0..position { not can_seat(parties, terms, i) }
     invariant are_passes_counted(was, parties) and are_passers_smaller(was, parties)
+    invariant are_passed_too_large(was, parties, terms)
 
     if can_seat(parties, terms, position) { seat(edit parties, position) }
   }
@@ -114,6 +116,11 @@ fn seat(edit parties: List<Party>, position: Int) {
     seated_behind(parties, i) == seated_behind(was, i) + if i < position { 1 } else { 0 }
   }
 
+  claim every i in 0..parties.size {
+    seats_behind(parties, i)
+      == seats_behind(was, i) + if i < position { was[position].size } else { 0 }
+  }
+
   for ahead in 0..position {
     if not parties[ahead].is_seated { parties[ahead].passes += 1 }
   }
@@ -123,6 +130,10 @@ fn seat(edit parties: List<Party>, position: Int) {
 
 spec fn seated_behind(parties: [Party], position: Int) -> Int {
   parties[position + 1..].count(party => party.is_seated)
+}
+
+spec fn seats_behind(parties: [Party], position: Int) -> Int {
+  parties[position + 1..].sum(party => if party.is_seated { party.size } else { 0 })
 }
 
 spec fn are_passes_counted(was: [Party], now: [Party]) -> Bool {
@@ -137,5 +148,15 @@ spec fn are_passers_smaller(was: [Party], now: [Party]) -> Bool {
     if party.is_seated and not was[i].is_seated {
       every ahead in 0..i { now[ahead].is_seated or now[ahead].size > party.size }
     }
+  }
+}
+
+// A party that was passed wouldn't have fit, even with the seats that its passers took.
+spec fn are_passed_too_large(was: [Party], now: [Party], terms: Terms) -> Bool {
+  every i, party in now {
+    taken_by_passers = seats_behind(now, i) - seats_behind(was, i)
+    party.is_seated
+      or taken_by_passers == 0
+      or party.size > terms.seats - taken_seats(now) + taken_by_passers
   }
 }

@@ -21,6 +21,10 @@ test "parties that fit are seated in order, and nobody is passed" {
   expect filled(5, 2, []).is_empty()
 }
 
+test "a party that just fits isn't passed by a smaller one" {
+  expect filled(4, 1, [waiting(4), waiting(2)]) == [seated(4), waiting(2)]
+}
+
 test "a smaller party passes everyone who waits ahead of it" {
   expect filled(6, 2, [seated(4), waiting(5), waiting(3), waiting(2), waiting(1)])
     == [seated(4), waiting(5, passes: 1), waiting(3, passes: 1), seated(2), waiting(1)]
