@@ -1,6 +1,8 @@
 // What makes a change to a line fair. `State.rules` asks these about every change that's saved.
 // They only compare the line before and after, and share no code with what moves it.
 import ./line { Line }
+import ./passing { has_counted_passes, holds_seats, passes_of, times_passed }
+import ./seating { Party }
 
 // Every party but the user's own was there before, at the same size.
 pub fn only_sets_own_size(was: Line, now: Line, user_id: Str) -> Bool {
@@ -57,13 +59,31 @@ pub fn never_rewinds_tickets(was: Line, now: Line) -> Bool { now.last_ticket >= 
 // A party that's still waiting has one more pass for each later ticket that has just been seated.
 // Nobody else's count has changed.
 pub fn counts_every_pass(was: Line, now: Line) -> Bool {
-  had_seats = Set.of(was.parties.filter(it => it.is_seated).map(it => it.ticket))
-  just_seated = now.parties.filter(it => it.is_seated and not had_seats.has(it.ticket))
+  claim result == has_counted_passes(was, now)
+
+  just_seated = newly_seated(was, now)
   earlier_passes = Map.of(was.parties, it => (it.patron_id, it.passes))
+  prove every id: Text { (earlier_passes.get(id) else 0) == passes_of(was, id) }
+  prove every ticket: Int {
+    just_seated.count(it => it.ticket > ticket) == times_passed(was, now.parties, ticket)
+  }
+
   now.parties.all(party => {
     passers = if party.is_seated { 0 } else { just_seated.count(it => it.ticket > party.ticket) }
     party.passes == (earlier_passes.get(party.patron_id) else 0) + passers
   })
+}
+
+fn newly_seated(was: Line, now: Line) -> List<Party> {
+  claim result == now.parties.filter(it => it.is_seated and not holds_seats(was, it.ticket))
+
+  had_seats = Set.of(was.parties.filter(it => it.is_seated).map(it => it.ticket))
+  prove every party in was.parties {
+    if party.is_seated { had_seats.has(party.ticket) }
+  }
+
+  prove every ticket: Int { had_seats.has(ticket) == holds_seats(was, ticket) }
+  now.parties.filter(it => it.is_seated and not had_seats.has(it.ticket))
 }
 
 // The limit hasn't been raised on anyone who was waiting.

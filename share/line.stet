@@ -1,7 +1,10 @@
 // One workshop's line, and the four things that can happen to it. Each gives a new Line, in which
 // the empty seats have already been offered to those who wait.
+part proofs/line
+
 import ./seating { Party, Seats, Terms, can_seat, fill_seats, seated_people, taken_seats }
 import ./fairness { keeps_everyone, keeps_places, respects_others }
+import ./passing { has_counted_passes, holds_seats, passes_of, times_passed }
 
 // `parties` has both the seated and the waiting. The `where` means that no code can make or save a
 // line that's overfilled, out of order, or has passed someone too often.
@@ -75,11 +78,12 @@ pub fn Line.after_joining(self, patron_id: Str, size: Seats) -> Line {
   }
 
   claim if succeeds { respects_others(self, result, patron_id) }
+  claim if succeeds { has_counted_passes(self, result) }
 
   if @party_of(patron_id) is not none { fail Refusal.already_signed_up }
   if size > @terms.seats { fail Refusal.larger_than_workshop(@terms.seats) }
   newcomer = Party { ticket: @last_ticket + 1, patron_id, size }
-  settled(@terms, copy @parties + [newcomer], newcomer.ticket)
+  @settled(@terms, copy @parties + [newcomer], newcomer.ticket)
 }
 
 pub fn Line.after_leaving(self, patron_id: Str) -> Line {
@@ -89,10 +93,11 @@ pub fn Line.after_leaving(self, patron_id: Str) -> Line {
   }
 
   claim if succeeds { respects_others(self, result, patron_id) }
+  claim if succeeds { has_counted_passes(self, result) }
 
   var parties = copy @parties
   _ = parties.remove(@position_of(patron_id))
-  settled(@terms, parties, @last_ticket)
+  @settled(@terms, parties, @last_ticket)
 }
 
 // A party that shrinks stays where it is. One that grows gives up any seats and takes a new ticket.
@@ -105,6 +110,7 @@ pub fn Line.after_resizing(self, patron_id: Str, size: Seats) -> Line {
   }
 
   claim if succeeds { respects_others(self, result, patron_id) }
+  claim if succeeds { has_counted_passes(self, result) }
 
   position = @position_of(patron_id)
   if size > @terms.seats { fail Refusal.larger_than_workshop(@terms.seats) }
@@ -112,11 +118,21 @@ pub fn Line.after_resizing(self, patron_id: Str, size: Seats) -> Line {
   var parties = copy @parties
   if size <= parties[position].size {
     parties[position].size = size
-    return settled(@terms, parties, @last_ticket)
+    return @settled(@terms, parties, @last_ticket)
   }
 
   grown = Party { ..parties.remove(position), ticket: @last_ticket + 1, size, is_seated: false }
-  settled(@terms, parties + [grown], grown.ticket)
+  line = @settled(@terms, parties + [grown], grown.ticket)
+
+  // This says where each party has gone.
+  prove every i, party in @parties {
+    i == position or is_same_party(party, line.parties[if i < position { i } else { i - 1 }])
+  }
+
+  prove line.parties[@parties.size - 1].patron_id == patron_id
+  prove fairness.only_removes_own(self, line, patron_id)
+  prove keeps_places(self, line)
+  line
 }
 
 pub fn Line.with_terms(self, terms: Terms) -> Line {
@@ -132,6 +148,7 @@ pub fn Line.with_terms(self, terms: Terms) -> Line {
     })
 
   claim if succeeds { keeps_everyone(self, result) and keeps_places(self, result) }
+  claim if succeeds { has_counted_passes(self, result) }
 
   taken = taken_seats(@parties)
   if terms.seats < taken { fail Refusal.seats_are_taken(taken) }
@@ -148,18 +165,27 @@ pub fn Line.with_terms(self, terms: Terms) -> Line {
     fail Refusal.limit_is_promised(@terms.pass_limit)
   }
 
-  settled(terms, @parties, @last_ticket)
+  @settled(terms, @parties, @last_ticket)
 }
 
 fn Line.position_of(self, patron_id: Str) -> Int {
   @parties.find_where(party => party.patron_id == patron_id) else fail Refusal.not_signed_up
 }
 
-fn settled(terms: Terms, take parties: List<Party>, last_ticket: Int) -> Line {
+fn Line.settled(self, terms: Terms, take parties: List<Party>, last_ticket: Int) -> Line {
   proved require is_in_order(parties, last_ticket) and keeps_terms(parties, terms)
+  proved require carries_over(self, parties)
   claim result.terms == terms
+  claim has_counted_passes(self, result)
 
+  spec offered = parties
   fill_seats(edit parties, terms)
+  prove every i, party in parties {
+    times_passed(self, parties, party.ticket)
+      == seating.seated_behind(parties, i) - seating.seated_behind(offered, i)
+  } by {
+    passers_are_behind(self, offered, parties, i, 0)
+  }
 
   // So Line's `where` never has to stop one of the changes above.
   prove is_in_order(parties, last_ticket)

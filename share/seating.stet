@@ -128,7 +128,7 @@ fn seat(edit parties: List<Party>, position: Int) {
   parties[position].is_seated = true
 }
 
-spec fn seated_behind(parties: [Party], position: Int) -> Int {
+pub spec fn seated_behind(parties: [Party], position: Int) -> Int {
   parties[position + 1..].count(party => party.is_seated)
 }
 

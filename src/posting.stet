@@ -4,6 +4,7 @@ import tzdata
 import zone
 import server/backend { Now, Staff, Tx }
 import ../share/line { Line }
+import ../share/passing
 import ../share/seating { Terms }
 import ./access
 import ./refusals
@@ -63,6 +64,7 @@ export mutation update(
 export mutation cancel(_: Staff, edit db: State, edit tx: Tx, id: Text, seen: Seen<Listing>) {
   saved = access.open_workshop(db, id, tx.now)
   seen.check_unchanged(saved.listing)
+  proof passing.standing_still_passes_nobody(saved.line)
   changes.save(edit db, edit tx, id, saved, Workshop { ..saved, is_canceled: true })
 }
 

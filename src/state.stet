@@ -132,7 +132,9 @@ pub State is saved_state.Stored {
     kept_limit = tx.keeps_rule("the limit isn't raised while anyone waits", limit_stays)
     proved require kept_limit
 
-    tx.guard_rule("every pass is counted", all_lines(before, after, fairness.counts_every_pass))
+    passes_add_up = all_lines(before, after, fairness.counts_every_pass)
+    kept_count = tx.keeps_rule("every pass is counted", passes_add_up)
+    proved require kept_count
   }
 }
 

@@ -5,11 +5,16 @@ import ../share/seating { Party, Terms }
 import ./workshop { sample_listing, sample_workshop }
 
 // Returns the rule that this edit breaks, if any. It starts from one workshop, whose line is
-// `full_line`. Olga is an organizer.
-fn broken_rule(user_id: Str, now: Moment = Moment.epoch(), make_edit: fn(edit State)) -> Text? {
+// `was`. Olga is an organizer.
+fn broken_rule(
+  user_id: Str,
+  now: Moment = Moment.epoch(),
+  was: Line = full_line(),
+  make_edit: fn(edit State),
+) -> Text? {
   role = if user_id == "olga" { Role.organizer } else { Role.patron }
   var before = State {}
-  before.workshops.insert("1", sample_workshop())
+  before.workshops.insert("1", Workshop { ..sample_workshop(), line: was })
   before.history.insert(("1", "a"), Entry { at: now, event: :signed_up(1, 4) })
   var after = copy before, tx = saved_state.fake_tx(user_id, now, role.rank())
   make_edit(edit after)
@@ -20,6 +25,13 @@ fn broken_rule(user_id: Str, now: Moment = Moment.epoch(), make_edit: fn(edit St
 // The same, for saving this line in place of the workshop's.
 fn broken_by_line(user_id: Str, line: Line, now: Moment = Moment.epoch()) -> Text? {
   broken_rule(user_id, now, db => db.workshops.put("1", Workshop { ..sample_workshop(), line }))
+}
+
+fn broken_between(user_id: Str, was: Line, line: Line) -> Text? {
+  broken_rule(user_id, was: was, db => db.workshops.put("1", Workshop {
+    ..sample_workshop(),
+    line,
+  }))
 }
 
 // Makes a line by hand, with none of the checks that a Line's own methods have.
@@ -116,6 +128,17 @@ test "a pass can't be left out or made up" {
   expect broken_by_line("bo", uncounted) == "every pass is counted"
   expect broken_by_line("cy", forged(parties => { parties[2].passes = 1 }))
     == "every pass is counted"
+}
+
+test "a party's passes aren't forgotten when it grows or is seated" {
+  passed = full_line().after_leaving("bo")
+  (user_id, honest) = each(
+    ("cy", passed.after_resizing("cy", 6)),
+    ("olga", passed.with_terms(Terms { seats: 11, pass_limit: 1 })),
+  )
+  forgetful = Line { ..honest, parties: honest.parties.map(it => Party { ..it, passes: 0 }) }
+  expect broken_between(user_id, passed, honest) is none
+  expect broken_between(user_id, passed, forgetful) == "every pass is counted"
 }
 
 test "nobody writes someone else's note" {
