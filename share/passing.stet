@@ -1,4 +1,5 @@
 // What it means to be passed, in the plainest terms. Only claims use this, so none of it is built.
+import ./fairness { keeps_promised_limit }
 import ./line { Line }
 import ./seating { Party }
 
@@ -6,9 +7,13 @@ pub spec fn holds_seats(line: Line, ticket: Int) -> Bool {
   any party in line.parties { party.ticket == ticket and party.is_seated }
 }
 
+pub spec fn party_in(line: Line, patron_id: Str) -> Party? {
+  line.parties.first_where(party => party.patron_id == patron_id)
+}
+
 // This is 0 for someone who has no party.
 pub spec fn passes_of(line: Line, patron_id: Str) -> Int {
-  line.parties.first_where(party => party.patron_id == patron_id)?.passes else 0
+  party_in(line, patron_id)?.passes else 0
 }
 
 // Whether this party has just been seated from behind that ticket.
@@ -28,3 +33,46 @@ pub spec fn has_counted_passes(was: Line, now: Line) -> Bool {
 }
 
 pub proof fn standing_still_passes_nobody(line: Line) { claim has_counted_passes(line, line) }
+
+// The brief's main promise. Take any run of saved lines in which a patron stays signed up, even if
+// they grow and change tickets. Count the parties that really went by while they waited, without
+// looking at `passes`.
+pub proof fn never_passed_more_than_the_limit(lines: [Line], patron_id: Str) {
+  // The first line may be from before they signed up.
+  require lines.size >= 2 and every i in 1..lines.size { party_in(lines[i], patron_id) is not none }
+
+  // `State.rules` proves both of these for each change.
+  require every i in 1..lines.size {
+    has_counted_passes(lines[i - 1], lines[i]) and keeps_promised_limit(lines[i - 1], lines[i])
+  }
+
+  spec last = lines.size - 1
+  claim total_passed(lines, patron_id, last) <= lines[last].terms.pass_limit
+
+  // If they've waited all along, the limit that they were first shown holds too.
+  claim if every i in 1..last { party_in(lines[i], patron_id)?.is_seated == false } {
+    total_passed(lines, patron_id, last) <= lines[1].terms.pass_limit
+  }
+
+  prove every i in 0..lines.size {
+    total_passed(lines, patron_id, i)
+      == passes_of(lines[i], patron_id) - passes_of(lines[0], patron_id)
+  }
+
+  if every i in 1..last { party_in(lines[i], patron_id)?.is_seated == false } {
+    prove every i in 1..last { lines[i + 1].terms.pass_limit <= lines[i].terms.pass_limit }
+    prove every i in 1..lines.size { lines[i].terms.pass_limit <= lines[1].terms.pass_limit }
+  }
+}
+
+// How often a patron was passed between the first line and the one at `last`.
+pub spec fn total_passed(lines: [Line], patron_id: Str, last: Int) -> Int {
+  if last <= 0 or last >= lines.size { return 0 }
+  latest = match party_in(lines[last], patron_id) {
+    some(party) if not party.is_seated =>
+      times_passed(lines[last - 1], lines[last].parties, party.ticket)
+    else => 0
+  }
+
+  total_passed(lines, patron_id, last - 1) + latest
+}
