@@ -1,7 +1,10 @@
 // What makes a change to a line fair. `State.rules` asks these about every change that's saved.
 // They only compare the line before and after, and share no code with what moves it.
 import ./line { Line }
-import ./passing { has_counted_passes, holds_seats, passes_of, times_passed }
+import ./passing {
+  has_counted_passes, holds_seats, passes_of, times_passed, is_passer, seats_of_passers,
+  were_passed_too_large,
+}
 import ./seating { Party }
 
 // Every party but the user's own was there before, at the same size.
@@ -71,6 +74,31 @@ pub fn counts_every_pass(was: Line, now: Line) -> Bool {
   now.parties.all(party => {
     passers = if party.is_seated { 0 } else { just_seated.count(it => it.ticket > party.ticket) }
     party.passes == (earlier_passes.get(party.patron_id) else 0) + passers
+  })
+}
+
+// A party that has just been passed wouldn't have fit in the seats that its passers took, along
+// with any that are still empty. So each of them is smaller than it is.
+pub fn only_passes_too_large(was: Line, now: Line) -> Bool {
+  claim result == were_passed_too_large(was, now)
+  claim if result {
+    every party in now.parties {
+      every other in now.parties {
+        if not party.is_seated and is_passer(was, other, party.ticket) { other.size < party.size }
+      }
+    }
+  }
+
+  just_seated = newly_seated(was, now)
+  empty_seats = now.terms.seats - now.parties.filter(it => it.is_seated).sum(it => it.size)
+  prove every ticket: Int {
+    just_seated.sum(it => if it.ticket > ticket { it.size } else { 0 })
+      == seats_of_passers(was, now.parties, ticket)
+  }
+
+  now.parties.all(party => {
+    lost_seats = just_seated.sum(it => if it.ticket > party.ticket { it.size } else { 0 })
+    party.is_seated or lost_seats == 0 or party.size > empty_seats + lost_seats
   })
 }
 

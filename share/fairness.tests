@@ -34,7 +34,7 @@ test "whatever people do, each change to the line is fair" (
     expect only_sets_own_size(was, now, user_id) and only_removes_own(was, now, user_id)
     expect keeps_places(was, now) and sends_growth_to_back(was, now)
     expect counts_every_pass(was, now) and keeps_promised_limit(was, now)
-    expect never_rewinds_tickets(was, now)
+    expect never_rewinds_tickets(was, now) and only_passes_too_large(was, now)
     if step is :set_terms(_, _) { expect keeps_everyone(was, now) }
     was = now
   }

@@ -2,9 +2,12 @@
 // the empty seats have already been offered to those who wait.
 part proofs/line
 
-import ./seating { Party, Seats, Terms, can_seat, fill_seats, seated_people, taken_seats }
+import ./seating {
+  Party, Seats, Terms, can_seat, fill_seats, seated_behind, seated_people, seats_behind,
+  taken_seats,
+}
 import ./fairness { keeps_everyone, keeps_places, respects_others }
-import ./passing { has_counted_passes, holds_seats, passes_of, times_passed }
+import ./passing { passes_fairly, seats_of_passers, holds_seats, passes_of, times_passed }
 
 // `parties` has both the seated and the waiting. The `where` means that no code can make or save a
 // line that's overfilled, out of order, or has passed someone too often.
@@ -78,7 +81,7 @@ pub fn Line.after_joining(self, patron_id: Str, size: Seats) -> Line {
   }
 
   claim if succeeds { respects_others(self, result, patron_id) }
-  claim if succeeds { has_counted_passes(self, result) }
+  claim if succeeds { passes_fairly(self, result) }
 
   if @party_of(patron_id) is not none { fail Refusal.already_signed_up }
   if size > @terms.seats { fail Refusal.larger_than_workshop(@terms.seats) }
@@ -93,7 +96,7 @@ pub fn Line.after_leaving(self, patron_id: Str) -> Line {
   }
 
   claim if succeeds { respects_others(self, result, patron_id) }
-  claim if succeeds { has_counted_passes(self, result) }
+  claim if succeeds { passes_fairly(self, result) }
 
   var parties = copy @parties
   _ = parties.remove(@position_of(patron_id))
@@ -110,7 +113,7 @@ pub fn Line.after_resizing(self, patron_id: Str, size: Seats) -> Line {
   }
 
   claim if succeeds { respects_others(self, result, patron_id) }
-  claim if succeeds { has_counted_passes(self, result) }
+  claim if succeeds { passes_fairly(self, result) }
 
   position = @position_of(patron_id)
   if size > @terms.seats { fail Refusal.larger_than_workshop(@terms.seats) }
@@ -148,7 +151,7 @@ pub fn Line.with_terms(self, terms: Terms) -> Line {
     })
 
   claim if succeeds { keeps_everyone(self, result) and keeps_places(self, result) }
-  claim if succeeds { has_counted_passes(self, result) }
+  claim if succeeds { passes_fairly(self, result) }
 
   taken = taken_seats(@parties)
   if terms.seats < taken { fail Refusal.seats_are_taken(taken) }
@@ -176,14 +179,11 @@ fn Line.settled(self, terms: Terms, take parties: List<Party>, last_ticket: Int)
   proved require is_in_order(parties, last_ticket) and keeps_terms(parties, terms)
   proved require carries_over(self, parties)
   claim result.terms == terms
-  claim has_counted_passes(self, result)
+  claim passes_fairly(self, result)
 
   spec offered = parties
   fill_seats(edit parties, terms)
-  prove every i, party in parties {
-    times_passed(self, parties, party.ticket)
-      == seating.seated_behind(parties, i) - seating.seated_behind(offered, i)
-  } by {
+  prove every i in 0..parties.size { are_passers_behind(self, offered, parties, i, 0) } by {
     passers_are_behind(self, offered, parties, i, 0)
   }
 

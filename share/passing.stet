@@ -1,7 +1,7 @@
 // What it means to be passed, in the plainest terms. Only claims use this, so none of it is built.
 import ./fairness { keeps_promised_limit }
 import ./line { Line }
-import ./seating { Party }
+import ./seating { Party, seated_people }
 
 pub spec fn holds_seats(line: Line, ticket: Int) -> Bool {
   any party in line.parties { party.ticket == ticket and party.is_seated }
@@ -25,6 +25,18 @@ pub spec fn times_passed(was: Line, now: [Party], ticket: Int) -> Int {
   now.count(party => is_passer(was, party, ticket))
 }
 
+pub spec fn seats_of_passers(was: Line, now: [Party], ticket: Int) -> Int {
+  now.sum(party => if is_passer(was, party, ticket) { party.size } else { 0 })
+}
+
+pub spec fn were_passed_too_large(was: Line, now: Line) -> Bool {
+  empty_seats = now.terms.seats - seated_people(now.parties)
+  every party in now.parties {
+    lost_seats = seats_of_passers(was, now.parties, party.ticket)
+    party.is_seated or lost_seats == 0 or party.size > empty_seats + lost_seats
+  }
+}
+
 pub spec fn has_counted_passes(was: Line, now: Line) -> Bool {
   every party in now.parties {
     added = if party.is_seated { 0 } else { times_passed(was, now.parties, party.ticket) }
@@ -32,7 +44,12 @@ pub spec fn has_counted_passes(was: Line, now: Line) -> Bool {
   }
 }
 
-pub proof fn standing_still_passes_nobody(line: Line) { claim has_counted_passes(line, line) }
+// The rules about passing, for a Line's methods to claim.
+pub spec fn passes_fairly(was: Line, now: Line) -> Bool {
+  has_counted_passes(was, now) and were_passed_too_large(was, now)
+}
+
+pub proof fn standing_still_passes_nobody(line: Line) { claim passes_fairly(line, line) }
 
 // The brief's main promise. Take any run of saved lines in which a patron stays signed up, even if
 // they grow and change tickets. Count the parties that really went by while they waited, without

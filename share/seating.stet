@@ -132,7 +132,7 @@ pub spec fn seated_behind(parties: [Party], position: Int) -> Int {
   parties[position + 1..].count(party => party.is_seated)
 }
 
-spec fn seats_behind(parties: [Party], position: Int) -> Int {
+pub spec fn seats_behind(parties: [Party], position: Int) -> Int {
   parties[position + 1..].sum(party => if party.is_seated { party.size } else { 0 })
 }
 

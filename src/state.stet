@@ -135,6 +135,11 @@ pub State is saved_state.Stored {
     passes_add_up = all_lines(before, after, fairness.counts_every_pass)
     kept_count = tx.keeps_rule("every pass is counted", passes_add_up)
     proved require kept_count
+
+    passed_dont_fit = all_lines(before, after, fairness.only_passes_too_large)
+    kept_turns =
+      tx.keeps_rule("a party is only passed by a smaller one, when it doesn't fit", passed_dont_fit)
+    proved require kept_turns
   }
 }
 

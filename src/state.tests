@@ -1,7 +1,7 @@
 // These tests break each rule in `State.rules` on purpose. The mutations never do, so nothing else
 // would notice if a rule were weakened or removed.
 import ../share/line { full_line }
-import ../share/seating { Party, Terms }
+import ../share/seating { Party, Seats, Terms }
 import ./workshop { sample_listing, sample_workshop }
 
 // Returns the rule that this edit breaks, if any. It starts from one workshop, whose line is
@@ -139,6 +139,26 @@ test "a party's passes aren't forgotten when it grows or is seated" {
   forgetful = Line { ..honest, parties: honest.parties.map(it => Party { ..it, passes: 0 }) }
   expect broken_between(user_id, passed, honest) is none
   expect broken_between(user_id, passed, forgetful) == "every pass is counted"
+}
+
+// Ann gives up four seats. Di is then seated past Cy, whose pass is duly counted.
+fn broken_by_passing(cy_size: Seats, di_size: Seats) -> Text? {
+  was = Line { terms: Terms { seats: 6, pass_limit: 1 } }
+    .after_joining("ann", 4)
+    .after_joining("bo", 2)
+    .after_joining("cy", cy_size)
+    .after_joining("di", di_size)
+  [_, bo, cy, di] = was.parties else panic("there should be four parties")
+  parties: List<Party> = [bo, Party { ..cy, passes: 1 }, Party { ..di, is_seated: true }]
+  broken_between("ann", was, Line { ..was, parties })
+}
+
+test "a party is only passed by a smaller one, when it doesn't fit" {
+  rule = "a party is only passed by a smaller one, when it doesn't fit"
+  expect broken_by_passing(5, 2) is none and broken_by_passing(5, 4) is none
+  expect broken_by_passing(4, 2) == rule
+  expect broken_by_passing(3, 3) == rule
+  expect broken_by_passing(2, 4) == rule
 }
 
 test "nobody writes someone else's note" {

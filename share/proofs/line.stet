@@ -10,18 +10,31 @@ spec fn carries_over(was: Line, parties: [Party]) -> Bool {
   }
 }
 
-// A party's passers are the newly seated parties behind it. The induction is on `from`.
+// In `now[from..]`, the passers of the party at this position are those newly seated behind it.
+spec fn are_passers_behind(
+  was: Line,
+  offered: [Party],
+  now: [Party],
+  position: Int,
+  from: Int,
+) -> Bool {
+  (ticket, after) = (now[position].ticket, max(position, from - 1))
+  times_passed(was, now[from..], ticket)
+      == seated_behind(now, after) - seated_behind(offered, after)
+    and seats_of_passers(was, now[from..], ticket)
+      == seats_behind(now, after) - seats_behind(offered, after)
+}
+
 proof fn passers_are_behind(was: Line, offered: [Party], now: [Party], position: Int, from: Int) {
   require now.size == offered.size and 0 <= position < now.size and 0 <= from <= now.size
   require every i, party in now {
     offered[i].is_seated == holds_seats(was, party.ticket)
+      and party.size == offered[i].size
       and (party.is_seated or not offered[i].is_seated)
       and (party.ticket > now[position].ticket) == (i > position)
   }
 
-  spec last_left_out = max(position, from - 1)
-  claim times_passed(was, now[from..], now[position].ticket)
-    == seating.seated_behind(now, last_left_out) - seating.seated_behind(offered, last_left_out)
+  claim are_passers_behind(was, offered, now, position, from)
 
   if from < now.size { passers_are_behind(was, offered, now, position, from + 1) }
 }
