@@ -121,7 +121,8 @@ pub fn keeps_promised_limit(was: Line, now: Line) -> Bool {
 
 // The rules about whose party may change and where it goes, for a Line's methods to claim.
 pub spec fn respects_others(was: Line, now: Line, user_id: Str) -> Bool {
-  only_sets_own_size(was, now, user_id)
+  now.terms == was.terms
+    and only_sets_own_size(was, now, user_id)
     and only_removes_own(was, now, user_id)
     and keeps_places(was, now)
     and sends_growth_to_back(was, now)

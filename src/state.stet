@@ -68,13 +68,26 @@ pub State is saved_state.Stored {
     only_own_name = names.all_changes(before.names, (member_id, _, _) => member_id == tx.user_id)
     tx.guard_rule("only an organizer can set someone else's name", only_own_name or is_organizer)
 
-    only_own_notes = notes.all_changes(before.notes, ((_, patron_id), _, note) => {
-      patron_id == tx.user_id or (is_organizer and note is none)
+    // A note's owner is who may read it, so that has to be the patron in its key.
+    only_own_notes = notes.all_changes(before.notes, ((_, patron_id), _, note) => match note {
+      some(written) => patron_id == tx.user_id and written.owner == patron_id
+      none => patron_id == tx.user_id or is_organizer
     })
 
-    tx.guard_rule("nobody writes someone else's note", only_own_notes)
+    kept_notes = tx.keeps_rule("nobody writes someone else's note", only_own_notes)
+    proved require kept_notes
 
-    tx.guard_rule("history is never rewritten", history.all_old_rows(before.history, _ => false))
+    notes_go_too = workshops.all_changes(before.workshops, (id, was, now) => match (was, now) {
+      (some(earlier), some(later)) => has_no_notes_left(after, id, earlier.line, later.line)
+      else => true
+    })
+
+    kept_no_notes = tx.keeps_rule("a party's note goes when it does", notes_go_too)
+    proved require kept_no_notes
+
+    history_stays = history.all_old_rows(before.history, _ => false)
+    kept_history = tx.keeps_rule("history is never rewritten", history_stays)
+    proved require kept_history
 
     only_parties_change = workshops.all_changes(before.workshops, (_, was, now) => {
       was is some(earlier) and now is some(later) and has_same_setup(earlier, later)
@@ -86,10 +99,15 @@ pub State is saved_state.Stored {
     )
     proved require kept_setup
 
-    were_open =
-      workshops.all_old_rows(before.workshops, was => not was.is_canceled and tx.now < was.starts)
-    kept_closed =
-      tx.keeps_rule("a workshop that has started or been canceled never changes", were_open)
+    were_open = workshops.all_old_rows(before.workshops, was => is_open(was, tx.now))
+    notes_were_open = notes.all_changes(before.notes, ((id, _), _, _) => {
+      before.workshops.get(id) is some(was) and is_open(was, tx.now)
+    })
+
+    kept_closed = tx.keeps_rule(
+      "a workshop that has started or been canceled never changes",
+      were_open and notes_were_open,
+    )
     proved require kept_closed
 
     sizes_are_own =
@@ -148,6 +166,16 @@ pub spec fn has_same_parties(before: State, after: State, id: Str) -> Bool {
   before.workshops.row(id) is some(was)
     and after.workshops.row(id) is some(now)
     and fairness.keeps_everyone(was.line, now.line)
+}
+
+fn is_open(workshop: Workshop, now: Moment) -> Bool {
+  not workshop.is_canceled and now < workshop.starts
+}
+
+// Whether each party that has gone from this workshop's line has left no note behind.
+fn has_no_notes_left(after: State, id: Str, was: Line, now: Line) -> Bool {
+  staying = Set.of(now.parties.map(it => it.patron_id))
+  was.parties.all(it => staying.has(it.patron_id) or not after.notes.has((id, it.patron_id)))
 }
 
 // Whether everything that an organizer decides is the same in both.

@@ -5,7 +5,7 @@ import ../share/seating { Party, Seats, Terms }
 import ./workshop { sample_listing, sample_workshop }
 
 // Returns the rule that this edit breaks, if any. It starts from one workshop, whose line is
-// `was`. Olga is an organizer.
+// `was`. Cy has left a note, and Olga is an organizer.
 fn broken_rule(
   user_id: Str,
   now: Moment = Moment.epoch(),
@@ -15,6 +15,7 @@ fn broken_rule(
   role = if user_id == "olga" { Role.organizer } else { Role.patron }
   var before = State {}
   before.workshops.insert("1", Workshop { ..sample_workshop(), line: was })
+  before.notes.insert(("1", "cy"), Private<Note>("cy", "One wheelchair"))
   before.history.insert(("1", "a"), Entry { at: now, event: :signed_up(1, 4) })
   var after = copy before, tx = saved_state.fake_tx(user_id, now, role.rank())
   make_edit(edit after)
@@ -165,6 +166,29 @@ test "nobody writes someone else's note" {
   note = Private<Note>("ann", "Two toddlers")
   expect broken_rule("ann", db => db.notes.put(("1", "ann"), note)) is none
   expect broken_rule(each("bo", "olga"), db => db.notes.put(("1", "ann"), note)) is not none
+}
+
+test "a note can't be saved for someone else to read" {
+  note = Private<Note>("bo", "Two toddlers")
+  expect broken_rule(each("ann", "bo"), db => db.notes.put(("1", "ann"), note))
+    == "nobody writes someone else's note"
+}
+
+test "only its writer or an organizer deletes a note" {
+  expect broken_rule(each("cy", "olga"), db => db.notes.remove(("1", "cy"))) is none
+  expect broken_rule("bo", db => db.notes.remove(("1", "cy")))
+    == "nobody writes someone else's note"
+}
+
+test "a party's note goes when it does" {
+  expect broken_by_line(each("cy", "olga"), full_line().after_leaving("cy"))
+    == "a party's note goes when it does"
+}
+
+test "a note doesn't change once its workshop has started" {
+  note = Private<Note>("ann", "Two toddlers")
+  expect broken_rule("ann", sample_workshop().starts, db => db.notes.put(("1", "ann"), note))
+    == "a workshop that has started or been canceled never changes"
 }
 
 test "history is never rewritten" {
