@@ -89,6 +89,15 @@ pub State is saved_state.Stored {
     kept_history = tx.keeps_rule("history is never rewritten", history_stays)
     proved require kept_history
 
+    // This catches a mutation that saves a line without `changes.save`.
+    is_recorded = workshops.all_changes(before.workshops, (id, was, now) => match (was, now) {
+      (some(earlier), some(later)) if earlier.line != later.line =>
+        history.count_under(id) > before.history.count_under(id)
+      else => true
+    })
+
+    tx.guard_rule("each change to a line adds to its history", is_recorded)
+
     only_parties_change = workshops.all_changes(before.workshops, (_, was, now) => {
       was is some(earlier) and now is some(later) and has_same_setup(earlier, later)
     })

@@ -5,7 +5,7 @@ import ../share/seating { Party, Seats, Terms }
 import ./workshop { sample_listing, sample_workshop }
 
 // Returns the rule that this edit breaks, if any. It starts from one workshop, whose line is
-// `was`. Cy has left a note, and Olga is an organizer.
+// `was`. Cy has left a note, and Olga is an organizer. The edit is given an entry in the history.
 fn broken_rule(
   user_id: Str,
   now: Moment = Moment.epoch(),
@@ -18,6 +18,7 @@ fn broken_rule(
   before.notes.insert(("1", "cy"), Private<Note>("cy", "One wheelchair"))
   before.history.insert(("1", "a"), Entry { at: now, event: :signed_up(1, 4) })
   var after = copy before, tx = saved_state.fake_tx(user_id, now, role.rank())
+  after.history.insert(("1", "new"), Entry { at: now, event: :left(2, 2) })
   make_edit(edit after)
   saved_state.run_rules(before, after, edit tx)
   tx.broken_rule.map(rule => Text("{rule.text()}"))
@@ -198,6 +199,16 @@ test "history is never rewritten" {
   expect broken_rule("olga", db => db.history.remove(("1", "a"))) is not none
 }
 
+test "a line can't change with nothing added to its history" {
+  broken = broken_rule("di", db => {
+    db.workshops.put("1", Workshop { ..sample_workshop(), line: full_line().after_leaving("di") })
+    db.history.remove(("1", "new"))
+    db.history.put(("2", "new"), Entry { at: Moment.epoch(), event: :left(4, 2) })
+  })
+
+  expect broken == "each change to a line adds to its history"
+}
+
 test "the largest workshop is filled from a line of a thousand parties in one change" {
   parties = List.filled_by(1_000, i => Party {
     ticket: i + 1,
@@ -214,6 +225,7 @@ test "the largest workshop is filled from a line of a thousand parties in one ch
   before.workshops.put("1", Workshop { ..sample_workshop(), line: long_line })
   var after = copy before, tx = saved_state.fake_tx("olga", Moment.epoch(), Role.organizer.rank())
   after.workshops.put("1", Workshop { ..sample_workshop(), line: filled })
+  after.history.insert(("1", "a"), Entry { at: Moment.epoch(), event: :seats_set(500) })
   saved_state.run_rules(before, after, edit tx)
   expect tx.broken_rule is none
 }
