@@ -1,13 +1,16 @@
-import calls { Edit }
+import calls { Edit, Seen }
 import server/access_test { Customer }
-import server/scenarios { TestClient, anonymous }
+import server/scenarios { TestClient, anonymous, checkpoint }
 import server/two_worlds
-import ./account { joined, signed_in }
+import ../share/seating { Terms }
+import ./account { joined, mailed_code, signed_in }
 import ./main { play }
 import ./people { invited }
 import ./desk
 import ./parties { booking_of, change_size, drop_out, signed_up }
-import ./posting { call_off, edit_details, posted }
+import ./posting { Details, call_off, edit_details, posted }
+import ./reset
+import ./workshop { Audience }
 
 // This fails if a user can see or change what's another's, or use what's only for organizers. It
 // finds each export by itself, so the list has only what the app is meant to share.
@@ -26,27 +29,34 @@ test "each route keeps users apart" with scenarios {
 test "only organizers can tell what a member's email address is" with scenarios {
   set_time_limit(5m)
   two_worlds.run(play, worlds => {
-    (admin, (bo, _)) = (signed_in("admin"), invited("bo"))
+    (id, admin, (bo, _)) = (posted(), signed_in("admin"), invited("bo"))
     _ = worlds.secretly_either(
       owner: admin,
       outsiders: [bo, anonymous()],
       () => admin.post_call(Server.people.invite("Ann", "ann@example.com", :patron)),
       () => admin.post_call(Server.people.invite("Ann", "amy@example.com", :patron)),
     )
+    pry([bo, anonymous()], id)
+    try_everything(bo, id, "Hello")
   })
 }
 
 test "only organizers can tell who has signed up" with scenarios {
   set_time_limit(5m)
+
+  // A party of 2 is seated. A party of 6 waits, is passed by Cy, and then has seats saved for it.
+  size = each(2, 6)
   two_worlds.run(play, worlds => {
     (id, ann, bo) = (posted(), joined("ann"), joined("bo"))
-    (cy, signing_up) = (joined("cy"), Server.parties.sign_up(id, 2, ""))
+    _ = signed_up("di", id, 1)
+    (cy, signing_up) = (joined("cy"), Server.parties.sign_up(id, size, ""))
     _ = worlds.secretly_either(
       owner: signed_in("admin"),
       outsiders: [cy, anonymous()],
       () => ann.post_call(signing_up),
       () => bo.post_call(signing_up),
     )
+    pry([cy, anonymous()], id)
     try_everything(cy, id, "Hello")
   })
 }
@@ -61,8 +71,33 @@ test "only organizers can tell what a patron's note says" with scenarios {
       () => ann.post_call(Server.parties.sign_up(id, 2, "Deaf")),
       () => ann.post_call(Server.parties.sign_up(id, 2, "Late")),
     )
+    pry([cy, anonymous()], id)
     try_everything(cy, id, "Hello")
   })
+}
+
+// Has each outsider make the calls that two_worlds can't find arguments for, and ask for a forecast
+// at every size. Most are refused, and the refusals are compared too.
+fn pry(outsiders: [TestClient], id: Str) {
+  details = signed_in("admin").send(Server.posting.details(id))
+  roomier = Details { ..details, terms: Terms { ..details.terms, seats: 8 } }
+  for i, outsider in outsiders {
+    for size in 1..=7 { _ = outsider.post_call(Server.parties.forecast(id, size)) }
+
+    refusals = [
+      outsider.post_call(Server.posting.post("UTC", details)),
+      outsider.post_call(Server.posting.update(id, Edit.of(details, roomier))),
+      outsider.post_call(Server.posting.cancel(id, Seen.of(details.listing))),
+    ]
+    is_visitor = outsider.send(Server.account.my_profile()) is none
+    expect refusals.all(reply => reply.status() == if is_visitor { 401 } else { 403 })
+
+    // Anyone can get a real link, by making a spare account.
+    spare: Text = "spare-{i}"
+    (_, since) = (joined(spare), checkpoint())
+    outsider.send(Server.reset.send_link("{spare}@example.com"))
+    outsider.send(Server.reset.set_password(mailed_code(spare, since), "another-password"))
+  }
 }
 
 // Makes each call that a patron can, which shows the tests above how. It leaves them signed up.
@@ -95,6 +130,10 @@ fn set_up_users(name: Str) -> Customer {
   admin.send(Server.desk.remove(id, booking_of(leaver, id)))
   _ = admin.send(Server.posting.original(id))
   edit_details(id, it => { it.terms.seats = 8 })
+  for audience in Audience.all.reversed() {
+    edit_details(id, it => { it.listing.audience = audience })
+  }
+
   call_off(posted())
 
   Customer {
