@@ -1,5 +1,7 @@
+import random
+import sim
 import tasks
-import server/scenarios { TestClient, anonymous, kill, start, wait }
+import server/scenarios { Call, Reply, TestClient, anonymous, kill, start, wait }
 import ./account { joined, signed_in }
 import ./catalog
 import ./main { play }
@@ -61,21 +63,39 @@ test "a party's passes and saved seats last through a restart" {
   })
 }
 
-test "five people race for the empty seats, and only as many pass as the limit allows" {
+// Sends the calls within a few milliseconds, so that they overlap. By itself, `simulate` tries only
+// a few orders of a whole server's tasks. It picks others for each seed, which also sets the gaps.
+pub fn race(seed: sim.Seed, racing: [Call]) -> List<Reply> {
+  var rng = random.new(seed)
+  delays = List.filled_by(racing.size, _ => 1ms * rng.below(3))
+  tasks.map_index(racing.size, i => {
+    wait(delays[i])
+    racing[i].send()
+  })
+}
+
+test "five people race for the empty seats, and only as many pass as the limit allows" (
+  seed: sim.Seed,
+) {
   play(() => {
     simulate(only: [], () => {
       id = posted(seats: 6, pass_limit: 2)
       (_, family) = (signed_up("ann", id, 1), signed_up("bo", id, 6))
       racers = ["cy", "di", "ed", "flo", "gus"].map(name => joined(name))
-      replies =
-        tasks.map_index(racers.size, i => racers[i].post_call(Server.parties.sign_up(id, 1, "")))
+      replies = race(seed, racers.map(racer => racer.new_call(Server.parties.sign_up(id, 1, ""))))
       expect replies.all(reply => reply.status() == 200)
       expect sizes_in(id) == ([1, 1, 1], [6, 1, 1, 1]) and place_of(family, id).passes == 2
+
+      places = racers.map(racer => place_of(racer, id))
+      expect places.map(it => it.ticket).sorted() == [3, 4, 5, 6, 7]
+      expect places.all(it => it.is_seated() == (it.ticket <= 4))
     })
   })
 }
 
-test "a patron leaves just as an organizer removes them, and the seats are given out once" {
+test "a patron leaves just as an organizer removes them, and the seats are given out once" (
+  seed: sim.Seed,
+) {
   play(() => {
     (full, admin) = (full_workshop(), signed_in("admin"))
     seen = booking_of(full.bo, full.id)
@@ -84,7 +104,7 @@ test "a patron leaves just as an organizer removes them, and the seats are given
       admin.new_call(Server.desk.remove(full.id, seen)),
     ]
     simulate(only: [], () => {
-      expect tasks.map_index(2, i => both[i].send()).count(reply => reply.status() == 200) == 1
+      expect race(seed, both).map(reply => reply.status()).sorted() == [200, 400]
     })
 
     expect sizes_in(full.id) == ([4, 2], [5]) and place_of(full.cy, full.id).passes == 1
