@@ -1,6 +1,8 @@
 // Compares the whole server with a librarian's paper list, written from NOTES.md alone. The rules
 // in state.stet would pass a server that refused everything, or saved a size that wasn't asked for.
 import calls { Edit, Seen }
+import random
+import sim
 import server/scenarios { Call, TestClient, kill, start }
 import ../share/board { Board, Booking, Place }
 import ../share/seating { Terms }
@@ -8,7 +10,7 @@ import ./account { joined, signed_in }
 import ./catalog
 import ./desk
 import ./main { play }
-import ./parties { Forecast, full_workshop }
+import ./parties { Forecast, full_workshop, race }
 import ./posting { Details }
 import ./workshop { sample_listing }
 
@@ -187,5 +189,55 @@ test "the server does and foretells what a paper list would" (limit: FewPasses, 
     expect library.boards() == paper.boards()
     expect library.admin.send(Server.desk.guests(library.id)).map(it => (it.name, it.place))
       == paper.rows.map(row => (Text(row.who.name), paper.place_of(row)))
+  })
+}
+
+// Each of these frees seats, wants them, or changes a party that another is about.
+const rivals: [Action] = [
+  :leave(:ann),
+  :leave(:bo),
+  :leave(:di),
+  :remove(:cy),
+  :set_size(:bo, 3, false),
+  :set_size(:cy, 4, true),
+  :set_size(:di, 3, true),
+  :set_size(:ed, 1, true),
+  :set_size(:ed, 2, true),
+  :set_seats(9),
+]
+
+// Takes the actions one at a time, though all were chosen from this list. Returns none unless just
+// those that are marked as accepted would be.
+fn Paper.after_each(self, outcomes: [(Action, Bool)]) -> Paper? {
+  var paper = copy self
+  for (action, is_accepted) in outcomes {
+    is_stale = match action {
+      :set_size(who, _, _) | :leave(who) | :remove(who) => paper.booking_of(who) != @booking_of(who)
+      else => false
+    }
+
+    after = if is_stale { none } else { paper.after(action) }
+    if is_accepted != (after is not none) { return none }
+    paper = after else paper
+  }
+
+  paper
+}
+
+test "three changes at once end as they would have one at a time" (seed: sim.Seed) {
+  set_time_limit(2m)
+  var rng = random.new(seed), actions: List<Action> = rivals
+  rng.shuffle(edit actions)
+  play(() => {
+    (library, shown) = open_both(1)
+    racing = actions[..3].map(action => library.call_for(action, shown))
+    statuses = simulate(only: [], () => race(seed, racing)).map(reply => reply.status())
+    expect statuses.all(status => status is 200 | 400 | 409)
+
+    boards = library.boards()
+    orders = [[0, 1, 2], [0, 2, 1], [1, 0, 2], [1, 2, 0], [2, 0, 1], [2, 1, 0]]
+    expect orders.any(order => {
+      shown.after_each(order.map(i => (actions[i], statuses[i] == 200)))?.boards() == boards
+    })
   })
 }
