@@ -1,11 +1,12 @@
 import calls { Edit, Seen }
 import server/access_test { Customer }
+import server/request_search
 import server/scenarios { TestClient, anonymous, checkpoint }
 import server/two_worlds
 import ../share/seating { Terms }
 import ./account { joined, mailed_code, signed_in }
 import ./main { play }
-import ./people { invited }
+import ./people { id_of, invited }
 import ./desk
 import ./parties { booking_of, change_size, drop_out, signed_up }
 import ./posting { Details, call_off, edit_details, posted }
@@ -74,6 +75,36 @@ test "only organizers can tell what a patron's note says" with scenarios {
     pry([cy, anonymous()], id)
     try_everything(cy, id, "Hello")
   })
+}
+
+// The proofs say nothing of a call that panics, or of a rule that's only checked.
+test "no request panics or breaks a rule" with scenarios {
+  set_time_limit(5m)
+  seed = u8(each(0..8))  // Each takes seconds, so this doesn't try all 128.
+
+  // A password's link only works once, so the search can't repeat that call.
+  request_search.run(play, seed, set_up_line, except: ["POST /_calls/reset/set_password"])
+}
+
+// Shows the search each kind of change, and leaves a family waiting that has been passed once.
+fn set_up_line(name: Str) -> Customer {
+  (id, admin) = (posted(pass_limit: 2), signed_in("admin"))
+  (early, family) = (signed_up("early-{name}", id, 3), signed_up("family-{name}", id, 5))
+  late = signed_up("late-{name}", id, 2)
+  _ = late.send(Server.parties.set_note(id, Edit.of("", "Hello")))
+  change_size(late, id, 1)
+  drop_out(late, id)
+  late.send(Server.parties.sign_up(id, 4, ""))
+  admin.send(Server.desk.remove(id, booking_of(late, id)))
+  edit_details(id, it => { it.terms.seats = 7 })
+  call_off(posted())
+
+  (_, clerk_id) = invited("clerk-{name}")
+  admin.send(Server.people.set_role(clerk_id, :organizer))
+  admin.send(Server.people.set_disabled(clerk_id, true))
+  admin.send(Server.people.invite("Guest", "guest-{name}@example.com", :patron))
+  admin.send(Server.people.withdraw(id_of(admin, "guest-{name}")))
+  Customer { people: [early, family, late], staff: [admin] }
 }
 
 // Has each outsider make the calls that two_worlds can't find arguments for, and ask for a forecast
