@@ -26,6 +26,14 @@ pub fn Place.booking(self) -> Booking {
 pub data Board { terms: Terms, places: List<Place>, my_ticket: Int? }
 
 pub fn Board.new(line: Line, viewer_id: Str?) -> Board {
+  claim result.terms == line.terms and result.places.size == line.parties.size
+  claim every i, place in result.places { is_true_to(line, i, place) }
+
+  // The viewer's own party is marked as theirs, and no other is.
+  claim every party in line.parties {
+    (result.my_ticket == party.ticket) == (viewer_id is some(id) and party.patron_id == id)
+  }
+
   my_ticket = if viewer_id is some(id) { line.party_of(id)?.ticket } else { none }
   Board { terms: line.terms, places: places_in(line), my_ticket }
 }

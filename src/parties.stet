@@ -4,7 +4,8 @@ import server/backend { Now, Tx, User }
 import server/private_rows { Private }
 import ../share/board { Board, Booking, Place }
 import ../share/line { Line }
-import ../share/seating { Seats }
+import ../share/passing
+import ../share/seating { Party, Seats }
 import ./access
 import ./refusals
 import ./state { State }
@@ -44,6 +45,8 @@ export mutation sign_up(
   size: Seats,
   note: Note,
 ) {
+  claim if succeeds { saved_party(db, id, user.id)?.size == size }
+
   saved = access.open_workshop(db, id, tx.now)
   changes.save(edit db, edit tx, id, saved, Workshop {
     ..saved,
@@ -64,6 +67,11 @@ export mutation resize(
   size: Seats,
   may_lose_seats: Bool,
 ) {
+  claim if succeeds { saved_party(db, id, user.id)?.size == size }
+  claim if succeeds and not may_lose_seats and saved_party(old db, id, user.id)?.is_seated == true {
+    saved_party(db, id, user.id)?.is_seated == true
+  }
+
   saved = access.open_workshop(db, id, tx.now)
   party = access.own_party(saved, user)
   seen.check_unchanged(Booking(party))
@@ -107,4 +115,9 @@ fn joined_line(line: Line, user: User, size: Seats) -> Line {
 
 fn resized_line(line: Line, user: User, size: Seats) -> Line {
   line.after_resizing(user.id, size) catch refusal { fail refusals.explain(refusal) }
+}
+
+spec fn saved_party(db: State, id: Str, patron_id: Str) -> Party? {
+  workshop = try db.workshops.row(id)
+  passing.party_in(workshop.line, patron_id)
 }
