@@ -1,6 +1,7 @@
 // Decides who should be emailed about a change. notice_mail.stet writes and sends the mail.
 import json { Json }
 import server/jobs
+import ../share/board { Board }
 import ./events { Event }
 import ./workshop { Listing, Workshop }
 
@@ -54,6 +55,7 @@ pub fn Notice.is_still_true(self, workshop: Workshop) -> Bool {
     :removed => party is none
     :moved => party is not none and not workshop.is_canceled
     :seated => party?.is_seated == true and not workshop.is_canceled
-    :saving_began => party?.is_at_limit(workshop.line.terms) == true and not workshop.is_canceled
+    :saving_began =>
+      Board(workshop.line, @patron_id).mine()?.saved_seats is not none and not workshop.is_canceled
   }
 }

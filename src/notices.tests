@@ -1,9 +1,11 @@
 import server/scenarios { checkpoint, kill, last_as_reply, set_peer, start, wait }
+import ../share/line { Line, full_line }
 import ./account { signed_in }
 import ./desk
 import ./main { play }
 import ./parties { booking_of, change_size, drop_out, full_workshop }
 import ./posting { call_off, edit_details }
+import ./workshop { o_clock, sample_workshop }
 
 with scenarios
 
@@ -49,6 +51,9 @@ test "everyone hears of a move or a cancellation, but not of a new description" 
     ]
 
     expect mail_after(() => edit_details(id, it => { it.listing.date.day = 7 })).size == 4
+    expect mail_after(() => edit_details(id, it => { it.listing.start_time = o_clock(9) })).size
+      == 4
+    expect mail_after(() => edit_details(id, it => { it.listing.end_time = o_clock(11) })).size == 4
     expect mail_after(() => call_off(id)).count(it => it.ends_with("has been canceled")) == 4
   })
 }
@@ -63,4 +68,28 @@ test "mail outlasts an outage and a restart, unless it has stopped being true" {
     set_peer("smtp", :ok)
     expect mail_after(() => start([])) == ["cy: Nobody can pass your party now"]
   })
+}
+
+// Which of the mails that might have been held up would still be sent.
+fn true_news(patron_id: Str, line: Line, is_canceled: Bool = false) -> List<News> {
+  workshop = Workshop { ..sample_workshop(), line, is_canceled }
+  News.all.filter(news => Notice { workshop_id: "1", patron_id, news }.is_still_true(workshop))
+}
+
+test "each kind of mail is dropped once it has stopped being true" {
+  line = full_line().after_leaving("bo")
+  expect true_news("di", line) == [:seated, :moved, :canceled]
+  expect true_news("cy", line) == [:saving_began, :moved, :canceled]
+  expect true_news("bo", line) == [:removed, :canceled]
+  expect true_news("bo", line.after_joining("bo", 2)) == [:moved, :canceled]
+  expect true_news(each("cy", "di"), line, is_canceled: true) == [:canceled]
+}
+
+test "a party isn't told that seats are saved for it once they're saved for another" {
+  both_at_limit = full_line().after_resizing("bo", 1).after_joining("ed", 1)
+  expect true_news("cy", both_at_limit).has(:saving_began)
+
+  cy_behind_di = both_at_limit.after_resizing("cy", 6)
+  expect true_news("di", cy_behind_di).has(:saving_began)
+  expect not true_news("cy", cy_behind_di).has(:saving_began)
 }
