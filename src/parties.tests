@@ -5,6 +5,7 @@ import server/scenarios { Call, Reply, TestClient, anonymous, kill, start, wait 
 import ./account { joined, signed_in }
 import ./catalog
 import ./main { play }
+import ./people { id_of }
 import ./posting { call_off, edit_details, posted }
 import ./desk
 
@@ -175,6 +176,29 @@ test "an organizer can add seats, but can't take any back or raise the limit" {
       and e.message.starts_with("The parties in line were promised a limit of 1.")
     edit_details(id, it => { it.terms.seats = 11 })
     expect sizes_in(id) == ([4, 2, 5], [2])
+  })
+}
+
+test "an organizer is told which party's promise an edit would break" {
+  play(() => {
+    FullWorkshop { id, bo, di, .. } = full_workshop()
+    for patron in [bo, di] { drop_out(patron, id) }
+    expect edit_details(id, it => { it.terms.seats = 4 }) fails e
+      and e.message == "A party of 5 is waiting, so there have to be at least 5 seats."
+    expect edit_details(id, it => { it.terms.pass_limit = 0 }) fails e
+      and e.message == "A party has already been passed 1 time, so the limit can't be lower."
+  })
+}
+
+test "a disabled patron's party stays until an organizer removes it" {
+  play(() => {
+    (full, admin) = (full_workshop(), signed_in("admin"))
+    seen = booking_of(full.bo, full.id)
+    admin.send(Server.people.set_disabled(id_of(admin, "bo"), true))
+    expect full.bo.send(Server.parties.leave(full.id, seen)) fails e and e.kind is :signed_out
+    expect sizes_in(full.id) == ([4, 2], [5, 2])
+    admin.send(Server.desk.remove(full.id, seen))
+    expect sizes_in(full.id) == ([4, 2], [5])
   })
 }
 

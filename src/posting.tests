@@ -1,10 +1,12 @@
 import test_tabs { BrowserTab, open_blank_tab }
+import time
 import server/scenarios { TestClient, anonymous, wait }
 import ../share/seating { PassLimit, Seats }
 import ./account { joined, sign_in_by_form, signed_in }
 import ./catalog
 import ./main { play }
-import ./workshop { o_clock, sample_listing }
+import ./parties
+import ./workshop { o_clock, sample_listing, sample_workshop }
 
 with scenarios
 
@@ -94,6 +96,47 @@ test "a workshop starts by the clock of the organizer who posted it" with test_t
     expect upcoming_ids().size == 1
     wait(5m)
     expect upcoming_ids().is_empty()
+  })
+}
+
+fn start_in_chicago(year: Int, month: Int, day: Int, hour: Int) -> Text {
+  listing = Listing {
+    ..sample_listing(),
+    date: time.Date { year, month, day },
+    start_time: o_clock(hour),
+  }
+
+  "{start_of(listing, "America/Chicago", Moment.epoch())}"
+}
+
+test "a start is worked out rightly when the clocks change, and far in the future" {
+  expect start_in_chicago(2027, 3, 14, 1) == "2027-03-14T07:00:00.000Z"
+  expect start_in_chicago(2027, 3, 14, 2) fails e
+    and e.message == "The clocks skip that time on that day."
+  expect start_in_chicago(2027, 3, 14, 3) == "2027-03-14T08:00:00.000Z"
+  expect start_in_chicago(2027, 11, 7, 1) == "2027-11-07T06:00:00.000Z"  // 1:00 comes twice.
+  expect start_in_chicago(9999, 12, 31, 10) == "9999-12-31T16:00:00.000Z"
+}
+
+test "a start has to be in the future, in a zone that exists" {
+  Workshop { listing, starts, .. } = sample_workshop()
+  expect start_of(listing, "UTC", starts - 1ms) == starts
+  expect start_of(listing, "UTC", starts) fails e and e.message.contains("already passed")
+  expect start_of(listing, each("", "Mars/Olympus"), starts - 1h) fails e
+    and e.message.contains("time zone")
+}
+
+test "a workshop that's moved closes at its new time" {
+  play(() => {
+    (sooner, later) = (posted(), posted())
+    edit_details(sooner, it => { it.listing.date.day = 2 })
+    edit_details(later, it => { it.listing.date.day = 9 })
+    wait(26h)
+    expect joined("ann").send(Server.parties.sign_up(sooner, 1, "")) fails e
+      and e.message.contains("already started")
+    wait(120h)
+    expect joined("bo").send(Server.parties.sign_up(later, 1, "")) succeeds
+    expect upcoming_ids() == [later]
   })
 }
 
