@@ -7,7 +7,7 @@ import ./seating {
   taken_seats,
 }
 import ./fairness { keeps_everyone, keeps_places, respects_others }
-import ./passing { passes_fairly, seats_of_passers, holds_seats, passes_of, times_passed }
+import ./passing { holds_seats, passes_fairly, passes_of, seats_of_passers, times_passed }
 
 // `parties` has both the seated and the waiting. The `where` means that no code can make or save a
 // line that's overfilled, out of order, or has passed someone too often.
@@ -98,9 +98,14 @@ pub fn Line.after_leaving(self, patron_id: Str) -> Line {
   claim if succeeds { respects_others(self, result, patron_id) }
   claim if succeeds { passes_fairly(self, result) }
 
+  position = @position_of(patron_id)
   var parties = copy @parties
-  _ = parties.remove(@position_of(patron_id))
-  @settled(@terms, parties, @last_ticket)
+  _ = parties.remove(position)
+  line = @settled(@terms, parties, @last_ticket)
+
+  // This says where each other party has gone.
+  prove others_moved_up(self, line, position)
+  line
 }
 
 // A party that shrinks stays where it is. One that grows gives up any seats and takes a new ticket.
@@ -128,10 +133,7 @@ pub fn Line.after_resizing(self, patron_id: Str, size: Seats) -> Line {
   line = @settled(@terms, parties + [grown], grown.ticket)
 
   // This says where each party has gone.
-  prove every i, party in @parties {
-    i == position or is_same_party(party, line.parties[if i < position { i } else { i - 1 }])
-  }
-
+  prove others_moved_up(self, line, position)
   prove line.parties[@parties.size - 1].patron_id == patron_id
   prove fairness.only_removes_own(self, line, patron_id)
   prove keeps_places(self, line)
@@ -175,6 +177,7 @@ fn Line.position_of(self, patron_id: Str) -> Int {
   @parties.find_where(party => party.patron_id == patron_id) else fail Refusal.not_signed_up
 }
 
+// Returns the line that follows this one. Only the claims look at `self`.
 fn Line.settled(self, terms: Terms, take parties: List<Party>, last_ticket: Int) -> Line {
   proved require is_in_order(parties, last_ticket) and keeps_terms(parties, terms)
   proved require carries_over(self, parties)

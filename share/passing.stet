@@ -78,7 +78,6 @@ pub proof fn never_passed_more_than_the_limit(lines: [Line], patron_id: Str) {
 
   if every i in 1..last { party_in(lines[i], patron_id)?.is_seated == false } {
     prove every i in 1..last { lines[i + 1].terms.pass_limit <= lines[i].terms.pass_limit }
-    prove every i in 1..lines.size { lines[i].terms.pass_limit <= lines[1].terms.pass_limit }
   }
 }
 

@@ -39,6 +39,13 @@ proof fn passers_are_behind(was: Line, offered: [Party], now: [Party], position:
   if from < now.size { passers_are_behind(was, offered, now, position, from + 1) }
 }
 
+// The parties behind this position have closed the gap, and those ahead of it haven't moved.
+spec fn others_moved_up(was: Line, now: Line, position: Int) -> Bool {
+  every i, party in was.parties {
+    i == position or is_same_party(party, now.parties[if i < position { i } else { i - 1 }])
+  }
+}
+
 spec fn is_same_party(was: Party, now: Party) -> Bool {
   now.patron_id == was.patron_id
     and now.ticket == was.ticket
