@@ -11,11 +11,11 @@ The brief doesn't settle these. Each says what the app does today.
 ## Rules that must always hold
 ### The line
 1. A party is seated whole or keeps waiting. A workshop never gives out more seats than it has.
-2. Parties wait in the order of their tickets. A party is only passed by a smaller one, when it doesn't fit the free seats itself.
+2. Parties wait in the order of their tickets, and a workshop never gives out a ticket twice. A party is only passed by a smaller one, when it doesn't fit the free seats itself.
 3. Whenever a party is seated, each party that's still waiting ahead of it has one pass counted.
 4. No party is passed more often than the workshop's limit. Once it's at the limit, nobody behind it is seated until it is.
 5. A seat is never left free if a waiting party could take it by these rules.
-6. A party keeps its seats and its ticket unless it grows, leaves or is removed.
+6. A party keeps its seats and its ticket unless it grows, leaves or is removed. Editing or canceling a workshop removes nobody.
 7. A party that grows goes to the back. One that shrinks keeps its place.
 8. Nothing about a workshop changes once it has started or been canceled.
 
@@ -23,7 +23,8 @@ The brief doesn't settle these. Each says what the app does today.
 9. Only the person who signed up can change a party's size. Not even an organizer can, and nobody can sign up in another's name.
 10. Only that person or an organizer can take a party off the list.
 11. Only organizers post, edit and cancel workshops. Any organizer may look after any workshop.
-12. The history of a line is never rewritten.
+12. Each change to a line is added to its history, which is never rewritten.
+13. Only a patron writes their own note. It's deleted when their party leaves or is removed.
 
 ### Who may see what
 - **Visitors** see the workshops, their seats, their lines and each line's history. A party appears there as a ticket number and a size, and never by name.
@@ -41,4 +42,3 @@ The brief doesn't settle these. Each says what the app does today.
 - A patron is emailed when someone else's change seats their party, starts saving seats for it or removes it, and when their workshop is moved or canceled. Mail that has stopped being true before it's sent is dropped.
 - A canceled workshop stays in the list, marked as canceled, until it would have started.
 - Disabling an account leaves its parties where they are, for an organizer to remove.
-- A party's note is deleted when the party leaves or is removed.
