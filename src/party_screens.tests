@@ -4,7 +4,7 @@ import server/scenarios { TestClient, wait }
 import ./account { join_by_form, joined }
 import ./main { play }
 import ./parties { change_size, drop_out, full_workshop, signed_up, sizes_in }
-import ./posting { call_off, posted }
+import ./posting { call_off, edit_details, posted }
 import ./workshop { Listing, o_clock, sample_listing }
 
 with scenarios, test_tabs
@@ -205,5 +205,38 @@ test "a party at the limit that grows keeps its passes, and is told that others 
     tab.click("Save size")
     expect ticket(tab) == ["You're 2nd in line", "1 of 1", "2 of 6"]
     expect tab.has_text(css(".outlook"), "still goes first")
+  })
+}
+
+test "a party isn't put in line if the limit is raised while its sign-up is on the way" {
+  play(() => {
+    id = posted(seats: 1, pass_limit: 1)
+    (_, tab) = (signed_up("ann", id, 1), open_workshop(joined("bo"), id))
+    tab.set_network(:late_request(5s))
+    tab.click("Join the line")
+    edit_details(id, it => { it.terms.pass_limit = 20 })
+    wait(15s)
+    expect sizes_in(id) == ([1], [])
+    expect tab.has_text(css(".party"), "can now be passed 20 times")
+
+    tab.set_network(:ok)
+    tab.click("Join the line")
+    expect ticket(tab) == ["You're 1st in line", "0 of 20", "0 of 1"]
+  })
+}
+
+test "a party keeps its seats if the limit is raised while it's giving them up to grow" {
+  play(() => {
+    id = posted(seats: 6, pass_limit: 1)
+    (_, tab) = (signed_up("ann", id, 4), open_workshop(signed_up("bo", id, 2), id))
+    tab.click("Change size")
+    expect forecast_for(tab, 3) == "You'd be 1st in line."
+    tab.click("Give up our 2 seats and wait")
+    tab.set_network(:late_request(5s))
+    tab.click("Save size")
+    edit_details(id, it => { it.terms.pass_limit = 20 })
+    wait(15s)
+    expect sizes_in(id) == ([4, 2], [])
+    expect tab.has_text(css("dialog"), "can now be passed 20 times")
   })
 }
