@@ -8,7 +8,7 @@ import ./account { joined, mailed_code, signed_in }
 import ./main { play }
 import ./people { id_of, invited }
 import ./desk
-import ./parties { booking_of, change_size, drop_out, signed_up }
+import ./parties { any_limit, booking_of, change_size, drop_out, signed_up }
 import ./posting { Details, call_off, edit_details, posted }
 import ./reset
 import ./workshop { Audience }
@@ -50,7 +50,7 @@ test "only organizers can tell who has signed up" with scenarios {
   two_worlds.run(play, worlds => {
     (id, ann, bo) = (posted(), joined("ann"), joined("bo"))
     _ = signed_up("di", id, 1)
-    (cy, signing_up) = (joined("cy"), Server.parties.sign_up(id, size, ""))
+    (cy, signing_up) = (joined("cy"), Server.parties.sign_up(id, any_limit, size, ""))
     _ = worlds.secretly_either(
       owner: signed_in("admin"),
       outsiders: [cy, anonymous()],
@@ -69,8 +69,8 @@ test "only organizers can tell what a patron's note says" with scenarios {
     _ = worlds.secretly_either(
       owner: signed_in("admin"),
       outsiders: [cy, anonymous()],
-      () => ann.post_call(Server.parties.sign_up(id, 2, "Deaf")),
-      () => ann.post_call(Server.parties.sign_up(id, 2, "Late")),
+      () => ann.post_call(Server.parties.sign_up(id, any_limit, 2, "Deaf")),
+      () => ann.post_call(Server.parties.sign_up(id, any_limit, 2, "Late")),
     )
     pry([cy, anonymous()], id)
     try_everything(cy, id, "Hello")
@@ -94,7 +94,7 @@ fn set_up_line(name: Str) -> Customer {
   _ = late.send(Server.parties.set_note(id, Edit.of("", "Hello")))
   change_size(late, id, 1)
   drop_out(late, id)
-  late.send(Server.parties.sign_up(id, 4, ""))
+  late.send(Server.parties.sign_up(id, any_limit, 4, ""))
   admin.send(Server.desk.remove(id, booking_of(late, id)))
   edit_details(id, it => { it.terms.seats = 7 })
   call_off(posted())
@@ -134,11 +134,11 @@ fn pry(outsiders: [TestClient], id: Str) {
 // Makes each call that a patron can, which shows the tests above how. It leaves them signed up.
 fn try_everything(patron: TestClient, id: Str, note: Str) {
   _ = patron.send(Server.parties.forecast(id, 2))
-  patron.send(Server.parties.sign_up(id, 2, ""))
+  patron.send(Server.parties.sign_up(id, any_limit, 2, ""))
   _ = patron.send(Server.parties.set_note(id, Edit.of("", note)))
   change_size(patron, id, 1)
   drop_out(patron, id)
-  patron.send(Server.parties.sign_up(id, 2, note))
+  patron.send(Server.parties.sign_up(id, any_limit, 2, note))
 }
 
 // List what a lower role may use after `except`, so that a route that's added later is refused too.
@@ -157,7 +157,7 @@ fn set_up_users(name: Str) -> Customer {
 
   id = posted()
   try_everything(user, id, "A note from {name}")
-  leaver.send(Server.parties.sign_up(id, 1, ""))
+  leaver.send(Server.parties.sign_up(id, any_limit, 1, ""))
   admin.send(Server.desk.remove(id, booking_of(leaver, id)))
   _ = admin.send(Server.posting.original(id))
   edit_details(id, it => { it.terms.seats = 8 })

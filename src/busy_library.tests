@@ -5,7 +5,7 @@ import time
 import server/scenarios { TestClient }
 import ./account { joined }
 import ./main { play }
-import ./parties { drop_out }
+import ./parties { any_limit, drop_out }
 import ./posting { posted }
 import ./workshop { Audience, Listing, o_clock }
 
@@ -33,7 +33,9 @@ fn listing(
 fn sign_up_all(patrons: [TestClient], id: Str, sizes: [Int]) {
   for i, size in sizes {
     note = if size == 5 { "The children are 4, 7 and 9. We'll have a stroller." } else { "" }
-    if size > 0 { patrons[i].send(Server.parties.sign_up(id, size, note)) }
+    if size > 0 {
+      patrons[i].send(Server.parties.sign_up(id, any_limit, size, note))
+    }
   }
 }
 

@@ -137,10 +137,12 @@ fn Library.boards(self) -> List<Board> {
 fn Library.call_for(self, action: Action, shown: Paper) -> Call {
   match action {
     :set_size(who, size, _) if shown.row_of(who) is none =>
-      @patrons[Int(who)].new_call(Server.parties.sign_up(@id, size, ""))
+      @patrons[Int(who)].new_call(Server.parties.sign_up(@id, shown.limit, size, ""))
     :set_size(who, size, may_lose_seats) => {
       seen = Seen.of(shown.booking_of(who))
-      @patrons[Int(who)].new_call(Server.parties.resize(@id, seen, size, may_lose_seats))
+      @patrons[Int(who)].new_call(
+        Server.parties.resize(@id, shown.limit, seen, size, may_lose_seats)
+      )
     }
     :leave(who) =>
       @patrons[Int(who)].new_call(Server.parties.leave(@id, Seen.of(shown.booking_of(who))))

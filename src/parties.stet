@@ -5,7 +5,7 @@ import server/private_rows { Private }
 import ../share/board { Board, Booking, Place }
 import ../share/line { Line }
 import ../share/passing
-import ../share/seating { Party, Seats }
+import ../share/seating { Party, PassLimit, Seats }
 import ./access
 import ./refusals
 import ./state { State }
@@ -37,15 +37,18 @@ export query forecast(user: User, db: State, now: Now, id: Text, size: Seats) ->
   Forecast { place, parties_passed: if place.is_seated() { ahead } else { 0 } }
 }
 
+// `shown_limit` is the pass limit that the patron's screen promised them.
 export mutation sign_up(
   user: User,
   edit db: State,
   edit tx: Tx,
   id: Text,
+  shown_limit: PassLimit,
   size: Seats,
   note: Note,
 ) {
   claim if succeeds { saved_party(db, id, user.id)?.size == size }
+  claim if succeeds { is_seated_or_promised(db, id, user.id, shown_limit) }
 
   saved = access.open_workshop(db, id, tx.now)
   changes.save(edit db, edit tx, id, saved, Workshop {
@@ -63,11 +66,13 @@ export mutation resize(
   edit db: State,
   edit tx: Tx,
   id: Text,
+  shown_limit: PassLimit,
   seen: Seen<Booking>,
   size: Seats,
   may_lose_seats: Bool,
 ) {
   claim if succeeds { saved_party(db, id, user.id)?.size == size }
+  claim if succeeds { is_seated_or_promised(db, id, user.id, shown_limit) }
   claim if succeeds and not may_lose_seats and saved_party(old db, id, user.id)?.is_seated == true {
     saved_party(db, id, user.id)?.is_seated == true
   }
@@ -120,4 +125,10 @@ fn resized_line(line: Line, user: User, size: Seats) -> Line {
 spec fn saved_party(db: State, id: Str, patron_id: Str) -> Party? {
   workshop = try db.workshops.row(id)
   passing.party_in(workshop.line, patron_id)
+}
+
+// Whether the patron has seats, or else can't be passed more often than this.
+spec fn is_seated_or_promised(db: State, id: Str, patron_id: Str, limit: Int) -> Bool {
+  saved_party(db, id, patron_id)?.is_seated == true
+    or (db.workshops.row(id) is some(workshop) and workshop.line.terms.pass_limit <= limit)
 }

@@ -11,10 +11,13 @@ import ./desk
 
 with scenarios
 
+// No workshop has a higher limit, so a call that was shown this one is never refused for it.
+pub const any_limit: PassLimit = 20
+
 // Has a new patron sign up.
 pub fn signed_up(name: Str, id: Str, size: Seats, note: Note = "") -> TestClient {
   patron = joined(name)
-  patron.send(Server.parties.sign_up(id, size, note))
+  patron.send(Server.parties.sign_up(id, any_limit, size, note))
   patron
 }
 
@@ -41,7 +44,7 @@ pub fn drop_out(patron: TestClient, id: Str) {
 }
 
 pub fn change_size(patron: TestClient, id: Str, size: Seats) {
-  patron.send(Server.parties.resize(id, booking_of(patron, id), size, true))
+  patron.send(Server.parties.resize(id, any_limit, booking_of(patron, id), size, true))
 }
 
 // The sizes of the seated parties, and then those of the waiting.
@@ -83,7 +86,10 @@ test "five people race for the empty seats, and only as many pass as the limit a
       id = posted(seats: 6, pass_limit: 2)
       (_, family) = (signed_up("ann", id, 1), signed_up("bo", id, 6))
       racers = ["cy", "di", "ed", "flo", "gus"].map(name => joined(name))
-      replies = race(seed, racers.map(racer => racer.new_call(Server.parties.sign_up(id, 1, ""))))
+      replies = race(
+        seed,
+        racers.map(racer => racer.new_call(Server.parties.sign_up(id, any_limit, 1, ""))),
+      )
       expect replies.all(reply => reply.status() == 200)
       expect sizes_in(id) == ([1, 1, 1], [6, 1, 1, 1]) and place_of(family, id).passes == 2
 
@@ -115,8 +121,8 @@ test "a patron leaves just as an organizer removes them, and the seats are given
 test "a sign-up is saved once, even if the server crashes or its disk fails" {
   play(() => {
     (id, ann) = (posted(), joined("ann").with_header("idempotency-key", "first"))
-    _ = simulate(() => ann.post_call(Server.parties.sign_up(id, 3, "")))
-    ann.send(Server.parties.sign_up(id, 3, ""))
+    _ = simulate(() => ann.post_call(Server.parties.sign_up(id, any_limit, 3, "")))
+    ann.send(Server.parties.sign_up(id, any_limit, 3, ""))
     expect sizes_in(id) == ([3], [])
   })
 }
@@ -124,13 +130,15 @@ test "a sign-up is saved once, even if the server crashes or its disk fails" {
 test "a patron's mistakes are explained" {
   play(() => {
     (id, ann) = (posted(), joined("ann"))
-    expect ann.send(Server.parties.sign_up(id, 7, "")) fails e
+    expect ann.send(Server.parties.sign_up(id, any_limit, 7, "")) fails e
       and e.message == "This workshop has only 6 seats, so a party can't be larger than that."
-    ann.send(Server.parties.sign_up(id, 2, ""))
-    expect ann.send(Server.parties.sign_up(id, 1, "")) fails e
+    ann.send(Server.parties.sign_up(id, any_limit, 2, ""))
+    expect ann.send(Server.parties.sign_up(id, any_limit, 1, "")) fails e
       and e.message == "You've already signed up for this workshop."
-    expect ann.send(Server.parties.sign_up("other", 1, "")) fails e and e.kind is :not_found
-    expect anonymous().send(Server.parties.sign_up(id, 1, "")) fails e and e.kind is :signed_out
+    expect ann.send(Server.parties.sign_up("other", any_limit, 1, "")) fails e
+      and e.kind is :not_found
+    expect anonymous().send(Server.parties.sign_up(id, any_limit, 1, "")) fails e
+      and e.kind is :signed_out
   })
 }
 
@@ -138,7 +146,7 @@ test "nobody else can resize a party or leave for it, not even an organizer" {
   play(() => {
     FullWorkshop { id, ann, cy, .. } = full_workshop()
     (anns, other) = (booking_of(ann, id), each(cy, joined("ed"), signed_in("admin")))
-    expect other.send(Server.parties.resize(id, anns, 1, true)) fails _
+    expect other.send(Server.parties.resize(id, any_limit, anns, 1, true)) fails _
     expect other.send(Server.parties.leave(id, anns)) fails _
     expect sizes_in(id) == ([4, 2], [5, 2])
   })
@@ -149,7 +157,7 @@ test "a party that has just been seated doesn't lose that to a screen that's out
     FullWorkshop { id, bo, di, .. } = full_workshop()
     while_waiting = booking_of(di, id)
     drop_out(bo, id)
-    expect di.send(Server.parties.resize(id, while_waiting, 3, true)) fails e
+    expect di.send(Server.parties.resize(id, any_limit, while_waiting, 3, true)) fails e
       and e.code == "changed_elsewhere"
     expect di.send(Server.parties.leave(id, while_waiting)) fails e
       and e.code == "changed_elsewhere"
@@ -160,7 +168,7 @@ test "a party that has just been seated doesn't lose that to a screen that's out
 test "a seated party that grows only loses its seats if it agreed to" {
   play(() => {
     FullWorkshop { id, bo, .. } = full_workshop()
-    expect bo.send(Server.parties.resize(id, booking_of(bo, id), 3, false)) fails e
+    expect bo.send(Server.parties.resize(id, any_limit, booking_of(bo, id), 3, false)) fails e
       and e.message.ends_with("You still have your seats.")
     change_size(bo, id, 3)
     expect sizes_in(id) == ([4, 2], [5, 3])
@@ -208,7 +216,7 @@ test "nothing changes once a workshop has started or been canceled" {
     (ann, reason) = (signed_up("ann", id, 2), each("already started", "been canceled"))
     if reason == "been canceled" { call_off(id) } else { wait(121h) }
 
-    expect joined("bo").send(Server.parties.sign_up(id, 1, "")) fails e
+    expect joined("bo").send(Server.parties.sign_up(id, any_limit, 1, "")) fails e
       and e.message.contains(reason)
     expect change_size(ann, id, 1) fails e and e.message.contains(reason)
     expect drop_out(ann, id) fails e and e.message.contains(reason)

@@ -3,7 +3,7 @@ import test_tabs { BrowserTab, css, open_tab }
 import server/scenarios { TestClient, wait }
 import ./account { join_by_form, joined }
 import ./main { play }
-import ./parties { change_size, drop_out, full_workshop, signed_up, sizes_in }
+import ./parties { any_limit, change_size, drop_out, full_workshop, signed_up, sizes_in }
 import ./posting { call_off, edit_details, posted }
 import ./workshop { Listing, o_clock, sample_listing }
 
@@ -174,7 +174,7 @@ test "a patron sees how each of their own parties stands" {
   play(() => {
     (full, _) = (full_workshop(), posted(listing: sample_listing("Taxes")))
     zines = posted(listing: Listing { ..sample_listing("Zines"), start_time: o_clock(9) })
-    full.cy.send(Server.parties.sign_up(zines, 2, ""))
+    full.cy.send(Server.parties.sign_up(zines, any_limit, 2, ""))
     drop_out(full.ann, full.id)
 
     tab = full.cy.open_tab("/my-seats")

@@ -5,7 +5,7 @@ import ../share/seating { PassLimit, Seats }
 import ./account { joined, sign_in_by_form, signed_in }
 import ./catalog
 import ./main { play }
-import ./parties
+import ./parties { any_limit }
 import ./workshop { o_clock, sample_listing, sample_workshop }
 
 with scenarios
@@ -132,10 +132,10 @@ test "a workshop that's moved closes at its new time" {
     edit_details(sooner, it => { it.listing.date.day = 2 })
     edit_details(later, it => { it.listing.date.day = 9 })
     wait(26h)
-    expect joined("ann").send(Server.parties.sign_up(sooner, 1, "")) fails e
+    expect joined("ann").send(Server.parties.sign_up(sooner, any_limit, 1, "")) fails e
       and e.message.contains("already started")
     wait(120h)
-    expect joined("bo").send(Server.parties.sign_up(later, 1, "")) succeeds
+    expect joined("bo").send(Server.parties.sign_up(later, any_limit, 1, "")) succeeds
     expect upcoming_ids() == [later]
   })
 }

@@ -17,7 +17,9 @@ pub view SignUpForm(poster: Poster) {
   <h2>"Sign up"</h2>
 
   // allow(unchecked-edit): It only adds a party, and starts from nothing that's saved.
-  <form on.submit={await Server.parties.sign_up(poster.id, @size, form)}>
+  <form
+    on.submit={await Server.parties.sign_up(poster.id, poster.board.terms.pass_limit, @size, form)}
+  >
     <SizePicker size={edit @size} most={poster.board.terms.seats}/>
     <ForecastNote forecast={@forecast} problem={@forecast.failure?.message}/>
     <NoteField name="note"/>
@@ -43,6 +45,7 @@ pub view ResizeDialog(poster: Poster, place: Place, on.close) {
       on.submit={
         await Server.parties.resize(
           poster.id,
+          poster.board.terms.pass_limit,
           @decision.seen,
           @size,
           @loses_seats and @may_lose_seats,
