@@ -13,7 +13,7 @@ The brief doesn't settle these. Each says what the app does today.
 1. A party is seated whole or keeps waiting. A workshop never gives out more seats than it has.
 2. Parties wait in the order of their tickets, and a workshop never gives out a ticket twice. A party is only passed by a smaller one, when it doesn't fit the free seats itself.
 3. Whenever a party is seated, each party that's still waiting ahead of it has one pass counted.
-4. No party is passed more often than the workshop's limit. Once it's at the limit, nobody behind it is seated until it is.
+4. No party is passed more often than the workshop's limit, or starts to wait under a higher limit than its patron's screen showed. Once it's at the limit, nobody behind it is seated until it is.
 5. A seat is never left free if a waiting party could take it by these rules.
 6. A party keeps its seats and its ticket unless it grows, leaves or is removed. Editing or canceling a workshop removes nobody.
 7. A party that grows goes to the back. One that shrinks keeps its place.

@@ -51,11 +51,9 @@ export mutation sign_up(
   claim if succeeds { is_seated_or_promised(db, id, user.id, shown_limit) }
 
   saved = access.open_workshop(db, id, tx.now)
-  changes.save(edit db, edit tx, id, saved, Workshop {
-    ..saved,
-    line: joined_line(saved.line, user, size),
-  })
-
+  line = joined_line(saved.line, user, size)
+  check_promise(line, user, shown_limit)
+  changes.save(edit db, edit tx, id, saved, Workshop { ..saved, line })
   db.notes.put((id, user.id), Private(user.id, note))
 }
 
@@ -88,6 +86,7 @@ export mutation resize(
     )
   }
 
+  check_promise(line, user, shown_limit)
   changes.save(edit db, edit tx, id, saved, Workshop { ..saved, line })
 }
 
@@ -112,6 +111,17 @@ export mutation set_note(
   note = change.over(access.note(db, user, id, user.id))
   db.notes.put((id, user.id), Private(user.id, note))
   note
+}
+
+// While nobody waits, an organizer may raise the limit that a patron has just read.
+fn check_promise(line: Line, user: User, shown_limit: PassLimit) {
+  limit = line.terms.pass_limit
+  if limit > shown_limit and line.party_of(user.id)?.is_seated == false {
+    times = limit.with_noun("time", "times")
+    fail calls.invalid(
+      "The limit has changed, and a waiting party can now be passed {times}. Try again if you still want to wait."
+    )
+  }
 }
 
 fn joined_line(line: Line, user: User, size: Seats) -> Line {

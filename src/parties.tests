@@ -175,6 +175,17 @@ test "a seated party that grows only loses its seats if it agreed to" {
   })
 }
 
+test "a higher limit than was shown only stops a party that would have to wait" {
+  play(() => {
+    (id, ann, bo) = (posted(seats: 6, pass_limit: 2), joined("ann"), joined("bo"))
+    ann.send(Server.parties.sign_up(id, 1, 3, ""))
+    ann.send(Server.parties.resize(id, 1, booking_of(ann, id), 4, true))
+    expect bo.send(Server.parties.sign_up(id, 1, 5, "")) fails e and e.kind is :invalid
+    bo.send(Server.parties.sign_up(id, each(2, 3), 5, ""))
+    expect sizes_in(id) == ([4], [5])
+  })
+}
+
 test "an organizer can add seats, but can't take any back or raise the limit" {
   play(() => {
     id = full_workshop().id

@@ -1,6 +1,5 @@
 // The forms about a party. Each says where a size would put them before they commit to it.
 import calls
-import calls
 import editing { Draft }
 import icons { Icon }
 import widgets/dialog
