@@ -17,6 +17,13 @@ pub fn only_sets_own_size(was: Line, now: Line, user_id: Str) -> Bool {
   })
 }
 
+// Every party was there before, at the same size.
+pub fn sets_no_size(was: Line, now: Line) -> Bool {
+  now.parties.all(party => {
+    was.parties.any(earlier => earlier.patron_id == party.patron_id and earlier.size == party.size)
+  })
+}
+
 // Every party but the user's own is still there.
 pub fn only_removes_own(was: Line, now: Line, user_id: Str) -> Bool {
   was.parties.all(earlier => {

@@ -1,9 +1,11 @@
 // What the server saves, and the rules that it follows. Rows are held in memory, and each change is
 // synced to a log on disk before the reply is sent.
+import time
 import server/members
 import server/private_rows { Private }
 import server/saved_state
 import server/store
+import ./allowance { Tally }
 import ./roles { Role }
 import ./workshop { Workshop }
 import ../share/fairness
@@ -35,6 +37,7 @@ pub type State {
 
   // By the ids of the workshop and the entry, which puts them in the order that they happened.
   pub history: store.Table<(Text, Text), Entry> = store.Table(),
+  pub tallies: store.Table<Text, Tally> = store.Table(),  // by user id
 }
 
 pub State is store.Tables
@@ -61,7 +64,7 @@ pub State is saved_state.Stored {
   // nothing is saved. state.tests breaks each one on purpose.
   fn rules(before: State, after: State, edit tx: saved_state.Tx) {
     // A new table won't compile until it's listed here. Give it a rule, or write `name: _`.
-    State { names, workshops, notes, history } = after
+    State { names, workshops, notes, history, tallies } = after
 
     is_organizer = tx.role >= Role.organizer.rank()
 
@@ -167,6 +170,19 @@ pub State is saved_state.Stored {
     kept_turns =
       tx.keeps_rule("a party is only passed by a smaller one, when it doesn't fit", passed_dont_fit)
     proved require kept_turns
+
+    // A Tally can't go past the day's limit, so these two bound the history that a patron adds.
+    tallies_go_up = tallies.all_changes(before.tallies, (patron_id, was, now) => {
+      patron_id == tx.user_id and is_one_more(was, now, time.date(tx.now))
+    })
+
+    kept_tallies = tx.keeps_rule("a patron's tally only starts again on a new day", tallies_go_up)
+    proved require kept_tallies
+
+    is_tallied = tallies.get(tx.user_id) != before.tallies.get(tx.user_id)
+      or all_lines(before, after, fairness.sets_no_size)
+    kept_allowance = tx.keeps_rule("each sign-up and change of size is tallied", is_tallied)
+    proved require kept_allowance
   }
 }
 
@@ -179,6 +195,11 @@ pub spec fn has_same_parties(before: State, after: State, id: Str) -> Bool {
 
 fn is_open(workshop: Workshop, now: Moment) -> Bool {
   not workshop.is_canceled and now < workshop.starts
+}
+
+fn is_one_more(was: Tally?, now: Tally?, today: time.Date) -> Bool {
+  so_far = if was is some(earlier) and earlier.day == today { earlier.changes } else { 0 }
+  now is some(later) and later.day == today and later.changes == so_far + 1
 }
 
 // Whether each party that has gone from this workshop's line has left no note behind.

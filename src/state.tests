@@ -5,7 +5,8 @@ import ../share/seating { Party, Seats, Terms }
 import ./workshop { sample_listing, sample_workshop }
 
 // Returns the rule that this edit breaks, if any. It starts from one workshop, whose line is
-// `was`. Cy has left a note, and Olga is an organizer. The edit is given an entry in the history.
+// `was`. Cy has left a note, and Olga is an organizer. The edit is given an entry in the history,
+// and is tallied as the user's second change of the day.
 fn broken_rule(
   user_id: Str,
   now: Moment = Moment.epoch(),
@@ -17,7 +18,9 @@ fn broken_rule(
   before.workshops.insert("1", Workshop { ..sample_workshop(), line: was })
   before.notes.insert(("1", "cy"), Private<Note>("cy", "One wheelchair"))
   before.history.insert(("1", "a"), Entry { at: now, event: :signed_up(1, 4) })
+  before.tallies.insert(user_id, Tally { day: time.date(now), changes: 1 })
   var after = copy before, tx = saved_state.fake_tx(user_id, now, role.rank())
+  after.tallies.put(user_id, Tally { day: time.date(now), changes: 2 })
   after.history.insert(("1", "new"), Entry { at: now, event: :left(2, 2) })
   make_edit(edit after)
   saved_state.run_rules(before, after, edit tx)
@@ -207,6 +210,30 @@ test "a line can't change with nothing added to its history" {
   })
 
   expect broken == "each change to a line adds to its history"
+}
+
+test "a patron's tally only starts again on a new day" {
+  (today, tomorrow) = (time.date(Moment.epoch()), time.date(Moment.epoch() + 24h))
+  rule = "a patron's tally only starts again on a new day"
+  expect broken_rule("cy", db => db.tallies.remove("cy")) == rule
+  expect broken_rule("cy", db => db.tallies.put("cy", Tally { day: tomorrow, changes: 1 })) == rule
+  expect broken_rule("olga", db => db.tallies.put("cy", Tally { day: today, changes: 1 })) == rule
+}
+
+test "each sign-up and change of size is tallied, and leaving needn't be" {
+  rule: Text? = "each sign-up and change of size is tallied"
+  (user_id, line, expected) = each<(Text, Line, Text?)>(
+    ("ed", full_line().after_joining("ed", 1), rule),
+    ("di", full_line().after_resizing("di", 1), rule),
+    ("di", full_line().after_resizing("di", 3), rule),
+    ("di", full_line().after_leaving("di"), none),
+  )
+  broken = broken_rule(user_id, db => {
+    db.workshops.put("1", Workshop { ..sample_workshop(), line })
+    db.tallies.put(user_id, Tally { day: time.date(Moment.epoch()), changes: 1 })
+  })
+
+  expect broken == expected
 }
 
 test "the largest workshop is filled from a line of a thousand parties in one change" {
