@@ -25,6 +25,7 @@ The brief doesn't settle these. Each says what the app does today.
 11. Only organizers post, edit and cancel workshops. Any organizer may look after any workshop.
 12. Each change to a line is added to its history, which is never rewritten.
 13. Only a patron writes their own note. It's deleted when their party leaves or is removed.
+14. A patron makes at most 200 sign-ups and changes of size in a day, which ends at midnight UTC. That never stops them from leaving.
 
 ### Who may see what
 - **Visitors** see the workshops, their seats, their lines and each line's history. A party appears there as a ticket number and a size, and never by name.

@@ -1,8 +1,8 @@
-import server/scenarios { anonymous }
+import server/scenarios { anonymous, kill, start, wait }
 import ./account { joined }
 import ./catalog
 import ./main { play }
-import ./parties { any_limit, change_size, drop_out }
+import ./parties { any_limit, change_size, drop_out, signed_up, sizes_in }
 import ./posting { posted }
 
 with scenarios
@@ -24,5 +24,40 @@ test "one patron can't add to the history without end" {
 
     // A round is two of the day's 200 changes, and adds five entries.
     expect history_size(id) == 500
+  })
+}
+
+test "a teacher books a year of weekly workshops, and then changes each booking twice" {
+  set_time_limit(2m)
+  play(() => {
+    teacher = joined("ann")
+    for _ in 0..52 {
+      id = posted()
+      teacher.send(Server.parties.sign_up(id, any_limit, 4, ""))
+      for size in [6, 5] { change_size(teacher, id, size) }
+      expect sizes_in(id) == ([5], [])
+    }
+  })
+}
+
+test "a patron who has no changes left can still leave, and gets more the next day" {
+  set_time_limit(2m)
+  play(() => {
+    (id, other_id) = (posted(), posted())
+    ann = signed_up("ann", id, 1)
+    expect change_size(ann, id, 7) fails _  // A change that's refused isn't counted.
+    for i in 1..200 { change_size(ann, id, 1 + i % 2) }
+
+    kill()
+    start([])
+    signing_up = Server.parties.sign_up(other_id, any_limit, 1, "")
+    expect ann.send(signing_up) fails e
+      and e.message == "You've made 200 changes in a day. Please try again tomorrow."
+    expect change_size(ann, id, 3) fails e and e.message.ends_with("tomorrow.")
+    expect joined("bo").send(signing_up) succeeds
+    expect drop_out(ann, id) succeeds
+
+    wait(15h)
+    expect ann.send(signing_up) succeeds
   })
 }

@@ -7,6 +7,7 @@ import ../share/line { Line }
 import ../share/passing
 import ../share/seating { Party, PassLimit, Seats }
 import ./access
+import ./allowance
 import ./refusals
 import ./state { State }
 import ./workshop { Workshop }
@@ -53,6 +54,7 @@ export mutation sign_up(
   saved = access.open_workshop(db, id, tx.now)
   line = joined_line(saved.line, user, size)
   check_promise(line, user, shown_limit)
+  allowance.spend(edit db, user, tx.now)
   changes.save(edit db, edit tx, id, saved, Workshop { ..saved, line })
   db.notes.put((id, user.id), Private(user.id, note))
 }
@@ -87,6 +89,7 @@ export mutation resize(
   }
 
   check_promise(line, user, shown_limit)
+  allowance.spend(edit db, user, tx.now)
   changes.save(edit db, edit tx, id, saved, Workshop { ..saved, line })
 }
 
