@@ -93,3 +93,14 @@ test "a party isn't told that seats are saved for it once they're saved for anot
   expect true_news("di", cy_behind_di).has(:saving_began)
   expect not true_news("cy", cy_behind_di).has(:saving_began)
 }
+
+test "a party isn't told that seats are being saved for it once the workshop is over" {
+  play(() => {
+    full = full_workshop()
+    _ = mail_after(() => edit_details(full.id, it => { it.listing.date.day = 1 }))
+    set_peer("smtp", :down)
+    drop_out(full.bo, full.id)
+    wait(5h)
+    expect mail_after(() => set_peer("smtp", :ok)) == []
+  })
+}
