@@ -94,13 +94,30 @@ test "a party isn't told that seats are saved for it once they're saved for anot
   expect not true_news("cy", cy_behind_di).has(:saving_began)
 }
 
-test "a party isn't told that seats are being saved for it once the workshop is over" {
+// The outage begins just after 9:00, and the workshop is moved to 10:00 that day, until 12:00.
+// People still need to hear of that afterwards, or they'd come on the old date.
+test "held-up mail doesn't save seats once the list has closed, or give them once it's over" {
+  (saving, seated) = ("cy: Nobody can pass your party now", "di: Your whole party has seats")
+  (outage, about_seats) =
+    each<(Duration, List<Text>)>((10m, [saving, seated]), (1h, [seated]), (3h, []), (48h, []))
+  is_canceled = each(false, true)
   play(() => {
     full = full_workshop()
-    _ = mail_after(() => edit_details(full.id, it => { it.listing.date.day = 1 }))
     set_peer("smtp", :down)
-    drop_out(full.bo, full.id)
-    wait(5h)
-    expect mail_after(() => set_peer("smtp", :ok)) == []
+    signed_in("admin").send(Server.desk.remove(full.id, booking_of(full.bo, full.id)))
+    edit_details(full.id, it => { it.listing.date.day = 1 })
+    if is_canceled { call_off(full.id) }
+    wait(outage)
+
+    to_all = if is_canceled {
+      "We're sorry, but this workshop has been canceled"
+    } else {
+      "This workshop's time or place has changed"
+    }
+
+    var expected = ["ann", "cy", "di"].map(name => Text("{name}: {to_all}"))
+    expected.push("bo: An organizer has removed your party")
+    if not is_canceled { expected += about_seats }
+    expect mail_after(() => set_peer("smtp", :ok)).sorted() == expected.sorted()
   })
 }
