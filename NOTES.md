@@ -40,6 +40,6 @@ The brief doesn't settle these. Each says what the app does today.
 - Seats can't be cut below those that are taken, or below the size of a waiting party.
 - A workshop starts in the future, and ends later on the same day. Its times are in the time zone of the device that posted it.
 - A waiting party is seated as soon as its turn comes. There's no offer to accept.
-- A patron is emailed when someone else's change seats their party, starts saving seats for it or removes it, and when their workshop is moved or canceled. Mail that has stopped being true before it's sent is dropped.
+- A patron is emailed when someone else's change seats their party, starts saving seats for it or removes it, and when their workshop is moved or canceled. Mail that has stopped being true before it's sent is dropped. That includes news of saved seats once the workshop has started, and of getting in once it has ended.
 - A canceled workshop stays in the list, marked as canceled, until it would have started.
 - Disabling an account leaves its parties where they are, for an organizer to remove.

@@ -17,7 +17,7 @@ pub fn send_all() {
 fn send(notice: Notice) {
   workshop = database.state().workshops.get(notice.workshop_id) else return
   patron = database.members().get(notice.patron_id) else return
-  if patron.disabled or not notice.is_still_true(workshop) { return }
+  if patron.disabled or not notice.is_still_true(workshop, Clock.now()) { return }
 
   address =
     smtp.Address.parse_international(patron.name) else fail jobs.give_up(error.other("bad address"))

@@ -48,14 +48,14 @@ fn has_moved(was: Listing, now: Listing) -> Bool {
 }
 
 // Mail can be held up. This keeps "You're in" from reaching a party that has since left its seats.
-pub fn Notice.is_still_true(self, workshop: Workshop) -> Bool {
+pub fn Notice.is_still_true(self, workshop: Workshop, now: Moment) -> Bool {
   party = workshop.line.party_of(@patron_id)
   match @news {
     :canceled => true
     :removed => party is none
     :moved => party is not none and not workshop.is_canceled
-    :seated => party?.is_seated == true and not workshop.is_canceled
-    :saving_began =>
-      Board(workshop.line, @patron_id).mine()?.saved_seats is not none and not workshop.is_canceled
+    :seated => party?.is_seated == true and not workshop.is_canceled and now < workshop.ends()
+    :saving_began => Board(workshop.line, @patron_id).mine()?.saved_seats is not none
+      and workshop.stage(now) is :open
   }
 }

@@ -73,7 +73,8 @@ test "mail outlasts an outage and a restart, unless it has stopped being true" {
 // Which of the mails that might have been held up would still be sent.
 fn true_news(patron_id: Str, line: Line, is_canceled: Bool = false) -> List<News> {
   workshop = Workshop { ..sample_workshop(), line, is_canceled }
-  News.all.filter(news => Notice { workshop_id: "1", patron_id, news }.is_still_true(workshop))
+  now = workshop.starts - 1h
+  News.all.filter(news => Notice { workshop_id: "1", patron_id, news }.is_still_true(workshop, now))
 }
 
 test "each kind of mail is dropped once it has stopped being true" {

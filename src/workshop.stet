@@ -32,6 +32,11 @@ pub data Workshop {
   is_canceled: Bool = false,
 }
 
+// This is out by an hour if the clocks change while the workshop is on.
+pub fn Workshop.ends(self) -> Moment {
+  @starts + (@listing.date.at(@listing.end_time) - @listing.date.at(@listing.start_time))
+}
+
 pub type Stage = open | started | canceled
 
 pub fn Workshop.stage(self, now: Moment) -> Stage {
