@@ -109,3 +109,14 @@ test "the desk has each workshop's figures, before and after it starts" {
     expect rows(tab, "Workshops") == [zines]
   })
 }
+
+test "a link in a note doesn't push the party sizes off the printed roster" {
+  play(() => {
+    id = posted()
+    _ = signed_up("ann", id, 2, note: "Care plan: https://example.com/{"a1B2".repeat(25)}")
+    tab = signed_in("admin").open_tab("/desk/{id}")
+    tab.resize(720, 960)  // A sheet of letter paper, less its margins.
+    tab.set_printing(true)
+    expect not tab.overflows_horizontally(css("html"))
+  })
+}
