@@ -3,7 +3,7 @@
 import test_tabs { css }
 import time
 import server/scenarios { TestClient }
-import ./account { joined }
+import ./account { joined, signed_in }
 import ./main { play }
 import ./parties { any_limit, drop_out }
 import ./posting { posted }
@@ -98,5 +98,35 @@ test "random presses on a workshop's screen break nothing" with scenarios, test_
   play(() => {
     (priya, id) = fill_library()
     priya.open_tab("/workshops/{id}").run_random_steps(60)
+  })
+}
+
+// Each text that people write is as long as it may be, with nowhere to break it.
+test "the longest words fit on a phone and on paper" with scenarios, test_tabs {
+  set_time_limit(2m)
+  play(() => {
+    (title, room, description) = ("W".repeat(100), "W".repeat(80), "W".repeat(2_000))
+    id = posted(listing: listing(title, :all_ages, room, 6, 10, description))
+    admin = signed_in("admin")
+    for patron in [joined("w".repeat(64)), admin] {
+      patron.send(Server.parties.sign_up(id, any_limit, 4, "W".repeat(300)))
+    }
+
+    tab = admin.open_tab("/")
+    for (width, is_printing) in [(360, false), (720, true)] {
+      tab.resize(width, 960)
+      for address in [
+        "/",
+        "/my-seats",
+        "/workshops/{id}",
+        "/desk/{id}",
+        "/desk/{id}/edit",
+        "/desk",
+      ] {
+        tab.visit(address)
+        tab.set_printing(is_printing)
+        expect not tab.overflows_horizontally(css("html"))
+      }
+    }
   })
 }
