@@ -18,6 +18,9 @@
 h1 { font-size: 2rem; line-height: 1.2 }
 h2 { font: 700 1.4rem/1.25 var(--font-heading); letter-spacing: normal }
 
+/* What people write may be one long word, such as a link. */
+h1, td.wrap { overflow-wrap: anywhere }
+
 /* Cards and dialogs space what's in them with gaps. */
 :is(.card, dialog) :where(h2, p) { margin-block: 0 }
 .card hgroup > p, dialog.confirm p { margin-top: 0.375rem }

@@ -64,7 +64,7 @@ view WorkshopTable(posters: [Poster]) {
   live columns = [
     column("title", "Workshop", cell_class: "wrap"),
     column("when", "When"),
-    column("room", "Room"),
+    column("room", "Room", cell_class: "wrap"),
     column("seats", "Seats"),
     column("taken", "Taken"),
     column("saved", "Saved"),
