@@ -175,6 +175,14 @@ test "a seated party that grows only loses its seats if it agreed to" {
   })
 }
 
+test "a party that gives back a seat isn't told that it would pass anyone" {
+  play(() => {
+    FullWorkshop { id, bo, di, .. } = full_workshop()
+    drop_out(bo, id)
+    expect di.send(Server.parties.forecast(id, 1)).parties_passed == 0
+  })
+}
+
 test "a higher limit than was shown only stops a party that would have to wait" {
   play(() => {
     (id, ann, bo) = (posted(seats: 6, pass_limit: 2), joined("ann"), joined("bo"))
