@@ -30,7 +30,14 @@ type Action =
   | set_limit(FewPasses)
 
 data Row { who: Patron, ticket: Int, size: Int, passes: Int = 0, is_seated: Bool = false }
-data Paper { seats: Int, limit: Int, rows: List<Row> = [], tickets_used: Int = 0 }
+
+data Paper {
+  seats: Int,
+  limit: Int,
+  rows: List<Row> = [],
+  tickets_used: Int = 0,
+  just_passed: Map<Patron, Int> = Map(),  // How many parties each passed in the latest action.
+}
 
 fn Paper.row_of(self, who: Patron) -> Row? { @rows.first_where(it => it.who == who) }
 fn Paper.waiting(self) -> List<Row> { @rows.filter(it => not it.is_seated) }
@@ -52,6 +59,7 @@ fn Paper.offer_seats(edit self) {
         if skipped.has(row.who) { row.passes += 1 }
       }
 
+      @just_passed[candidate.who] = skipped.size
       return @offer_seats()
     }
 
@@ -77,7 +85,7 @@ fn Paper.set_size(edit self, who: Patron, size: Int) {
 
 // Returns none if the action is refused.
 fn Paper.after(self, action: Action) -> Paper? {
-  var paper = copy self
+  var paper = Paper { ..self, just_passed: Map() }
   match action {
     :set_size(who, size, may_lose_seats) => {
       paper.set_size(who, size)
@@ -165,7 +173,7 @@ fn check_forecast(library: Library, paper: Paper, who: Patron, size: SmallParty)
   }
 
   row = after.row_of(who) else panic("they have just been listed")
-  parties_passed = after.waiting().count(it => row.is_seated and it.ticket < row.ticket)
+  parties_passed = after.just_passed.get(who) else 0
   expect patron.send(asking) == Forecast { place: after.place_of(row), parties_passed }
 }
 
