@@ -7,6 +7,12 @@ The brief doesn't settle these. Each says what the app does today.
 - **Does a party that already has seats go to the back if it grows?** It does, and it gives up its seats. It's seated again at once if the line allows that. The patron is told which it will be before they decide.
 - **Is it a pass when a newcomer takes a free seat while others wait?** It is. A newcomer joins at the back like anyone else.
 - **May an organizer change the limit later?** They can't raise it while anyone is waiting, since that would break a promise, or lower it below the passes that a party has already had. So saved seats may stay empty if too few people cancel.
+- **Should a party's size have a cap below the room's?** It has none, so one patron can keep a workshop nearly empty. With 30 seats and a limit of 2, a party of 30 that signs up second leaves 27 seats saved for it and everyone else waiting, until an organizer removes it. Organizers could set a largest party, or saved seats could be released shortly before the start.
+- **Is it another pass when the same patron goes by again?** It is, whether they grow or leave and come back. So one friend can use up a family's passes in a minute, and have seats saved for it. Each patron could count only once instead.
+- **May an organizer cut seats that are being saved?** They may, so "4 of 5 seats saved" can become 0 of 5, with an entry in the history but no mail. The cut could be refused instead.
+- **How long are notes and rosters kept?** For ever. Once a workshop has started or been canceled, a patron can't delete a note about their children or a disability, and any later organizer can read it. Notes could be deleted some days after the workshop.
+- **Does the library have one time zone?** None is set. Each workshop takes the zone of the device that posted it, which isn't shown and can't be changed, so one that's posted from abroad closes at the wrong hour. A setting could give the zone.
+- **Is rule 14's allowance enough against abuse?** It's for each account, and anyone with many addresses can make many accounts. Joining could be by invitation (share/joining.stet).
 
 ## Rules that must always hold
 ### The line
