@@ -1,0 +1,30 @@
+// The bar with the app's name, its links and the account menu.
+import test_tabs { BrowserTab, css }
+import server/scenarios
+import ./account { signed_in }
+import ./main { play }
+import ./posting { posted }
+
+with scenarios, test_tabs
+
+// Whether just this many matches show, each inside the window and clear of the others.
+fn are_whole(tab: BrowserTab, selector: Str, count: Int, width: Int) -> Bool {
+  boxes = tab.bounding_boxes(css(selector))
+  boxes.size == count
+    and boxes.all(box => box.x >= 0.0 and box.x + box.width <= F64(width))
+    and boxes.all(box => boxes.count(other => other.overlaps(box)) == 1)
+    and not tab.overflows_horizontally(css(selector))
+}
+
+fn bar_fits(tab: BrowserTab, controls: Int, width: Int) -> Bool {
+  tab.resize(width, 800)
+  are_whole(tab, ".shell > header :is(a, button)", controls, width)
+    and not tab.overflows_horizontally(css("html, .shell > header, .shell > header > nav"))
+}
+
+test "an admin's top bar is whole on a workshop's desk" {
+  play(() => {
+    tab = signed_in("admin").open_tab("/desk/{posted()}")
+    expect [360, 770, 800, 940, 1_200].filter(width => not bar_fits(tab, 7, width)) == []
+  })
+}
