@@ -1,8 +1,9 @@
 // The bar with the app's name, its links and the account menu.
-import test_tabs { BrowserTab, css }
+import test_tabs { BrowserTab, css, open_tab }
 import server/scenarios
 import ./account { signed_in }
 import ./main { play }
+import ./people { invited }
 import ./posting { posted }
 
 with scenarios, test_tabs
@@ -26,5 +27,34 @@ test "an admin's top bar is whole on a workshop's desk" {
   play(() => {
     tab = signed_in("admin").open_tab("/desk/{posted()}")
     expect [360, 770, 800, 940, 1_200].filter(width => not bar_fits(tab, 7, width)) == []
+  })
+}
+
+// Layouts change at whole rems, so this tries each of those, and a pixel to either side.
+test "everyone's top bar is whole at every width, whatever their name" {
+  set_time_limit(5m)
+  play(() => {
+    (tab, controls) = match each("visitor", "patron", "organizer", "admin") {
+      "visitor" => (open_tab("/"), 4)
+      "patron" => (invited("w".repeat(64)).0.open_tab("/"), 5)
+      "organizer" => (invited("w".repeat(64), :organizer).0.open_tab("/how-it-works"), 7)
+      else => (signed_in("admin").open_tab("/"), 7)
+    }
+
+    for rems in 23..=84 {
+      for width in rems * 16 - 1..=rems * 16 + 1 { expect bar_fits(tab, controls, width) }
+    }
+  })
+}
+
+test "the account menu opens inside the window" {
+  play(() => {
+    tab = invited("w".repeat(64), :organizer).0.open_tab("/")
+    for width in [360, 770, 800, 940, 1_200] {
+      tab.resize(width, 800)
+      tab.click("Account")
+      expect are_whole(tab, "[role=menuitem]", 2, width)
+      tab.press("escape")
+    }
   })
 }
