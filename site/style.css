@@ -26,6 +26,19 @@ h1, td.wrap { overflow-wrap: anywhere }
 .card hgroup > p, dialog.confirm p { margin-top: 0.375rem }
 
 .brand { font: 700 1.2rem var(--font-heading) }
+
+/* An organizer's five links fill the top bar. As it narrows, their name gives way, and then the icons. */
+.account-name { max-width: 8rem; overflow: hidden; text-overflow: ellipsis; white-space: nowrap }
+
+@media (max-width: 72rem) {
+  .account-name { display: none }
+}
+
+@media screen and (48rem < width <= 64rem) {
+  .shell > header { gap: 0.75rem; padding-inline: 1rem }
+  .shell > header > nav svg { display: none }
+}
+
 .person { display: grid; padding-block: 0.375rem; overflow-wrap: anywhere }
 .short-form { max-width: 28rem }
 .doorway { max-width: 28rem; padding-top: 10vh }

@@ -83,7 +83,7 @@ view NavLink(section: Str, children: view(), ...a) {
 view AccountMenu(profile: Profile) {
   <menus.Menu class="ghost" aria-label="Account">
     view label() {
-      <Avatar name={profile.name}/><span class="wide-only">{profile.name}</span>
+      <Avatar name={profile.name}/><span class="account-name">{profile.name}</span>
     }
     <menus.MenuLink href="/account">"Your account"</menus.MenuLink>
     <menus.MenuItem on.click={Server.sign_out("/")}>"Sign out"</menus.MenuItem>
