@@ -120,3 +120,22 @@ test "a link in a note doesn't push the party sizes off the printed roster" {
     expect not tab.overflows_horizontally(css("html"))
   })
 }
+
+// A line of small text is about 20 pixels high.
+fn is_on_one_line(tab: BrowserTab, address: Str) -> Bool {
+  tab.bounding_box(css("small", text: address)).height < 30.0
+}
+
+test "a short address stays whole on the printed roster" {
+  play(() => {
+    id = posted()
+    _ = signed_up("ann", id, 4)
+    _ = signed_up("Priya", id, 5, note: "The children are 4, 7 and 9. We'll have a stroller.")
+    tab = signed_in("admin").open_tab("/desk/{id}")
+    tab.resize(720, 960)
+    tab.set_printing(true)
+    expect is_on_one_line(tab, "Priya@example.com")
+    size = tab.bounding_box(css("td", text: "5"))
+    expect size.x + size.width <= 720.0 and not tab.overflows_horizontally(css("html"))
+  })
+}
