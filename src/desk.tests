@@ -139,3 +139,20 @@ test "a short address stays whole on the printed roster" {
     expect size.x + size.width <= 720.0 and not tab.overflows_horizontally(css("html"))
   })
 }
+
+test "an everyday address stays whole on the roster, whatever is beside it" {
+  set_time_limit(2m)
+  play(() => {
+    (id, note) = (posted(), each<Text>("", "Two toddlers. ".repeat(21), "W".repeat(300)))
+    (seated, waiting) = ("marisol.ortega", "priya.raman")
+    for name in [seated, waiting, "w".repeat(64)] { _ = signed_up(name, id, 4, note: note) }
+
+    tab = signed_in("admin").open_tab("/desk/{id}")
+    for (width, is_printing) in [(720, true), (680, true), (360, false), (800, false)] {
+      tab.resize(width, 2_000)
+      tab.set_printing(is_printing)
+      expect [seated, waiting].all(name => is_on_one_line(tab, "{name}@example.com"))
+      expect not tab.overflows_horizontally(css("html"))
+    }
+  })
+}
