@@ -59,4 +59,8 @@ fieldset[name=code] { display: contents }
 
 @media print {
   .screen-only { display: none }
+
+  /* Paper needs no sorting arrows or Remove column, and their room keeps an everyday address whole. */
+  .guest-table :is(th svg, th:last-child, td + td:last-child) { display: none }
+  .guest-table .person { min-width: 13rem }
 }
