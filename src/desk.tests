@@ -3,7 +3,7 @@ import server/scenarios { wait }
 import ./account { signed_in }
 import ./main { play }
 import ./parties { booking_of, change_size, drop_out, full_workshop, signed_up, sizes_in }
-import ./posting { call_off, posted }
+import ./posting { call_off, edit_details, posted }
 import ./workshop { Listing, o_clock, sample_listing }
 
 with scenarios, test_tabs
@@ -39,6 +39,28 @@ test "an organizer removes a party, and its note goes with it" {
 
     expect sizes_in(full.id) == ([2, 2], [])
     expect full.cy.send(Server.parties.my_note(full.id)) == ""
+  })
+}
+
+// The notes on the roster, in the order of the tickets.
+pub fn notes_in(id: Str) -> List<Text> {
+  signed_in("admin").send(Server.desk.guests(id)).map(it => it.note)
+}
+
+test "the parties that stay keep their notes through a removal, a move and a cancellation" {
+  play(() => {
+    id = posted(seats: 10)
+    _ = signed_up("ann", id, 4, note: "One wheelchair")
+    bo = signed_up("bo", id, 4, note: "Late")
+    _ = signed_up("cy", id, 5, note: "Two toddlers")
+    staying: List<Text> = ["One wheelchair", "Two toddlers"]
+
+    signed_in("admin").send(Server.desk.remove(id, booking_of(bo, id)))
+    expect notes_in(id) == staying and bo.send(Server.parties.my_note(id)) == ""
+    edit_details(id, it => { it.listing.room = "Garden" })
+    expect notes_in(id) == staying
+    call_off(id)
+    expect notes_in(id) == staying
   })
 }
 

@@ -178,10 +178,30 @@ test "a note can't be saved for someone else to read" {
     == "nobody writes someone else's note"
 }
 
-test "only its writer or an organizer deletes a note" {
-  expect broken_rule(each("cy", "olga"), db => db.notes.remove(("1", "cy"))) is none
+test "only its writer deletes the note of a party that stays" {
+  expect broken_rule("cy", db => db.notes.remove(("1", "cy"))) is none
   expect broken_rule("bo", db => db.notes.remove(("1", "cy")))
     == "nobody writes someone else's note"
+  expect broken_rule("olga", db => db.notes.remove(("1", "cy")))
+    == "a party that stays keeps its note"
+}
+
+test "no change to a workshop takes the note of a party that stays, not even the caller's own" {
+  workshop = sample_workshop()
+  (user_id, saved) = each(
+    ("olga", Workshop { ..workshop, line: full_line().after_leaving("bo") }),
+    ("olga", Workshop { ..workshop, listing: sample_listing("Zines") }),
+    ("olga", Workshop { ..workshop, is_canceled: true }),
+    ("cy", Workshop { ..workshop, line: full_line().after_resizing("cy", 6) }),
+  )
+  is_blanked = user_id == "cy" and each(false, true)
+  broken = broken_rule(user_id, db => {
+    db.workshops.put("1", saved)
+    db.notes.remove(("1", "cy"))
+    if is_blanked { db.notes.put(("1", "cy"), Private<Note>("cy", "")) }
+  })
+
+  expect broken == "a party that stays keeps its note"
 }
 
 test "a party's note goes when it does" {
