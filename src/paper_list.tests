@@ -29,7 +29,14 @@ type Action =
   | set_seats(FewSeats)
   | set_limit(FewPasses)
 
-data Row { who: Patron, ticket: Int, size: Int, passes: Int = 0, is_seated: Bool = false }
+data Row {
+  who: Patron,
+  ticket: Int,
+  size: Int,
+  note: Text = "",
+  passes: Int = 0,
+  is_seated: Bool = false,
+}
 
 data Paper {
   seats: Int,
@@ -68,7 +75,8 @@ fn Paper.offer_seats(edit self) {
   }
 }
 
-fn Paper.set_size(edit self, who: Patron, size: Int) {
+// Only a new party takes `first_note`.
+fn Paper.set_size(edit self, who: Patron, size: Int, first_note: Str) {
   earlier = @row_of(who)
   if size <= (earlier?.size else 0) {
     for edit row in @rows {
@@ -77,7 +85,8 @@ fn Paper.set_size(edit self, who: Patron, size: Int) {
   } else {
     @tickets_used += 1
     @rows.retain(it => it.who != who)
-    @rows.push(Row { who, ticket: @tickets_used, size, passes: earlier?.passes else 0 })
+    note = earlier?.note else Text(first_note)
+    @rows.push(Row { who, ticket: @tickets_used, size, note, passes: earlier?.passes else 0 })
   }
 
   @offer_seats()
@@ -88,7 +97,7 @@ fn Paper.after(self, action: Action) -> Paper? {
   var paper = Paper { ..self, just_passed: Map() }
   match action {
     :set_size(who, size, may_lose_seats) => {
-      paper.set_size(who, size)
+      paper.set_size(who, size, "From {who.name}")
       has_lost_seats = @booking_of(who).is_seated and not paper.booking_of(who).is_seated
       if has_lost_seats and not may_lose_seats { return none }
     }
@@ -130,7 +139,9 @@ data Library { id: Text, patrons: List<TestClient>, admin: TestClient }
 // Both begin with a line, since a few drawn actions would seldom build one.
 fn open_both(limit: Int) -> (Library, Paper) {
   var paper = Paper { seats: 6, limit }
-  for i, size in [4, 2, 5, 2] { paper.set_size(Patron.all[i], size) }
+  for i, (size, note) in [(4, ""), (2, ""), (5, "One wheelchair"), (2, "")] {
+    paper.set_size(Patron.all[i], size, note)
+  }
 
   full = full_workshop(pass_limit: limit)
   patrons: List<TestClient> = [full.ann, full.bo, full.cy, full.di, joined("ed"), joined("flo")]
@@ -145,7 +156,7 @@ fn Library.boards(self) -> List<Board> {
 fn Library.call_for(self, action: Action, shown: Paper) -> Call {
   match action {
     :set_size(who, size, _) if shown.row_of(who) is none =>
-      @patrons[Int(who)].new_call(Server.parties.sign_up(@id, shown.limit, size, ""))
+      @patrons[Int(who)].new_call(Server.parties.sign_up(@id, shown.limit, size, "From {who.name}"))
     :set_size(who, size, may_lose_seats) => {
       seen = Seen.of(shown.booking_of(who))
       @patrons[Int(who)].new_call(
@@ -197,8 +208,9 @@ test "the server does and foretells what a paper list would" (limit: FewPasses, 
     kill()
     start([])
     expect library.boards() == paper.boards()
-    expect library.admin.send(Server.desk.guests(library.id)).map(it => (it.name, it.place))
-      == paper.rows.map(row => (Text(row.who.name), paper.place_of(row)))
+    expect library.admin.send(Server.desk.guests(library.id))
+        .map(it => (it.name, it.place, it.note))
+      == paper.rows.map(row => (Text(row.who.name), paper.place_of(row), row.note))
   })
 }
 

@@ -88,6 +88,16 @@ pub State is saved_state.Stored {
     kept_no_notes = tx.keeps_rule("a party's note goes when it does", notes_go_too)
     proved require kept_no_notes
 
+    // A patron's own note counts too, or resizing their party could drop it on the way.
+    is_about_notes = workshops.all_changes(before.workshops, (_, _, _) => false)
+    notes_stay = notes.all_changes(before.notes, ((id, patron_id), _, _) => {
+      (patron_id == tx.user_id and is_about_notes)
+        or not (has_party(before, id, patron_id) and has_party(after, id, patron_id))
+    })
+
+    kept_own_note = tx.keeps_rule("a party that stays keeps its note", notes_stay)
+    proved require kept_own_note
+
     history_stays = history.all_old_rows(before.history, _ => false)
     kept_history = tx.keeps_rule("history is never rewritten", history_stays)
     proved require kept_history
@@ -200,6 +210,10 @@ fn is_open(workshop: Workshop, now: Moment) -> Bool {
 fn is_one_more(was: Tally?, now: Tally?, today: time.Date) -> Bool {
   so_far = if was is some(earlier) and earlier.day == today { earlier.changes } else { 0 }
   now is some(later) and later.day == today and later.changes == so_far + 1
+}
+
+fn has_party(db: State, id: Str, patron_id: Str) -> Bool {
+  db.workshops.get(id) is some(saved) and saved.line.parties.any(it => it.patron_id == patron_id)
 }
 
 // Whether each party that has gone from this workshop's line has left no note behind.
