@@ -5,7 +5,7 @@ import ./passing {
   has_counted_passes, holds_seats, passes_of, times_passed, is_passer, seats_of_passers,
   were_passed_too_large,
 }
-import ./seating { Party }
+import ./seating { Party, Terms }
 
 // Every party but the user's own was there before, at the same size.
 pub fn only_sets_own_size(was: Line, now: Line, user_id: Str) -> Bool {
@@ -126,6 +126,27 @@ pub fn keeps_promised_limit(was: Line, now: Line) -> Bool {
   now.terms.pass_limit <= was.terms.pass_limit or was.parties.all(party => party.is_seated)
 }
 
+pub fn is_within_largest(size: Int, terms: Terms) -> Bool {
+  if terms.largest_party is some(largest) { size <= largest } else { true }
+}
+
+// A party that's over the largest size was there before, and hasn't grown.
+pub fn keeps_to_largest_party(was: Line, now: Line) -> Bool {
+  now.parties.all(party => {
+    is_within_largest(party.size, now.terms)
+      or was.parties.any(
+        earlier => earlier.patron_id == party.patron_id and party.size <= earlier.size
+      )
+  })
+}
+
+// If the largest party is the only term that has changed, every party is just as it was.
+pub fn largest_party_moves_nobody(was: Line, now: Line) -> Bool {
+  now.terms.largest_party == was.terms.largest_party
+    or (now.terms.seats, now.terms.pass_limit) != (was.terms.seats, was.terms.pass_limit)
+    or now.parties == was.parties
+}
+
 // The rules about whose party may change and where it goes, for a Line's methods to claim.
 pub spec fn respects_others(was: Line, now: Line, user_id: Str) -> Bool {
   now.terms == was.terms
@@ -134,4 +155,5 @@ pub spec fn respects_others(was: Line, now: Line, user_id: Str) -> Bool {
     and keeps_places(was, now)
     and sends_growth_to_back(was, now)
     and never_rewinds_tickets(was, now)
+    and keeps_to_largest_party(was, now)
 }

@@ -11,6 +11,7 @@ type Step =
   | join_or_leave(Patron, SmallParty)
   | join_or_resize(Patron, SmallParty)
   | set_terms(FewSeats, FewPasses)
+  | set_largest(SmallParty?)
 
 // Returns who acted, and the line afterward.
 fn take_step(line: Line, step: Step) -> (Text, Line) {
@@ -19,7 +20,9 @@ fn take_step(line: Line, step: Step) -> (Text, Line) {
       (who.name, line.after_joining(who.name, size))
     :join_or_leave(who, _) => (who.name, line.after_leaving(who.name))
     :join_or_resize(who, size) => (who.name, line.after_resizing(who.name, size))
-    :set_terms(seats, pass_limit) => ("olga", line.with_terms(Terms { seats, pass_limit }))
+    :set_terms(seats, pass_limit) =>
+      ("olga", line.with_terms(Terms { ..line.terms, seats, pass_limit }))
+    :set_largest(largest_party) => ("olga", line.with_terms(Terms { ..line.terms, largest_party }))
   }
 }
 
@@ -35,6 +38,8 @@ test "whatever people do, each change to the line is fair" (
     expect keeps_places(was, now) and sends_growth_to_back(was, now)
     expect counts_every_pass(was, now) and keeps_promised_limit(was, now)
     expect never_rewinds_tickets(was, now) and only_passes_too_large(was, now)
+    expect keeps_to_largest_party(was, now)
+    if step is :set_largest(_) { expect now.parties == was.parties }
     if step is :set_terms(_, _) { expect keeps_everyone(was, now) }
     was = now
   }

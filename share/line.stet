@@ -63,6 +63,7 @@ pub type Refusal =
   | already_signed_up
   | not_signed_up
   | larger_than_workshop(seats: Int)
+  | larger_than_allowed(largest_party: Int)
   | seats_are_taken(taken: Int)
   | waiting_party_needs(seats: Int)
   | limit_is_promised(pass_limit: Int)
@@ -75,7 +76,9 @@ pub fn Line.party_of(self, patron_id: Str) -> Party? {
 // A newcomer starts at the back, so taking an empty seat counts as passing everyone who waits.
 pub fn Line.after_joining(self, patron_id: Str, size: Seats) -> Line {
   claim succeeds
-    == (size <= @terms.seats and every party in @parties { party.patron_id != patron_id })
+    == (size <= @terms.seats
+      and fairness.is_within_largest(size, @terms)
+      and every party in @parties { party.patron_id != patron_id })
   claim if succeeds {
     result.parties.last() is some(last) and last.patron_id == patron_id and last.size == size
   }
@@ -84,7 +87,7 @@ pub fn Line.after_joining(self, patron_id: Str, size: Seats) -> Line {
   claim if succeeds { passes_fairly(self, result) }
 
   if @party_of(patron_id) is not none { fail Refusal.already_signed_up }
-  if size > @terms.seats { fail Refusal.larger_than_workshop(@terms.seats) }
+  @check_new_size(size)
   newcomer = Party { ticket: @last_ticket + 1, patron_id, size }
   @settled(@terms, copy @parties + [newcomer], newcomer.ticket)
 }
@@ -112,7 +115,11 @@ pub fn Line.after_leaving(self, patron_id: Str) -> Line {
 // It keeps its passes, or growing would let it be passed more often than the limit.
 pub fn Line.after_resizing(self, patron_id: Str, size: Seats) -> Line {
   claim succeeds
-    == (size <= @terms.seats and any party in @parties { party.patron_id == patron_id })
+    == (size <= @terms.seats and any party in @parties {
+      party.patron_id == patron_id
+        and (size <= party.size or fairness.is_within_largest(size, @terms))
+    })
+
   claim if succeeds {
     any party in result.parties { party.patron_id == patron_id and party.size == size }
   }
@@ -121,14 +128,13 @@ pub fn Line.after_resizing(self, patron_id: Str, size: Seats) -> Line {
   claim if succeeds { passes_fairly(self, result) }
 
   position = @position_of(patron_id)
-  if size > @terms.seats { fail Refusal.larger_than_workshop(@terms.seats) }
-
   var parties = copy @parties
   if size <= parties[position].size {
     parties[position].size = size
     return @settled(@terms, parties, @last_ticket)
   }
 
+  @check_new_size(size)
   grown = Party { ..parties.remove(position), ticket: @last_ticket + 1, size, is_seated: false }
   line = @settled(@terms, parties + [grown], grown.ticket)
 
@@ -153,6 +159,7 @@ pub fn Line.with_terms(self, terms: Terms) -> Line {
     })
 
   claim if succeeds { keeps_everyone(self, result) and keeps_places(self, result) }
+  claim if succeeds { fairness.largest_party_moves_nobody(self, result) }
   claim if succeeds { passes_fairly(self, result) }
 
   taken = taken_seats(@parties)
@@ -171,6 +178,14 @@ pub fn Line.with_terms(self, terms: Terms) -> Line {
   }
 
   @settled(terms, @parties, @last_ticket)
+}
+
+// A size that's over both the seats and the largest party is told the smaller of them.
+fn Line.check_new_size(self, size: Seats) {
+  allowed = @terms.size_allowed()
+  if size <= allowed { return }
+  if allowed == @terms.seats { fail Refusal.larger_than_workshop(allowed) }
+  fail Refusal.larger_than_allowed(allowed)
 }
 
 fn Line.position_of(self, patron_id: Str) -> Int {

@@ -76,6 +76,13 @@ test "mistakes are refused" {
   expect line.after_leaving("ed") fails Refusal.not_signed_up
 }
 
+test "a party that's too large is told the smaller of the seats and the largest party" {
+  capped = full_line().with_terms(Terms { ..full_line().terms, largest_party: 3 })
+  expect capped.after_joining("ed", each(4, 7)) fails Refusal.larger_than_allowed(3)
+  roomy = full_line().with_terms(Terms { ..full_line().terms, largest_party: 8 })
+  expect roomy.after_resizing("di", each(7, 9)) fails Refusal.larger_than_workshop(6)
+}
+
 test "added seats go to the line like any others" {
   expect drawn(full_line().with_terms(Terms { seats: 8, pass_limit: 1 })) == "ann4 bo2 di2 | cy5*"
   expect drawn(full_line().with_terms(Terms { seats: 11, pass_limit: 1 })) == "ann4 bo2 cy5 | di2"

@@ -4,8 +4,12 @@
 pub type Seats = Int where 1 <= it <= 500, "Enter a number from 1 to 500."
 pub type PassLimit = Int where 0 <= it <= 20, "Enter a number from 0 to 20."
 
-// What the organizer decides about a line.
-pub data Terms { seats: Seats, pass_limit: PassLimit }
+// What the organizer decides about a line. `largest_party` only stops signing up and growing, so a
+// party that came before it may be larger.
+pub data Terms { seats: Seats, pass_limit: PassLimit, largest_party: Seats? = none }
+
+// The largest size that a party may sign up with, or grow to.
+pub fn Terms.size_allowed(self) -> Seats { min(@seats, @largest_party else @seats) }
 
 // A party takes a new ticket each time that it joins the back of the line. It's seated whole or not
 // at all. `passes` counts the times that a party behind it was seated while it waited.
@@ -53,6 +57,9 @@ pub fn fill_seats(edit parties: List<Party>, terms: Terms) {
   claim every i, party in was {
     if party.is_seated { parties[i].is_seated }
   }
+
+  // If nobody can be seated, nothing changes.
+  claim if every i in 0..was.size { not can_seat(was, terms, i) } { parties == was }
 
   // The room is never overfilled, and nobody is passed more often than the limit.
   claim if taken_seats(was) <= terms.seats { taken_seats(parties) <= terms.seats }

@@ -155,12 +155,13 @@ fn set_up_users(name: Str) -> Customer {
   ((clerk, _), (leaver, leaver_id)) =
     (invited("clerk-{name}", :organizer), invited("left-{name}", :organizer))
 
-  id = posted()
+  id = posted(largest_party: 6)
   try_everything(user, id, "A note from {name}")
   leaver.send(Server.parties.sign_up(id, any_limit, 1, ""))
   admin.send(Server.desk.remove(id, booking_of(leaver, id)))
   _ = admin.send(Server.posting.original(id))
   edit_details(id, it => { it.terms.seats = 8 })
+  edit_details(id, it => { it.terms.largest_party = 5 })
   for audience in Audience.all.reversed() {
     edit_details(id, it => { it.listing.audience = audience })
   }

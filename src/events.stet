@@ -13,6 +13,7 @@ pub type Event =
   | saving_began(ticket: Int, size: Int)
   | seats_set(seats: Int)
   | limit_set(pass_limit: Int)
+  | largest_party_set(largest_party: Int?)
 
 pub data Entry { at: Moment, event: Event }
 
@@ -21,6 +22,9 @@ pub fn between(was: Line, now: Line, user_id: Str) -> List<Event> {
   var events = List<Event>()
   if now.terms.seats != was.terms.seats { events.push(:seats_set(now.terms.seats)) }
   if now.terms.pass_limit != was.terms.pass_limit { events.push(:limit_set(now.terms.pass_limit)) }
+  if now.terms.largest_party != was.terms.largest_party {
+    events.push(:largest_party_set(now.terms.largest_party))
+  }
 
   events += was.parties.filter_map(earlier => change_to(earlier, now, user_id))
   for party in now.parties {

@@ -28,6 +28,7 @@ type Action =
   | remove(Patron)
   | set_seats(FewSeats)
   | set_limit(FewPasses)
+  | set_largest(SmallParty?)
 
 data Row {
   who: Patron,
@@ -41,6 +42,7 @@ data Row {
 data Paper {
   seats: Int,
   limit: Int,
+  largest: SmallParty? = none,
   rows: List<Row> = [],
   tickets_used: Int = 0,
   just_passed: Map<Patron, Int> = Map(),  // How many parties each passed in the latest action.
@@ -97,6 +99,8 @@ fn Paper.after(self, action: Action) -> Paper? {
   var paper = Paper { ..self, just_passed: Map() }
   match action {
     :set_size(who, size, may_lose_seats) => {
+      is_new_or_larger = size > (@row_of(who)?.size else 0)
+      if is_new_or_larger and @largest is some(largest) and size > largest { return none }
       paper.set_size(who, size, "From {who.name}")
       has_lost_seats = @booking_of(who).is_seated and not paper.booking_of(who).is_seated
       if has_lost_seats and not may_lose_seats { return none }
@@ -107,6 +111,7 @@ fn Paper.after(self, action: Action) -> Paper? {
     }
     :set_seats(seats) => paper.seats = seats
     :set_limit(limit) => paper.limit = limit
+    :set_largest(largest) => paper.largest = largest
   }
 
   if paper.empty_seats() < 0 or (paper.limit > @limit and not @waiting().is_empty()) { return none }
@@ -115,7 +120,9 @@ fn Paper.after(self, action: Action) -> Paper? {
   paper
 }
 
-fn Paper.terms(self) -> Terms { Terms { seats: @seats, pass_limit: @limit } }
+fn Paper.terms(self) -> Terms {
+  Terms { seats: @seats, pass_limit: @limit, largest_party: @largest }
+}
 
 fn Paper.place_of(self, row: Row) -> Place {
   is_saved_for = @waiting().first_where(it => it.passes == @limit) == row
@@ -168,6 +175,7 @@ fn Library.call_for(self, action: Action, shown: Paper) -> Call {
     :remove(who) => @admin.new_call(Server.desk.remove(@id, Seen.of(shown.booking_of(who))))
     :set_seats(seats) => @editing(shown.terms(), Terms { ..shown.terms(), seats })
     :set_limit(pass_limit) => @editing(shown.terms(), Terms { ..shown.terms(), pass_limit })
+    :set_largest(largest_party) => @editing(shown.terms(), Terms { ..shown.terms(), largest_party })
   }
 }
 
@@ -214,7 +222,7 @@ test "the server does and foretells what a paper list would" (limit: FewPasses, 
   })
 }
 
-// Each of these frees seats, wants them, or changes a party that another is about.
+// Each of these frees seats, wants them, or changes something that another depends on.
 const rivals: [Action] = [
   :leave(:ann),
   :leave(:bo),
@@ -226,6 +234,7 @@ const rivals: [Action] = [
   :set_size(:ed, 1, true),
   :set_size(:ed, 2, true),
   :set_seats(9),
+  :set_largest(2),
 ]
 
 // Takes the actions one at a time, though all were chosen from this list. Returns none unless just
@@ -235,7 +244,7 @@ fn Paper.after_each(self, outcomes: [(Action, Bool)]) -> Paper? {
   for (action, is_accepted) in outcomes {
     is_stale = match action {
       :set_size(who, _, _) | :leave(who) | :remove(who) => paper.booking_of(who) != @booking_of(who)
-      else => false
+      else => paper.terms() != @terms()
     }
 
     after = if is_stale { none } else { paper.after(action) }

@@ -1,7 +1,7 @@
 import random
 import sim
 import tasks
-import server/scenarios { Call, Reply, TestClient, anonymous, kill, start, wait }
+import server/scenarios { Call, Reply, TestClient, anonymous, kill, start, stored_rows, wait }
 import ./account { joined, signed_in }
 import ./catalog
 import ./main { play }
@@ -253,5 +253,44 @@ test "a note is deleted when its party leaves" {
     expect cy.send(Server.parties.my_note(id)) == "One wheelchair"
     drop_out(cy, id)
     expect cy.send(Server.parties.my_note(id)) == ""
+  })
+}
+
+// This leaves out Stet's own tables, which note even a refused call.
+fn app_rows() -> List<scenarios.StoredRow> {
+  stored_rows().filter(row => not row.table.starts_with("kit_"))
+}
+
+test "nobody signs up or grows beyond the largest party, and trying changes nothing" {
+  play(() => {
+    id = posted(seats: 30, pass_limit: 2, largest_party: 6)
+    (ann, bo) = (signed_up("ann", id, 1), joined("bo"))
+    (refusal, saved) = ("This workshop only takes parties of up to 6.", app_rows())
+    for size in [30, 7] {
+      expect bo.send(Server.parties.sign_up(id, any_limit, size, "")) fails e
+        and e.message == refusal
+    }
+
+    expect app_rows() == saved
+    bo.send(Server.parties.sign_up(id, any_limit, 6, ""))
+    expect place_of(bo, id).booking() == Booking { ticket: 2, size: 6, is_seated: true }
+    expect change_size(ann, id, 7) fails e and e.message == refusal
+    expect place_of(ann, id).booking() == Booking { ticket: 1, size: 1, is_seated: true }
+  })
+}
+
+test "a party that's already over the largest keeps its place, may shrink, and gets its turn" {
+  play(() => {
+    id = posted(seats: 10, pass_limit: 1)
+    (ann, bo) = (signed_up("ann", id, 6), signed_up("bo", id, 8))
+    places = (place_of(ann, id), place_of(bo, id))
+    edit_details(id, it => { it.terms.largest_party = 4 })
+    expect (place_of(ann, id), place_of(bo, id)) == places
+
+    change_size(bo, id, 7)
+    expect change_size(bo, id, 8) fails e and e.message.ends_with("up to 4.")
+    expect place_of(bo, id).booking() == Booking { ticket: 2, size: 7, is_seated: false }
+    drop_out(ann, id)
+    expect place_of(bo, id).booking() == Booking { ticket: 2, size: 7, is_seated: true }
   })
 }

@@ -14,9 +14,10 @@ with scenarios
 pub fn posted(
   seats: Seats = 6,
   pass_limit: PassLimit = 1,
+  largest_party: Seats? = none,
   listing: Listing = sample_listing(),
 ) -> Text {
-  terms = Terms { seats, pass_limit }
+  terms = Terms { seats, pass_limit, largest_party }
   signed_in("admin").send(Server.posting.post("UTC", Details { listing, terms }))
 }
 

@@ -7,6 +7,8 @@ pub fn explain(refusal: Refusal) -> CallError {
     :already_signed_up => "You've already signed up for this workshop."
     :not_signed_up => "That party is no longer signed up."
     :larger_than_workshop(seats) => "This workshop has only {seats.with_noun("seat", "seats")}, so a party can't be larger than that."
+    :larger_than_allowed(largest_party) =>
+      "This workshop only takes parties of up to {largest_party}."
     :seats_are_taken(taken) => "{taken} seats are already taken, so there can't be fewer."
     :waiting_party_needs(seats) =>
       "A party of {seats} is waiting, so there have to be at least {seats} seats."

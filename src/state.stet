@@ -172,6 +172,15 @@ pub State is saved_state.Stored {
     kept_limit = tx.keeps_rule("the limit isn't raised while anyone waits", limit_stays)
     proved require kept_limit
 
+    sizes_are_allowed = all_lines(before, after, fairness.keeps_to_largest_party)
+    kept_largest =
+      tx.keeps_rule("no party signs up or grows beyond the largest party", sizes_are_allowed)
+    proved require kept_largest
+
+    nobody_moves = all_lines(before, after, fairness.largest_party_moves_nobody)
+    kept_still = tx.keeps_rule("changing the largest party moves nobody", nobody_moves)
+    proved require kept_still
+
     passes_add_up = all_lines(before, after, fairness.counts_every_pass)
     kept_count = tx.keeps_rule("every pass is counted", passes_add_up)
     proved require kept_count

@@ -124,6 +124,28 @@ test "the limit isn't raised while anyone waits" {
   expect broken_by_line("olga", raised) == "the limit isn't raised while anyone waits"
 }
 
+test "no party signs up or grows beyond the largest party" {
+  (open, capped) = (full_line(), Terms { ..full_line().terms, largest_party: 3 })
+  rule: Text? = "no party signs up or grows beyond the largest party"
+  (user_id, line, expected) = each<(Text, Line, Text?)>(
+    ("ed", open.after_joining("ed", 3), none),
+    ("ed", open.after_joining("ed", 4), rule),
+    ("olga", open.after_joining("olga", 4), rule),
+    ("di", open.after_resizing("di", 4), rule),
+    ("cy", open.after_resizing("cy", 6), rule),
+    ("cy", open.after_resizing("cy", 4), none),
+  )
+  expect broken_between(user_id, Line { ..open, terms: capped }, Line { ..line, terms: capped })
+    == expected
+}
+
+test "changing the largest party moves nobody" {
+  terms = Terms { ..full_line().terms, largest_party: 3 }
+  expect broken_by_line("olga", Line { ..full_line(), terms }) is none
+  expect broken_by_line("olga", Line { ..forged(parties => { parties[2].passes = 1 }), terms })
+    == "changing the largest party moves nobody"
+}
+
 test "a pass can't be left out or made up" {
   uncounted = forged(parties => {
     parties[3].is_seated = true

@@ -50,6 +50,8 @@ fn describe(event: Event) -> Text {
     :saving_began(ticket, _) => "We began saving seats for ticket {ticket}."
     :seats_set(seats) => "An organizer changed the room to {wording.seats(seats)}."
     :limit_set(pass_limit) => "An organizer changed the pass limit to {pass_limit}."
+    :largest_party_set(some(size)) => "An organizer changed the largest party to {size}."
+    :largest_party_set(none) => "An organizer allowed parties as large as the room."
   }
 }
 
