@@ -240,3 +240,32 @@ test "a party keeps its seats if the limit is raised while it's giving them up t
     expect tab.has_text(css("dialog"), "can now be passed 20 times")
   })
 }
+
+test "a patron sees the largest party first, and is only offered the sizes that it allows" {
+  play(() => {
+    id = posted(seats: 6, largest_party: 8)
+    tab = open_workshop(joined("ann"), id)
+    expect tab.is_visible("This workshop takes parties of up to 6.")
+
+    edit_details(id, it => { it.terms.largest_party = 3 })
+    wait(2s)
+    expect tab.is_visible("This workshop takes parties of up to 3.")
+    expect tab.texts(css("option")) == ["1", "2", "3"]
+    tab.type(size_field, "3")
+    expect tab.is_disabled("One more")
+  })
+}
+
+test "a party that's over the largest is offered every smaller size, and no larger one" {
+  play(() => {
+    full = full_workshop()
+    edit_details(full.id, it => { it.terms.largest_party = 2 })
+    tab = open_workshop(full.cy, full.id)
+    tab.click("Change size")
+    expect tab.is_visible("This workshop takes parties of up to 2.")
+    expect tab.texts(css("option")) == ["1", "2", "3", "4", "5"] and tab.is_disabled("One more")
+    expect forecast_for(tab, 4) == "You'd be 1st in line."
+    tab.click("Save size")
+    expect tab.is_visible("Party of 4 · Ticket 3")
+  })
+}

@@ -1,4 +1,4 @@
-import test_tabs { BrowserTab, open_blank_tab }
+import test_tabs { BrowserTab, css, open_blank_tab }
 import time
 import server/scenarios { TestClient, anonymous, wait }
 import ../share/seating { PassLimit, Seats }
@@ -43,6 +43,7 @@ fn fill_in(tab: BrowserTab) {
   tab.type("Ends", "12:00")
   tab.type("Seats", "6")
   tab.type("Pass limit", "1")
+  tab.type("Largest party", "")
 }
 
 fn upcoming_ids() -> List<Text> { anonymous().send(Server.catalog.upcoming()).map(it => it.id) }
@@ -70,6 +71,8 @@ test "a mistake on the form is explained, and nothing is posted" with test_tabs 
       ("Ends", "10:00", "It has to end after it starts."),
       ("Seats", "0", "Enter a number from 1 to 500."),
       ("Pass limit", "21", "Enter a number from 0 to 20."),
+      ("Largest party", "0", "Enter a number from 1 to 500."),
+      ("Largest party", "501", "Enter a number from 1 to 500."),
     ]
 
     for (field, typed, message) in mistakes {
@@ -148,6 +151,46 @@ test "a copy has everything but the date" with test_tabs {
     tab.type("Date", "2027-03-13")
     tab.click("Post workshop")
     expect upcoming_ids().size == 2
+  })
+}
+
+test "the largest party starts at 8, or at the original's for a copy" with test_tabs {
+  play(() => {
+    tab = signed_in("admin").open_tab("/desk/new")
+    expect tab.value("Largest party") == "8"
+    tab.visit("/desk/new?copy_of={posted(largest_party: 3)}")
+    expect tab.value("Largest party") == "3"
+    tab.visit("/desk/new?copy_of={posted()}")
+    expect tab.value("Largest party") == ""
+  })
+}
+
+test "an organizer sets the largest party and clears it, and the history says so" with test_tabs {
+  play(() => {
+    (id, tab) = (posted(), signed_in("admin").open_tab("/"))
+    for typed in ["500", "1", ""] {
+      tab.visit("/desk/{id}/edit")
+      tab.type("Largest party", typed)
+      tab.click("Save changes")
+    }
+
+    tab.visit("/workshops/{id}")
+    expect tab.texts(css(".entry p")).reversed() == [
+      "An organizer changed the largest party to 500.",
+      "An organizer changed the largest party to 1.",
+      "An organizer allowed parties as large as the room.",
+    ]
+  })
+}
+
+test "the server itself refuses a largest party that's out of range" {
+  play(() => {
+    terms = Terms { seats: 30, pass_limit: 2, largest_party: 499 }
+    var call = signed_in("admin")
+      .new_call(Server.posting.post("UTC", Details { listing: sample_listing(), terms }))
+    (sent, status) = each(("0", 400), ("501", 400), ("500", 200))
+    call.body = call.body.replace("499", sent)
+    expect call.send().status() == status
   })
 }
 

@@ -3,7 +3,7 @@ import calls
 import editing { Draft }
 import icons { Icon }
 import widgets/dialog
-import ../../share/seating { Seats }
+import ../../share/seating { Seats, Terms }
 import ../../src/catalog { Poster }
 import ../../src/parties { Forecast, Note }
 import ./wording
@@ -19,7 +19,7 @@ pub view SignUpForm(poster: Poster) {
   <form
     on.submit={await Server.parties.sign_up(poster.id, poster.board.terms.pass_limit, @size, form)}
   >
-    <SizePicker size={edit @size} most={poster.board.terms.seats}/>
+    <SizePicker size={edit @size} terms={poster.board.terms}/>
     <ForecastNote forecast={@forecast} problem={@forecast.failure?.message}/>
     <NoteField name="note"/>
     <button class="primary">
@@ -53,7 +53,7 @@ pub view ResizeDialog(poster: Poster, place: Place, on.close) {
       }
     >
       <h2>"Change your party's size"</h2>
-      <SizePicker size={edit @size} most={poster.board.terms.seats}/>
+      <SizePicker size={edit @size} terms={poster.board.terms} current={place.size}/>
       if @is_growing {
         <p class="alert warning">
           "A larger party goes to the back of the line, with a new ticket."
@@ -120,7 +120,10 @@ view NoteField(...textarea) {
   </div>
 }
 
-view SizePicker(edit size: Seats, most: Seats) {
+// A party whose `current` size is over the largest may still choose any smaller one.
+view SizePicker(edit size: Seats, terms: Terms, current: Seats = 1) {
+  live most = max(terms.size_allowed(), current)
+
   <div>
     <label for="party-size">"How many are coming, counting you?"</label>
     <div class="stepper">
@@ -133,17 +136,20 @@ view SizePicker(edit size: Seats, most: Seats) {
         <Icon name={icons.minus}/>
       </button>
       <select id="party-size" value={edit @size}>
-        for count in 1..=max(most, @size) key count { <option value="{count}">"{count}"</option> }
+        for count in 1..=max(@most, @size) key count { <option value="{count}">"{count}"</option> }
       </select>
       <button
         type="button"
         aria-label="One more"
-        disabled={@size >= most}
-        on.click={@size = min(@size + 1, most)}
+        disabled={@size >= @most}
+        on.click={@size = min(@size + 1, @most)}
       >
         <Icon name={icons.plus}/>
       </button>
     </div>
+    if terms.largest_party is not none {
+      <small class="muted">"This workshop takes parties of up to {terms.size_allowed()}."</small>
+    }
   </div>
 }
 

@@ -15,7 +15,7 @@ fn fill_in(edit draft: Draft<Details>, original: Details?) {
     draft.set(details)
     draft.listing.date = Draft<time.Date>.blank()
   } else {
-    draft.terms.set(Terms { seats: 12, pass_limit: 2 })
+    draft.terms.set(Terms { seats: 12, pass_limit: 2, largest_party: 8 })
   }
 }
 
@@ -106,5 +106,7 @@ view TermsFields(edit terms: Draft<Terms>) {
     <p class="muted">
       "A higher limit keeps the room fuller. A lower one gets large families in sooner. You can't raise it while anyone is waiting."
     </p>
+    <Field label="Largest party" type="number" value={edit @terms.largest_party}/>
+    <p class="muted">"Leave it blank for none. A party that's already larger keeps its place."</p>
   </div>
 }
