@@ -4,6 +4,8 @@ import smtp
 import zone
 import server/jobs { Queue }
 import server/mail
+import ../share/board { Board }
+import ../share/line { Line }
 import ./mail_settings
 import ./notices { News, Notice, Outbox }
 import ./state { database }
@@ -27,7 +29,7 @@ fn send(notice: Notice) {
     sender: smtp.Mailbox { name: "Seats Together", address: mailer.sender },
     to: [smtp.Mailbox { name: "", address }],
     subject: "{headline(notice.news)}: {listing.title.words().list().join(" ")}",
-    text: "{explanation(notice.news)}\n\n{listing.title}\n{when(listing)}\n{listing.room}\n\n{link}\n",
+    text: "{explanation(notice, workshop.line)}\n\n{listing.title}\n{when(listing)}\n{listing.room}\n\n{link}\n",
   }
 
   with mail.Transport = mailer.relay { jobs.require_sent(mail.try_send("", message)) }
@@ -36,17 +38,28 @@ fn send(notice: Notice) {
 table headline(news: News) -> Str {
   :seated       => "You're in"
   :saving_began => "We're saving seats for you"
+  :saved_seats_cut(_) => "Fewer seats are saved for you"
   :removed      => "You're off the list"
   :moved        => "New time or place"
   :canceled     => "Canceled"
 }
 
-table explanation(news: News) -> Str {
-  :seated       => "Your whole party has seats. If you can no longer come, please give them up."
-  :saving_began => "Nobody can pass your party now. We'll write again if you all get seats."
-  :removed      => "An organizer has removed your party. If that's a surprise, please ask us."
-  :moved        => "This workshop's time or place has changed. Your party keeps its ticket."
-  :canceled     => "We're sorry, but this workshop has been canceled."
+fn explanation(notice: Notice, line: Line) -> Text {
+  match notice.news {
+    :seated => "Your whole party has seats. If you can no longer come, please give them up."
+    :saving_began => "Nobody can pass your party now. We'll write again if you all get seats."
+    :saved_seats_cut(_) => "This workshop now has fewer seats, and {seats_saved(line, notice.patron_id)}. Your party keeps its place."
+    :removed => "An organizer has removed your party. If that's a surprise, please ask us."
+    :moved => "This workshop's time or place has changed. Your party keeps its ticket."
+    :canceled => "We're sorry, but this workshop has been canceled."
+  }
+}
+
+fn seats_saved(line: Line, patron_id: Str) -> Text {
+  place = Board(line, patron_id).mine() else panic("the notice is still true")
+  saved = place.saved_seats else panic("the notice is still true")
+  verb = if saved == 1 { "is" } else { "are" }
+  "{saved} of your {place.size.with_noun("seat", "seats")} {verb} saved"
 }
 
 fn when(listing: Listing) -> Text {

@@ -2,10 +2,12 @@
 import json { Json }
 import server/jobs
 import ../share/board { Board }
+import ../share/line { Line }
 import ./events { Event }
 import ./workshop { Listing, Workshop }
 
-pub type News = seated | saving_began | removed | moved | canceled
+// `had` is how many seats were saved for the party before the cut.
+pub type News = seated | saving_began | saved_seats_cut(had: Int) | removed | moved | canceled
 pub News is Json { is_saved = true }
 
 pub data Notice { workshop_id: Text, patron_id: Text, news: News }
@@ -30,7 +32,25 @@ pub fn news_of(was: Workshop, now: Workshop, events: [Event]) -> List<(Text, New
     if now.is_canceled { found.push((party.patron_id, :canceled)) }
   }
 
+  if cut_news(was.line, now.line) is some(cut) { found.push(cut) }
   found
+}
+
+// Seats are only saved for one party at a time, so a cut is news to one patron at most.
+fn cut_news(was: Line, now: Line) -> (Text, News)? {
+  if now.terms.seats >= was.terms.seats { return none }
+  place = try Board(was, none).saving_for()
+  party = try was.parties.first_where(it => it.ticket == place.ticket)
+  had = try place.saved_seats
+  if has_fewer_saved(now, party.patron_id, had) {
+    (party.patron_id, :saved_seats_cut(had))
+  } else {
+    none
+  }
+}
+
+fn has_fewer_saved(line: Line, patron_id: Str, had: Int) -> Bool {
+  Board(line, patron_id).mine()?.saved_seats is some(saved) and saved < had
 }
 
 fn news_for(own_ticket: Int, event: Event) -> News? {
@@ -57,5 +77,7 @@ pub fn Notice.is_still_true(self, workshop: Workshop, now: Moment) -> Bool {
     :seated => party?.is_seated == true and not workshop.is_canceled and now < workshop.ends()
     :saving_began => Board(workshop.line, @patron_id).mine()?.saved_seats is not none
       and workshop.stage(now) is :open
+    :saved_seats_cut(had) =>
+      has_fewer_saved(workshop.line, @patron_id, had) and workshop.stage(now) is :open
   }
 }

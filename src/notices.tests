@@ -1,10 +1,11 @@
-import server/scenarios { checkpoint, kill, last_as_reply, set_peer, start, wait }
+import server/scenarios { TestClient, checkpoint, kill, last_as_reply, set_peer, start, wait }
 import ../share/line { Line, full_line }
+import ../share/seating { Terms }
 import ./account { signed_in }
 import ./desk
 import ./main { play }
-import ./parties { booking_of, change_size, drop_out, full_workshop }
-import ./posting { call_off, edit_details }
+import ./parties { booking_of, change_size, drop_out, full_workshop, signed_up }
+import ./posting { call_off, edit_details, posted }
 import ./workshop { o_clock, sample_workshop }
 
 with scenarios
@@ -74,13 +75,16 @@ test "mail outlasts an outage and a restart, unless it has stopped being true" {
 fn true_news(patron_id: Str, line: Line, is_canceled: Bool = false) -> List<News> {
   workshop = Workshop { ..sample_workshop(), line, is_canceled }
   now = workshop.starts - 1h
-  News.all.filter(news => Notice { workshop_id: "1", patron_id, news }.is_still_true(workshop, now))
+  every_kind: [News] = [:seated, :saving_began, :saved_seats_cut(1), :removed, :moved, :canceled]
+  every_kind.filter(
+    news => Notice { workshop_id: "1", patron_id, news }.is_still_true(workshop, now)
+  )
 }
 
 test "each kind of mail is dropped once it has stopped being true" {
   line = full_line().after_leaving("bo")
   expect true_news("di", line) == [:seated, :moved, :canceled]
-  expect true_news("cy", line) == [:saving_began, :moved, :canceled]
+  expect true_news("cy", line) == [:saving_began, :saved_seats_cut(1), :moved, :canceled]
   expect true_news("bo", line) == [:removed, :canceled]
   expect true_news("bo", line.after_joining("bo", 2)) == [:moved, :canceled]
   expect true_news(each("cy", "di"), line, is_canceled: true) == [:canceled]
@@ -92,7 +96,7 @@ test "a party isn't told that seats are saved for it once they're saved for anot
 
   cy_behind_di = both_at_limit.after_resizing("cy", 6)
   expect true_news("di", cy_behind_di).has(:saving_began)
-  expect not true_news("cy", cy_behind_di).has(:saving_began)
+  expect true_news("cy", cy_behind_di) == [:moved, :canceled]
 }
 
 // The outage begins just after 9:00, and the workshop is moved to 10:00 that day, until 12:00.
@@ -120,5 +124,74 @@ test "held-up mail doesn't save seats once the list has closed, or give them onc
     expected.push("bo: An organizer has removed your party")
     if not is_canceled { expected += about_seats }
     expect mail_after(() => set_peer("smtp", :ok)).sorted() == expected.sorted()
+  })
+}
+
+// Ten seats. Ann's 6 are seated, and the other 4 are saved for Bo's 5.
+fn saving_for_bo() -> (Text, TestClient, TestClient) {
+  id = posted(seats: 10, pass_limit: 0)
+  (id, signed_up("ann", id, 6), signed_up("bo", id, 5))
+}
+
+fn set_seats(id: Str, seats: Int) {
+  edit_details(id, it => { it.terms.seats = seats })
+}
+
+fn cut_mail(saved: Str) -> List<Text> {
+  ["bo: This workshop now has fewer seats, and {saved} saved"]
+}
+
+test "only the party that loses saved seats hears of a cut, and nobody hears of a rise" {
+  play(() => {
+    (id, _, _) = saving_for_bo()
+    _ = signed_up("cy", id, 2)
+    expect mail_after(() => set_seats(id, 7)) == cut_mail("1 of your 5 seats is")
+    expect mail_after(() => set_seats(id, 8)).is_empty()
+    expect mail_after(() => set_seats(id, 6)) == cut_mail("0 of your 5 seats are")
+  })
+}
+
+test "a cut of seats that weren't being saved isn't news" {
+  play(() => {
+    id = posted(seats: 10, pass_limit: 1)
+    _ = (signed_up("ann", id, 6), signed_up("bo", id, 5))
+    expect mail_after(() => set_seats(id, 9)).is_empty()
+    expect mail_after(() => edit_details(id, it => {
+      it.terms = Terms { seats: 7, pass_limit: 0 }
+    })) == ["bo: Nobody can pass your party now"]
+  })
+}
+
+test "held-up mail about a cut has the number that's saved when it's sent" {
+  play(() => {
+    (id, ann, _) = saving_for_bo()
+    set_peer("smtp", :down)
+    set_seats(id, 7)
+    change_size(ann, id, 4)
+    kill()
+    set_peer("smtp", :ok)
+    expect mail_after(() => start([])) == cut_mail("3 of your 5 seats are")
+  })
+}
+
+type Afterward = restored | seated | left | canceled | started
+
+test "held-up mail about a cut is dropped once it has stopped being true" (afterward: Afterward) {
+  play(() => {
+    (id, ann, bo) = saving_for_bo()
+    set_peer("smtp", :down)
+    set_seats(id, 7)
+    match afterward {
+      :restored => set_seats(id, 10)
+      :seated => drop_out(ann, id)
+      :left => drop_out(bo, id)
+      :canceled => call_off(id)
+      :started => {
+        edit_details(id, it => { it.listing.date.day = 1 })
+        wait(1h)
+      }
+    }
+
+    expect not mail_after(() => set_peer("smtp", :ok)).any(mail => mail.contains("fewer seats"))
   })
 }
