@@ -116,7 +116,7 @@ fn pry(outsiders: [TestClient], id: Str) {
     for size in 1..=7 { _ = outsider.post_call(Server.parties.forecast(id, size)) }
 
     refusals = [
-      outsider.post_call(Server.posting.post("UTC", details)),
+      outsider.post_call(Server.posting.post(details)),
       outsider.post_call(Server.posting.update(id, Edit.of(details, roomier))),
       outsider.post_call(Server.posting.cancel(id, Seen.of(details.listing))),
     ]

@@ -7,12 +7,13 @@ import ./workshop { Listing, Stage, Workshop }
 import ./events { Event }
 
 // A workshop as the page gets it.
-pub data Poster { key id: Text, listing: Listing, stage: Stage, board: Board }
+pub data Poster { key id: Text, listing: Listing, time_zone: Text, stage: Stage, board: Board }
 
 pub fn Poster.new(id: Str, workshop: Workshop, viewer_id: Str?, now: Moment) -> Poster {
   Poster {
     id,
     listing: workshop.listing,
+    time_zone: workshop.time_zone,
     stage: workshop.stage(now),
     board: Board(workshop.line, viewer_id),
   }

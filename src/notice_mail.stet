@@ -29,19 +29,19 @@ fn send(notice: Notice) {
     sender: smtp.Mailbox { name: "Seats Together", address: mailer.sender },
     to: [smtp.Mailbox { name: "", address }],
     subject: "{headline(notice.news)}: {listing.title.words().list().join(" ")}",
-    text: "{explanation(notice, workshop.line)}\n\n{listing.title}\n{when(listing)}\n{listing.room}\n\n{link}\n",
+    text: "{explanation(notice, workshop.line)}\n\n{listing.title}\n{when(listing, workshop.time_zone)}\n{listing.room}\n\n{link}\n",
   }
 
   with mail.Transport = mailer.relay { jobs.require_sent(mail.try_send("", message)) }
 }
 
 table headline(news: News) -> Str {
-  :seated       => "You're in"
-  :saving_began => "We're saving seats for you"
+  :seated             => "You're in"
+  :saving_began       => "We're saving seats for you"
   :saved_seats_cut(_) => "Fewer seats are saved for you"
-  :removed      => "You're off the list"
-  :moved        => "New time or place"
-  :canceled     => "Canceled"
+  :removed            => "You're off the list"
+  :moved              => "New time or place"
+  :canceled           => "Canceled"
 }
 
 fn explanation(notice: Notice, line: Line) -> Text {
@@ -62,7 +62,7 @@ fn seats_saved(line: Line, patron_id: Str) -> Text {
   "{saved} of your {place.size.with_noun("seat", "seats")} {verb} saved"
 }
 
-fn when(listing: Listing) -> Text {
+fn when(listing: Listing, time_zone: Str) -> Text {
   start = zone.format("%A, %B %-d, %Y, %-I:%M %p", listing.date.at(listing.start_time))
-  "{start} to {zone.format("%-I:%M %p", listing.date.at(listing.end_time))}"
+  "{start} to {zone.format("%-I:%M %p", listing.date.at(listing.end_time))} ({time_zone} time)"
 }

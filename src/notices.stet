@@ -4,7 +4,7 @@ import server/jobs
 import ../share/board { Board }
 import ../share/line { Line }
 import ./events { Event }
-import ./workshop { Listing, Workshop }
+import ./workshop { Workshop }
 
 // `had` is how many seats were saved for the party before the cut.
 pub type News = seated | saving_began | saved_seats_cut(had: Int) | removed | moved | canceled
@@ -28,7 +28,7 @@ pub fn news_of(was: Workshop, now: Workshop, events: [Event]) -> List<(Text, New
       found.push((party.patron_id, news))
     }
 
-    if has_moved(was.listing, now.listing) { found.push((party.patron_id, :moved)) }
+    if has_moved(was, now) { found.push((party.patron_id, :moved)) }
     if now.is_canceled { found.push((party.patron_id, :canceled)) }
   }
 
@@ -62,9 +62,10 @@ fn news_for(own_ticket: Int, event: Event) -> News? {
   }
 }
 
-fn has_moved(was: Listing, now: Listing) -> Bool {
-  (was.room, was.date, was.start_time, was.end_time)
-    != (now.room, now.date, now.start_time, now.end_time)
+fn has_moved(was: Workshop, now: Workshop) -> Bool {
+  (earlier, later) = (was.listing, now.listing)
+  (earlier.room, earlier.date, earlier.start_time, earlier.end_time, was.time_zone)
+    != (later.room, later.date, later.start_time, later.end_time, now.time_zone)
 }
 
 // Mail can be held up. This keeps "You're in" from reaching a party that has since left its seats.

@@ -45,7 +45,7 @@ test "everyone hears of a move or a cancellation, but not of a new description" 
     expect mail_after(() => edit_details(id, it => { it.listing.room = "Garden" })).size == 4
     expect last_as_reply(since.outgoing_calls("MAIL cy@example.com")).body.lines()[2..] == [
       "Bookbinding",
-      "Saturday, March 6, 2027, 10:00 AM to 12:00 PM",
+      "Saturday, March 6, 2027, 10:00 AM to 12:00 PM (UTC time)",
       "Garden",
       "",
       "https://app.example/workshops/{id}",

@@ -180,7 +180,7 @@ fn Library.call_for(self, action: Action, shown: Paper) -> Call {
 }
 
 fn Library.editing(self, was: Terms, terms: Terms) -> Call {
-  details = Details { listing: sample_listing(), terms: was }
+  details = Details { listing: sample_listing(), time_zone: "UTC", terms: was }
   @admin.new_call(Server.posting.update(@id, Edit.of(details, Details { ..details, terms })))
 }
 

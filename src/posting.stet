@@ -13,10 +13,10 @@ import ./workshop { Listing, Workshop }
 import ./changes
 
 // All that's on an organizer's form.
-pub data Details { listing: Listing, terms: Terms }
+pub data Details { listing: Listing, time_zone: Text, terms: Terms }
 
 fn details_of(workshop: Workshop) -> Details {
-  Details { listing: workshop.listing, terms: workshop.line.terms }
+  Details { listing: workshop.listing, time_zone: workshop.time_zone, terms: workshop.line.terms }
 }
 
 export query details(_: Staff, db: State, id: Text) -> Details {
@@ -28,15 +28,11 @@ export query original(_: Staff, db: State, id: Text?) -> Details? {
   details_of(access.workshop(db, try id))
 }
 
+export query time_zones(_: Staff) -> List<Text> { tzdata.names() }
+
 // Returns the new workshop's id.
-export mutation post(
-  _: Staff,
-  edit db: State,
-  edit tx: Tx,
-  time_zone: Text,
-  posted: Details,
-) -> Text {
-  Details { listing, terms } = posted
+export mutation post(_: Staff, edit db: State, edit tx: Tx, posted: Details) -> Text {
+  Details { listing, time_zone, terms } = posted
   starts = start_of(listing, time_zone, tx.now)
   id = tx.new_id()
   db.workshops.insert(id, Workshop { listing, time_zone, starts, line: Line { terms } })
@@ -54,11 +50,11 @@ export mutation update(
   claim if succeeds { state.has_same_parties(old db, db, id) }
 
   saved = access.open_workshop(db, id, tx.now)
-  Details { listing, terms } = change.over(details_of(saved))
-  starts = start_of(listing, saved.time_zone, tx.now)
+  Details { listing, time_zone, terms } = change.over(details_of(saved))
+  starts = start_of(listing, time_zone, tx.now)
   line = saved.line.with_terms(terms) catch refusal { fail refusals.explain(refusal) }
-  changes.save(edit db, edit tx, id, saved, Workshop { ..saved, listing, starts, line })
-  Details { listing, terms }
+  changes.save(edit db, edit tx, id, saved, Workshop { ..saved, listing, time_zone, starts, line })
+  Details { listing, time_zone, terms }
 }
 
 export mutation cancel(_: Staff, edit db: State, edit tx: Tx, id: Text, seen: Seen<Listing>) {
@@ -75,7 +71,7 @@ fn start_of(listing: Listing, time_zone: Str, now: Moment) -> Moment {
   }
 
   clocks = tzdata.load(time_zone)
-    else fail calls.invalid("This device's time zone isn't one that we know.")
+    else fail calls.invalid("That isn't a time zone that we know.", field: "time_zone")
   starts = match clocks.to_moment(zone.LocalTime { date: listing.date, time: listing.start_time }) {
     :unique(moment) | :ambiguous(moment, _) => moment
     :skipped(_, _) =>

@@ -1,11 +1,11 @@
 import test_tabs { BrowserTab, css, open_blank_tab }
 import time
-import server/scenarios { TestClient, anonymous, wait }
+import server/scenarios { TestClient, anonymous, checkpoint, last_as_reply, wait }
 import ../share/seating { PassLimit, Seats }
 import ./account { joined, sign_in_by_form, signed_in }
 import ./catalog
-import ./main { play }
-import ./parties { any_limit }
+import ./main { play, wait_until }
+import ./parties { any_limit, signed_up }
 import ./workshop { o_clock, sample_listing, sample_workshop }
 
 with scenarios
@@ -16,9 +16,10 @@ pub fn posted(
   pass_limit: PassLimit = 1,
   largest_party: Seats? = none,
   listing: Listing = sample_listing(),
+  time_zone: Str = "UTC",
 ) -> Text {
   terms = Terms { seats, pass_limit, largest_party }
-  signed_in("admin").send(Server.posting.post("UTC", Details { listing, terms }))
+  signed_in("admin").send(Server.posting.post(Details { listing, time_zone, terms }))
 }
 
 pub fn edit_details(id: Str, make_edit: fn(edit Details)) {
@@ -46,6 +47,13 @@ fn fill_in(tab: BrowserTab) {
   tab.type("Largest party", "")
 }
 
+fn open_tab_in(time_zone: Str, address: Str) -> BrowserTab {
+  tab = open_blank_tab(browser: time_zone)
+  tab.set_time_zone(time_zone)
+  tab.visit(address)
+  tab
+}
+
 fn upcoming_ids() -> List<Text> { anonymous().send(Server.catalog.upcoming()).map(it => it.id) }
 
 test "an organizer posts a workshop once, even if the reply is lost" with test_tabs {
@@ -58,17 +66,22 @@ test "an organizer posts a workshop once, even if the reply is lost" with test_t
     wait(20s)
 
     [id] = upcoming_ids() else panic("there should be one workshop")
-    expect admin.send(Server.posting.details(id))
-      == Details { listing: sample_listing(), terms: Terms { seats: 6, pass_limit: 1 } }
+    expect admin.send(Server.posting.details(id)) == Details {
+      listing: sample_listing(),
+      time_zone: "UTC",
+      terms: Terms { seats: 6, pass_limit: 1 },
+    }
   })
 }
 
 test "a mistake on the form is explained, and nothing is posted" with test_tabs {
+  set_time_limit(2m)
   play(() => {
     tab = signed_in("admin").open_tab("/desk/new")
     mistakes = [
       ("Date", "2027-02-28", "That date and time have already passed."),
       ("Ends", "10:00", "It has to end after it starts."),
+      ("Time zone", "Mars/Olympus", "That isn't a time zone that we know."),
       ("Seats", "0", "Enter a number from 1 to 500."),
       ("Pass limit", "21", "Enter a number from 0 to 20."),
       ("Largest party", "0", "Enter a number from 1 to 500."),
@@ -76,6 +89,7 @@ test "a mistake on the form is explained, and nothing is posted" with test_tabs 
     ]
 
     for (field, typed, message) in mistakes {
+      tab.type("Time zone", "UTC")
       fill_in(tab)
       tab.type(field, typed)
       tab.click("Post workshop")
@@ -86,9 +100,7 @@ test "a mistake on the form is explained, and nothing is posted" with test_tabs 
 
 test "a workshop starts by the clock of the organizer who posted it" with test_tabs {
   play(() => {
-    tab = open_blank_tab()
-    tab.set_time_zone("America/Chicago")
-    tab.visit("/desk/new")
+    tab = open_tab_in("America/Chicago", "/desk/new")
     sign_in_by_form(tab, "admin", "a-password")
     fill_in(tab)
     tab.type("Date", "2027-03-01")
@@ -100,6 +112,66 @@ test "a workshop starts by the clock of the organizer who posted it" with test_t
     expect upcoming_ids().size == 1
     wait(5m)
     expect upcoming_ids().is_empty()
+  })
+}
+
+test "a new zone keeps the clock times, and moves the workshop" with test_tabs {
+  set_time_limit(2m)
+  play(() => {
+    posting = open_tab_in("Europe/London", "/desk/new")
+    sign_in_by_form(posting, "admin", "a-password")
+    expect posting.value("Time zone") == "Europe/London"
+    fill_in(posting)
+    posting.click("Post workshop")
+    posting.close()
+    [id] = upcoming_ids() else panic("there should be one workshop")
+    _ = signed_up("ann", id, 1)
+
+    wait_until("2027-03-02T09:00:00Z")
+    (editing, since) = (signed_in("admin").open_tab("/desk/{id}/edit"), checkpoint())
+    expect editing.value("Time zone") == "Europe/London"
+    editing.type("Time zone", "new york")
+    editing.click("America/New_York")
+    editing.click("Save changes")
+    editing.close()
+    wait(1m)
+    [mail] = since.outgoing_calls("MAIL ann@example.com") else panic("Ann should get one mail")
+    expect last_as_reply([mail]).body.lines()[..4] == [
+      "This workshop's time or place has changed. Your party keeps its ticket.",
+      "",
+      "Bookbinding",
+      "Saturday, March 6, 2027, 10:00 AM to 12:00 PM (America/New_York time)",
+    ]
+
+    for (viewer_zone, is_named) in [("Europe/London", true), ("America/New_York", false)] {
+      tab = open_tab_in(viewer_zone, "/workshops/{id}")
+      expect tab.has_text(css(".details"), "10:00")
+      expect tab.has_text(css(".details"), "America/New_York") == is_named
+      tab.close()
+    }
+
+    wait_until("2027-03-06T14:59:00Z")
+    expect signed_up("bo", id, 1) succeeds
+    wait_until("2027-03-06T15:00:00Z")
+    expect signed_up("cy", id, 1) fails e and e.message.contains("already started")
+  })
+}
+
+test "a zone is refused if it's unknown, or puts the start in the past" with test_tabs {
+  play(() => {
+    (admin, id) = (signed_in("admin"), posted())
+    edit_details(id, it => { it.listing.date.day = 1 })
+    tab = admin.open_tab("/desk/{id}/edit")
+    mistakes = [
+      ("Mars/Olympus", "That isn't a time zone that we know."),
+      ("Asia/Tokyo", "That date and time have already passed."),
+    ]
+
+    for (typed, message) in mistakes {
+      tab.type("Time zone", typed)
+      tab.press("enter")
+      expect tab.is_visible(message) and admin.send(Server.posting.details(id)).time_zone == "UTC"
+    }
   })
 }
 
@@ -146,8 +218,10 @@ test "a workshop that's moved closes at its new time" {
 
 test "a copy has everything but the date" with test_tabs {
   play(() => {
-    tab = signed_in("admin").open_tab("/desk/new?copy_of={posted(seats: 9)}")
-    expect ["Title", "Seats", "Date"].map(field => tab.value(field)) == ["Bookbinding", "9", ""]
+    id = posted(seats: 9, time_zone: "Asia/Tokyo")
+    tab = signed_in("admin").open_tab("/desk/new?copy_of={id}")
+    expect ["Title", "Seats", "Time zone", "Date"].map(field => tab.value(field))
+      == ["Bookbinding", "9", "Asia/Tokyo", ""]
     tab.type("Date", "2027-03-13")
     tab.click("Post workshop")
     expect upcoming_ids().size == 2
@@ -187,7 +261,7 @@ test "the server itself refuses a largest party that's out of range" {
   play(() => {
     terms = Terms { seats: 30, pass_limit: 2, largest_party: 499 }
     var call = signed_in("admin")
-      .new_call(Server.posting.post("UTC", Details { listing: sample_listing(), terms }))
+      .new_call(Server.posting.post(Details { listing: sample_listing(), time_zone: "UTC", terms }))
     (sent, status) = each(("0", 400), ("501", 400), ("500", 200))
     call.body = call.body.replace("499", sent)
     expect call.send().status() == status
@@ -215,7 +289,7 @@ test "a patron can't post, edit or cancel" {
   play(() => {
     (ann, id) = (joined("ann"), posted())
     saved = signed_in("admin").send(Server.posting.details(id))
-    expect ann.send(Server.posting.post("UTC", saved)) fails e and e.kind is :forbidden
+    expect ann.send(Server.posting.post(saved)) fails e and e.kind is :forbidden
     expect ann.send(Server.posting.update(id, Edit.of(saved, saved))) fails e
       and e.kind is :forbidden
     expect ann.send(Server.posting.cancel(id, Seen.of(saved.listing))) fails e

@@ -24,7 +24,7 @@ data Row {
 Row is fields.Fields
 
 fn row_for(poster: Poster) -> Row {
-  Poster { id, listing, stage, board } = poster
+  Poster { id, listing, stage, board, .. } = poster
   Row {
     id,
     title: listing.title,

@@ -2,7 +2,9 @@
 import editing { Draft }
 import locale
 import router
+import text_search
 import time
+import widgets/combobox
 import ../../src/posting { Details }
 import ../../src/workshop { Audience, Listing }
 import ../../share/seating { Terms }
@@ -15,6 +17,7 @@ fn fill_in(edit draft: Draft<Details>, original: Details?) {
     draft.set(details)
     draft.listing.date = Draft<time.Date>.blank()
   } else {
+    draft.time_zone.set(locale.zone_name() else "UTC")
     draft.terms.set(Terms { seats: 12, pass_limit: 2, largest_party: 8 })
   }
 }
@@ -30,11 +33,11 @@ view NewWorkshopScreen(copy_of: Text? = none) at "/desk/new" in Shell {
     edits={edit @draft}
     key={copy_of else ""}
     on.submit={
-      id = await Server.posting.post(locale.zone_name() else "UTC", form)
+      id = await Server.posting.post(form)
       router.push("/desk/{id}")
     }
   >
-    <ListingFields listing={edit @draft.listing}/>
+    <ListingFields listing={edit @draft.listing} time_zone={edit @draft.time_zone}/>
     <TermsFields terms={edit @draft.terms}/>
     <footer><button class="primary">"Post workshop"</button></footer>
   </form>
@@ -47,7 +50,9 @@ view EditWorkshopScreen(id: Text) at "/desk/{id}/edit" in Shell {
   <title>"Edit {@saved.listing.title}"</title>
   <hgroup>
     <h1>"Edit {@saved.listing.title}"</h1>
-    <p>"If you change the room, the date or the times, we'll email everyone who signed up."</p>
+    <p>
+      "If you change the room, the date, the times or the zone, we'll email everyone who signed up."
+    </p>
   </hgroup>
   <form
     class="posting"
@@ -58,7 +63,7 @@ view EditWorkshopScreen(id: Text) at "/desk/{id}/edit" in Shell {
       router.push("/desk/{id}")
     }
   >
-    <ListingFields listing={edit @draft.listing}/>
+    <ListingFields listing={edit @draft.listing} time_zone={edit @draft.time_zone}/>
     <TermsFields terms={edit @draft.terms}/>
     <footer>
       <button class="primary">"Save changes"</button>
@@ -67,7 +72,7 @@ view EditWorkshopScreen(id: Text) at "/desk/{id}/edit" in Shell {
   </form>
 }
 
-view ListingFields(edit listing: Draft<Listing>) {
+view ListingFields(edit listing: Draft<Listing>, edit time_zone: Draft<Text>) {
   <div class="card stack">
     <h2>"What and when"</h2>
     <Field label="Title" value={edit @listing.title} required/>
@@ -90,6 +95,31 @@ view ListingFields(edit listing: Draft<Listing>) {
       <Field label="Starts" type="time" value={edit @listing.start_time} required/>
       <Field label="Ends" type="time" value={edit @listing.end_time} required/>
     </div>
+    <TimeZoneField time_zone={edit @time_zone}/>
+  </div>
+}
+
+// There are some 600 zones, so this only suggests the first that match.
+view TimeZoneField(edit time_zone: Draft<Text>) {
+  live known = Server.posting.time_zones()
+  live wanted = @time_zone.text().trim().replace(" ", "_")
+  live matches = (@known else []).filter(name => text_search.contains(name, @wanted))
+
+  <div>
+    <label>
+      "Time zone"
+      <combobox.Combobox
+        form-part={edit @time_zone}
+        text={@time_zone.text()}
+        options={@matches[..min(@matches.size, 60)]}
+        placeholder="Search for a city"
+        required
+        on.input={@time_zone.set(value)}
+        on.pick={@time_zone.set(value)}
+      >
+        view row(name) { {name} }
+      </combobox.Combobox>
+    </label>
   </div>
 }
 

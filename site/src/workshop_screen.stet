@@ -52,6 +52,7 @@ view WorkshopScreen(id: Text) at "/workshops/{id}" in Shell {
 // `children` are the buttons beside the title.
 pub view WorkshopHeading(poster: Poster, children: view()) {
   live listing = poster.listing
+  var viewer_zone = locale.zone_name()
 
   <header class="heading">
     <DateTile date={@listing.date}/>
@@ -60,6 +61,9 @@ pub view WorkshopHeading(poster: Poster, children: view()) {
       <p class="details">
         <span><Icon name={icons.calendar}/>{locale.date(@listing.date, :full)}</span>
         <span><Icon name={icons.clock}/>{wording.hours(@listing)}</span>
+        if @viewer_zone != poster.time_zone {
+          <span><Icon name={icons.globe}/>"{poster.time_zone} time"</span>
+        }
         <span><Icon name={icons.map_pin}/>{@listing.room}</span>
         <AudienceBadge audience={@listing.audience}/>
       </p>
