@@ -32,3 +32,25 @@ test "a workshop is open until the moment that it starts" {
   expect workshop.stage(workshop.starts) is :started
   expect Workshop { ..workshop, is_canceled: true }.stage(workshop.starts) is :canceled
 }
+
+// It starts at midnight, which is this hour in UTC.
+fn end_in_chicago(month: Int, day: Int, utc_start: Int, end_hour: Int) -> Text {
+  date = time.Date { year: 2027, month, day }
+  listing = Listing {
+    ..sample_listing(),
+    date,
+    start_time: o_clock(0),
+    end_time: o_clock(end_hour),
+  }
+
+  starts = date.at(o_clock(utc_start))
+  "{Workshop { ..sample_workshop(), listing, time_zone: "America/Chicago", starts }.ends()}"
+}
+
+test "a workshop ends when its own clocks say, even if they change while it's on" {
+  expect end_in_chicago(3, 13, 6, 4) == "2027-03-13T10:00:00.000Z"
+  expect end_in_chicago(3, 14, 6, 4) == "2027-03-14T09:00:00.000Z"
+  expect end_in_chicago(3, 14, 6, 2) == "2027-03-14T08:00:00.000Z"  // 2:00 is skipped.
+  expect end_in_chicago(11, 7, 5, 4) == "2027-11-07T10:00:00.000Z"
+  expect end_in_chicago(11, 7, 5, 1) == "2027-11-07T06:00:00.000Z"  // 1:00 comes twice.
+}
