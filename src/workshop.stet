@@ -1,5 +1,7 @@
 // A workshop as it's saved. A form shows the message that follows each `where`.
 import time
+import tzdata
+import zone
 import ../share/line { Line }
 
 pub type Title = Text
@@ -32,9 +34,11 @@ pub data Workshop {
   is_canceled: Bool = false,
 }
 
-// This is out by an hour if the clocks change while the workshop is on.
 pub fn Workshop.ends(self) -> Moment {
-  @starts + (@listing.date.at(@listing.end_time) - @listing.date.at(@listing.start_time))
+  clocks = tzdata.load(@time_zone) else panic("only a known zone is saved")
+  match clocks.to_moment(zone.LocalTime { date: @listing.date, time: @listing.end_time }) {
+    :unique(moment) | :ambiguous(moment, _) | :skipped(_, moment) => moment
+  }
 }
 
 pub type Stage = open | started | canceled
