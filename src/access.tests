@@ -92,6 +92,7 @@ fn set_up_line(name: Str) -> Customer {
   (early, family) = (signed_up("early-{name}", id, 3), signed_up("family-{name}", id, 5))
   late = signed_up("late-{name}", id, 2)
   _ = late.send(Server.parties.set_note(id, Edit.of("", "Hello")))
+  late.send(Server.parties.delete_note(id, Seen.of("Hello")))
   change_size(late, id, 1)
   drop_out(late, id)
   late.send(Server.parties.sign_up(id, any_limit, 4, ""))
@@ -136,6 +137,7 @@ fn try_everything(patron: TestClient, id: Str, note: Str) {
   _ = patron.send(Server.parties.forecast(id, 2))
   patron.send(Server.parties.sign_up(id, any_limit, 2, ""))
   _ = patron.send(Server.parties.set_note(id, Edit.of("", note)))
+  patron.send(Server.parties.delete_note(id, Seen.of(note)))
   change_size(patron, id, 1)
   drop_out(patron, id)
   patron.send(Server.parties.sign_up(id, any_limit, 2, note))

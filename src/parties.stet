@@ -111,10 +111,21 @@ export mutation set_note(
   id: Text,
   change: Edit<Note>,
 ) -> Note {
+  claim db.notes.differs_only_at(old db.notes, (id, user.id))
+
   _ = access.own_party(access.open_workshop(db, id, tx.now), user)
   note = change.over(access.note(db, user, id, user.id))
   db.notes.put((id, user.id), Private(user.id, note))
   note
+}
+
+// This works even once the workshop has started or been canceled.
+export mutation delete_note(user: User, edit db: State, id: Text, seen: Seen<Note>) {
+  claim if succeeds { db.notes.row((id, user.id)) is none }
+  claim db.notes.differs_only_at(old db.notes, (id, user.id))
+
+  seen.check_unchanged(access.note(db, user, id, user.id))
+  db.notes.remove((id, user.id))
 }
 
 // While nobody waits, an organizer may raise the limit that a patron has just read.

@@ -1,11 +1,12 @@
 // What a patron sees and does on a workshop's screen.
 import test_tabs { BrowserTab, css, open_tab }
 import server/scenarios { TestClient, wait }
-import ./account { join_by_form, joined }
+import ./account { join_by_form, joined, signed_in }
+import ./desk { notes_in }
 import ./main { play }
 import ./parties { any_limit, change_size, drop_out, full_workshop, signed_up, sizes_in }
 import ./posting { call_off, edit_details, posted }
-import ./workshop { Listing, o_clock, sample_listing }
+import ./workshop { Listing, Stage, o_clock, sample_listing }
 
 with scenarios, test_tabs
 
@@ -102,7 +103,7 @@ test "a patron is asked before they give up their seats" {
   })
 }
 
-test "a canceled workshop says so, and offers nothing to press" {
+test "a canceled workshop says so, and offers nothing to press but Delete note" {
   play(() => {
     full = full_workshop()
     tab = open_workshop(full.cy, full.id)
@@ -110,7 +111,10 @@ test "a canceled workshop says so, and offers nothing to press" {
     call_off(full.id)
     wait(2s)
     expect tab.is_visible("This workshop has been canceled.")
-    expect tab.texts(css(".party")) == ["Your party of 5 was still waiting"]
+    expect tab.texts(css(".party"))
+      == ["Your party of 5 was still waiting One wheelchair Delete note"]
+    expect open_workshop(full.di, full.id).texts(css(".party"))
+      == ["Your party of 2 was still waiting"]
   })
 }
 
@@ -167,6 +171,22 @@ test "a patron leaves a note, and changes it without losing their ticket" {
     tab.type("Note for the organizers", "Hard of hearing")
     tab.click("Save note")
     expect tab.texts(css("q")) == ["Hard of hearing"] and tab.is_visible("Party of 1 · Ticket 1")
+  })
+}
+
+test "a patron deletes their note, even once the workshop has closed" (stage: Stage) {
+  play(() => {
+    id = posted()
+    _ = (signed_up("ann", id, 2, note: "Deaf"), signed_up("bo", id, 2, note: "Late"))
+    if stage is :started { wait(121h) }
+    if stage is :canceled { call_off(id) }
+
+    tab = open_workshop(signed_in("ann"), id)
+    expect tab.is_visible("Edit note") == (stage is :open)
+    tab.click("Delete note")
+    tab.click("Delete")
+    expect tab.count(css("q")) == 0 and not tab.is_visible("Delete note")
+    expect notes_in(id) == ["", "Late"] and sizes_in(id) == ([2, 2], [])
   })
 }
 

@@ -122,12 +122,12 @@ pub State is saved_state.Stored {
     proved require kept_setup
 
     were_open = workshops.all_old_rows(before.workshops, was => is_open(was, tx.now))
-    notes_were_open = notes.all_changes(before.notes, ((id, _), _, _) => {
-      before.workshops.get(id) is some(was) and is_open(was, tx.now)
+    notes_were_open = notes.all_changes(before.notes, ((id, _), _, note) => {
+      note is none or (before.workshops.get(id) is some(was) and is_open(was, tx.now))
     })
 
     kept_closed = tx.keeps_rule(
-      "a workshop that has started or been canceled never changes",
+      "a workshop that has started or been canceled only loses notes",
       were_open and notes_were_open,
     )
     proved require kept_closed

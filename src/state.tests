@@ -68,7 +68,7 @@ test "a workshop that has started never changes" {
   (starts, line) = (sample_workshop().starts, full_line().after_leaving("di"))
   expect broken_by_line("di", line, now: starts - 1ms) is none
   expect broken_by_line("di", line, now: starts)
-    == "a workshop that has started or been canceled never changes"
+    == "a workshop that has started or been canceled only loses notes"
 }
 
 test "only the person who signs up sets a party's size" {
@@ -231,10 +231,11 @@ test "a party's note goes when it does" {
     == "a party's note goes when it does"
 }
 
-test "a note doesn't change once its workshop has started" {
+test "a note can be deleted once its workshop has started, but not written" {
+  expect broken_rule("cy", sample_workshop().starts, db => db.notes.remove(("1", "cy"))) is none
   note = Private<Note>("ann", "Two toddlers")
   expect broken_rule("ann", sample_workshop().starts, db => db.notes.put(("1", "ann"), note))
-    == "a workshop that has started or been canceled never changes"
+    == "a workshop that has started or been canceled only loses notes"
 }
 
 test "history is never rewritten" {

@@ -29,3 +29,4 @@ dt { font-size: 0.875rem }
 dd { margin: 0; font: 700 1.5rem var(--font-heading) }
 .buttons > * { flex: auto }
 .note { color: var(--muted-foreground); overflow-wrap: anywhere }
+.note > q { flex-basis: 100% }

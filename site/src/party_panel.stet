@@ -6,7 +6,7 @@ import widgets/toasts
 import ../../share/board { Place }
 import ../../src/account
 import ../../src/catalog { Poster }
-import ../../src/parties
+import ../../src/parties { Note }
 import ./party_forms { NoteDialog, ResizeDialog, SignUpForm }
 import ./sign_in { SignInButton }
 import ./wording
@@ -15,7 +15,10 @@ pub view PartyPanel(poster: Poster, is_signed_in: Bool) {
   <div class="card stack party" tabindex="-1">
     match (poster.board.mine(), poster.stage) {
       (some(place), :open) => <OwnParty key={poster.id} poster={poster} place={place}/>
-      (some(place), _) => <h2>{wording.ending(place)}</h2>
+      (some(place), _) => {
+        <h2>{wording.ending(place)}</h2>
+        <OwnNote id={poster.id} may_write={false}/>
+      }
       (none, :open) if is_signed_in => <SignUpForm poster={poster}/>
       (none, :open) => <Invitation/>
       (none, _) => <h2>"Sign-up is closed"</h2>
@@ -57,7 +60,7 @@ view OwnParty(poster: Poster, place: Place) {
       <Seated place={place}/>
     }
   </div>
-  <OwnNote id={poster.id}/>
+  <OwnNote id={poster.id} may_write={true}/>
   <div class="row buttons">
     <button on.click={@is_resizing = true}>"Change size"</button>
     <button on.click={leave()}>{@leaving}</button>
@@ -67,21 +70,46 @@ view OwnParty(poster: Poster, place: Place) {
   }
 }
 
-view OwnNote(id: Str) {
+view OwnNote(id: Str, may_write: Bool) {
   live saved = Server.parties.my_note(id)
   var is_editing = false
 
   note = @saved else return
 
-  <p class="note">
-    if not note.is_blank() { <q>{note}</q> " " }
-    <button class="link" on.click={@is_editing = true}>
-      if note.is_blank() { "Add a note for the organizers" } else { "Edit note" }
-    </button>
+  if note.is_blank() and not may_write { return }
+
+  <p class="note row">
+    if not note.is_blank() { <q>{note}</q> }
+    if may_write {
+      <button class="link" on.click={@is_editing = true}>
+        if note.is_blank() { "Add a note for the organizers" } else { "Edit note" }
+      </button>
+    }
+    if not note.is_blank() { <DeleteNoteButton id={id} note={note}/> }
   </p>
   if @is_editing {
     <NoteDialog id={id} note={note} on.close={@is_editing = false}/>
   }
+}
+
+view DeleteNoteButton(id: Str, note: Note) {
+  live decision = calls.deciding_on(note)
+
+  action delete() {
+    skip if running
+
+    detail = "The organizers will no longer see it. This can't be undone."
+    if await dialog.confirm(
+      "Delete your note?",
+      detail: detail,
+      accept: "Delete",
+      is_destructive: true,
+    ) {
+      await Server.parties.delete_note(id, @decision.seen)
+    }
+  }
+
+  <button class="link" on.click={delete()}>"Delete note"</button>
 }
 
 view Seated(place: Place) {
