@@ -164,10 +164,13 @@ test "a party keeps its seats if the room to grow goes while its change is on th
 test "a patron leaves a note, and changes it without losing their ticket" {
   play(() => {
     tab = open_workshop(joined("ann"), posted())
+    promise = "We delete it 30 days after the workshop ends. You can delete it sooner."
+    expect tab.is_visible(promise)
     tab.type("Note for the organizers", "Left-handed")
     tab.click("Sign up")
     expect tab.texts(css("q")) == ["Left-handed"]
     tab.click("Edit note")
+    expect tab.is_visible(promise)
     tab.type("Note for the organizers", "Hard of hearing")
     tab.click("Save note")
     expect tab.texts(css("q")) == ["Hard of hearing"] and tab.is_visible("Party of 1 · Ticket 1")

@@ -11,6 +11,7 @@ import ./posting
 import ./parties
 import ./desk
 import ./notice_mail
+import ./old_notes
 
 pub fn config() -> http.Config {
   http.Config {
@@ -31,6 +32,7 @@ pub fn add(edit router: backend.Router) {
   router.background(() => account_mail.send_codes(database))
   router.background(() => account_mail.send_links(database))
   router.background(() => notice_mail.send_all())
+  router.background(() => old_notes.keep_sweeping())
 }
 
 // Says who sent each request.

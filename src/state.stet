@@ -71,13 +71,19 @@ pub State is saved_state.Stored {
     only_own_name = names.all_changes(before.names, (member_id, _, _) => member_id == tx.user_id)
     tx.guard_rule("only an organizer can set someone else's name", only_own_name or is_organizer)
 
+    // Nobody asks for old notes to go, so this lets that off the two rules about whose they are.
+    only_old_notes_go = notes.all_changes(before.notes, ((id, _), _, note) => {
+      note is none and before.workshops.read(id, was => tx.now >= was.ends() + 720h) == true
+    })
+
     // A note's owner is who may read it, so that has to be the patron in its key.
     only_own_notes = notes.all_changes(before.notes, ((_, patron_id), _, note) => match note {
       some(written) => patron_id == tx.user_id and written.owner == patron_id
       none => patron_id == tx.user_id or is_organizer
     })
 
-    kept_notes = tx.keeps_rule("nobody writes someone else's note", only_own_notes)
+    kept_notes =
+      tx.keeps_rule("nobody writes someone else's note", only_own_notes or only_old_notes_go)
     proved require kept_notes
 
     notes_go_too = workshops.all_changes(before.workshops, (id, was, now) => match (was, now) {
@@ -95,7 +101,8 @@ pub State is saved_state.Stored {
         or not (has_party(before, id, patron_id) and has_party(after, id, patron_id))
     })
 
-    kept_own_note = tx.keeps_rule("a party that stays keeps its note", notes_stay)
+    kept_own_note =
+      tx.keeps_rule("a party that stays keeps its note", notes_stay or only_old_notes_go)
     proved require kept_own_note
 
     history_stays = history.all_old_rows(before.history, _ => false)

@@ -226,6 +226,15 @@ test "no change to a workshop takes the note of a party that stays, not even the
   expect broken == "a party that stays keeps its note"
 }
 
+test "a change that has no caller can delete a note once its thirty days are up, and no sooner" {
+  due = sample_workshop().starts + 2h + 720h
+  expect broken_rule("", due, db => db.notes.remove(("1", "cy"))) is none
+  expect broken_rule(each("", "olga"), due - 1ms, db => db.notes.remove(("1", "cy"))) is not none
+  expect broken_rule("", due, db => db.notes.put(("1", "cy"), Private<Note>("cy", "Hi")))
+    is not none
+  expect broken_rule("", due, db => db.workshops.remove("1")) is not none
+}
+
 test "a party's note goes when it does" {
   expect broken_by_line(each("cy", "olga"), full_line().after_leaving("cy"))
     == "a party's note goes when it does"

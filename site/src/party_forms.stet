@@ -117,6 +117,9 @@ view NoteField(...textarea) {
         ...
       ></textarea>
     </label>
+    <small class="muted">
+      "We delete it 30 days after the workshop ends. You can delete it sooner."
+    </small>
   </div>
 }
 
