@@ -44,5 +44,6 @@ None.
 - A waiting party is seated as soon as its turn comes. There's no offer to accept.
 - A patron is emailed when someone else's change seats their party, starts saving seats for it or removes it, and when their workshop is moved or canceled. Mail that has stopped being true before it's sent is dropped. That includes news of saved seats once the workshop has started, and of getting in once it has ended.
 - When someone else's cut leaves a party with fewer saved seats, its patron gets one email, with the number that's saved when it's sent. It's dropped if seats are no longer being saved for them, or if as many are saved as before the cut.
+- Nobody is emailed about a change that they made themselves.
 - A canceled workshop stays in the list, marked as canceled, until it would have started.
 - Disabling an account leaves its parties where they are, for an organizer to remove.
