@@ -12,6 +12,7 @@ import ./parties { any_limit, booking_of, change_size, drop_out, signed_up }
 import ./posting { Details, call_off, edit_details, posted }
 import ./reset
 import ./workshop { Audience }
+import ./catalog
 
 // This fails if a user can see or change what's another's, or use what's only for organizers. It
 // finds each export by itself, so the list has only what the app is meant to share.
@@ -115,6 +116,9 @@ fn pry(outsiders: [TestClient], id: Str) {
   roomier = Details { ..details, terms: Terms { ..details.terms, seats: 8 } }
   for i, outsider in outsiders {
     for size in 1..=7 { _ = outsider.post_call(Server.parties.forecast(id, size)) }
+    for entry in outsider.send(Server.catalog.history(id, "")).items {
+      _ = outsider.post_call(Server.catalog.history(id, entry.id))
+    }
 
     refusals = [
       outsider.post_call(Server.posting.post(details)),
@@ -169,6 +173,7 @@ fn set_up_users(name: Str) -> Customer {
   }
 
   call_off(posted())
+  admin.send(Server.people.invite("Guest", "guest-{name}@example.com", :patron))
 
   Customer {
     people: [user],
