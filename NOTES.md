@@ -1,32 +1,39 @@
 # Notes
 
 ## Open questions
-None.
+- **May an absent party's patron shrink it or leave?** For now they can't until it's checked in, since it has nothing to give up and that would rewrite the count of no-shows. An organizer can still remove it, which takes it out of that count.
 
 ## Rules that must always hold
 ### The line
 1. A party is seated whole or keeps waiting. A workshop never gives out more seats than it has.
 2. Parties wait in the order of their tickets, and a workshop never gives out a ticket twice. A party is only passed by a smaller one, when it doesn't fit the free seats itself.
 3. Whenever a party is seated, each party that's still waiting ahead of it has one pass counted. That includes a newcomer who takes a free seat, and the same patron going by again.
-4. No party is passed more often than the workshop's limit, or starts to wait under a higher limit than its patron's screen showed. Once it's at the limit, nobody behind it is seated until it is. The limit isn't raised while anyone waits, or lowered below a party's passes.
+4. No party is passed more often than the workshop's limit, counting passes from before an absence, or starts to wait under a higher limit than its patron's screen showed. Once it's at the limit, nobody behind it is seated until it is. The limit isn't raised while anyone waits, or lowered below a party's passes.
 5. A seat is never left free if a waiting party could take it by these rules.
-6. A party keeps its seats and its ticket unless it grows, leaves or is removed. Editing or canceling a workshop removes nobody.
+6. A party keeps its seats and its ticket unless it grows, leaves, is removed or is absent at last call. Editing or canceling a workshop removes nobody.
 7. A party that grows goes to the back. It keeps its passes, and gives up any seats. One that shrinks keeps its place.
-8. No party signs up or grows beyond the largest party then in force, and changing that number moves nobody.
-9. Deleting notes is the only change to a workshop that has started or been canceled.
+8. No party signs up, walks in or grows beyond the largest party then in force, and changing that number moves nobody.
+9. Deleting notes is the only change to a workshop that has ended or been canceled. From its start, nobody signs up, grows, writes a note, edits it or cancels it.
 
 ### Who may do what
-10. Only the person who signed up can change a party's size. Not even an organizer can, and nobody can sign up in another's name.
+10. Only the person who signed up can change a party's size. Not even an organizer can, and nobody can sign up in another's name. Nobody can resize a walk-in.
 11. Only that person or an organizer can take a party off the list.
 12. Only organizers post, edit and cancel workshops. Any organizer may look after any workshop.
-13. Each change to a line is added to its history, which is never rewritten.
+13. Each change to a line is added to its history, which is never rewritten. A check-in that moves nobody is private, so it isn't.
 14. Only a patron writes their own note. It goes when they delete it, when their party leaves or is removed, or when its thirty days are up, and at no other time.
 15. Each account makes at most 200 sign-ups and changes of size in a day, which ends at midnight UTC. That never stops them from leaving.
 
+### The door
+16. Only organizers check parties in, add walk-ins and call last call, and only while the door is open: from an hour before the start until the end, and never for a canceled workshop. The rules of the line hold there too.
+17. Checking in a seated or waiting party moves nobody. It survives a change of size, and can be undone until last call. Changing the date, the start time or the zone clears every check-in.
+18. Last call is made at most once, from the start, and never automatically. Just the parties that aren't checked in become absent, so it never takes seats or a place from one that is. It's refused if who would be absent, or who would be seated, isn't what the organizer was shown.
+19. An absent party has no seats, no place and no seats saved, and isn't passed. Checking it in sends it to the back with a new ticket, its size and its passes. Nobody gives seats back.
+20. A walk-in joins at the back, checked in. It gets no mail, isn't the organizer's own party, and spends no allowance.
+
 ### Who may see what
 - **Visitors** see the workshops, their seats, their lines and each line's history. A party appears there as a ticket number and a size, and never by name.
-- **Patrons** also see which party is theirs, and their own note. Anyone can join as a patron.
-- **Organizers** also see each party's name, email address and note. They can invite and disable patrons, and can sign up like anyone else.
+- **Patrons** also see which party is theirs, whether it's checked in, and their own note. Anyone can join as a patron.
+- **Organizers** also see each party's name, email address, note and check-in, and each walk-in's name. They can invite and disable patrons, and can sign up like anyone else.
 - **Admins** are organizers who also give out roles.
 
 ## Other rules that a user would notice
@@ -42,7 +49,14 @@ None.
 - A patron can delete their note at any time, but can't write one once the workshop has started or been canceled.
 - A workshop's notes are deleted thirty days (720 hours) after it ends, or would have ended if it's canceled. That happens within the hour, or within an hour of the server's next start. Rosters and history stay.
 - A waiting party is seated as soon as its turn comes. There's no offer to accept.
-- A patron is emailed when someone else's change seats their party, starts saving seats for it or removes it, and when their workshop is moved or canceled. Mail that has stopped being true before it's sent is dropped. That includes news of saved seats once the workshop has started, and of getting in once it has ended.
+- Between the start and the end, patrons can still shrink or leave, and organizers can remove a party. The workshop stays among the upcoming ones on the Desk and in My seats until it ends, but leaves the public list at its start.
+- The door finds a party by any part of its name, or by its whole ticket number.
+- A walk-in has a name of up to 100 characters that isn't blank. Until last call, its check-in can be undone or cleared like any other.
+- A latecomer may be over the largest party. It waits under the limit that the workshop started with, which its patron's page shows while it's absent.
+- Saved seats stay saved after last call. The door then says who would be seated if their party were removed.
+- The roster and the Desk's past workshops count people. Attended is those seated and checked in, and no-shows is those still absent who had seats at last call. With nobody checked in and no last call, attendance is not recorded.
+- A patron is emailed when someone else's change seats their party, starts saving seats for it or removes it, and when their workshop is moved or canceled. Mail that has stopped being true before it's sent is dropped. That includes news of saved seats, or of getting in, once the workshop has ended.
+- A patron whose party loses its seats at last call gets one email, which is dropped if they've since checked in. One who only loses a place in line gets none.
 - When someone else's cut leaves a party with fewer saved seats, its patron gets one email, with the number that's saved when it's sent. It's dropped if seats are no longer being saved for them, or if as many are saved as before the cut.
 - Nobody is emailed about a change that they made themselves.
 - A canceled workshop stays in the list, marked as canceled, until it would have started.
