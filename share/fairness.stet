@@ -24,6 +24,13 @@ pub fn sets_no_size(was: Line, now: Line) -> Bool {
   })
 }
 
+// Every party was there before, and none is larger.
+pub fn nobody_signs_up_or_grows(was: Line, now: Line) -> Bool {
+  now.parties.all(party => {
+    was.parties.any(earlier => earlier.patron_id == party.patron_id and party.size <= earlier.size)
+  })
+}
+
 // Every party but the user's own is still there.
 pub fn only_removes_own(was: Line, now: Line, user_id: Str) -> Bool {
   was.parties.all(earlier => {

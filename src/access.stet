@@ -16,9 +16,20 @@ pub fn upcoming_workshops(db: State, now: Moment) -> List<(Text, Workshop)> {
   db.workshops.all_by(it => it.starts).after(now).to_list()
 }
 
+// A workshop ends on the day that it starts, however the clocks change.
+const longest_workshop = 48h
+
+// The workshops that are going on now. The earliest comes first.
+pub fn started_workshops(db: State, now: Moment) -> List<(Text, Workshop)> {
+  recent = db.workshops.all_by(it => it.starts).after(now - longest_workshop).through(now).to_list()
+  recent.filter(((_, saved)) => saved.stage(now) is :started)
+}
+
 // The rest of the workshops. The latest comes first.
 pub fn past_workshops(db: State, now: Moment) -> List<(Text, Workshop)> {
-  db.workshops.all_by(it => it.starts).through(now).reversed().to_list()
+  var found = db.workshops.all_by(it => it.starts).through(now).reversed().to_list()
+  found.retain(((_, saved)) => saved.stage(now) is not :started)
+  found
 }
 
 // Anyone may see any workshop, though not who is in its line.
@@ -26,12 +37,19 @@ pub fn workshop(db: State, id: Str) -> Workshop {
   db.workshops.get(id) else fail calls.not_found("There's no such workshop.")
 }
 
-// Returns a workshop that can still be changed.
+// Returns a workshop that can still be edited and signed up for.
 pub fn open_workshop(db: State, id: Str, now: Moment) -> Workshop {
+  saved = moving_workshop(db, id, now)
+  if saved.stage(now) is :started { fail calls.invalid("This workshop has already started.") }
+  saved
+}
+
+// Returns a workshop whose line is still moving.
+pub fn moving_workshop(db: State, id: Str, now: Moment) -> Workshop {
   saved = workshop(db, id)
   match saved.stage(now) {
-    :open => saved
-    :started => fail calls.invalid("This workshop has already started, so its list is closed.")
+    :open | :started => saved
+    :ended => fail calls.invalid("This workshop has ended, so its list is closed.")
     :canceled => fail calls.invalid("This workshop has been canceled.")
   }
 }

@@ -1,9 +1,10 @@
 // What anyone can read about the workshops.
 import server/backend { Now, User }
 import ../share/board { Board }
+import ../share/stage { Stage }
 import ./access
 import ./state { State }
-import ./workshop { Listing, Stage, Workshop }
+import ./workshop { Listing, Workshop }
 import ./events { Event }
 
 // A workshop as the page gets it.

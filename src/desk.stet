@@ -14,7 +14,7 @@ pub type Period = upcoming | past
 
 export query workshops(staff: Staff, db: State, now: Now, period: Period) -> List<Poster> {
   found = match period {
-    :upcoming => access.upcoming_workshops(db, now)
+    :upcoming => access.started_workshops(db, now) + access.upcoming_workshops(db, now)
     :past => access.past_workshops(db, now)
   }
 
@@ -47,7 +47,7 @@ export mutation remove(_: Staff, edit db: State, edit tx: Tx, id: Text, seen: Se
       }
   }
 
-  saved = access.open_workshop(db, id, tx.now)
+  saved = access.moving_workshop(db, id, tx.now)
   party = saved.line.parties.first_where(it => it.ticket == seen.value.ticket)
     else fail calls.invalid("That party has just left, or taken a new ticket.")
   seen.check_unchanged(Booking(party))

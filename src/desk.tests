@@ -1,7 +1,7 @@
 import test_tabs { BrowserTab, css }
 import server/scenarios { wait }
 import ./account { signed_in }
-import ./main { play }
+import ./main { play, wait_until }
 import ./parties { booking_of, change_size, drop_out, full_workshop, signed_up, sizes_in }
 import ./posting { call_off, edit_details, posted }
 import ./workshop { Listing, o_clock, sample_listing }
@@ -108,7 +108,7 @@ test "a patron can't see the roster or remove anyone" {
   })
 }
 
-test "the desk has each workshop's figures, before and after it starts" {
+test "the desk has each workshop's figures, among the upcoming until it ends" {
   play(() => {
     full = full_workshop()
     drop_out(full.ann, full.id)
@@ -124,11 +124,16 @@ test "the desk has each workshop's figures, before and after it starts" {
     expect rows(before, "Workshops") == [zines, books]
     before.close()
 
-    wait(120h)
+    (moment, upcoming, past) = each<(Text, List<Text>, List<Text>)>(
+      ("2027-03-06T09:00:00Z", [books], [zines]),
+      ("2027-03-06T11:59:00Z", [books], [zines]),
+      ("2027-03-06T12:00:00Z", [], [books, zines]),
+    )
+    wait_until(moment)
     tab = signed_in("admin").open_tab("/desk")
-    expect rows(tab, "Workshops") == [books]
-    tab.click("Started or over")
-    expect rows(tab, "Workshops") == [zines]
+    expect rows(tab, "Workshops") == upcoming
+    tab.click("Past")
+    expect rows(tab, "Workshops") == past
   })
 }
 

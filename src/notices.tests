@@ -36,6 +36,15 @@ test "a patron is mailed when they get in, when seats are saved for them, and if
   })
 }
 
+test "the usual mail goes on after the start" {
+  play(() => {
+    id = full_workshop().id
+    wait(121h)
+    expect mail_after(() => drop_out(signed_in("bo"), id))
+      == ["cy: Nobody can pass your party now", "di: Your whole party has seats"]
+  })
+}
+
 test "everyone hears of a move or a cancellation, but not of a new description" {
   play(() => {
     id = full_workshop().id
@@ -101,10 +110,14 @@ test "a party isn't told that seats are saved for it once they're saved for anot
 
 // The outage begins just after 9:00, and the workshop is moved to 10:00 that day, until 12:00.
 // People still need to hear of that afterwards, or they'd come on the old date.
-test "held-up mail doesn't save seats once the list has closed, or give them once it's over" {
+test "held-up mail doesn't save seats or give them once the workshop is over" {
   (saving, seated) = ("cy: Nobody can pass your party now", "di: Your whole party has seats")
-  (outage, about_seats) =
-    each<(Duration, List<Text>)>((10m, [saving, seated]), (1h, [seated]), (3h, []), (48h, []))
+  (outage, about_seats) = each<(Duration, List<Text>)>(
+    (10m, [saving, seated]),
+    (1h, [saving, seated]),
+    (3h, []),
+    (48h, []),
+  )
   is_canceled = each(false, true)
   play(() => {
     full = full_workshop()
@@ -174,7 +187,7 @@ test "held-up mail about a cut has the number that's saved when it's sent" {
   })
 }
 
-type Afterward = restored | seated | left | canceled | started
+type Afterward = restored | seated | left | canceled | ended
 
 test "held-up mail about a cut is dropped once it has stopped being true" (afterward: Afterward) {
   play(() => {
@@ -186,9 +199,9 @@ test "held-up mail about a cut is dropped once it has stopped being true" (after
       :seated => drop_out(ann, id)
       :left => drop_out(bo, id)
       :canceled => call_off(id)
-      :started => {
+      :ended => {
         edit_details(id, it => { it.listing.date.day = 1 })
-        wait(1h)
+        wait(3h)
       }
     }
 

@@ -25,7 +25,7 @@ pub data Forecast { place: Place, parties_passed: Int }
 
 // Says what would happen if the user signed up with this size, or changed to it.
 export query forecast(user: User, db: State, now: Now, id: Text, size: Seats) -> Forecast {
-  line = access.open_workshop(db, id, now).line
+  line = workshop_for_size(db, user, id, size, now).line
   after = if line.party_of(user.id) is none {
     joined_line(line, user, size)
   } else {
@@ -78,7 +78,7 @@ export mutation resize(
     saved_party(db, id, user.id)?.is_seated == true
   }
 
-  saved = access.open_workshop(db, id, tx.now)
+  saved = workshop_for_size(db, user, id, size, tx.now)
   party = access.own_party(saved, user)
   seen.check_unchanged(Booking(party))
 
@@ -95,7 +95,7 @@ export mutation resize(
 }
 
 export mutation leave(user: User, edit db: State, edit tx: Tx, id: Text, seen: Seen<Booking>) {
-  saved = access.open_workshop(db, id, tx.now)
+  saved = access.moving_workshop(db, id, tx.now)
   seen.check_unchanged(Booking(access.own_party(saved, user)))
   line = saved.line.after_leaving(user.id) catch refusal { fail refusals.explain(refusal) }
   changes.save(edit db, edit tx, id, saved, Workshop { ..saved, line })
@@ -126,6 +126,13 @@ export mutation delete_note(user: User, edit db: State, id: Text, seen: Seen<Not
 
   seen.check_unchanged(access.note(db, user, id, user.id))
   db.notes.remove((id, user.id))
+}
+
+// A party can shrink until the end, but only sign up or grow until the start.
+fn workshop_for_size(db: State, user: User, id: Str, size: Seats, now: Moment) -> Workshop {
+  saved = access.moving_workshop(db, id, now)
+  if saved.line.party_of(user.id) is some(party) and size <= party.size { return saved }
+  access.open_workshop(db, id, now)
 }
 
 // While nobody waits, an organizer may raise the limit that a patron has just read.

@@ -229,11 +229,11 @@ test "a disabled patron's party stays until an organizer removes it" {
   })
 }
 
-test "nothing changes once a workshop has started or been canceled" {
+test "nothing changes once a workshop has ended or been canceled" {
   play(() => {
     id = posted()
-    (ann, reason) = (signed_up("ann", id, 2), each("already started", "been canceled"))
-    if reason == "been canceled" { call_off(id) } else { wait(121h) }
+    (ann, reason) = (signed_up("ann", id, 2), each("has ended", "been canceled"))
+    if reason == "been canceled" { call_off(id) } else { wait(123h) }
 
     expect joined("bo").send(Server.parties.sign_up(id, any_limit, 1, "")) fails e
       and e.message.contains(reason)
@@ -244,6 +244,28 @@ test "nothing changes once a workshop has started or been canceled" {
     expect edit_details(id, it => { it.listing.date.day = 20 }) fails e
       and e.message.contains(reason)
     expect call_off(id) fails e and e.message.contains(reason)
+  })
+}
+
+test "between the start and the end, parties can only shrink, leave and be removed" {
+  play(() => {
+    (id, reason) = (full_workshop().id, "This workshop has already started.")
+    wait(121h)
+    (ann, bo, cy, ed) = (signed_in("ann"), signed_in("bo"), signed_in("cy"), joined("ed"))
+
+    expect ed.send(Server.parties.sign_up(id, any_limit, 1, "")) fails e and e.message == reason
+    expect change_size(ann, id, 5) fails e and e.message == reason
+    expect each(ann, ed).send(Server.parties.forecast(id, 5)) fails e and e.message == reason
+    expect ann.send(Server.parties.set_note(id, Edit.of("", "Hi"))) fails e and e.message == reason
+    expect edit_details(id, it => { it.listing.date.day = 20 }) fails e and e.message == reason
+    expect call_off(id) fails e and e.message == reason
+
+    expect cy.send(Server.parties.forecast(id, 4)).place.position == 1
+    change_size(ann, id, 2)
+    expect sizes_in(id) == ([2, 2, 2], [5])
+    drop_out(bo, id)
+    signed_in("admin").send(Server.desk.remove(id, booking_of(cy, id)))
+    expect sizes_in(id) == ([2, 2], [])
   })
 }
 

@@ -1,12 +1,13 @@
 // What a patron sees and does on a workshop's screen.
 import test_tabs { BrowserTab, css, open_tab }
 import server/scenarios { TestClient, wait }
+import ../share/stage { Stage }
 import ./account { join_by_form, joined, signed_in }
 import ./desk { notes_in }
 import ./main { play }
 import ./parties { any_limit, change_size, drop_out, full_workshop, signed_up, sizes_in }
 import ./posting { call_off, edit_details, posted }
-import ./workshop { Listing, Stage, o_clock, sample_listing }
+import ./workshop { Listing, o_clock, sample_listing }
 
 with scenarios, test_tabs
 
@@ -182,6 +183,7 @@ test "a patron deletes their note, even once the workshop has closed" (stage: St
     id = posted()
     _ = (signed_up("ann", id, 2, note: "Deaf"), signed_up("bo", id, 2, note: "Late"))
     if stage is :started { wait(121h) }
+    if stage is :ended { wait(123h) }
     if stage is :canceled { call_off(id) }
 
     tab = open_workshop(signed_in("ann"), id)
@@ -190,6 +192,22 @@ test "a patron deletes their note, even once the workshop has closed" (stage: St
     tab.click("Delete")
     expect tab.count(css("q")) == 0 and not tab.is_visible("Delete note")
     expect notes_in(id) == ["", "Late"] and sizes_in(id) == ([2, 2], [])
+  })
+}
+
+test "once a workshop has started, its page lets a party shrink or leave, but not grow" {
+  play(() => {
+    id = full_workshop().id
+    wait(121h)
+    tab = signed_in("ann").open_tab("/my-seats")
+    expect tab.texts(css("h2, .standing")) == ["Your party of 4 is in"]
+    tab.click("Bookbinding")
+    tab.click("Change size")
+    expect tab.is_disabled("One more")
+    for button in ["One fewer", "Save size"] { tab.click(button) }
+    expect sizes_in(id) == ([3, 2], [5, 2])
+    for button in ["Give up our seats", "Leave"] { tab.click(button) }
+    expect sizes_in(id) == ([2, 2], [5]) and tab.is_visible("Sign-up is closed")
   })
 }
 

@@ -128,16 +128,32 @@ pub State is saved_state.Stored {
     )
     proved require kept_setup
 
-    were_open = workshops.all_old_rows(before.workshops, was => is_open(was, tx.now))
+    were_not_over = workshops.all_old_rows(before.workshops, was => not is_over(was, tx.now))
+    kept_closed =
+      tx.keeps_rule("a workshop that has ended or been canceled never changes", were_not_over)
+    proved require kept_closed
+
     notes_were_open = notes.all_changes(before.notes, ((id, _), _, note) => {
       note is none or (before.workshops.get(id) is some(was) and is_open(was, tx.now))
     })
 
-    kept_closed = tx.keeps_rule(
-      "a workshop that has started or been canceled only loses notes",
-      were_open and notes_were_open,
+    kept_notes_closed = tx.keeps_rule(
+      "no note is written once a workshop has started or been canceled",
+      notes_were_open,
     )
-    proved require kept_closed
+    proved require kept_notes_closed
+
+    starts_close = workshops.all_changes(before.workshops, (_, was, now) => match (was, now) {
+      (some(earlier), some(later)) => is_open(earlier, tx.now)
+        or (has_same_setup(earlier, later)
+          and fairness.nobody_signs_up_or_grows(earlier.line, later.line))
+      (some(removed), none) => is_open(removed, tx.now)
+      (none, _) => true
+    })
+
+    kept_start =
+      tx.keeps_rule("from the start, nobody signs up, grows, edits or cancels", starts_close)
+    proved require kept_start
 
     sizes_are_own =
       all_lines(before, after, (was, now) => fairness.only_sets_own_size(was, now, tx.user_id))
@@ -221,6 +237,10 @@ pub spec fn has_same_parties(before: State, after: State, id: Str) -> Bool {
 
 fn is_open(workshop: Workshop, now: Moment) -> Bool {
   not workshop.is_canceled and now < workshop.starts
+}
+
+fn is_over(workshop: Workshop, now: Moment) -> Bool {
+  workshop.is_canceled or (now >= workshop.starts and now >= workshop.ends())
 }
 
 fn is_one_more(was: Tally?, now: Tally?, today: time.Date) -> Bool {

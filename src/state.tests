@@ -64,11 +64,25 @@ test "only an organizer posts, edits or cancels" {
     == "only an organizer posts, edits or cancels"
 }
 
-test "a workshop that has started never changes" {
-  (starts, line) = (sample_workshop().starts, full_line().after_leaving("di"))
-  expect broken_by_line("di", line, now: starts - 1ms) is none
-  expect broken_by_line("di", line, now: starts)
-    == "a workshop that has started or been canceled only loses notes"
+test "a workshop that has ended never changes" {
+  ends = sample_workshop().starts + 2h
+  line = each(full_line().after_leaving("di"), full_line().after_resizing("di", 1))
+  expect broken_by_line("di", line, now: ends - 1ms) is none
+  expect broken_by_line("di", line, now: ends)
+    == "a workshop that has ended or been canceled never changes"
+}
+
+test "from the start, nobody signs up, grows, edits or cancels" {
+  workshop = sample_workshop()
+  (user_id, saved) = each(
+    ("ed", Workshop { ..workshop, line: full_line().after_joining("ed", 1) }),
+    ("di", Workshop { ..workshop, line: full_line().after_resizing("di", 3) }),
+    ("olga", Workshop { ..workshop, listing: sample_listing("Zines") }),
+    ("olga", Workshop { ..workshop, is_canceled: true }),
+  )
+  expect broken_rule(user_id, workshop.starts - 1ms, db => db.workshops.put("1", saved)) is none
+  expect broken_rule(user_id, workshop.starts, db => db.workshops.put("1", saved))
+    == "from the start, nobody signs up, grows, edits or cancels"
 }
 
 test "only the person who signs up sets a party's size" {
@@ -244,7 +258,7 @@ test "a note can be deleted once its workshop has started, but not written" {
   expect broken_rule("cy", sample_workshop().starts, db => db.notes.remove(("1", "cy"))) is none
   note = Private<Note>("ann", "Two toddlers")
   expect broken_rule("ann", sample_workshop().starts, db => db.notes.put(("1", "ann"), note))
-    == "a workshop that has started or been canceled only loses notes"
+    == "no note is written once a workshop has started or been canceled"
 }
 
 test "history is never rewritten" {

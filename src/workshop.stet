@@ -3,6 +3,7 @@ import time
 import tzdata
 import zone
 import ../share/line { Line }
+import ../share/stage { Stage }
 
 pub type Title = Text
   where not it.is_blank() and it.char_count() <= 100, "Enter a title of up to 100 characters."
@@ -41,10 +42,10 @@ pub fn Workshop.ends(self) -> Moment {
   }
 }
 
-pub type Stage = open | started | canceled
-
 pub fn Workshop.stage(self, now: Moment) -> Stage {
   claim (result is :open) == (not @is_canceled and now < @starts)
+  claim (result is :started) == (not @is_canceled and @starts <= now < @ends())
 
-  if @is_canceled { :canceled } else if now >= @starts { :started } else { :open }
+  if @is_canceled { return :canceled }
+  if now < @starts { :open } else if now < @ends() { :started } else { :ended }
 }

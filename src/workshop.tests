@@ -26,10 +26,11 @@ pub fn sample_workshop() -> Workshop {
   }
 }
 
-test "a workshop is open until the moment that it starts" {
+test "a workshop is open until the moment that it starts, and started until it ends" {
   workshop = sample_workshop()
   expect workshop.stage(workshop.starts - 1ms) is :open
-  expect workshop.stage(workshop.starts) is :started
+  expect workshop.stage(workshop.starts + each(0s, 2h - 1ms)) is :started
+  expect workshop.stage(workshop.starts + 2h) is :ended
   expect Workshop { ..workshop, is_canceled: true }.stage(workshop.starts) is :canceled
 }
 

@@ -54,7 +54,7 @@ view DeskScreen(edit period: Period = :upcoming) at "/desk" in Shell {
     on.select={@period = value}
   >
     view label(tab) {
-      if tab is :upcoming { "Coming up" } else { "Started or over" }
+      if tab is :upcoming { "Coming up" } else { "Past" }
     }
   </tabs.Tabs>
   <tabs.Panel id="period"><WorkshopTable posters={@posters}/></tabs.Panel>

@@ -62,7 +62,7 @@ pub view GuestTable(poster: Poster, guests: [Guest], are_seated: Bool) {
     view cell(row, field) {
       match field {
         "name" => <div class="person">{row.name}<small class="muted">{row.email}</small></div>
-        "actions" => if poster.stage is :open { <RemoveButton id={poster.id} row={row}/> }
+        "actions" => if poster.stage.is_line_moving() { <RemoveButton id={poster.id} row={row}/> }
         else => "{@table.cell_text(row, field)}"
       }
     }

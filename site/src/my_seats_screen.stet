@@ -5,8 +5,8 @@ import ./poster_card { PosterGrid }
 
 view MySeatsScreen() at "/my-seats" in Shell {
   live posters = await Server.parties.my_workshops()
-  live coming = @posters.filter(it => it.stage is :open)
-  live over = @posters.filter(it => it.stage is not :open).reversed()
+  live coming = @posters.filter(it => it.stage.is_line_moving())
+  live over = @posters.filter(it => not it.stage.is_line_moving()).reversed()
 
   <title>"My seats"</title>
   <h1>"My seats"</h1>

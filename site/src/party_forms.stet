@@ -53,8 +53,15 @@ pub view ResizeDialog(poster: Poster, place: Place, on.close) {
       }
     >
       <h2>"Change your party's size"</h2>
-      <SizePicker size={edit @size} terms={poster.board.terms} current={place.size}/>
-      if @is_growing {
+      <SizePicker
+        size={edit @size}
+        terms={poster.board.terms}
+        current={place.size}
+        may_grow={poster.stage is :open}
+      />
+      if poster.stage is not :open {
+        <p class="muted">"A smaller party keeps its place. It's too late to make it larger."</p>
+      } else if @is_growing {
         <p class="alert warning">
           "A larger party goes to the back of the line, with a new ticket."
         </p>
@@ -124,8 +131,8 @@ view NoteField(...textarea) {
 }
 
 // A party whose `current` size is over the largest may still choose any smaller one.
-view SizePicker(edit size: Seats, terms: Terms, current: Seats = 1) {
-  live most = max(terms.size_allowed(), current)
+view SizePicker(edit size: Seats, terms: Terms, current: Seats = 1, may_grow: Bool = true) {
+  live most = if may_grow { max(terms.size_allowed(), current) } else { current }
 
   <div>
     <label for="party-size">"How many are coming, counting you?"</label>

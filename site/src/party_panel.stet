@@ -14,7 +14,7 @@ import ./wording
 pub view PartyPanel(poster: Poster, is_signed_in: Bool) {
   <div class="card stack party" tabindex="-1">
     match (poster.board.mine(), poster.stage) {
-      (some(place), :open) => <OwnParty key={poster.id} poster={poster} place={place}/>
+      (some(place), :open | :started) => <OwnParty key={poster.id} poster={poster} place={place}/>
       (some(place), _) => {
         <h2>{wording.ending(place)}</h2>
         <OwnNote id={poster.id} may_write={false}/>
@@ -60,7 +60,7 @@ view OwnParty(poster: Poster, place: Place) {
       <Seated place={place}/>
     }
   </div>
-  <OwnNote id={poster.id} may_write={true}/>
+  <OwnNote id={poster.id} may_write={poster.stage is :open}/>
   <div class="row buttons">
     <button on.click={@is_resizing = true}>"Change size"</button>
     <button on.click={leave()}>{@leaving}</button>

@@ -40,7 +40,8 @@ pub fn availability(poster: Poster) -> Text {
   room: Text = if free == 0 { "Full" } else { "{seats(free)} free" }
   match poster.stage {
     :canceled => "Canceled"
-    :started => "Closed"
+    :started => "Started"
+    :ended => "Closed"
     :open if waiting == 0 => room
     :open => "{room} · {parties(waiting)} waiting"
   }
@@ -48,7 +49,7 @@ pub fn availability(poster: Poster) -> Text {
 
 pub fn seats_saved(saved: Int, needed: Int) -> Text { "{saved} of {seats(needed)} saved" }
 
-// How a party stood when its workshop started or was canceled.
+// How a party stood when its workshop ended or was canceled.
 pub fn ending(place: Place) -> Text {
   "Your party of {place.size} {if place.is_seated() { "was in" } else { "was still waiting" }}"
 }

@@ -74,6 +74,11 @@ pub view WorkshopHeading(poster: Poster, children: view()) {
     <p class="alert danger">"This workshop has been canceled."</p>
   }
   if poster.stage is :started {
-    <p class="alert">"The list closed when this workshop started."</p>
+    <p class="alert screen-only">
+      "This workshop has started. Sign-up is closed, but the line moves until it ends."
+    </p>
+  }
+  if poster.stage is :ended {
+    <p class="alert">"The list closed when this workshop ended."</p>
   }
 }
