@@ -23,7 +23,8 @@ pub fn Place.booking(self) -> Booking {
   Booking { ticket: @ticket, size: @size, is_seated: @is_seated() }
 }
 
-pub data Board { terms: Terms, places: List<Place>, my_ticket: Int? }
+// `am_checked_in` is about the viewer's own party. Nobody else's check-in is here.
+pub data Board { terms: Terms, places: List<Place>, my_ticket: Int?, am_checked_in: Bool = false }
 
 pub fn Board.new(line: Line, viewer_id: Str?) -> Board {
   claim result.terms == line.terms and result.places.size == line.parties.size
@@ -34,8 +35,16 @@ pub fn Board.new(line: Line, viewer_id: Str?) -> Board {
     (result.my_ticket == party.ticket) == (viewer_id is some(id) and party.patron_id == id)
   }
 
-  my_ticket = if viewer_id is some(id) { line.party_of(id)?.ticket } else { none }
-  Board { terms: line.terms, places: places_in(line), my_ticket }
+  claim result.am_checked_in
+    == any party in line.parties { result.my_ticket == party.ticket and party.is_checked_in() }
+
+  mine = if viewer_id is some(id) { line.party_of(id) } else { none }
+  Board {
+    terms: line.terms,
+    places: places_in(line),
+    my_ticket: mine?.ticket,
+    am_checked_in: mine?.is_checked_in() == true,
+  }
 }
 
 // Returns each party's place, in the order of `line.parties`.

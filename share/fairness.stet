@@ -147,12 +147,35 @@ pub fn keeps_to_largest_party(was: Line, now: Line) -> Bool {
   })
 }
 
-// If the largest party is the only term that has changed, every party is just as it was.
+// If the largest party is the only term that has changed, every party is where it was.
 pub fn largest_party_moves_nobody(was: Line, now: Line) -> Bool {
   now.terms.largest_party == was.terms.largest_party
     or (now.terms.seats, now.terms.pass_limit) != (was.terms.seats, was.terms.pass_limit)
-    or now.parties == was.parties
+    or moves_nobody(was, now)
 }
+
+// Every party is just as it was, though it may have gained or lost a check-in.
+pub fn moves_nobody(was: Line, now: Line) -> Bool {
+  now.parties.size == was.parties.size and every i, party in now.parties {
+    party == Party { ..was.parties[i], attendance: party.attendance }
+  }
+}
+
+// Nothing has happened that the public could see.
+pub fn only_check_ins_differ(was: Line, now: Line) -> Bool {
+  (now.terms, now.last_ticket) == (was.terms, was.last_ticket) and moves_nobody(was, now)
+}
+
+// Each party has the attendance that it had, and a new one isn't checked in.
+pub fn leaves_door_alone(was: Line, now: Line) -> Bool {
+  now.parties.all(party => {
+    earlier = was.parties.first_where(it => it.patron_id == party.patron_id)
+    party.attendance == (earlier?.attendance else :expected)
+  })
+}
+
+// Whether this is one of the things that an organizer may do at the door.
+pub fn is_door_step(was: Line, now: Line) -> Bool { only_check_ins_differ(was, now) }
 
 // The rules about whose party may change and where it goes, for a Line's methods to claim.
 pub spec fn respects_others(was: Line, now: Line, user_id: Str) -> Bool {
@@ -163,4 +186,5 @@ pub spec fn respects_others(was: Line, now: Line, user_id: Str) -> Bool {
     and sends_growth_to_back(was, now)
     and never_rewinds_tickets(was, now)
     and keeps_to_largest_party(was, now)
+    and leaves_door_alone(was, now)
 }

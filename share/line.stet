@@ -1,9 +1,9 @@
-// One workshop's line, and the four things that can happen to it. Each gives a new Line, in which
+// One workshop's line, and the things that can happen to it. Each gives a new Line, in which
 // the empty seats have already been offered to those who wait.
 part proofs/line
 
 import ./seating {
-  Party, Seats, Terms, can_seat, fill_seats, seated_behind, seated_people, seats_behind,
+  Attendance, Party, Seats, Terms, can_seat, fill_seats, seated_behind, seated_people, seats_behind,
   taken_seats,
 }
 import ./fairness { keeps_everyone, keeps_places, respects_others }
@@ -178,6 +178,24 @@ pub fn Line.with_terms(self, terms: Terms) -> Line {
   }
 
   @settled(terms, @parties, @last_ticket)
+}
+
+pub fn Line.after_checking_in(self, patron_id: Str) -> Line {
+  @with_attendance(@position_of(patron_id), :checked_in)
+}
+
+pub fn Line.after_undoing_check_in(self, patron_id: Str) -> Line {
+  @with_attendance(@position_of(patron_id), :expected)
+}
+
+pub fn Line.without_check_ins(self) -> Line {
+  Line { ..self, parties: @parties.map(party => Party { ..party, attendance: :expected }) }
+}
+
+fn Line.with_attendance(self, position: Int, attendance: Attendance) -> Line {
+  var parties = copy @parties
+  parties[position].attendance = attendance
+  Line { ..self, parties }
 }
 
 // A size that's over both the seats and the largest party is told the smaller of them.

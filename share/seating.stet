@@ -11,6 +11,9 @@ pub data Terms { seats: Seats, pass_limit: PassLimit, largest_party: Seats? = no
 // The largest size that a party may sign up with, or grow to.
 pub fn Terms.size_allowed(self) -> Seats { min(@seats, @largest_party else @seats) }
 
+// What the door knows of a party.
+pub type Attendance = expected | checked_in
+
 // A party takes a new ticket each time that it joins the back of the line. It's seated whole or not
 // at all. `passes` counts the times that a party behind it was seated while it waited.
 pub data Party {
@@ -19,7 +22,10 @@ pub data Party {
   size: Seats,
   passes: Size = 0,
   is_seated: Bool = false,
+  attendance: Attendance = :expected,
 }
+
+pub fn Party.is_checked_in(self) -> Bool { @attendance is :checked_in }
 
 // How many people would come. This is for claims, so keep it apart from the code's own sum below.
 pub spec fn seated_people(parties: [Party]) -> Int {

@@ -54,6 +54,16 @@ pub fn moving_workshop(db: State, id: Str, now: Moment) -> Workshop {
   }
 }
 
+// Only organizers work the door.
+pub fn workshop_at_door(db: State, _: Staff, id: Str, now: Moment) -> Workshop {
+  saved = moving_workshop(db, id, now)
+  if not saved.is_door_open(now) {
+    fail calls.invalid("The door opens an hour before the start.")
+  }
+
+  saved
+}
+
 // Anyone may read a line's history. The newest entries come first, each with its id.
 pub fn history(db: State, workshop_id: Str, before: Str, count: Int) -> store.Page<(Text, Entry)> {
   newest_first = db.history.all().under(workshop_id).reversed()
@@ -62,11 +72,17 @@ pub fn history(db: State, workshop_id: Str, before: Str, count: Int) -> store.Pa
 
 pub fn is_organizer(user: User) -> Bool { user.role >= Role.organizer.rank() }
 
-// Only organizers may know whose each party is. Each place comes with its patron's id.
-pub fn named_places(db: State, _: Staff, workshop_id: Str) -> List<(Text, Place)> {
+// Only organizers may know whose each party is. Each place comes with its party.
+pub fn named_places(db: State, _: Staff, workshop_id: Str) -> List<(Party, Place)> {
   line = workshop(db, workshop_id).line
   places = places_in(line)
-  List.filled_by(places.size, i => (line.parties[i].patron_id, places[i]))
+  List.filled_by(places.size, i => (line.parties[i], places[i]))
+}
+
+// An organizer names a party by its ticket.
+pub fn party_with_ticket(saved: Workshop, _: Staff, ticket: Int) -> Party {
+  saved.line.parties.first_where(it => it.ticket == ticket)
+    else fail calls.invalid("That party has just left, or taken a new ticket.")
 }
 
 // The workshops in which the user has a party. The earliest comes first.

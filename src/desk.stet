@@ -21,22 +21,23 @@ export query workshops(staff: Staff, db: State, now: Now, period: Period) -> Lis
   found.map(((id, workshop)) => Poster(id, workshop, staff.id, now))
 }
 
-pub data Guest { place: Place, name: Text, email: Text, note: Text }
+pub data Guest { place: Place, name: Text, email: Text, note: Text, is_checked_in: Bool }
 
 // Returns every party, in the order of their tickets. Email addresses are kept with the accounts,
 // which a query that takes `db` can't read.
 export query guests(staff: Staff, id: Text) -> List<Guest> {
   (db, members) = (database.state(), database.members())
-  access.named_places(db, staff, id).map(((patron_id, place)) => Guest {
+  access.named_places(db, staff, id).map(((party, place)) => Guest {
     place,
-    name: account.name_of(db, patron_id),
-    email: members.get(patron_id)?.name else "",
-    note: access.note(db, User.of_staff(staff), id, patron_id),
+    name: account.name_of(db, party.patron_id),
+    email: members.get(party.patron_id)?.name else "",
+    note: access.note(db, User.of_staff(staff), id, party.patron_id),
+    is_checked_in: party.is_checked_in(),
   })
 }
 
 // For a patron who cancels by phone, say. Their seats go to the line, as if they had left.
-export mutation remove(_: Staff, edit db: State, edit tx: Tx, id: Text, seen: Seen<Booking>) {
+export mutation remove(staff: Staff, edit db: State, edit tx: Tx, id: Text, seen: Seen<Booking>) {
   // `State.rules` lets an organizer remove anyone. The party with this ticket goes, and no other.
   claim if succeeds {
     (old db).workshops.row(id) is some(was)
@@ -48,8 +49,7 @@ export mutation remove(_: Staff, edit db: State, edit tx: Tx, id: Text, seen: Se
   }
 
   saved = access.moving_workshop(db, id, tx.now)
-  party = saved.line.parties.first_where(it => it.ticket == seen.value.ticket)
-    else fail calls.invalid("That party has just left, or taken a new ticket.")
+  party = access.party_with_ticket(saved, staff, seen.value.ticket)
   seen.check_unchanged(Booking(party))
 
   line = saved.line.after_leaving(party.patron_id) catch refusal { fail refusals.explain(refusal) }

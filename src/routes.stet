@@ -10,6 +10,7 @@ import ./state { database }
 import ./posting
 import ./parties
 import ./desk
+import ./door
 import ./notice_mail
 import ./old_notes
 
@@ -24,6 +25,7 @@ pub fn add(edit router: backend.Router) {
   account.add_routes(edit router)
   catalog.add_routes(edit router)
   desk.add_routes(edit router)
+  door.add_routes(edit router)
   parties.add_routes(edit router)
   people.add_routes(edit router)
   posting.add_routes(edit router)

@@ -111,8 +111,9 @@ pub State is saved_state.Stored {
 
     // This catches a mutation that saves a line without `changes.save`.
     is_recorded = workshops.all_changes(before.workshops, (id, was, now) => match (was, now) {
-      (some(earlier), some(later)) if earlier.line != later.line =>
-        history.count_under(id) > before.history.count_under(id)
+      (some(earlier), some(later))
+        if not fairness.only_check_ins_differ(earlier.line, later.line) =>
+          history.count_under(id) > before.history.count_under(id)
       else => true
     })
 
@@ -213,6 +214,29 @@ pub State is saved_state.Stored {
       tx.keeps_rule("a party is only passed by a smaller one, when it doesn't fit", passed_dont_fit)
     proved require kept_turns
 
+    check_ins_go = workshops.all_changes(before.workshops, (_, was, now) => match (was, now) {
+      (some(earlier), some(later)) if is_rescheduled(earlier, later) =>
+        later.line.parties.all(party => party.attendance is :expected)
+      else => true
+    })
+
+    kept_no_check_ins =
+      tx.keeps_rule("a new date, start or zone clears every check-in", check_ins_go)
+    proved require kept_no_check_ins
+
+    door_is_staffed =
+      all_door_work(before, after, (was, _) => { is_organizer and tx.now >= was.starts - 1h })
+
+    kept_door = tx.keeps_rule("only an organizer works the door, once it's open", door_is_staffed)
+    proved require kept_door
+
+    steps_are_fair = all_door_work(before, after, (was, now) => {
+      has_same_setup(was, now) and fairness.is_door_step(was.line, now.line)
+    })
+
+    kept_steps = tx.keeps_rule("the door only changes a line by its own steps", steps_are_fair)
+    proved require kept_steps
+
     // A Tally can't go past the day's limit, so these two bound the history that a patron adds.
     tallies_go_up = tallies.all_changes(before.tallies, (patron_id, was, now) => {
       patron_id == tx.user_id and is_one_more(was, now, time.date(tx.now))
@@ -261,6 +285,23 @@ fn has_no_notes_left(after: State, id: Str, was: Line, now: Line) -> Bool {
 // Whether everything that an organizer decides is the same in both.
 fn has_same_setup(was: Workshop, now: Workshop) -> Bool {
   now == Workshop { ..was, line: now.line } and now.line.terms == was.line.terms
+}
+
+fn is_rescheduled(was: Workshop, now: Workshop) -> Bool {
+  was.listing.date != now.listing.date
+    or was.listing.start_time != now.listing.start_time
+    or was.time_zone != now.time_zone
+}
+
+// Tests each change to who has come, unless it's the clearing that goes with a new start.
+fn all_door_work(before: State, after: State, rule: fn(Workshop, Workshop) -> Bool) -> Bool {
+  after.workshops.all_changes(before.workshops, (_, was, now) => match (was, now) {
+    (some(earlier), some(later)) => is_rescheduled(earlier, later)
+      or fairness.leaves_door_alone(earlier.line, later.line)
+      or rule(earlier, later)
+    (none, some(added)) => fairness.leaves_door_alone(Line { terms: added.line.terms }, added.line)
+    (_, none) => true
+  })
 }
 
 // Tests each changed workshop's line. A workshop that isn't there counts as having an empty line,

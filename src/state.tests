@@ -2,7 +2,7 @@
 // would notice if a rule were weakened or removed.
 import ../share/line { full_line }
 import ../share/seating { Party, Seats, Terms }
-import ./workshop { sample_listing, sample_workshop }
+import ./workshop { Listing, o_clock, sample_listing, sample_workshop }
 
 // Returns the rule that this edit breaks, if any. It starts from one workshop, whose line is
 // `was`. Cy has left a note, and Olga is an organizer. The edit is given an entry in the history,
@@ -200,6 +200,43 @@ test "a party is only passed by a smaller one, when it doesn't fit" {
   expect broken_by_passing(4, 2) == rule
   expect broken_by_passing(3, 3) == rule
   expect broken_by_passing(2, 4) == rule
+}
+
+test "only an organizer works the door, once it's open" {
+  (opens, line) = (sample_workshop().starts - 1h, full_line().after_checking_in("ann"))
+  rule = "only an organizer works the door, once it's open"
+  expect broken_by_line("olga", line, now: opens) is none
+  expect broken_by_line("olga", line, now: opens - 1ms) == rule
+  expect broken_by_line("ann", line, now: opens) == rule
+}
+
+// The same as `broken_between`, at the moment that the workshop starts.
+fn broken_at_door(user_id: Str, was: Line, line: Line) -> Text? {
+  workshop = Workshop { ..sample_workshop(), line }
+  broken_rule(user_id, workshop.starts, was: was, db => db.workshops.put("1", workshop))
+}
+
+test "a check-in survives a change of size, and comes with no other change" {
+  was = full_line().after_checking_in("ann")
+  expect broken_at_door("ann", was, was.after_resizing("ann", 3)) is none
+  expect broken_at_door("ann", was, full_line().after_resizing("ann", 3)) is not none
+  expect broken_at_door("olga", full_line(), was.after_leaving("di"))
+    == "the door only changes a line by its own steps"
+}
+
+test "a new date, start or zone clears every check-in" {
+  (workshop, was) = (sample_workshop(), full_line().after_checking_in("ann"))
+  moved = each(
+    Workshop { ..workshop, time_zone: "Europe/London" },
+    Workshop { ..workshop, listing: Listing { ..workshop.listing, start_time: o_clock(9) } },
+    Workshop {
+      ..workshop,
+      listing: Listing { ..workshop.listing, date: time.date(Moment.epoch()) },
+    },
+  )
+  expect broken_rule("olga", was: was, db => db.workshops.put("1", moved)) is none
+  expect broken_rule("olga", was: was, db => db.workshops.put("1", Workshop { ..moved, line: was }))
+    == "a new date, start or zone clears every check-in"
 }
 
 test "nobody writes someone else's note" {

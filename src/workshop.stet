@@ -49,3 +49,7 @@ pub fn Workshop.stage(self, now: Moment) -> Stage {
   if @is_canceled { return :canceled }
   if now < @starts { :open } else if now < @ends() { :started } else { :ended }
 }
+
+pub fn Workshop.is_door_open(self, now: Moment) -> Bool {
+  now >= @starts - 1h and @stage(now).is_line_moving()
+}

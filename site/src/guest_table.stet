@@ -22,7 +22,7 @@ data Row {
 Row is fields.Fields
 
 fn row_for(guest: Guest) -> Row {
-  Guest { place, name, email, note } = guest
+  Guest { place, name, email, note, .. } = guest
   Row {
     name,
     email,

@@ -1,0 +1,136 @@
+// Most of these scenes are the cases in the ticket that added the door.
+import calls { Seen }
+import server/scenarios { TestClient, anonymous }
+import ../share/seating { Seats }
+import ./account { joined, signed_in }
+import ./catalog
+import ./desk { Guest }
+import ./main { play, wait_until }
+import ./parties { any_limit, booking_of, change_size, drop_out, signed_up, sizes_in }
+import ./posting { call_off, edit_details, posted }
+import ./workshop { Listing, o_clock, sample_listing }
+
+with scenarios
+
+// It runs from 10:00 to 11:00 on March 6, with 10 seats and a limit of 1. Ann, Bo, Cy, Di and Ed
+// sign up in that order, as far as the sizes go.
+pub fn workshop_with(sizes: [Seats], notes: [Str] = []) -> Text {
+  id = posted(seats: 10, listing: Listing { ..sample_listing(), end_time: o_clock(11) })
+  for i, size in sizes {
+    _ = signed_up(["ann", "bo", "cy", "di", "ed"][i], id, size, note: notes.get(i) else "")
+  }
+
+  id
+}
+
+// Lets time pass until this time on the day, and signs an organizer in.
+pub fn organizer_at(clock: Str) -> TestClient {
+  wait_until("2027-03-06T{clock}:00Z")
+  signed_in("admin")
+}
+
+pub fn check_in_all(organizer: TestClient, id: Str, tickets: [Int]) {
+  for ticket in tickets { organizer.send(Server.door.check_in(id, ticket)) }
+}
+
+// Each party's ticket, name, size and standing, with a star for each pass.
+pub fn roster(id: Str) -> List<Text> { signed_in("admin").send(Server.desk.guests(id)).map(drawn) }
+
+fn drawn(guest: Guest) -> Text {
+  place = guest.place
+  var words = Text("{place.ticket} {guest.name}{place.size}{"*".repeat(place.passes)}")
+  words.add(if place.is_seated() { " seated" } else { " waiting" })
+  if place.saved_seats is some(saved) { words.add(", {saved} saved") }
+  if guest.is_checked_in { words.add(", here") }
+  words
+}
+
+fn public_view(viewer: TestClient, id: Str) -> (catalog.Poster, catalog.History) {
+  (viewer.send(Server.catalog.one(id)), viewer.send(Server.catalog.history(id, "")))
+}
+
+test "the door opens an hour before the start, and closes at the end" {
+  play(() => {
+    id = workshop_with([4, 6, 5], notes: ["Stroller"])
+    expect organizer_at("08:59").send(Server.door.check_in(id, 1)) fails e
+      and e.message == "The door opens an hour before the start."
+    (olga, ann, bo) = (organizer_at("09:00"), signed_in("ann"), signed_in("bo"))
+    expect ann.send(Server.door.check_in(id, 1)) fails e and e.kind is :forbidden
+    check_in_all(olga, id, [1])
+    expect ann.send(Server.catalog.one(id)).board.am_checked_in
+
+    outsiders = [bo, anonymous()]
+    shown = outsiders.map(it => public_view(it, id))
+    check_in_all(olga, id, [3])
+    expect roster(id) == ["1 ann4 seated, here", "2 bo6 seated", "3 cy5 waiting, here"]
+    expect outsiders.map(it => public_view(it, id)) == shown
+    olga.send(Server.door.undo_check_in(id, 3))
+    expect roster(id) == ["1 ann4 seated, here", "2 bo6 seated", "3 cy5 waiting"]
+
+    _ = organizer_at("10:05")
+    expect signed_up("di", id, 1) fails e and e.message.contains("already started")
+    expect change_size(ann, id, 5) fails e and e.message.contains("already started")
+    change_size(bo, id, 1)
+    final: List<Text> = ["1 ann4 seated, here", "2 bo1 seated", "3 cy5 seated"]
+    expect roster(id) == final
+
+    _ = organizer_at("11:00")
+    too_late = [
+      olga.post_call(Server.door.check_in(id, 2)),
+      olga.post_call(Server.door.undo_check_in(id, 1)),
+      olga.post_call(Server.desk.remove(id, booking_of(ann, id))),
+      ann.post_call(Server.parties.resize(id, any_limit, booking_of(ann, id), 3, false)),
+      ann.post_call(Server.parties.leave(id, booking_of(ann, id))),
+    ]
+    expect too_late.all(reply => reply.status() == 400 and reply.body.contains("has ended"))
+    ann.send(Server.parties.delete_note(id, Seen.of("Stroller")))
+    expect roster(id) == final and ann.send(Server.parties.my_note(id)) == ""
+  })
+}
+
+test "a canceled workshop's door never opens" {
+  play(() => {
+    id = workshop_with([4])
+    call_off(id)
+    expect organizer_at(each("09:30", "10:05")).send(Server.door.check_in(id, 1)) fails e
+      and e.message == "This workshop has been canceled."
+  })
+}
+
+test "a check-in survives a change of size, but not leaving" {
+  play(() => {
+    id = workshop_with([4])
+    (olga, ann) = (organizer_at("09:30"), signed_in("ann"))
+    check_in_all(olga, id, [1, 1])
+    for size in [3, 5] { change_size(ann, id, size) }
+    expect roster(id) == ["2 ann5 seated, here"]
+    expect olga.send(Server.door.undo_check_in(id, 1)) fails e and e.message.contains("new ticket")
+    drop_out(ann, id)
+    ann.send(Server.parties.sign_up(id, any_limit, 2, ""))
+    expect roster(id) == ["3 ann2 seated"]
+  })
+}
+
+type Move = start | date | zone
+
+test "a new start, date or zone clears the check-ins, and no other edit does" (move: Move) {
+  play(() => {
+    id = workshop_with([4])
+    check_in_all(organizer_at("09:30"), id, [1])
+    edit_details(id, it => { it.listing.room = "Garden" })
+    edit_details(id, it => { it.listing.end_time.minute = 30 })
+    edit_details(id, it => { it.terms.seats = 12 })
+    expect roster(id) == ["1 ann4 seated, here"]
+
+    edit_details(id, it => {
+      it.terms.largest_party = 3
+      match move {
+        :start => it.listing.start_time.minute = 15
+        :date => it.listing.date.day = 7
+        :zone => it.time_zone = "Europe/London"
+      }
+    })
+
+    expect roster(id) == ["1 ann4 seated"]
+  })
+}
