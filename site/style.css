@@ -53,8 +53,15 @@ h1, td.wrap { overflow-wrap: anywhere }
 .sign-in-again::backdrop { background: var(--background) }
 fieldset[name=code] { display: contents }
 
+.guest-note { margin-top: 0.25rem; font-size: 0.875rem; font-weight: normal }
+
 @media screen {
   .guest-table { max-height: 80vh }
+}
+
+/* The columns are narrow enough for a tablet, which leaves their headings little room to spare. */
+@media screen and (width > 48rem) {
+  .guest-table :is(th, td) + :is(th, td) { padding-inline-start: 0; padding-inline-end: 0.25rem }
 }
 
 @media print {

@@ -183,3 +183,29 @@ test "an everyday address stays whole on the roster, whatever is beside it" {
     }
   })
 }
+
+// Whether each table's cells and buttons are all inside the window, with no scrolling sideways.
+pub fn tables_fit(tab: BrowserTab, width: Int) -> Bool {
+  boxes = tab.bounding_boxes(css(".guest-table :is(td, td button)"))
+  not boxes.is_empty()
+    and boxes.all(box => box.x >= 0.0 and box.x + box.width <= F64(width))
+    and not tab.overflows_horizontally(css("html"))
+    and not tab.overflows_horizontally(css(".guest-table:has(table[aria-label=Waiting])"))
+}
+
+// These include both sides of each width at which the layout changes.
+pub const screen_widths: [Int] = [360, 600, 768, 769, 800, 1024, 1025, 1200]
+
+test "the roster needs no scrolling sideways, from a phone up" {
+  set_time_limit(2m)
+  play(() => {
+    full = full_workshop()
+    drop_out(full.ann, full.id)
+    _ = signed_up("w".repeat(64), full.id, 6, note: "W".repeat(300))
+    tab = signed_in("admin").open_tab("/desk/{full.id}")
+    expect screen_widths.filter(width => {
+      tab.resize(width, 2_000)
+      not tables_fit(tab, width)
+    }) == []
+  })
+}

@@ -37,13 +37,12 @@ fn row_for(guest: Guest) -> Row {
 
 fn columns_for(are_seated: Bool) -> List<Column> {
   [
-    column("name", "Name", width: 280, cell_class: "wrap"),
-    column("note", "Note", cell_class: "wrap"),
-    column("ticket", "Ticket", width: 96),
-    column("size", "People", width: 104),
-    column("position", "Position", hidden: are_seated, width: 112),
-    column("passes", "Passed", hidden: are_seated, width: 104),
-    column("saved_seats", "Saved", hidden: are_seated, width: 104),
+    column("name", "Name", cell_class: "wrap"),
+    column("ticket", "Ticket", width: 76),
+    column("size", "People", width: 80),
+    column("position", "Position", hidden: are_seated, width: 88),
+    column("passes", "Passed", hidden: are_seated, width: 84),
+    column("saved_seats", "Saved", hidden: are_seated, width: 76),
     data_table.actions_column("Remove"),
   ]
 }
@@ -61,12 +60,21 @@ pub view GuestTable(poster: Poster, guests: [Guest], are_seated: Bool) {
   >
     view cell(row, field) {
       match field {
-        "name" => <div class="person">{row.name}<small class="muted">{row.email}</small></div>
+        "name" => <Person row={row}/>
         "actions" => if poster.stage.is_line_moving() { <RemoveButton id={poster.id} row={row}/> }
         else => "{@table.cell_text(row, field)}"
       }
     }
   </data_table.Table>
+}
+
+// The note goes under the name, since a tablet has no room for a column of them.
+view Person(row: Row) {
+  <div class="person">
+    {row.name}
+    <small class="muted">{row.email}</small>
+    if not row.note.is_blank() { <span class="guest-note">{row.note}</span> }
+  </div>
 }
 
 view RemoveButton(id: Str, row: Row) {
