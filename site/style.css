@@ -54,6 +54,8 @@ h1, td.wrap { overflow-wrap: anywhere }
 fieldset[name=code] { display: contents }
 
 .guest-note { margin-top: 0.25rem; font-size: 0.875rem; font-weight: normal }
+.guest-marks { display: flex; flex-wrap: wrap; gap: 0.375rem; align-items: center; margin-top: 0.25rem }
+.guest-buttons { display: flex; gap: 0.25rem; justify-content: end; white-space: nowrap }
 
 @media screen {
   .guest-table { max-height: 80vh }

@@ -1,10 +1,18 @@
 // How organizers run the door on the day.
-import server/backend { Staff, Tx }
+import server/backend { Now, Staff, Tx }
 import ./access
 import ./changes
 import ./refusals
 import ./state { State }
 import ./workshop { Workshop }
+
+// What the door's screen needs, besides the roster.
+pub data Door { is_open: Bool }
+
+export query status(_: Staff, db: State, now: Now, id: Text) -> Door {
+  saved = access.workshop(db, id)
+  Door { is_open: saved.is_door_open(now) }
+}
 
 // This takes just a ticket, since a party has come whatever its size or place has become.
 export mutation check_in(staff: Staff, edit db: State, edit tx: Tx, id: Text, ticket: Int) {

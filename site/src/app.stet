@@ -13,6 +13,7 @@ import ./workshop_screen
 import ./my_seats_screen
 import ./roster_screen
 import ./desk_screen
+import ./door_screen
 import ./how_it_works_screen
 
 // The page's settings, which an ordinary app leaves as they are.

@@ -7,6 +7,14 @@ import widgets/dialog
 import ../../share/board { Booking }
 import ../../src/catalog { Poster }
 import ../../src/desk { Guest }
+import ../../src/door
+
+pub table Group | label: Str | if_empty: Str {
+  seated        | "Coming"   | "Nobody has signed up."
+  waiting       | "Waiting"  | "Nobody is waiting."
+}
+
+pub fn is_in(guest: Guest, group: Group) -> Bool { guest.place.is_seated() == (group is :seated) }
 
 data Row {
   name: Text,
@@ -17,12 +25,13 @@ data Row {
   passes: Int,
   saved_seats: Int?,
   note: Text,
+  is_checked_in: Bool,
 }
 
 Row is fields.Fields
 
 fn row_for(guest: Guest) -> Row {
-  Guest { place, name, email, note, .. } = guest
+  Guest { place, name, email, note, is_checked_in } = guest
   Row {
     name,
     email,
@@ -32,36 +41,37 @@ fn row_for(guest: Guest) -> Row {
     passes: place.passes,
     saved_seats: place.saved_seats,
     note,
+    is_checked_in,
   }
 }
 
-fn columns_for(are_seated: Bool) -> List<Column> {
+// At the door, the positions give up their room to the Check in buttons.
+fn columns_for(group: Group, is_at_door: Bool) -> List<Column> {
+  are_waiting = group is :waiting
   [
     column("name", "Name", cell_class: "wrap"),
     column("ticket", "Ticket", width: 76),
     column("size", "People", width: 80),
-    column("position", "Position", hidden: are_seated, width: 88),
-    column("passes", "Passed", hidden: are_seated, width: 84),
-    column("saved_seats", "Saved", hidden: are_seated, width: 76),
-    data_table.actions_column("Remove"),
+    column("position", "Position", hidden: not are_waiting or is_at_door, width: 88),
+    column("passes", "Passed", hidden: not are_waiting, width: 84),
+    column("saved_seats", "Saved", hidden: not are_waiting, width: 76),
+    data_table.actions_column("Actions", width: if is_at_door { 152 } else { 56 }),
   ]
 }
 
-pub view GuestTable(poster: Poster, guests: [Guest], are_seated: Bool) {
-  live rows = guests.filter(it => it.place.is_seated() == are_seated).map(row_for)
-  live columns = columns_for(are_seated)
+pub view GuestTable(poster: Poster, guests: [Guest], group: Group, is_at_door: Bool = false) {
+  live rows = guests.filter(it => is_in(it, group)).map(row_for)
+  live columns = columns_for(group, is_at_door)
   live table = data_table.table(@rows, row => "{row.ticket}", @columns, is_paged: false)
 
-  <data_table.Table
-    table={@table}
-    label={if are_seated { "Coming" } else { "Waiting" }}
-    empty={if are_seated { "Nobody has signed up." } else { "Nobody is waiting." }}
-    class="guest-table"
-  >
+  <data_table.Table table={@table} label={group.label} empty={group.if_empty} class="guest-table">
     view cell(row, field) {
       match field {
-        "name" => <Person row={row}/>
-        "actions" => if poster.stage.is_line_moving() { <RemoveButton id={poster.id} row={row}/> }
+        "name" => <Person id={poster.id} row={row} may_undo={is_at_door}/>
+        "actions" => <div class="guest-buttons">
+          if is_at_door and not row.is_checked_in { <CheckInButton id={poster.id} row={row}/> }
+          if poster.stage.is_line_moving() { <RemoveButton id={poster.id} row={row}/> }
+        </div>
         else => "{@table.cell_text(row, field)}"
       }
     }
@@ -69,12 +79,34 @@ pub view GuestTable(poster: Poster, guests: [Guest], are_seated: Bool) {
 }
 
 // The note goes under the name, since a tablet has no room for a column of them.
-view Person(row: Row) {
+view Person(id: Str, row: Row, may_undo: Bool) {
   <div class="person">
     {row.name}
     <small class="muted">{row.email}</small>
     if not row.note.is_blank() { <span class="guest-note">{row.note}</span> }
+    if row.is_checked_in {
+      <span class="guest-marks">
+        <span class="badge success">"Checked in"</span>
+
+        // This is away from Check in, so that a double tap can't undo it.
+        if may_undo {
+          <button
+            class="ghost small"
+            aria-label="Undo check-in for {row.name}"
+            on.click={await Server.door.undo_check_in(id, row.ticket)}
+          >
+            "Undo"
+          </button>
+        }
+      </span>
+    }
   </div>
+}
+
+view CheckInButton(id: Str, row: Row) {
+  <button aria-label="Check in {row.name}" on.click={await Server.door.check_in(id, row.ticket)}>
+    "Check in"
+  </button>
 }
 
 view RemoveButton(id: Str, row: Row) {

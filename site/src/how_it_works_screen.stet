@@ -84,6 +84,13 @@ view HowItWorksScreen() at "/how-it-works" in Shell {
           "Only you can change its size. A smaller party keeps its place, and a larger one goes to the back."
         </p>
       </li>
+      <li>
+        <Icon name={icons.door_open} class="mark"/>
+        <h2>"Check in by the start"</h2>
+        <p>
+          "The door opens an hour before. At last call, the seats of parties that haven't come go to the line. So if you're waiting, you may come, check in and stand by."
+        </p>
+      </li>
     </ul>
     <Story/>
   </div>

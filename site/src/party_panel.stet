@@ -59,6 +59,7 @@ view OwnParty(poster: Poster, place: Place) {
     } else {
       <Seated place={place}/>
     }
+    <p class="door-advice">{wording.door_advice(poster.board, place)}</p>
   </div>
   <OwnNote id={poster.id} may_write={poster.stage is :open}/>
   <div class="row buttons">

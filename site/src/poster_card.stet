@@ -55,6 +55,9 @@ view Standing(poster: Poster) {
   } else {
     <p class="standing seated"><strong>"Your party of {place.size} is in"</strong></p>
   }
+  if poster.stage.is_line_moving() {
+    <small class="muted door-advice">{wording.door_advice(poster.board, place)}</small>
+  }
 }
 
 pub view DateTile(date: time.Date) {

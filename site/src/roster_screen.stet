@@ -6,7 +6,7 @@ import widgets/menus
 import ../../src/catalog { Poster }
 import ../../src/desk
 import ../../src/posting
-import ./guest_table { GuestTable }
+import ./guest_table { Group, GuestTable }
 import ./layout { Shell }
 import ./workshop_screen { WorkshopHeading }
 
@@ -23,10 +23,10 @@ view RosterScreen(id: Text) at "/desk/{id}" in Shell {
     <div><dt>"People waiting"</dt><dd>"{@board.waiting().sum(it => it.size)}"</dd></div>
     <div><dt>"Pass limit"</dt><dd>"{@board.terms.pass_limit}"</dd></div>
   </dl>
-  <h2>"Coming"</h2>
-  <GuestTable poster={@poster} guests={@guests} are_seated={true}/>
-  <h2>"Waiting"</h2>
-  <GuestTable poster={@poster} guests={@guests} are_seated={false}/>
+  for group in Group.all {
+    <h2>{group.label}</h2>
+    <GuestTable poster={@poster} guests={@guests} group={group}/>
+  }
 }
 
 view Toolbar(poster: Poster) {
@@ -46,6 +46,9 @@ view Toolbar(poster: Poster) {
   }
 
   <div class="row screen-only">
+    if poster.stage.is_line_moving() {
+      <a class="button" href="/desk/{poster.id}/door"><Icon name={icons.door_open}/>"Door"</a>
+    }
     if poster.stage is :open {
       <a class="button" href="/desk/{poster.id}/edit"><Icon name={icons.pencil}/>"Edit"</a>
     }

@@ -2,7 +2,7 @@
 import locale
 import ../../src/catalog { Poster }
 import ../../src/workshop { Audience, Listing }
-import ../../share/board { Place }
+import ../../share/board { Board, Place }
 
 pub table audience_label(audience: Audience) -> Str {
   :all_ages => "All ages"
@@ -48,6 +48,16 @@ pub fn availability(poster: Poster) -> Text {
 }
 
 pub fn seats_saved(saved: Int, needed: Int) -> Text { "{saved} of {seats(needed)} saved" }
+
+// What a party has to do on the day.
+pub fn door_advice(board: Board, place: Place) -> Str {
+  if board.am_checked_in { return "You're checked in." }
+  if place.is_seated() {
+    "Check in at the door by the start, or you may lose your seats."
+  } else {
+    "You may come and stand by for seats. Check in at the door by the start, or you may lose your place."
+  }
+}
 
 // How a party stood when its workshop ended or was canceled.
 pub fn ending(place: Place) -> Text {
