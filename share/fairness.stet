@@ -48,13 +48,15 @@ pub fn keeps_everyone(was: Line, now: Line) -> Bool {
   }
 }
 
-// A party that hasn't grown has the same ticket, and still has any seats that it had.
+// A party that hasn't grown has the same ticket, and still has any seats that it had unless it's
+// absent. `is_door_step` says who may become that.
 pub fn keeps_places(was: Line, now: Line) -> Bool {
   now.parties.all(party => {
     was.parties.all(earlier => {
       earlier.patron_id != party.patron_id
         or party.size > earlier.size
-        or (party.ticket == earlier.ticket and (party.is_seated or not earlier.is_seated))
+        or (party.ticket == earlier.ticket
+          and (party.is_seated or not earlier.is_seated or party.is_absent()))
     })
   })
 }
@@ -86,7 +88,12 @@ pub fn counts_every_pass(was: Line, now: Line) -> Bool {
   }
 
   now.parties.all(party => {
-    passers = if party.is_seated { 0 } else { just_seated.count(it => it.ticket > party.ticket) }
+    passers = if not party.is_waiting() {
+      0
+    } else {
+      just_seated.count(it => it.ticket > party.ticket)
+    }
+
     party.passes == (earlier_passes.get(party.patron_id) else 0) + passers
   })
 }
@@ -98,7 +105,7 @@ pub fn only_passes_too_large(was: Line, now: Line) -> Bool {
   claim if result {
     every party in now.parties {
       every other in now.parties {
-        if not party.is_seated and is_passer(was, other, party.ticket) { other.size < party.size }
+        if party.is_waiting() and is_passer(was, other, party.ticket) { other.size < party.size }
       }
     }
   }
@@ -112,7 +119,7 @@ pub fn only_passes_too_large(was: Line, now: Line) -> Bool {
 
   now.parties.all(party => {
     lost_seats = just_seated.sum(it => if it.ticket > party.ticket { it.size } else { 0 })
-    party.is_seated or lost_seats == 0 or party.size > empty_seats + lost_seats
+    not party.is_waiting() or lost_seats == 0 or party.size > empty_seats + lost_seats
   })
 }
 
@@ -157,25 +164,77 @@ pub fn largest_party_moves_nobody(was: Line, now: Line) -> Bool {
 // Every party is just as it was, though it may have gained or lost a check-in.
 pub fn moves_nobody(was: Line, now: Line) -> Bool {
   now.parties.size == was.parties.size and every i, party in now.parties {
-    party == Party { ..was.parties[i], attendance: party.attendance }
+    ignoring_check_in(party) == ignoring_check_in(was.parties[i])
   }
+}
+
+fn ignoring_check_in(party: Party) -> Party {
+  if party.attendance is :checked_in { Party { ..party, attendance: :expected } } else { party }
+}
+
+// Nobody is checked in any more, and nothing else about the door has changed.
+pub fn clears_check_ins(was: Line, now: Line) -> Bool {
+  now.has_had_last_call == was.has_had_last_call
+    and now.parties.size == was.parties.size
+    and every i, party in now.parties {
+      party.attendance == ignoring_check_in(was.parties[i]).attendance
+    }
 }
 
 // Nothing has happened that the public could see.
 pub fn only_check_ins_differ(was: Line, now: Line) -> Bool {
-  (now.terms, now.last_ticket) == (was.terms, was.last_ticket) and moves_nobody(was, now)
+  (now.terms, now.last_ticket, now.has_had_last_call)
+      == (was.terms, was.last_ticket, was.has_had_last_call)
+    and moves_nobody(was, now)
 }
 
-// Each party has the attendance that it had, and a new one isn't checked in.
+// Last call isn't made or undone, each party has the attendance that it had, and a new one isn't
+// checked in.
 pub fn leaves_door_alone(was: Line, now: Line) -> Bool {
-  now.parties.all(party => {
+  now.has_had_last_call == was.has_had_last_call and now.parties.all(party => {
     earlier = was.parties.first_where(it => it.patron_id == party.patron_id)
     party.attendance == (earlier?.attendance else :expected)
   })
 }
 
 // Whether this is one of the things that an organizer may do at the door.
-pub fn is_door_step(was: Line, now: Line) -> Bool { only_check_ins_differ(was, now) }
+pub fn is_door_step(was: Line, now: Line) -> Bool {
+  is_check_in(was, now) or is_last_call(was, now)
+}
+
+// Check-ins are given, or are undone before last call.
+fn is_check_in(was: Line, now: Line) -> Bool {
+  only_check_ins_differ(was, now) and every i, party in now.parties {
+    not was.has_had_last_call or party.is_checked_in() or not was.parties[i].is_checked_in()
+  }
+}
+
+// Last call is made for the first time, and just those who aren't checked in become absent.
+pub fn is_last_call(was: Line, now: Line) -> Bool {
+  not was.has_had_last_call
+    and now.has_had_last_call
+    and keeps_everyone(was, now)
+    and every i, party in now.parties {
+      earlier = was.parties[i]
+      match party.attendance {
+        :checked_in => earlier.is_checked_in()
+        :absent(loss) => not earlier.is_checked_in() and (loss is :lost_seats) == earlier.is_seated
+        :expected => false
+      }
+    }
+}
+
+// Whatever last call does, a party that has come still has its ticket, its size and any seats.
+pub fn last_call_spares_checked_in(was: Line, now: Line) -> Bool {
+  now.has_had_last_call == was.has_had_last_call or was.parties.all(earlier => {
+    earlier.attendance is not :checked_in or now.parties.any(party => {
+      (party.patron_id, party.ticket, party.size)
+          == (earlier.patron_id, earlier.ticket, earlier.size)
+        and party.attendance is :checked_in
+        and (party.is_seated or not earlier.is_seated)
+    })
+  })
+}
 
 // The rules about whose party may change and where it goes, for a Line's methods to claim.
 pub spec fn respects_others(was: Line, now: Line, user_id: Str) -> Bool {

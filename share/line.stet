@@ -3,15 +3,20 @@
 part proofs/line
 
 import ./seating {
-  Attendance, Party, Seats, Terms, can_seat, fill_seats, seated_behind, seated_people, seats_behind,
-  taken_seats,
+  Absence, Attendance, Party, Seats, Terms, can_seat, fill_seats, seated_behind, seated_people,
+  seats_behind, taken_seats,
 }
 import ./fairness { keeps_everyone, keeps_places, respects_others }
 import ./passing { holds_seats, passes_fairly, passes_of, seats_of_passers, times_passed }
 
-// `parties` has both the seated and the waiting. The `where` means that no code can make or save a
+// `parties` has the seated, waiting and absent. The `where` means that no code can make or save a
 // line that's overfilled, out of order, or has passed someone too often.
-pub data Line { terms: Terms, parties: List<Party> = [], last_ticket: Int = 0 }
+pub data Line {
+  terms: Terms,
+  parties: List<Party> = [],
+  last_ticket: Int = 0,
+  has_had_last_call: Bool = false,
+}
   where is_in_order(@parties, @last_ticket)
     and keeps_terms(@parties, @terms)
     and is_settled(@parties, @terms)
@@ -46,17 +51,17 @@ pub proof fn every_line_is_sound(line: Line) {
 
   // A party that fits is only left waiting behind one that's at the limit.
   claim every party in line.parties {
-    if not party.is_seated and party.size <= empty_seats {
+    if party.is_waiting() and party.size <= empty_seats {
       any ahead in line.parties {
-        ahead.ticket < party.ticket
-          and not ahead.is_seated
-          and ahead.passes == line.terms.pass_limit
+        ahead.ticket < party.ticket and ahead.is_waiting() and ahead.passes == line.terms.pass_limit
       }
     }
   }
 
   // So saving seats can't jam a line: nobody waits outside an empty room.
-  claim line.parties.is_empty() or any party in line.parties { party.is_seated }
+  claim if any party in line.parties { party.is_waiting() } {
+    any party in line.parties { party.is_seated }
+  }
 }
 
 pub type Refusal =
@@ -68,6 +73,8 @@ pub type Refusal =
   | waiting_party_needs(seats: Int)
   | limit_is_promised(pass_limit: Int)
   | already_passed(passes: Int)
+  | is_absent
+  | had_last_call
 
 pub fn Line.party_of(self, patron_id: Str) -> Party? {
   @parties.first_where(party => party.patron_id == patron_id)
@@ -117,6 +124,7 @@ pub fn Line.after_resizing(self, patron_id: Str, size: Seats) -> Line {
   claim succeeds
     == (size <= @terms.seats and any party in @parties {
       party.patron_id == patron_id
+        and not party.is_absent()
         and (size <= party.size or fairness.is_within_largest(size, @terms))
     })
 
@@ -129,6 +137,7 @@ pub fn Line.after_resizing(self, patron_id: Str, size: Seats) -> Line {
 
   position = @position_of(patron_id)
   var parties = copy @parties
+  if parties[position].is_absent() { fail Refusal.is_absent }
   if size <= parties[position].size {
     parties[position].size = size
     return @settled(@terms, parties, @last_ticket)
@@ -181,15 +190,36 @@ pub fn Line.with_terms(self, terms: Terms) -> Line {
 }
 
 pub fn Line.after_checking_in(self, patron_id: Str) -> Line {
-  @with_attendance(@position_of(patron_id), :checked_in)
+  position = @position_of(patron_id)
+  if @parties[position].is_absent() { fail Refusal.is_absent }
+  @with_attendance(position, :checked_in)
 }
 
 pub fn Line.after_undoing_check_in(self, patron_id: Str) -> Line {
-  @with_attendance(@position_of(patron_id), :expected)
+  position = @position_of(patron_id)
+  if @has_had_last_call { fail Refusal.had_last_call }
+  if not @parties[position].is_checked_in() { return self }
+  @with_attendance(position, :expected)
 }
 
 pub fn Line.without_check_ins(self) -> Line {
-  Line { ..self, parties: @parties.map(party => Party { ..party, attendance: :expected }) }
+  parties = @parties.map(party => {
+    if party.is_checked_in() { Party { ..party, attendance: :expected } } else { party }
+  })
+
+  Line { ..self, parties }
+}
+
+// All the absent go at once, before any seat is offered, so none of them is passed or seated.
+pub fn Line.after_last_call(self) -> Line {
+  if @has_had_last_call { fail Refusal.had_last_call }
+  parties = @parties.map(party => if party.is_checked_in() { party } else { marked_absent(party) })
+  Line { ..@settled(@terms, parties, @last_ticket), has_had_last_call: true }
+}
+
+fn marked_absent(party: Party) -> Party {
+  loss = if party.is_seated { Absence.lost_seats } else { Absence.lost_place }
+  Party { ..party, is_seated: false, attendance: :absent(loss) }
 }
 
 fn Line.with_attendance(self, position: Int, attendance: Attendance) -> Line {
@@ -210,7 +240,7 @@ fn Line.position_of(self, patron_id: Str) -> Int {
   @parties.find_where(party => party.patron_id == patron_id) else fail Refusal.not_signed_up
 }
 
-// Returns the line that follows this one. Only the claims look at `self`.
+// Returns the line that follows this one.
 fn Line.settled(self, terms: Terms, take parties: List<Party>, last_ticket: Int) -> Line {
   proved require is_in_order(parties, last_ticket) and keeps_terms(parties, terms)
   proved require carries_over(self, parties)
@@ -227,5 +257,5 @@ fn Line.settled(self, terms: Terms, take parties: List<Party>, last_ticket: Int)
   prove is_in_order(parties, last_ticket)
     and keeps_terms(parties, terms)
     and is_settled(parties, terms)
-  Line { terms, parties, last_ticket }
+  Line { ..self, terms, parties, last_ticket }
 }

@@ -10,9 +10,10 @@ pub fn full_line(pass_limit: PassLimit = 1) -> Line {
 }
 
 // The seated come before the bar and the waiting after it, with a star for each pass.
+// The absent aren't drawn.
 fn drawn(line: Line) -> Text {
   seated = line.parties.filter(it => it.is_seated).map(drawn_party)
-  waiting = line.parties.filter(it => not it.is_seated).map(drawn_party)
+  waiting = line.parties.filter(it => it.is_waiting()).map(drawn_party)
   Text("{seated.join(" ")} | {waiting.join(" ")}".trim())
 }
 
@@ -96,4 +97,33 @@ test "new terms can't break a promise" {
   expect passed.with_terms(Terms { seats: 6, pass_limit: 2 }) fails Refusal.limit_is_promised(1)
   expect drawn(passed.with_terms(Terms { seats: 5, pass_limit: 1 })) == "ann4 | cy5*"
   expect drawn(passed.after_leaving("cy").with_terms(Terms { seats: 4, pass_limit: 9 })) == "ann4 |"
+}
+
+pub fn with_check_ins(take line: Line, patron_ids: [Str]) -> Line {
+  for patron_id in patron_ids { line = line.after_checking_in(patron_id) }
+  line
+}
+
+test "last call gives the absent's seats to the line, and the absent aren't passed" {
+  line = with_check_ins(full_line(), ["ann", "di"]).after_last_call()
+  expect drawn(line) == "ann4 di2 |"
+  expect line.parties.map(it => (it.attendance, it.passes))
+    == [(:checked_in, 0), (:absent(:lost_seats), 0), (:absent(:lost_place), 0), (:checked_in, 0)]
+  expect drawn(with_check_ins(full_line(), ["ann", "cy", "di"]).after_last_call())
+    == "ann4 di2 | cy5*"
+  expect drawn(full_line().after_last_call()) == "|"
+}
+
+test "seats that were saved for an absent party are released, and it's never seated" {
+  saving = full_line(pass_limit: 0).after_leaving("bo")
+  line = with_check_ins(saving, ["ann", "di"]).after_last_call()
+  expect drawn(line) == "ann4 di2 |"
+  expect drawn(line.after_leaving("ann").after_leaving("di")) == "|"
+}
+
+test "last call is made once, and ends undoing" {
+  line = with_check_ins(full_line(), ["ann"]).after_last_call()
+  expect line.after_last_call() fails Refusal.had_last_call
+  expect line.after_undoing_check_in(each("ann", "bo")) fails Refusal.had_last_call
+  expect line.after_resizing("bo", each(1, 3)) fails Refusal.is_absent
 }

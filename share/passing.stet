@@ -33,13 +33,13 @@ pub spec fn were_passed_too_large(was: Line, now: Line) -> Bool {
   empty_seats = now.terms.seats - seated_people(now.parties)
   every party in now.parties {
     lost_seats = seats_of_passers(was, now.parties, party.ticket)
-    party.is_seated or lost_seats == 0 or party.size > empty_seats + lost_seats
+    not party.is_waiting() or lost_seats == 0 or party.size > empty_seats + lost_seats
   }
 }
 
 pub spec fn has_counted_passes(was: Line, now: Line) -> Bool {
   every party in now.parties {
-    added = if party.is_seated { 0 } else { times_passed(was, now.parties, party.ticket) }
+    added = if not party.is_waiting() { 0 } else { times_passed(was, now.parties, party.ticket) }
     party.passes == passes_of(was, party.patron_id) + added
   }
 }
@@ -52,8 +52,8 @@ pub spec fn passes_fairly(was: Line, now: Line) -> Bool {
 pub proof fn standing_still_passes_nobody(line: Line) { claim passes_fairly(line, line) }
 
 // The brief's main promise. Take any run of saved lines in which a patron stays signed up, even if
-// they grow and change tickets. Count the parties that really went by while they waited, without
-// looking at `passes`.
+// they grow, or are absent for a while, and change tickets. Count the parties that really went by
+// while they waited, without looking at `passes`.
 pub proof fn never_passed_more_than_the_limit(lines: [Line], patron_id: Str) {
   // The first line may be from before they signed up.
   require lines.size >= 2 and every i in 1..lines.size { party_in(lines[i], patron_id) is not none }
@@ -85,7 +85,7 @@ pub proof fn never_passed_more_than_the_limit(lines: [Line], patron_id: Str) {
 pub spec fn total_passed(lines: [Line], patron_id: Str, last: Int) -> Int {
   if last <= 0 or last >= lines.size { return 0 }
   latest = match party_in(lines[last], patron_id) {
-    some(party) if not party.is_seated =>
+    some(party) if party.is_waiting() =>
       times_passed(lines[last - 1], lines[last].parties, party.ticket)
     else => 0
   }

@@ -1,5 +1,5 @@
 // Decides which of the waiting parties get the empty seats. It knows nothing of accounts or of the
-// store. Each list of parties here has both the seated and the waiting, in their tickets' order.
+// store. Each list of parties here has the seated, waiting and absent, in their tickets' order.
 
 pub type Seats = Int where 1 <= it <= 500, "Enter a number from 1 to 500."
 pub type PassLimit = Int where 0 <= it <= 20, "Enter a number from 0 to 20."
@@ -11,8 +11,11 @@ pub data Terms { seats: Seats, pass_limit: PassLimit, largest_party: Seats? = no
 // The largest size that a party may sign up with, or grow to.
 pub fn Terms.size_allowed(self) -> Seats { min(@seats, @largest_party else @seats) }
 
+// What a party lost by not being checked in at last call.
+pub type Absence = lost_seats | lost_place
+
 // What the door knows of a party.
-pub type Attendance = expected | checked_in
+pub type Attendance = expected | checked_in | absent(Absence)
 
 // A party takes a new ticket each time that it joins the back of the line. It's seated whole or not
 // at all. `passes` counts the times that a party behind it was seated while it waited.
@@ -23,9 +26,11 @@ pub data Party {
   passes: Size = 0,
   is_seated: Bool = false,
   attendance: Attendance = :expected,
-}
+} where not @is_seated or @attendance is not :absent(_)
 
 pub fn Party.is_checked_in(self) -> Bool { @attendance is :checked_in }
+pub fn Party.is_absent(self) -> Bool { @attendance is :absent(_) }
+pub fn Party.is_waiting(self) -> Bool { not @is_seated and not @is_absent() }
 
 // How many people would come. This is for claims, so keep it apart from the code's own sum below.
 pub spec fn seated_people(parties: [Party]) -> Int {
@@ -39,13 +44,13 @@ pub fn taken_seats(parties: [Party]) -> Int {
 }
 
 pub fn Party.is_at_limit(self, terms: Terms) -> Bool {
-  not @is_seated and @passes >= terms.pass_limit
+  @is_waiting() and @passes >= terms.pass_limit
 }
 
 // Whether the party at this position is waiting, fits, and may pass everyone who is ahead of it.
 pub fn can_seat(parties: [Party], terms: Terms, position: Int) -> Bool {
   party = parties[position]
-  not party.is_seated
+  party.is_waiting()
     and taken_seats(parties) <= terms.seats - party.size
     and every ahead in 0..position { not parties[ahead].is_at_limit(terms) }
 }
@@ -78,7 +83,7 @@ pub fn fill_seats(edit parties: List<Party>, terms: Terms) {
 
   // While a party that had reached the limit is still waiting, nobody behind it is seated.
   claim every i, party in was {
-    if party.passes >= terms.pass_limit and not parties[i].is_seated {
+    if party.passes >= terms.pass_limit and parties[i].is_waiting() {
       every behind in i..was.size { parties[behind].is_seated == was[behind].is_seated }
     }
   }
@@ -90,9 +95,9 @@ pub fn fill_seats(edit parties: List<Party>, terms: Terms) {
   // A party that fits is only left waiting behind one that's at the limit.
   claim every i in 0..parties.size { not can_seat(parties, terms, i) }
   claim every i, party in parties {
-    if not party.is_seated and taken_seats(parties) + party.size <= terms.seats {
+    if party.is_waiting() and taken_seats(parties) + party.size <= terms.seats {
       any ahead in 0..i {
-        not parties[ahead].is_seated and parties[ahead].passes >= terms.pass_limit
+        parties[ahead].is_waiting() and parties[ahead].passes >= terms.pass_limit
       }
     }
   }
@@ -108,7 +113,7 @@ pub fn fill_seats(edit parties: List<Party>, terms: Terms) {
 }
 
 fn seat(edit parties: List<Party>, position: Int) {
-  require 0 <= position < parties.size and not parties[position].is_seated
+  require 0 <= position < parties.size and parties[position].is_waiting()
   spec was = old parties
   claim parties.size == was.size
   claim every i, party in was {
@@ -121,7 +126,7 @@ fn seat(edit parties: List<Party>, position: Int) {
   }
 
   claim every i, party in was {
-    parties[i].passes == party.passes + if i < position and not party.is_seated { 1 } else { 0 }
+    parties[i].passes == party.passes + if i < position and party.is_waiting() { 1 } else { 0 }
   }
 
   claim taken_seats(parties) == taken_seats(was) + was[position].size
@@ -135,7 +140,7 @@ fn seat(edit parties: List<Party>, position: Int) {
   }
 
   for ahead in 0..position {
-    if not parties[ahead].is_seated { parties[ahead].passes += 1 }
+    if parties[ahead].is_waiting() { parties[ahead].passes += 1 }
   }
 
   parties[position].is_seated = true
@@ -151,7 +156,7 @@ pub spec fn seats_behind(parties: [Party], position: Int) -> Int {
 
 spec fn are_passes_counted(was: [Party], now: [Party]) -> Bool {
   every i, party in now {
-    passers = if party.is_seated { 0 } else { seated_behind(now, i) - seated_behind(was, i) }
+    passers = if not party.is_waiting() { 0 } else { seated_behind(now, i) - seated_behind(was, i) }
     party.passes == was[i].passes + passers
   }
 }
@@ -159,7 +164,7 @@ spec fn are_passes_counted(was: [Party], now: [Party]) -> Bool {
 spec fn are_passers_smaller(was: [Party], now: [Party]) -> Bool {
   every i, party in now {
     if party.is_seated and not was[i].is_seated {
-      every ahead in 0..i { now[ahead].is_seated or now[ahead].size > party.size }
+      every ahead in 0..i { not now[ahead].is_waiting() or now[ahead].size > party.size }
     }
   }
 }
@@ -168,7 +173,7 @@ spec fn are_passers_smaller(was: [Party], now: [Party]) -> Bool {
 spec fn are_passed_too_large(was: [Party], now: [Party], terms: Terms) -> Bool {
   every i, party in now {
     taken_by_passers = seats_behind(now, i) - seats_behind(was, i)
-    party.is_seated
+    not party.is_waiting()
       or taken_by_passers == 0
       or party.size > terms.seats - taken_seats(now) + taken_by_passers
   }

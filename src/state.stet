@@ -216,7 +216,7 @@ pub State is saved_state.Stored {
 
     check_ins_go = workshops.all_changes(before.workshops, (_, was, now) => match (was, now) {
       (some(earlier), some(later)) if is_rescheduled(earlier, later) =>
-        later.line.parties.all(party => party.attendance is :expected)
+        fairness.clears_check_ins(earlier.line, later.line)
       else => true
     })
 
@@ -229,6 +229,18 @@ pub State is saved_state.Stored {
 
     kept_door = tx.keeps_rule("only an organizer works the door, once it's open", door_is_staffed)
     proved require kept_door
+
+    call_is_due = all_door_work(before, after, (was, now) => {
+      now.line.has_had_last_call == was.line.has_had_last_call or tx.now >= was.starts
+    })
+
+    kept_call = tx.keeps_rule("last call waits for the start", call_is_due)
+    proved require kept_call
+
+    present_stay = all_lines(before, after, fairness.last_call_spares_checked_in)
+    kept_present =
+      tx.keeps_rule("last call takes nothing from a party that's checked in", present_stay)
+    proved require kept_present
 
     steps_are_fair = all_door_work(before, after, (was, now) => {
       has_same_setup(was, now) and fairness.is_door_step(was.line, now.line)

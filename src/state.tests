@@ -1,6 +1,6 @@
 // These tests break each rule in `State.rules` on purpose. The mutations never do, so nothing else
 // would notice if a rule were weakened or removed.
-import ../share/line { full_line }
+import ../share/line { full_line, with_check_ins }
 import ../share/seating { Party, Seats, Terms }
 import ./workshop { Listing, o_clock, sample_listing, sample_workshop }
 
@@ -222,6 +222,33 @@ test "a check-in survives a change of size, and comes with no other change" {
   expect broken_at_door("ann", was, full_line().after_resizing("ann", 3)) is not none
   expect broken_at_door("olga", full_line(), was.after_leaving("di"))
     == "the door only changes a line by its own steps"
+}
+
+test "last call is an organizer's, and waits for the start" {
+  (starts, line) = (sample_workshop().starts, full_line().after_last_call())
+  expect broken_by_line("olga", line, now: starts) is none
+  expect broken_by_line("olga", line, now: starts - 1ms) == "last call waits for the start"
+  expect broken_by_line("ann", line, now: starts)
+    == "only an organizer works the door, once it's open"
+}
+
+test "last call takes nothing from a party that's checked in" {
+  was = with_check_ins(full_line(), [each("ann", "cy")])
+  expect broken_at_door("olga", was, was.after_last_call()) is none
+  expect broken_at_door("olga", was, full_line().after_last_call())
+    == "last call takes nothing from a party that's checked in"
+}
+
+test "nobody is absent but by last call, which spares nobody else and is final" {
+  came = with_check_ins(full_line(), ["ann"])
+  called = came.after_last_call()
+  (was, line) = each(
+    (came, Line { ..called, has_had_last_call: false }),
+    (came, Line { ..came, has_had_last_call: true }),
+    (called, Line { ..called, has_had_last_call: false }),
+    (called, called.without_check_ins()),
+  )
+  expect broken_at_door("olga", was, line) == "the door only changes a line by its own steps"
 }
 
 test "a new date, start or zone clears every check-in" {

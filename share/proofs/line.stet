@@ -2,11 +2,12 @@
 // which are compared by tickets and patrons.
 part of line
 
-// Each party has the passes that its patron had, and is seated just if its ticket was.
+// Each party has the passes that its patron had, and is seated just if its ticket was, unless it's
+// absent.
 spec fn carries_over(was: Line, parties: [Party]) -> Bool {
   every party in parties {
     party.passes == passes_of(was, party.patron_id)
-      and party.is_seated == holds_seats(was, party.ticket)
+      and party.is_seated == (holds_seats(was, party.ticket) and not party.is_absent())
   }
 }
 
@@ -28,7 +29,7 @@ spec fn are_passers_behind(
 proof fn passers_are_behind(was: Line, offered: [Party], now: [Party], position: Int, from: Int) {
   require now.size == offered.size and 0 <= position < now.size and 0 <= from <= now.size
   require every i, party in now {
-    offered[i].is_seated == holds_seats(was, party.ticket)
+    offered[i].is_seated == (holds_seats(was, party.ticket) and not party.is_absent())
       and party.size == offered[i].size
       and (party.is_seated or not offered[i].is_seated)
       and (party.ticket > now[position].ticket) == (i > position)
