@@ -5,6 +5,7 @@ import server/backend { Staff, User }
 import server/private_rows
 import server/store
 import ../share/seating { Party }
+import ./refusals
 import ./roles { Role }
 import ./state { Note, State }
 import ./workshop { Workshop }
@@ -91,9 +92,13 @@ pub fn own_workshops(db: State, user: User) -> List<(Text, Workshop)> {
   found.sorted_by(((_, saved)) => saved.starts)
 }
 
-// A patron never names the party that they're changing, so they can't name another's.
+// A patron never names the party that they're changing, so they can't name another's. An absent
+// party is on the record, so they can't change that either.
 pub fn own_party(saved: Workshop, user: User) -> Party {
-  saved.line.party_of(user.id) else fail calls.invalid("You aren't signed up for this workshop.")
+  party =
+    saved.line.party_of(user.id) else fail calls.invalid("You aren't signed up for this workshop.")
+  if party.is_absent() { fail refusals.explain(:is_absent) }
+  party
 }
 
 // Only its writer and the organizers may read a note. To anyone else, it's blank.

@@ -1,17 +1,27 @@
 // How organizers run the door on the day.
+import calls { Seen }
 import server/backend { Now, Staff, Tx }
+import ../share/line { Line }
 import ./access
 import ./changes
 import ./refusals
 import ./state { State }
 import ./workshop { Workshop }
 
-// What the door's screen needs, besides the roster.
-pub data Door { is_open: Bool }
+// The tickets of those who would become absent at last call, and of those who would be seated.
+pub data LastCall { absent: List<Int>, seated: List<Int> }
+
+// What the door's screen needs, besides the roster. It has `last_call` while that can be made.
+pub data Door { is_open: Bool, last_call: LastCall? }
 
 export query status(_: Staff, db: State, now: Now, id: Text) -> Door {
   saved = access.workshop(db, id)
-  Door { is_open: saved.is_door_open(now) }
+  line = saved.line
+  can_call = saved.stage(now) is :started and not line.has_had_last_call
+  Door {
+    is_open: saved.is_door_open(now),
+    last_call: if can_call { outcome(line, called_line(line)) } else { none },
+  }
 }
 
 // This takes just a ticket, since a party has come whatever its size or place has become.
@@ -33,4 +43,35 @@ export mutation undo_check_in(staff: Staff, edit db: State, edit tx: Tx, id: Tex
   }
 
   changes.save(edit db, edit tx, id, saved, Workshop { ..saved, line })
+}
+
+export mutation call_last(
+  staff: Staff,
+  edit db: State,
+  edit tx: Tx,
+  id: Text,
+  seen: Seen<LastCall>,
+) {
+  saved = access.workshop_at_door(db, staff, id, tx.now)
+  if tx.now < saved.starts { fail calls.invalid("Last call has to wait until the start.") }
+  line = called_line(saved.line)
+  seen.check_unchanged(
+    outcome(saved.line, line),
+    message: "Who would be absent or seated has just changed. Please look again.",
+  )
+  changes.save(edit db, edit tx, id, saved, Workshop { ..saved, line })
+}
+
+fn called_line(line: Line) -> Line {
+  line.after_last_call() catch refusal { fail refusals.explain(refusal) }
+}
+
+fn outcome(was: Line, now: Line) -> LastCall {
+  absent = now.parties.filter(it => it.is_absent()).map(it => it.ticket)
+  LastCall { absent, seated: newly_seated(was, now) }
+}
+
+fn newly_seated(was: Line, now: Line) -> List<Int> {
+  had_seats = Set.of(was.parties.filter(it => it.is_seated).map(it => it.ticket))
+  now.parties.filter(it => it.is_seated and not had_seats.has(it.ticket)).map(it => it.ticket)
 }

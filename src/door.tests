@@ -1,11 +1,12 @@
 // Most of these scenes are the cases in the ticket that added the door.
 import calls { Seen }
-import server/scenarios { TestClient, anonymous }
+import server/scenarios { TestClient, anonymous, kill, start }
 import ../share/seating { Seats }
 import ./account { joined, signed_in }
 import ./catalog
-import ./desk { Guest }
+import ./desk { Guest, notes_in }
 import ./main { play, wait_until }
+import ./notices { mail_after }
 import ./parties { any_limit, booking_of, change_size, drop_out, signed_up, sizes_in }
 import ./posting { call_off, edit_details, posted }
 import ./workshop { Listing, o_clock, sample_listing }
@@ -39,10 +40,32 @@ pub fn roster(id: Str) -> List<Text> { signed_in("admin").send(Server.desk.guest
 fn drawn(guest: Guest) -> Text {
   place = guest.place
   var words = Text("{place.ticket} {guest.name}{place.size}{"*".repeat(place.passes)}")
-  words.add(if place.is_seated() { " seated" } else { " waiting" })
+  words.add(match (place.absence, place.position) {
+    (some(_), _) => " absent"
+    (none, some(_)) => " waiting"
+    (none, none) => " seated"
+  })
+
   if place.saved_seats is some(saved) { words.add(", {saved} saved") }
   if guest.is_checked_in { words.add(", here") }
   words
+}
+
+pub fn last_call_shown(organizer: TestClient, id: Str) -> LastCall {
+  organizer.send(Server.door.status(id)).last_call else panic("last call isn't offered")
+}
+
+pub fn make_last_call(organizer: TestClient, id: Str) {
+  organizer.send(Server.door.call_last(id, Seen.of(last_call_shown(organizer, id))))
+}
+
+// It's 10:05. Ann's 4 and Bo's 6 are seated, and Cy's 5, Di's 3 and Ed's 2 wait. Ann, Di and Ed
+// have come.
+pub fn without_bo_and_cy() -> (Text, TestClient) {
+  id = workshop_with([4, 6, 5, 3, 2], notes: ["", "One wheelchair"])
+  olga = organizer_at("10:05")
+  check_in_all(olga, id, [1, 4, 5])
+  (id, olga)
 }
 
 fn public_view(viewer: TestClient, id: Str) -> (catalog.Poster, catalog.History) {
@@ -67,6 +90,10 @@ test "the door opens an hour before the start, and closes at the end" {
     olga.send(Server.door.undo_check_in(id, 3))
     expect roster(id) == ["1 ann4 seated, here", "2 bo6 seated", "3 cy5 waiting"]
 
+    expect organizer_at("09:59").send(Server.door.status(id)).last_call is none
+    calling = Server.door.call_last(id, Seen.of(LastCall { absent: [2, 3], seated: [] }))
+    expect olga.send(calling) fails e and e.message == "Last call has to wait until the start."
+
     _ = organizer_at("10:05")
     expect signed_up("di", id, 1) fails e and e.message.contains("already started")
     expect change_size(ann, id, 5) fails e and e.message.contains("already started")
@@ -78,6 +105,7 @@ test "the door opens an hour before the start, and closes at the end" {
     too_late = [
       olga.post_call(Server.door.check_in(id, 2)),
       olga.post_call(Server.door.undo_check_in(id, 1)),
+      olga.post_call(calling),
       olga.post_call(Server.desk.remove(id, booking_of(ann, id))),
       ann.post_call(Server.parties.resize(id, any_limit, booking_of(ann, id), 3, false)),
       ann.post_call(Server.parties.leave(id, booking_of(ann, id))),
@@ -132,5 +160,83 @@ test "a new start, date or zone clears the check-ins, and no other edit does" (m
     })
 
     expect roster(id) == ["1 ann4 seated"]
+  })
+}
+
+test "last call gives a no-show's seats to those who have come" {
+  play(() => {
+    (id, olga) = without_bo_and_cy()
+    shown = last_call_shown(olga, id)
+    expect shown == LastCall { absent: [2, 3], seated: [4, 5] }
+    calling = Server.door.call_last(id, Seen.of(shown))
+    expect signed_in("ann").send(calling) fails e and e.kind is :forbidden
+    expect mail_after(() => olga.send(calling)) == [
+      "bo: Your party wasn't checked in at last call, so it has lost its seats",
+      "di: Your whole party has seats",
+      "ed: Your whole party has seats",
+    ]
+
+    if each(false, true) {
+      kill()
+      start([])
+    }
+
+    expect roster(id) == [
+      "1 ann4 seated, here",
+      "2 bo6 absent",
+      "3 cy5 absent",
+      "4 di3 seated, here",
+      "5 ed2 seated, here",
+    ]
+    expect olga.send(Server.catalog.one(id)).board.free_seats() == 1
+    expect notes_in(id)[1] == "One wheelchair"
+      and olga.send(Server.door.status(id)).last_call is none
+    for refused in [olga.post_call(calling), olga.post_call(Server.door.undo_check_in(id, 1))] {
+      expect refused.status() == 400 and refused.body.contains("Last call has already been made.")
+    }
+  })
+}
+
+test "last call is refused if someone has checked in since the organizer looked" {
+  play(() => {
+    id = workshop_with([4, 6, 5])
+    olga = organizer_at("10:05")
+    check_in_all(olga, id, [1, 3])
+    shown = last_call_shown(olga, id)
+    expect shown == LastCall { absent: [2], seated: [3] }
+
+    check_in_all(signed_in("admin"), id, [2])
+    before: List<Text> = ["1 ann4 seated, here", "2 bo6 seated, here", "3 cy5 waiting, here"]
+    expect olga.send(Server.door.call_last(id, Seen.of(shown))) fails e
+      and e.code == "changed_elsewhere"
+    expect roster(id) == before and last_call_shown(olga, id) == LastCall { absent: [], seated: [] }
+    make_last_call(olga, id)
+    expect roster(id) == before and olga.send(Server.catalog.one(id)).board.has_had_last_call
+  })
+}
+
+test "last call is refused if who would be seated has changed, but not for any other change" {
+  play(() => {
+    (id, olga) = without_bo_and_cy()
+    calling = Server.door.call_last(id, Seen.of(last_call_shown(olga, id)))
+    is_changed = each(false, true)
+    change_size(signed_in("ann"), id, if is_changed { 2 } else { 3 })
+    if is_changed {
+      expect olga.send(calling) fails e and e.code == "changed_elsewhere"
+    } else {
+      expect olga.send(calling) succeeds
+    }
+  })
+}
+
+test "an absent party's patron can only delete its note, but an organizer can remove it" {
+  play(() => {
+    ((id, olga), bo) = (without_bo_and_cy(), signed_in("bo"))
+    make_last_call(olga, id)
+    expect change_size(bo, id, 1) fails e and e.message.contains("absent at last call")
+    expect drop_out(bo, id) fails e and e.message.contains("absent at last call")
+    bo.send(Server.parties.delete_note(id, Seen.of("One wheelchair")))
+    olga.send(Server.desk.remove(id, booking_of(bo, id)))
+    expect roster(id).filter(it => it.ends_with("absent")) == ["3 cy5 absent"]
   })
 }

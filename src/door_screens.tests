@@ -3,7 +3,9 @@ import test_tabs { BrowserTab, css }
 import server/scenarios { wait }
 import ./account { signed_in }
 import ./desk { screen_widths, tables_fit }
-import ./door { check_in_all, organizer_at, roster, workshop_with }
+import ./door {
+  check_in_all, make_last_call, organizer_at, roster, without_bo_and_cy, workshop_with,
+}
 import ./main { play }
 
 with scenarios, test_tabs
@@ -80,5 +82,28 @@ test "patrons are told to check in, and see when they have" {
     for address in ["/workshops/{id}", "/my-seats"] {
       expect signed_in(name).open_tab(address).texts(css(".door-advice")) == [advice]
     }
+  })
+}
+
+test "an absent party's patron is told what happened" {
+  play(() => {
+    (id, olga) = without_bo_and_cy()
+    make_last_call(olga, id)
+    (bo, cy) = (signed_in("bo").open_tab("/workshops/{id}"), signed_in("cy").open_tab("/my-seats"))
+    advice = "If you get here before the end, check in at the door to join the back of the line."
+    expect bo.texts(css(".party")) == [
+      "Your party of 6 was absent It wasn't checked in at last call, so it lost its seats. {advice} One wheelchair Delete note",
+    ]
+    expect bo.is_visible("Nobody is waiting.") and bo.count(css(".mine")) == 0
+    expect cy.texts(css(".standing, .door-advice")) == ["Your party of 5 was absent", advice]
+    cy.click("Bookbinding")
+    expect cy.is_visible("It wasn't checked in at last call, so it lost its place in line.")
+    expect cy.texts(css(".entry p"))[..5].reversed() == [
+      "An organizer made last call.",
+      "Ticket 2 was absent, and lost its 6 seats.",
+      "Ticket 3, a party of 5, was absent, and lost its place.",
+      "Ticket 4 got 3 seats.",
+      "Ticket 5 got 2 seats.",
+    ]
   })
 }

@@ -1,7 +1,7 @@
 // What has happened to a line. Events name tickets and never people, so anyone may read them.
 import ../share/board { Board }
 import ../share/line { Line }
-import ../share/seating { Party }
+import ../share/seating { Absence, Party }
 
 pub type Event =
   | signed_up(ticket: Int, size: Int)
@@ -14,6 +14,8 @@ pub type Event =
   | seats_set(seats: Int)
   | limit_set(pass_limit: Int)
   | largest_party_set(largest_party: Int?)
+  | last_call
+  | absent(ticket: Int, size: Int, loss: Absence)
 
 pub data Entry { at: Moment, event: Event }
 
@@ -26,6 +28,7 @@ pub fn between(was: Line, now: Line, user_id: Str) -> List<Event> {
     events.push(:largest_party_set(now.terms.largest_party))
   }
 
+  if now.has_had_last_call and not was.has_had_last_call { events.push(:last_call) }
   events += was.parties.filter_map(earlier => change_to(earlier, now, user_id))
   for party in now.parties {
     if party.ticket > was.last_ticket and was.party_of(party.patron_id) is none {
@@ -42,6 +45,8 @@ fn change_to(earlier: Party, now: Line, user_id: Str) -> Event? {
     none => :removed(earlier.ticket, earlier.size)
     some(party) if party.size < earlier.size => :shrank(earlier.ticket, party.size)
     some(party) if party.size > earlier.size => :grew(earlier.ticket, party.size, party.ticket)
+    some(Party { attendance: :absent(loss), .. }) if not earlier.is_absent() =>
+      :absent(earlier.ticket, earlier.size, loss)
     some(_) => none
   }
 }

@@ -42,6 +42,7 @@ table headline(news: News) -> Str {
   :removed            => "You're off the list"
   :moved              => "New time or place"
   :canceled           => "Canceled"
+  :lost_seats         => "You've lost your seats"
 }
 
 fn explanation(notice: Notice, line: Line) -> Text {
@@ -52,6 +53,7 @@ fn explanation(notice: Notice, line: Line) -> Text {
     :removed => "An organizer has removed your party. If that's a surprise, please ask us."
     :moved => "This workshop's time or place has changed. Your party keeps its ticket."
     :canceled => "We're sorry, but this workshop has been canceled."
+    :lost_seats => "Your party wasn't checked in at last call, so it has lost its seats. A party that checks in late, before the end, joins the back of the line."
   }
 }
 

@@ -7,7 +7,15 @@ import ./events { Event }
 import ./workshop { Workshop }
 
 // `had` is how many seats were saved for the party before the cut.
-pub type News = seated | saving_began | saved_seats_cut(had: Int) | removed | moved | canceled
+pub type News =
+  | seated
+  | saving_began
+  | saved_seats_cut(had: Int)
+  | removed
+  | moved
+  | canceled
+  | lost_seats
+
 pub News is Json { is_saved = true }
 
 pub data Notice { workshop_id: Text, patron_id: Text, news: News }
@@ -58,6 +66,7 @@ fn news_for(own_ticket: Int, event: Event) -> News? {
     :seated(ticket, _, _) if ticket == own_ticket => :seated
     :saving_began(ticket, _) if ticket == own_ticket => :saving_began
     :removed(ticket, _) if ticket == own_ticket => :removed
+    :absent(ticket, _, :lost_seats) if ticket == own_ticket => :lost_seats
     else => none
   }
 }
@@ -75,6 +84,7 @@ pub fn Notice.is_still_true(self, workshop: Workshop, now: Moment) -> Bool {
   match @news {
     :canceled => true
     :removed => party is none
+    :lost_seats => party?.is_absent() == true
     :moved => party is not none and not workshop.is_canceled
     :seated => party?.is_seated == true and is_moving
     :saving_began => Board(workshop.line, @patron_id).mine()?.saved_seats is not none and is_moving

@@ -11,11 +11,11 @@ import ./workshop { o_clock, sample_workshop }
 with scenarios
 
 // Returns who was mailed during a step and the half hour after it, with each mail's first sentence.
-fn mail_after(step: fn()) -> List<Text> {
+pub fn mail_after(step: fn()) -> List<Text> {
   since = checkpoint()
   step()
   wait(30m)
-  ["ann", "bo", "cy", "di"].flat_map(name => {
+  ["admin", "ann", "bo", "cy", "di", "ed"].flat_map(name => {
     since.outgoing_calls("MAIL {name}@example.com")
       .map(sent => Text("{name}: {last_as_reply([sent]).body.cut('.').0}"))
   })

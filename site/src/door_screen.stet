@@ -4,7 +4,7 @@ import text_search
 import ../../src/catalog
 import ../../src/desk { Guest }
 import ../../src/door
-import ./guest_table { Group, GuestTable, is_in }
+import ./guest_table { Group, GuestTable, group_of }
 import ./layout { Shell }
 
 view DoorScreen(id: Text) at "/desk/{id}/door" in Shell {
@@ -49,7 +49,7 @@ view DoorScreen(id: Text) at "/desk/{id}/door" in Shell {
       if @guests.is_empty() { "Nobody has signed up." } else { "No party matches that." }
     </p>
   }
-  for group in Group.all if @found.any(guest => is_in(guest, group)) {
+  for group in Group.all if @found.any(guest => group_of(guest) == group) {
     <h2>{group.label}</h2>
     <GuestTable poster={@poster} guests={@found} group={group} is_at_door={true}/>
   }

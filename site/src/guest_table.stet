@@ -5,6 +5,7 @@ import icons { Icon }
 import extra/data_table { Column, column }
 import widgets/dialog
 import ../../share/board { Booking }
+import ../../share/seating { Absence }
 import ../../src/catalog { Poster }
 import ../../src/desk { Guest }
 import ../../src/door
@@ -12,9 +13,13 @@ import ../../src/door
 pub table Group | label: Str | if_empty: Str {
   seated        | "Coming"   | "Nobody has signed up."
   waiting       | "Waiting"  | "Nobody is waiting."
+  absent        | "Absent"   | "Nobody is absent."
 }
 
-pub fn is_in(guest: Guest, group: Group) -> Bool { guest.place.is_seated() == (group is :seated) }
+pub fn group_of(guest: Guest) -> Group {
+  if guest.place.absence is not none { return :absent }
+  if guest.place.is_seated() { :seated } else { :waiting }
+}
 
 data Row {
   name: Text,
@@ -25,7 +30,9 @@ data Row {
   passes: Int,
   saved_seats: Int?,
   note: Text,
+  is_seated: Bool,
   is_checked_in: Bool,
+  absence: Absence?,
 }
 
 Row is fields.Fields
@@ -41,7 +48,9 @@ fn row_for(guest: Guest) -> Row {
     passes: place.passes,
     saved_seats: place.saved_seats,
     note,
+    is_seated: place.is_seated(),
     is_checked_in,
+    absence: place.absence,
   }
 }
 
@@ -53,21 +62,25 @@ fn columns_for(group: Group, is_at_door: Bool) -> List<Column> {
     column("ticket", "Ticket", width: 76),
     column("size", "People", width: 80),
     column("position", "Position", hidden: not are_waiting or is_at_door, width: 88),
-    column("passes", "Passed", hidden: not are_waiting, width: 84),
+    column("passes", "Passed", hidden: group is :seated, width: 84),
     column("saved_seats", "Saved", hidden: not are_waiting, width: 76),
     data_table.actions_column("Actions", width: if is_at_door { 152 } else { 56 }),
   ]
 }
 
 pub view GuestTable(poster: Poster, guests: [Guest], group: Group, is_at_door: Bool = false) {
-  live rows = guests.filter(it => is_in(it, group)).map(row_for)
+  live rows = guests.filter(it => group_of(it) == group).map(row_for)
   live columns = columns_for(group, is_at_door)
   live table = data_table.table(@rows, row => "{row.ticket}", @columns, is_paged: false)
 
   <data_table.Table table={@table} label={group.label} empty={group.if_empty} class="guest-table">
     view cell(row, field) {
       match field {
-        "name" => <Person id={poster.id} row={row} may_undo={is_at_door}/>
+        "name" => <Person
+          id={poster.id}
+          row={row}
+          may_undo={is_at_door and not poster.board.has_had_last_call}
+        />
         "actions" => <div class="guest-buttons">
           if is_at_door and not row.is_checked_in { <CheckInButton id={poster.id} row={row}/> }
           if poster.stage.is_line_moving() { <RemoveButton id={poster.id} row={row}/> }
@@ -84,6 +97,13 @@ view Person(id: Str, row: Row, may_undo: Bool) {
     {row.name}
     <small class="muted">{row.email}</small>
     if not row.note.is_blank() { <span class="guest-note">{row.note}</span> }
+    if row.absence is some(loss) {
+      <span class="guest-marks">
+        <span class="badge danger">
+          if loss is :lost_seats { "Absent, had seats" } else { "Absent, was waiting" }
+        </span>
+      </span>
+    }
     if row.is_checked_in {
       <span class="guest-marks">
         <span class="badge success">"Checked in"</span>
@@ -110,11 +130,8 @@ view CheckInButton(id: Str, row: Row) {
 }
 
 view RemoveButton(id: Str, row: Row) {
-  live decision = calls.deciding_on(Booking {
-    ticket: row.ticket,
-    size: row.size,
-    is_seated: row.position is none,
-  })
+  live decision =
+    calls.deciding_on(Booking { ticket: row.ticket, size: row.size, is_seated: row.is_seated })
 
   action remove() {
     skip if running

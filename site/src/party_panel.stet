@@ -4,6 +4,7 @@ import icons { Icon }
 import widgets/dialog
 import widgets/toasts
 import ../../share/board { Place }
+import ../../share/seating { Absence }
 import ../../src/account
 import ../../src/catalog { Poster }
 import ../../src/parties { Note }
@@ -14,6 +15,11 @@ import ./wording
 pub view PartyPanel(poster: Poster, is_signed_in: Bool) {
   <div class="card stack party" tabindex="-1">
     match (poster.board.mine(), poster.stage) {
+      (some(place), _) if place.absence is some(loss) => <AbsentParty
+        poster={poster}
+        place={place}
+        loss={loss}
+      />
       (some(place), :open | :started) => <OwnParty key={poster.id} poster={poster} place={place}/>
       (some(place), _) => {
         <h2>{wording.ending(place)}</h2>
@@ -69,6 +75,17 @@ view OwnParty(poster: Poster, place: Place) {
   if @is_resizing {
     <ResizeDialog poster={poster} place={place} on.close={@is_resizing = false}/>
   }
+}
+
+view AbsentParty(poster: Poster, place: Place, loss: Absence) {
+  live lost: Str = if loss is :lost_seats { "its seats" } else { "its place in line" }
+
+  <h2>{wording.ending(place)}</h2>
+  <p>"It wasn't checked in at last call, so it lost {@lost}."</p>
+  if poster.stage is :started {
+    <p class="door-advice">{wording.door_advice(poster.board, place)}</p>
+  }
+  <OwnNote id={poster.id} may_write={false}/>
 }
 
 view OwnNote(id: Str, may_write: Bool) {

@@ -42,7 +42,7 @@ view PosterCard(poster: Poster) {
 view Standing(poster: Poster) {
   place = poster.board.mine() else return
 
-  if not poster.stage.is_line_moving() {
+  if place.absence is not none or not poster.stage.is_line_moving() {
     <p class="standing">{wording.ending(place)}</p>
   } else if place.position is some(position) {
     <p class="standing" class.saving={place.saved_seats is not none}>

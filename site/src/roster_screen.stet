@@ -23,7 +23,7 @@ view RosterScreen(id: Text) at "/desk/{id}" in Shell {
     <div><dt>"People waiting"</dt><dd>"{@board.waiting().sum(it => it.size)}"</dd></div>
     <div><dt>"Pass limit"</dt><dd>"{@board.terms.pass_limit}"</dd></div>
   </dl>
-  for group in Group.all {
+  for group in Group.all if group is not :absent or @board.has_had_last_call {
     <h2>{group.label}</h2>
     <GuestTable poster={@poster} guests={@guests} group={group}/>
   }

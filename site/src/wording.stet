@@ -52,15 +52,18 @@ pub fn seats_saved(saved: Int, needed: Int) -> Text { "{saved} of {seats(needed)
 // What a party has to do on the day.
 pub fn door_advice(board: Board, place: Place) -> Str {
   if board.am_checked_in { return "You're checked in." }
-  if place.is_seated() {
+  if place.absence is not none {
+    "If you get here before the end, check in at the door to join the back of the line."
+  } else if place.is_seated() {
     "Check in at the door by the start, or you may lose your seats."
   } else {
     "You may come and stand by for seats. Check in at the door by the start, or you may lose your place."
   }
 }
 
-// How a party stood when its workshop ended or was canceled.
+// How a party stood when its workshop ended or was canceled, or once it's absent.
 pub fn ending(place: Place) -> Text {
+  if place.absence is not none { return "Your party of {place.size} was absent" }
   "Your party of {place.size} {if place.is_seated() { "was in" } else { "was still waiting" }}"
 }
 
