@@ -49,12 +49,13 @@ pub fn keeps_everyone(was: Line, now: Line) -> Bool {
 }
 
 // A party that hasn't grown has the same ticket, and still has any seats that it had unless it's
-// absent. `is_door_step` says who may become that.
+// absent. A latecomer goes to the back instead. `is_door_step` says who may become either.
 pub fn keeps_places(was: Line, now: Line) -> Bool {
   now.parties.all(party => {
     was.parties.all(earlier => {
       earlier.patron_id != party.patron_id
         or party.size > earlier.size
+        or (earlier.is_absent() and not party.is_absent() and party.ticket > was.last_ticket)
         or (party.ticket == earlier.ticket
           and (party.is_seated or not earlier.is_seated or party.is_absent()))
     })
@@ -199,7 +200,7 @@ pub fn leaves_door_alone(was: Line, now: Line) -> Bool {
 
 // Whether this is one of the things that an organizer may do at the door.
 pub fn is_door_step(was: Line, now: Line) -> Bool {
-  is_check_in(was, now) or is_last_call(was, now)
+  is_check_in(was, now) or is_last_call(was, now) or is_late_arrival(was, now)
 }
 
 // Check-ins are given, or are undone before last call.
@@ -222,6 +223,26 @@ pub fn is_last_call(was: Line, now: Line) -> Bool {
         :expected => false
       }
     }
+}
+
+// The last party was absent, and is now checked in at the same size. Nobody else has come or gone.
+pub fn is_late_arrival(was: Line, now: Line) -> Bool {
+  late = now.parties.last() else return false
+  now.has_had_last_call == was.has_had_last_call
+    and now.parties.size == was.parties.size
+    and late.is_checked_in()
+    and was.parties.any(
+      it => it.patron_id == late.patron_id and it.is_absent() and it.size == late.size
+    )
+    and now.parties.all(party => party.patron_id == late.patron_id or was_there(was, party))
+}
+
+// This party had the same ticket, size and attendance.
+fn was_there(was: Line, party: Party) -> Bool {
+  was.parties.any(it => {
+    (it.patron_id, it.ticket, it.size, it.attendance)
+      == (party.patron_id, party.ticket, party.size, party.attendance)
+  })
 }
 
 // Whatever last call does, a party that has come still has its ticket, its size and any seats.

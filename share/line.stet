@@ -189,10 +189,15 @@ pub fn Line.with_terms(self, terms: Terms) -> Line {
   @settled(terms, @parties, @last_ticket)
 }
 
+// An absent party goes to the back with a new ticket, and keeps its size and its passes. Checking
+// in any other moves nobody.
 pub fn Line.after_checking_in(self, patron_id: Str) -> Line {
   position = @position_of(patron_id)
-  if @parties[position].is_absent() { fail Refusal.is_absent }
-  @with_attendance(position, :checked_in)
+  if not @parties[position].is_absent() { return @with_attendance(position, :checked_in) }
+
+  var parties = copy @parties
+  late = Party { ..parties.remove(position), ticket: @last_ticket + 1, attendance: :checked_in }
+  @settled(@terms, parties + [late], late.ticket)
 }
 
 pub fn Line.after_undoing_check_in(self, patron_id: Str) -> Line {

@@ -127,3 +127,11 @@ test "last call is made once, and ends undoing" {
   expect line.after_undoing_check_in(each("ann", "bo")) fails Refusal.had_last_call
   expect line.after_resizing("bo", each(1, 3)) fails Refusal.is_absent
 }
+
+test "a latecomer goes to the back with its passes, and nobody gives seats back" {
+  called = with_check_ins(full_line().after_leaving("bo"), ["di"]).after_last_call()
+  line = called.after_checking_in("cy")
+  expect drawn(line) == "di2 | cy5*" and line.parties.last()?.ticket == 5
+  expect drawn(line.after_checking_in("ann")) == "di2 | cy5* ann4"
+  expect drawn(called.after_checking_in("ann").after_checking_in("cy")) == "di2 ann4 | cy5*"
+}

@@ -1,6 +1,6 @@
 // Most of these scenes are the cases in the ticket that added the door.
 import calls { Seen }
-import server/scenarios { TestClient, anonymous, kill, start }
+import server/scenarios { TestClient, anonymous, kill, set_peer, start }
 import ../share/seating { Seats }
 import ./account { joined, signed_in }
 import ./catalog
@@ -238,5 +238,49 @@ test "an absent party's patron can only delete its note, but an organizer can re
     bo.send(Server.parties.delete_note(id, Seen.of("One wheelchair")))
     olga.send(Server.desk.remove(id, booking_of(bo, id)))
     expect roster(id).filter(it => it.ends_with("absent")) == ["3 cy5 absent"]
+  })
+}
+
+// Ann's 6 are seated. Bo's 5 were passed by Cy's 1, and Di's 2 waited behind the seats saved for
+// them. The largest party is now 4. All but Bo came, so last call has seated Di.
+fn without_a_large_bo() -> (Text, TestClient) {
+  id = workshop_with([6, 5, 1, 2])
+  expect roster(id) == ["1 ann6 seated", "2 bo5* waiting, 3 saved", "3 cy1 seated", "4 di2 waiting"]
+  wait_until("2027-03-05T10:00:00Z")
+  edit_details(id, it => { it.terms.largest_party = 4 })
+  olga = organizer_at("10:05")
+  check_in_all(olga, id, [1, 3, 4])
+  make_last_call(olga, id)
+  (id, olga)
+}
+
+test "a latecomer keeps its passes and its size, even over the largest party" {
+  play(() => {
+    (id, olga) = without_a_large_bo()
+    expect roster(id)[1] == "2 bo5* absent"
+    check_in_all(olga, id, [2])
+    expect roster(id) == [
+      "1 ann6 seated, here",
+      "3 cy1 seated, here",
+      "4 di2 seated, here",
+      "5 bo5* waiting, 1 saved, here",
+    ]
+    expect olga.send(Server.catalog.history(id, "")).items[..2].map(it => it.event)
+      == [:saving_began(5, 5), :came_late(2, 5, 5)]
+    expect olga.send(Server.door.check_in(id, 2)) fails e and e.message.contains("new ticket")
+  })
+}
+
+test "mail about lost seats is dropped once its party has checked in" {
+  play(() => {
+    id = workshop_with([4, 6])
+    olga = organizer_at("10:05")
+    set_peer("smtp", :down)
+    make_last_call(olga, id)
+    check_in_all(olga, id, [2])
+    expect mail_after(() => set_peer("smtp", :ok)) == [
+      "ann: Your party wasn't checked in at last call, so it has lost its seats",
+      "bo: Your whole party has seats",
+    ]
   })
 }

@@ -16,6 +16,7 @@ pub type Event =
   | largest_party_set(largest_party: Int?)
   | last_call
   | absent(ticket: Int, size: Int, loss: Absence)
+  | came_late(ticket: Int, size: Int, new_ticket: Int)
 
 pub data Entry { at: Moment, event: Event }
 
@@ -47,6 +48,8 @@ fn change_to(earlier: Party, now: Line, user_id: Str) -> Event? {
     some(party) if party.size > earlier.size => :grew(earlier.ticket, party.size, party.ticket)
     some(Party { attendance: :absent(loss), .. }) if not earlier.is_absent() =>
       :absent(earlier.ticket, earlier.size, loss)
+    some(party) if earlier.is_absent() and not party.is_absent() =>
+      :came_late(earlier.ticket, party.size, party.ticket)
     some(_) => none
   }
 }

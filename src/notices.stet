@@ -32,7 +32,9 @@ pub Outbox is jobs.Queue {
 pub fn news_of(was: Workshop, now: Workshop, events: [Event]) -> List<(Text, News)> {
   var found = List<(Text, News)>()
   for party in was.line.parties {
-    for news in events.filter_map(event => news_for(party.ticket, event)) {
+    // A latecomer is seated under its new ticket.
+    ticket = now.line.party_of(party.patron_id)?.ticket else party.ticket
+    for news in events.filter_map(event => news_for(ticket, event)) {
       found.push((party.patron_id, news))
     }
 

@@ -251,6 +251,21 @@ test "nobody is absent but by last call, which spares nobody else and is final" 
   expect broken_at_door("olga", was, line) == "the door only changes a line by its own steps"
 }
 
+test "a latecomer can't have its old place back, or lose its passes" {
+  called = with_check_ins(full_line().after_leaving("bo"), ["ann", "di"]).after_last_call()
+  late = called.after_checking_in("cy")
+  expect broken_at_door("olga", called, late) is none
+  expect broken_at_door("cy", called, late) == "only an organizer works the door, once it's open"
+
+  var in_place = called.parties, forgetful = late.parties
+  in_place[1].attendance = :checked_in
+  forgetful[2].passes = 0
+  expect broken_at_door("olga", called, Line { ..called, parties: in_place })
+    == "the door only changes a line by its own steps"
+  expect broken_at_door("olga", called, Line { ..late, parties: forgetful })
+    == "every pass is counted"
+}
+
 test "a new date, start or zone clears every check-in" {
   (workshop, was) = (sample_workshop(), full_line().after_checking_in("ann"))
   moved = each(

@@ -57,6 +57,8 @@ fn describe(event: Event) -> Text {
       "Ticket {ticket} was absent, and lost its {wording.seats(size)}."
     :absent(ticket, size, :lost_place) =>
       "Ticket {ticket}, a party of {size}, was absent, and lost its place."
+    :came_late(ticket, _, new_ticket) =>
+      "Ticket {ticket} came late, and went to the back as ticket {new_ticket}."
   }
 }
 
