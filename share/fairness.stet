@@ -7,10 +7,12 @@ import ./passing {
 }
 import ./seating { Party, Terms }
 
-// Every party but the user's own was there before, at the same size.
+// Every party but the user's own was there before, at the same size. This and the next two leave
+// walk-ins to `keeps_walk_ins` and `is_door_step`.
 pub fn only_sets_own_size(was: Line, now: Line, user_id: Str) -> Bool {
   now.parties.all(party => {
     party.patron_id == user_id
+      or party.is_walk_in()
       or was.parties.any(
         earlier => earlier.patron_id == party.patron_id and earlier.size == party.size
       )
@@ -20,14 +22,31 @@ pub fn only_sets_own_size(was: Line, now: Line, user_id: Str) -> Bool {
 // Every party was there before, at the same size.
 pub fn sets_no_size(was: Line, now: Line) -> Bool {
   now.parties.all(party => {
-    was.parties.any(earlier => earlier.patron_id == party.patron_id and earlier.size == party.size)
+    party.is_walk_in()
+      or was.parties.any(
+        earlier => earlier.patron_id == party.patron_id and earlier.size == party.size
+      )
   })
 }
 
 // Every party was there before, and none is larger.
 pub fn nobody_signs_up_or_grows(was: Line, now: Line) -> Bool {
   now.parties.all(party => {
-    was.parties.any(earlier => earlier.patron_id == party.patron_id and party.size <= earlier.size)
+    party.is_walk_in()
+      or was.parties.any(
+        earlier => earlier.patron_id == party.patron_id and party.size <= earlier.size
+      )
+  })
+}
+
+// No party becomes a walk-in or stops being one, and a walk-in keeps its name and its size.
+pub fn keeps_walk_ins(was: Line, now: Line) -> Bool {
+  now.parties.all(party => {
+    was.parties.all(earlier => {
+      earlier.patron_id != party.patron_id
+        or (party.walk_in_name == earlier.walk_in_name
+          and (party.size == earlier.size or not party.is_walk_in()))
+    })
   })
 }
 
@@ -189,18 +208,23 @@ pub fn only_check_ins_differ(was: Line, now: Line) -> Bool {
     and moves_nobody(was, now)
 }
 
-// Last call isn't made or undone, each party has the attendance that it had, and a new one isn't
-// checked in.
+// Last call isn't made or undone, each party has the attendance that it had, and a new one is
+// neither checked in nor a walk-in.
 pub fn leaves_door_alone(was: Line, now: Line) -> Bool {
   now.has_had_last_call == was.has_had_last_call and now.parties.all(party => {
-    earlier = was.parties.first_where(it => it.patron_id == party.patron_id)
-    party.attendance == (earlier?.attendance else :expected)
+    match was.parties.first_where(it => it.patron_id == party.patron_id) {
+      some(earlier) => party.attendance == earlier.attendance
+      none => party.attendance is :expected and not party.is_walk_in()
+    }
   })
 }
 
 // Whether this is one of the things that an organizer may do at the door.
 pub fn is_door_step(was: Line, now: Line) -> Bool {
-  is_check_in(was, now) or is_last_call(was, now) or is_late_arrival(was, now)
+  is_check_in(was, now)
+    or is_last_call(was, now)
+    or is_late_arrival(was, now)
+    or is_walking_in(was, now)
 }
 
 // Check-ins are given, or are undone before last call.
@@ -237,6 +261,16 @@ pub fn is_late_arrival(was: Line, now: Line) -> Bool {
     and now.parties.all(party => party.patron_id == late.patron_id or was_there(was, party))
 }
 
+// The last party is a new walk-in, and is checked in. Nobody else has come or gone.
+pub fn is_walking_in(was: Line, now: Line) -> Bool {
+  added = now.parties.last() else return false
+  now.has_had_last_call == was.has_had_last_call
+    and now.parties.size == was.parties.size + 1
+    and added.is_checked_in()
+    and added.is_walk_in()
+    and now.parties.all(party => party.patron_id == added.patron_id or was_there(was, party))
+}
+
 // This party had the same ticket, size and attendance.
 fn was_there(was: Line, party: Party) -> Bool {
   was.parties.any(it => {
@@ -267,4 +301,5 @@ pub spec fn respects_others(was: Line, now: Line, user_id: Str) -> Bool {
     and never_rewinds_tickets(was, now)
     and keeps_to_largest_party(was, now)
     and leaves_door_alone(was, now)
+    and keeps_walk_ins(was, now)
 }

@@ -3,8 +3,8 @@
 part proofs/line
 
 import ./seating {
-  Absence, Attendance, Party, Seats, Terms, can_seat, fill_seats, seated_behind, seated_people,
-  seats_behind, taken_seats,
+  Absence, Attendance, Party, Seats, Terms, WalkInName, can_seat, fill_seats, seated_behind,
+  seated_people, seats_behind, taken_seats,
 }
 import ./fairness { keeps_everyone, keeps_places, respects_others }
 import ./passing { holds_seats, passes_fairly, passes_of, seats_of_passers, times_passed }
@@ -74,6 +74,7 @@ pub type Refusal =
   | limit_is_promised(pass_limit: Int)
   | already_passed(passes: Int)
   | is_absent
+  | is_walk_in
   | had_last_call
 
 pub fn Line.party_of(self, patron_id: Str) -> Party? {
@@ -93,9 +94,18 @@ pub fn Line.after_joining(self, patron_id: Str, size: Seats) -> Line {
   claim if succeeds { respects_others(self, result, patron_id) }
   claim if succeeds { passes_fairly(self, result) }
 
-  if @party_of(patron_id) is not none { fail Refusal.already_signed_up }
-  @check_new_size(size)
-  newcomer = Party { ticket: @last_ticket + 1, patron_id, size }
+  @with_newcomer(Party { ticket: @last_ticket + 1, patron_id, size })
+}
+
+// `id` stands in for a patron's.
+pub fn Line.after_walking_in(self, id: Str, name: WalkInName, size: Seats) -> Line {
+  ticket = @last_ticket + 1
+  @with_newcomer(Party { ticket, patron_id: id, size, attendance: :checked_in, walk_in_name: name })
+}
+
+fn Line.with_newcomer(self, newcomer: Party) -> Line {
+  if @party_of(newcomer.patron_id) is not none { fail Refusal.already_signed_up }
+  @check_new_size(newcomer.size)
   @settled(@terms, copy @parties + [newcomer], newcomer.ticket)
 }
 
@@ -125,6 +135,7 @@ pub fn Line.after_resizing(self, patron_id: Str, size: Seats) -> Line {
     == (size <= @terms.seats and any party in @parties {
       party.patron_id == patron_id
         and not party.is_absent()
+        and not party.is_walk_in()
         and (size <= party.size or fairness.is_within_largest(size, @terms))
     })
 
@@ -138,6 +149,7 @@ pub fn Line.after_resizing(self, patron_id: Str, size: Seats) -> Line {
   position = @position_of(patron_id)
   var parties = copy @parties
   if parties[position].is_absent() { fail Refusal.is_absent }
+  if parties[position].is_walk_in() { fail Refusal.is_walk_in }
   if size <= parties[position].size {
     parties[position].size = size
     return @settled(@terms, parties, @last_ticket)

@@ -4,6 +4,9 @@
 pub type Seats = Int where 1 <= it <= 500, "Enter a number from 1 to 500."
 pub type PassLimit = Int where 0 <= it <= 20, "Enter a number from 0 to 20."
 
+pub type WalkInName = Text
+  where not it.is_blank() and it.char_count() <= 100, "Enter a name of up to 100 characters."
+
 // What the organizer decides about a line. `largest_party` only stops signing up and growing, so a
 // party that came before it may be larger.
 pub data Terms { seats: Seats, pass_limit: PassLimit, largest_party: Seats? = none }
@@ -18,7 +21,8 @@ pub type Absence = lost_seats | lost_place
 pub type Attendance = expected | checked_in | absent(Absence)
 
 // A party takes a new ticket each time that it joins the back of the line. It's seated whole or not
-// at all. `passes` counts the times that a party behind it was seated while it waited.
+// at all. `passes` counts the times that a party behind it was seated while it waited. A walk-in
+// has no account, so it has a name of its own, and a `patron_id` that's nobody's.
 pub data Party {
   ticket: Int,
   patron_id: Text,
@@ -26,8 +30,10 @@ pub data Party {
   passes: Size = 0,
   is_seated: Bool = false,
   attendance: Attendance = :expected,
+  walk_in_name: WalkInName? = none,
 } where not @is_seated or @attendance is not :absent(_)
 
+pub fn Party.is_walk_in(self) -> Bool { @walk_in_name is not none }
 pub fn Party.is_checked_in(self) -> Bool { @attendance is :checked_in }
 pub fn Party.is_absent(self) -> Bool { @attendance is :absent(_) }
 pub fn Party.is_waiting(self) -> Bool { not @is_seated and not @is_absent() }

@@ -21,7 +21,14 @@ export query workshops(staff: Staff, db: State, now: Now, period: Period) -> Lis
   found.map(((id, workshop)) => Poster(id, workshop, staff.id, now))
 }
 
-pub data Guest { place: Place, name: Text, email: Text, note: Text, is_checked_in: Bool }
+pub data Guest {
+  place: Place,
+  name: Text,
+  email: Text,
+  note: Text,
+  is_checked_in: Bool,
+  is_walk_in: Bool,
+}
 
 // Returns every party, in the order of their tickets. Email addresses are kept with the accounts,
 // which a query that takes `db` can't read.
@@ -29,10 +36,11 @@ export query guests(staff: Staff, id: Text) -> List<Guest> {
   (db, members) = (database.state(), database.members())
   access.named_places(db, staff, id).map(((party, place)) => Guest {
     place,
-    name: account.name_of(db, party.patron_id),
+    name: party.walk_in_name else account.name_of(db, party.patron_id),
     email: members.get(party.patron_id)?.name else "",
     note: access.note(db, User.of_staff(staff), id, party.patron_id),
     is_checked_in: party.is_checked_in(),
+    is_walk_in: party.is_walk_in(),
   })
 }
 

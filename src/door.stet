@@ -2,6 +2,7 @@
 import calls { Seen }
 import server/backend { Now, Staff, Tx }
 import ../share/line { Line }
+import ../share/seating { Seats, WalkInName }
 import ./access
 import ./changes
 import ./refusals
@@ -39,6 +40,22 @@ export mutation undo_check_in(staff: Staff, edit db: State, edit tx: Tx, id: Tex
   saved = access.workshop_at_door(db, staff, id, tx.now)
   party = access.party_with_ticket(saved, staff, ticket)
   line = saved.line.after_undoing_check_in(party.patron_id) catch refusal {
+    fail refusals.explain(refusal)
+  }
+
+  changes.save(edit db, edit tx, id, saved, Workshop { ..saved, line })
+}
+
+export mutation add_walk_in(
+  staff: Staff,
+  edit db: State,
+  edit tx: Tx,
+  id: Text,
+  name: WalkInName,
+  size: Seats,
+) {
+  saved = access.workshop_at_door(db, staff, id, tx.now)
+  line = saved.line.after_walking_in(tx.new_id(), name, size) catch refusal {
     fail refusals.explain(refusal)
   }
 

@@ -1,6 +1,6 @@
 // Most of these scenes are the cases in the ticket that added the door.
 import calls { Seen }
-import server/scenarios { TestClient, anonymous, kill, set_peer, start }
+import server/scenarios { TestClient, anonymous, kill, set_peer, start, stored_rows }
 import ../share/seating { Seats }
 import ./account { joined, signed_in }
 import ./catalog
@@ -106,6 +106,7 @@ test "the door opens an hour before the start, and closes at the end" {
       olga.post_call(Server.door.check_in(id, 2)),
       olga.post_call(Server.door.undo_check_in(id, 1)),
       olga.post_call(calling),
+      olga.post_call(Server.door.add_walk_in(id, "Flo", 1)),
       olga.post_call(Server.desk.remove(id, booking_of(ann, id))),
       ann.post_call(Server.parties.resize(id, any_limit, booking_of(ann, id), 3, false)),
       ann.post_call(Server.parties.leave(id, booking_of(ann, id))),
@@ -268,6 +269,11 @@ test "a latecomer keeps its passes and its size, even over the largest party" {
     expect olga.send(Server.catalog.history(id, "")).items[..2].map(it => it.event)
       == [:saving_began(5, 5), :came_late(2, 5, 5)]
     expect olga.send(Server.door.check_in(id, 2)) fails e and e.message.contains("new ticket")
+
+    expect olga.send(Server.door.add_walk_in(id, "Flo", 5)) fails e
+      and e.message == "This workshop only takes parties of up to 4."
+    olga.send(Server.door.add_walk_in(id, "Flo", 1))
+    expect roster(id)[3..] == ["5 bo5* waiting, 1 saved, here", "6 Flo1 waiting, here"]
   })
 }
 
@@ -282,5 +288,69 @@ test "mail about lost seats is dropped once its party has checked in" {
       "ann: Your party wasn't checked in at last call, so it has lost its seats",
       "bo: Your whole party has seats",
     ]
+  })
+}
+
+test "a walk-in passes a latecomer, and only organizers learn its name" {
+  play(() => {
+    (id, olga) = without_bo_and_cy()
+    make_last_call(olga, id)
+    check_in_all(organizer_at("10:15"), id, [2])
+    expect roster(id).last() == "6 bo6 waiting, here"
+    tallies = stored_rows("tallies")
+    olga.send(Server.door.add_walk_in(id, "Flo", 1))
+    expect roster(id)[4..] == ["6 bo6* waiting, 0 saved, here", "7 Flo1 seated, here"]
+    expect stored_rows("tallies") == tallies and olga.send(Server.parties.my_workshops()).is_empty()
+    expect olga.send(Server.catalog.one(id)).board.my_ticket is none
+
+    (poster, history) = public_view(anonymous(), id)
+    expect poster.board.seated().last()?.ticket == 7
+    expect history.items[..3].map(it => it.event)
+      == [:saving_began(6, 6), :seated(7, 1, [6]), :walked_in(7, 1)]
+    replies = [
+      anonymous().post_call(Server.catalog.one(id)),
+      anonymous().post_call(Server.catalog.history(id, "")),
+    ]
+    expect not replies.any(reply => reply.body.contains("Flo"))
+  })
+}
+
+// This sends what the page's types wouldn't let it.
+fn walk_in_status(caller: TestClient, id: Str, name: Str, size: Int) -> Int {
+  caller.post(
+    "/_calls/door/add_walk_in",
+    `{"id":"` + id + `","name":"` + name + `","size":` + "{size}}",
+  ).status()
+}
+
+test "a walk-in needs an organizer, an open door, a name and a size that fits" {
+  play(() => {
+    id = workshop_with([4])
+    expect walk_in_status(organizer_at("08:59"), id, "Flo", 1) == 400
+    olga = organizer_at("09:00")
+    for (name, size) in [("Flo", 0), ("Flo", 11), ("", 1), ("  ", 1), ("é".repeat(101), 1)] {
+      expect walk_in_status(olga, id, name, size) == 400
+    }
+
+    expect walk_in_status(signed_in("ann"), id, "Flo", 1) == 403
+    expect roster(id) == ["1 ann4 seated"]
+    expect walk_in_status(olga, id, "é".repeat(100), 10) == 200
+  })
+}
+
+test "a walk-in is passed and removed like any other, with no mail" {
+  play(() => {
+    id = workshop_with([6])
+    olga = organizer_at("09:30")
+    olga.send(Server.parties.sign_up(id, any_limit, 1, "Mine"))
+    for size in [5, 1] { olga.send(Server.door.add_walk_in(id, "Flo", size)) }
+    expect roster(id)[1..]
+      == ["2 Admin1 seated", "3 Flo5* waiting, 2 saved, here", "4 Flo1 seated, here"]
+
+    flo = Seen.of(olga.send(Server.desk.guests(id))[2].place.booking())
+    expect olga.send(Server.parties.resize(id, any_limit, flo, 2, true)) fails _
+    expect mail_after(() => olga.send(Server.desk.remove(id, flo))).is_empty()
+    expect roster(id)[1..] == ["2 Admin1 seated", "4 Flo1 seated, here"]
+    expect notes_in(id) == ["", "Mine", ""]
   })
 }

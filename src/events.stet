@@ -17,6 +17,7 @@ pub type Event =
   | last_call
   | absent(ticket: Int, size: Int, loss: Absence)
   | came_late(ticket: Int, size: Int, new_ticket: Int)
+  | walked_in(ticket: Int, size: Int)
 
 pub data Entry { at: Moment, event: Event }
 
@@ -33,7 +34,13 @@ pub fn between(was: Line, now: Line, user_id: Str) -> List<Event> {
   events += was.parties.filter_map(earlier => change_to(earlier, now, user_id))
   for party in now.parties {
     if party.ticket > was.last_ticket and was.party_of(party.patron_id) is none {
-      events.push(:signed_up(party.ticket, party.size))
+      events.push(
+        if party.is_walk_in() {
+          :walked_in(party.ticket, party.size)
+        } else {
+          :signed_up(party.ticket, party.size)
+        }
+      )
     }
   }
 

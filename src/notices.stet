@@ -32,6 +32,8 @@ pub Outbox is jobs.Queue {
 pub fn news_of(was: Workshop, now: Workshop, events: [Event]) -> List<(Text, News)> {
   var found = List<(Text, News)>()
   for party in was.line.parties {
+    if party.is_walk_in() { continue }
+
     // A latecomer is seated under its new ticket.
     ticket = now.line.party_of(party.patron_id)?.ticket else party.ticket
     for news in events.filter_map(event => news_for(ticket, event)) {
@@ -50,7 +52,7 @@ pub fn news_of(was: Workshop, now: Workshop, events: [Event]) -> List<(Text, New
 fn cut_news(was: Line, now: Line) -> (Text, News)? {
   if now.terms.seats >= was.terms.seats { return none }
   place = try Board(was, none).saving_for()
-  party = try was.parties.first_where(it => it.ticket == place.ticket)
+  party = try was.parties.first_where(it => it.ticket == place.ticket and not it.is_walk_in())
   had = try place.saved_seats
   if has_fewer_saved(now, party.patron_id, had) {
     (party.patron_id, :saved_seats_cut(had))

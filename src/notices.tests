@@ -208,3 +208,9 @@ test "held-up mail about a cut is dropped once it has stopped being true" (after
     expect not mail_after(() => set_peer("smtp", :ok)).any(mail => mail.contains("fewer seats"))
   })
 }
+
+test "no mail is queued for a walk-in" {
+  was = Workshop { ..sample_workshop(), line: full_line().after_walking_in("w", "Flo", 1) }
+  news = news_of(was, Workshop { ..was, is_canceled: true }, [:seated(5, 1, [])])
+  expect news.map(it => it.0) == ["ann", "bo", "cy", "di"]
+}

@@ -15,6 +15,7 @@ pub fn explain(refusal: Refusal) -> CallError {
     :limit_is_promised(pass_limit) => "The parties in line were promised a limit of {pass_limit}. It can't go up while anyone is waiting."
     :already_passed(passes) => "A party has already been passed {passes.with_noun("time", "times")}, so the limit can't be lower."
     :is_absent => "Your party was absent at last call. Please check in at the door first."
+    :is_walk_in => "A walk-in's size can't be changed."
     :had_last_call => "Last call has already been made."
   })
 }

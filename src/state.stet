@@ -161,6 +161,10 @@ pub State is saved_state.Stored {
     kept_sizes = tx.keeps_rule("only the person who signs up sets a party's size", sizes_are_own)
     proved require kept_sizes
 
+    walk_ins_stay = all_lines(before, after, fairness.keeps_walk_ins)
+    kept_walk_ins = tx.keeps_rule("nobody resizes or renames a walk-in", walk_ins_stay)
+    proved require kept_walk_ins
+
     others_stay =
       all_lines(before, after, (was, now) => fairness.only_removes_own(was, now, tx.user_id))
     kept_parties =

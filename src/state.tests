@@ -266,6 +266,25 @@ test "a latecomer can't have its old place back, or lose its passes" {
     == "every pass is counted"
 }
 
+test "only an organizer adds a walk-in, at the door and checked in" {
+  line = full_line().after_walking_in("w", "Flo", 2)
+  rule = "only an organizer works the door, once it's open"
+  expect broken_at_door("olga", full_line(), line) is none
+  expect broken_at_door("ann", full_line(), each(line, line.without_check_ins())) == rule
+  expect broken_between("olga", full_line(), line) == rule
+  expect broken_at_door("olga", full_line(), line.without_check_ins())
+    == "the door only changes a line by its own steps"
+}
+
+test "nobody resizes a walk-in, or makes one of a patron's party" {
+  was = full_line().after_walking_in("w", "Flo", 2)
+  expect was.after_resizing("w", 1) fails _
+  var parties = was.parties
+  if each(false, true) { parties[4].size = 1 } else { parties[3].walk_in_name = "Di" }
+  expect broken_at_door(each("olga", "w"), was, Line { ..was, parties })
+    == "nobody resizes or renames a walk-in"
+}
+
 test "a new date, start or zone clears every check-in" {
   (workshop, was) = (sample_workshop(), full_line().after_checking_in("ann"))
   moved = each(

@@ -32,13 +32,14 @@ data Row {
   note: Text,
   is_seated: Bool,
   is_checked_in: Bool,
+  is_walk_in: Bool,
   absence: Absence?,
 }
 
 Row is fields.Fields
 
 fn row_for(guest: Guest) -> Row {
-  Guest { place, name, email, note, is_checked_in } = guest
+  Guest { place, name, email, note, is_checked_in, is_walk_in } = guest
   Row {
     name,
     email,
@@ -50,6 +51,7 @@ fn row_for(guest: Guest) -> Row {
     note,
     is_seated: place.is_seated(),
     is_checked_in,
+    is_walk_in,
     absence: place.absence,
   }
 }
@@ -97,30 +99,33 @@ view Person(id: Str, row: Row, may_undo: Bool) {
     {row.name}
     <small class="muted">{row.email}</small>
     if not row.note.is_blank() { <span class="guest-note">{row.note}</span> }
-    if row.absence is some(loss) {
-      <span class="guest-marks">
-        <span class="badge danger">
-          if loss is :lost_seats { "Absent, had seats" } else { "Absent, was waiting" }
-        </span>
-      </span>
-    }
-    if row.is_checked_in {
-      <span class="guest-marks">
-        <span class="badge success">"Checked in"</span>
-
-        // This is away from Check in, so that a double tap can't undo it.
-        if may_undo {
-          <button
-            class="ghost small"
-            aria-label="Undo check-in for {row.name}"
-            on.click={await Server.door.undo_check_in(id, row.ticket)}
-          >
-            "Undo"
-          </button>
-        }
-      </span>
+    if row.is_checked_in or row.is_walk_in or row.absence is not none {
+      <Marks id={id} row={row} may_undo={may_undo}/>
     }
   </div>
+}
+
+view Marks(id: Str, row: Row, may_undo: Bool) {
+  <span class="guest-marks">
+    if row.is_walk_in { <span class="badge">"Walk-in"</span> }
+    if row.absence is some(loss) {
+      <span class="badge danger">
+        if loss is :lost_seats { "Absent, had seats" } else { "Absent, was waiting" }
+      </span>
+    }
+    if row.is_checked_in { <span class="badge success">"Checked in"</span> }
+
+    // This is away from Check in, so that a double tap can't undo it.
+    if row.is_checked_in and may_undo {
+      <button
+        class="ghost small"
+        aria-label="Undo check-in for {row.name}"
+        on.click={await Server.door.undo_check_in(id, row.ticket)}
+      >
+        "Undo"
+      </button>
+    }
+  </span>
 }
 
 view CheckInButton(id: Str, row: Row) {
@@ -137,7 +142,8 @@ view RemoveButton(id: Str, row: Row) {
     skip if running
 
     question = "Remove {row.name}'s party of {row.size}?"
-    detail = "We'll email them. The line moves at once, so this can't be undone."
+    mail = if row.is_walk_in { "" } else { "We'll email them. " }
+    detail = "{mail}The line moves at once, so this can't be undone."
     if await dialog.confirm(
       question,
       detail: detail,

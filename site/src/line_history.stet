@@ -52,6 +52,7 @@ fn describe(event: Event) -> Text {
     :limit_set(pass_limit) => "An organizer changed the pass limit to {pass_limit}."
     :largest_party_set(some(size)) => "An organizer changed the largest party to {size}."
     :largest_party_set(none) => "An organizer allowed parties as large as the room."
+    :walked_in(ticket, size) => "Ticket {ticket} walked in as a party of {size}."
     :last_call => "An organizer made last call."
     :absent(ticket, size, :lost_seats) =>
       "Ticket {ticket} was absent, and lost its {wording.seats(size)}."
