@@ -55,6 +55,9 @@ fieldset[name=code] { display: contents }
 
 .guest-note { margin-top: 0.25rem; font-size: 0.875rem; font-weight: normal }
 .guest-marks { display: flex; flex-wrap: wrap; gap: 0.375rem; align-items: center; margin-top: 0.25rem }
+.party-list { margin-block: 0; padding-inline-start: 1.25rem; list-style: disc; overflow-wrap: anywhere }
+.saved-seats { padding: 0.75rem 1rem; border-radius: var(--radius); background: var(--saved-tint) }
+.saved-seats > p { margin-block: 0 0.25rem; overflow-wrap: anywhere }
 .guest-buttons { display: flex; gap: 0.25rem; justify-content: end; white-space: nowrap }
 
 @media screen {

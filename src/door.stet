@@ -12,8 +12,12 @@ import ./workshop { Workshop }
 // The tickets of those who would become absent at last call, and of those who would be seated.
 pub data LastCall { absent: List<Int>, seated: List<Int> }
 
-// What the door's screen needs, besides the roster. It has `last_call` while that can be made.
-pub data Door { is_open: Bool, last_call: LastCall? }
+// What the door's screen needs, besides the roster.
+pub data Door {
+  is_open: Bool,
+  last_call: LastCall?,  // This is there while it can be made.
+  held_back: List<Int>,  // Who would be seated if the party that seats are saved for were removed.
+}
 
 export query status(_: Staff, db: State, now: Now, id: Text) -> Door {
   saved = access.workshop(db, id)
@@ -22,7 +26,14 @@ export query status(_: Staff, db: State, now: Now, id: Text) -> Door {
   Door {
     is_open: saved.is_door_open(now),
     last_call: if can_call { outcome(line, called_line(line)) } else { none },
+    held_back: held_back(line),
   }
+}
+
+fn held_back(line: Line) -> List<Int> {
+  saving_for = line.parties.first_where(it => it.is_at_limit(line.terms)) else return []
+  without = line.after_leaving(saving_for.patron_id) catch _ { panic("it's in this line") }
+  newly_seated(line, without)
 }
 
 // This takes just a ticket, since a party has come whatever its size or place has become.

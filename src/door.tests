@@ -354,3 +354,31 @@ test "a walk-in is passed and removed like any other, with no mail" {
     expect notes_in(id) == ["", "Mine", ""]
   })
 }
+
+// Ann's 6 and Bo's 4 were seated, and all but Bo came. Last call has seated Di's 2 past Cy's 5, so
+// Ed's 2 wait behind the seats that are saved for Cy.
+pub fn saving_for_cy() -> (Text, TestClient) {
+  id = workshop_with([6, 4, 5, 2, 2])
+  olga = organizer_at("10:05")
+  check_in_all(olga, id, [1, 3, 4, 5])
+  make_last_call(olga, id)
+  (id, olga)
+}
+
+test "saved seats stay saved after last call, until their party goes or fits" {
+  play(() => {
+    ((id, olga), cy) = (saving_for_cy(), signed_in("cy"))
+    expect roster(id)[2..]
+      == ["3 cy5* waiting, 2 saved, here", "4 di2 seated, here", "5 ed2 waiting, here"]
+    expect olga.send(Server.door.status(id)).held_back == [5]
+    if each(false, true) {
+      olga.send(Server.desk.remove(id, booking_of(cy, id)))
+      expect roster(id)[2..] == ["4 di2 seated, here", "5 ed2 seated, here"]
+    } else {
+      change_size(cy, id, 2)
+      expect roster(id)[2..] == ["3 cy2* seated, here", "4 di2 seated, here", "5 ed2 waiting, here"]
+    }
+
+    expect olga.send(Server.door.status(id)).held_back.is_empty()
+  })
+}

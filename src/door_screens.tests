@@ -1,12 +1,15 @@
 // What organizers and patrons see and do on the day.
-import test_tabs { BrowserTab, css }
-import server/scenarios { wait }
+import test_tabs { BrowserTab, css, role }
+import server/scenarios { anonymous, wait }
 import ./account { signed_in }
 import ./desk { screen_widths, tables_fit }
 import ./door {
-  check_in_all, make_last_call, organizer_at, roster, without_bo_and_cy, workshop_with,
+  check_in_all, make_last_call, organizer_at, roster, saving_for_cy, without_bo_and_cy,
+  workshop_with,
 }
 import ./main { play }
+import ./people { invited }
+import ./catalog
 
 with scenarios, test_tabs
 
@@ -105,5 +108,94 @@ test "an absent party's patron is told what happened" {
       "Ticket 4 got 3 seats.",
       "Ticket 5 got 2 seats.",
     ]
+  })
+}
+
+fn listed(tab: BrowserTab, label: Str) -> List<Text> {
+  tab.texts(css("ul[aria-label='{label}'] li"))
+}
+
+test "an organizer makes last call, and then lets in a latecomer and a walk-in" {
+  play(() => {
+    (id, olga) = without_bo_and_cy()
+    tab = olga.open_tab("/desk/{id}/door")
+    tab.click("Last call")
+    expect listed(tab, "Would be absent")
+      == ["Ticket 2: bo, party of 6", "Ticket 3: cy, party of 5"]
+    expect listed(tab, "Would be seated")
+      == ["Ticket 4: di, party of 3", "Ticket 5: ed, party of 2"]
+    tab.click("Make last call")
+    expect tab.is_visible("Seats: 9 taken, 0 saved, 1 free")
+    expect not tab.is_visible(role(:button, "Last call"))
+      and not tab.is_visible("Undo check-in for ann")
+
+    tab.click("Check in bo")
+    tab.click("Add a walk-in")
+    tab.type("Name", "Flo")
+    tab.type("People", "11")
+    tab.click("Add party")
+    expect tab.has_text(css("dialog"), "This workshop has only 10 seats")
+    tab.type("People", "1")
+    tab.set_network(each(:ok, :lost_reply(1)))
+    tab.click("Add party")
+    wait(20s)
+    expect rows(tab) == [
+      "ann ann@example.com Checked in 1 4",
+      "di di@example.com Checked in 4 3",
+      "ed ed@example.com Checked in 5 2",
+      "Flo Walk-in Checked in 7 1",
+      "bo bo@example.com One wheelchair Checked in 6 6 1 0",
+      "cy cy@example.com Absent, was waiting 3 5 0 Check in",
+    ]
+    expect listed(tab, "Held back") == ["Nobody"]
+
+    visitor = anonymous().open_tab("/workshops/{id}")
+    expect visitor.is_visible("Ticket 7 walked in as a party of 1.")
+    expect visitor.is_visible("Ticket 2 came late, and went to the back as ticket 6.")
+    expect not visitor.screen().contains("Flo")
+  })
+}
+
+test "last call is refused if another organizer checks someone in, whether or not the page has heard" {
+  play(() => {
+    id = workshop_with([4, 6, 5])
+    _ = invited("pat", :organizer)
+    (olga, pat) = (organizer_at("10:05"), signed_in("pat"))
+    check_in_all(olga, id, [1, 3])
+    tab = olga.open_tab("/desk/{id}/door")
+    tab.click("Last call")
+    expect listed(tab, "Would be absent") == ["Ticket 2: bo, party of 6"]
+    expect listed(tab, "Would be seated") == ["Ticket 3: cy, party of 5"]
+
+    if each(false, true) {
+      check_in_all(pat, id, [2])
+      wait(5s)
+      tab.click("Make last call")
+    } else {
+      tab.set_network(:late_request(5s), only: "call_last")
+      tab.click("Make last call")
+      check_in_all(pat, id, [2])
+      tab.set_network(:ok)
+    }
+
+    wait(10s)
+    expect not olga.send(Server.catalog.one(id)).board.has_had_last_call
+    expect listed(tab, "Would be absent") == ["Nobody"]
+      and listed(tab, "Would be seated") == ["Nobody"]
+    tab.click("Make last call")
+    expect tab.is_visible("Last call has been made.")
+    expect roster(id) == ["1 ann4 seated, here", "2 bo6 seated, here", "3 cy5 waiting, here"]
+  })
+}
+
+test "the door says who would be seated without the party that seats are saved for" {
+  play(() => {
+    (id, olga) = saving_for_cy()
+    tab = olga.open_tab("/desk/{id}/door")
+    expect tab.texts(css(".saved-seats")) == [
+      "cy, ticket 3, has 2 of 5 seats saved. Removing that party would seat: Ticket 5: ed, party of 2",
+    ]
+    for button in ["Remove cy", "Remove party"] { tab.click(button) }
+    expect roster(id).last() == "5 ed2 seated, here" and tab.count(css(".saved-seats")) == 0
   })
 }

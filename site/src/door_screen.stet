@@ -1,11 +1,15 @@
-// Where an organizer finds each party as it arrives, and checks it in.
+// Where an organizer finds each party as it arrives and checks it in, adds walk-ins, and makes last
+// call.
 import icons { Icon }
 import text_search
+import ../../share/board { Place }
 import ../../src/catalog
 import ../../src/desk { Guest }
 import ../../src/door
+import ./door_forms { LastCallDialog, PartyList, WalkInDialog }
 import ./guest_table { Group, GuestTable, group_of }
 import ./layout { Shell }
+import ./wording
 
 view DoorScreen(id: Text) at "/desk/{id}/door" in Shell {
   live poster = await Server.catalog.one(id)
@@ -13,6 +17,8 @@ view DoorScreen(id: Text) at "/desk/{id}/door" in Shell {
   live status = await Server.door.status(id)
   live board = @poster.board
   var search = ""
+  var is_adding = false
+  var is_calling = false
   live found = @guests.filter(guest => is_match(guest, @search.trim()))
 
   <title>"Door for {@poster.listing.title}"</title>
@@ -36,6 +42,28 @@ view DoorScreen(id: Text) at "/desk/{id}/door" in Shell {
     return
   }
 
+  <div class="row">
+    <button on.click={@is_adding = true}>
+      <Icon name={icons.user_round_plus}/>"Add a walk-in"
+    </button>
+    if @board.has_had_last_call {
+      <span class="muted">"Last call has been made."</span>
+    } else {
+      <button disabled={@status.last_call is none} on.click={@is_calling = true}>
+        <Icon name={icons.megaphone}/>"Last call"
+      </button>
+      if @status.last_call is none { <span class="muted">"You can make it from the start."</span> }
+    }
+  </div>
+  if @is_adding {
+    <WalkInDialog id={id} terms={@board.terms} on.close={@is_adding = false}/>
+  }
+  if @is_calling and @status.last_call is some(outcome) {
+    <LastCallDialog id={id} outcome={outcome} guests={@guests} on.close={@is_calling = false}/>
+  }
+  if @board.has_had_last_call and @board.saving_for() is some(place) {
+    <SavedSeats place={place} held_back={@status.held_back} guests={@guests}/>
+  }
   <input
     type="search"
     aria-label="Find a party"
@@ -53,6 +81,19 @@ view DoorScreen(id: Text) at "/desk/{id}/door" in Shell {
     <h2>{group.label}</h2>
     <GuestTable poster={@poster} guests={@found} group={group} is_at_door={true}/>
   }
+}
+
+// Saved seats stay saved unless an organizer removes their party, so this says what that would do.
+view SavedSeats(place: Place, held_back: [Int], guests: [Guest]) {
+  guest = guests.first_where(it => it.place.ticket == place.ticket) else return
+  saved = place.saved_seats else return
+
+  <div class="saved-seats">
+    <p>
+      "{guest.name}, ticket {place.ticket}, has {wording.seats_saved(saved, place.size)}. Removing that party would seat:"
+    </p>
+    <PartyList label="Held back" tickets={held_back} guests={guests}/>
+  </div>
 }
 
 // A ticket has to match in full, or 5 would find 15 too.
