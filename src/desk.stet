@@ -8,17 +8,27 @@ import ./catalog { Poster }
 import ./changes
 import ./refusals
 import ./state { database, State }
+import ./turnout { Turnout }
 import ./workshop { Workshop }
 
 pub type Period = upcoming | past
 
-export query workshops(staff: Staff, db: State, now: Now, period: Period) -> List<Poster> {
+pub data Summary { poster: Poster, turnout: Turnout? }
+
+export query workshops(staff: Staff, db: State, now: Now, period: Period) -> List<Summary> {
   found = match period {
     :upcoming => access.started_workshops(db, now) + access.upcoming_workshops(db, now)
     :past => access.past_workshops(db, now)
   }
 
-  found.map(((id, workshop)) => Poster(id, workshop, staff.id, now))
+  found.map(((id, workshop)) => Summary {
+    poster: Poster(id, workshop, staff.id, now),
+    turnout: turnout.of(workshop.line),
+  })
+}
+
+export query attendance(_: Staff, db: State, id: Text) -> Turnout? {
+  turnout.of(access.workshop(db, id).line)
 }
 
 pub data Guest {

@@ -133,7 +133,7 @@ test "the desk has each workshop's figures, among the upcoming until it ends" {
     tab = signed_in("admin").open_tab("/desk")
     expect rows(tab, "Workshops") == upcoming
     tab.click("Past")
-    expect rows(tab, "Workshops") == past
+    expect rows(tab, "Workshops") == past.map(row => row.replace("AM", "AM Not recorded"))
   })
 }
 

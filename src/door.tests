@@ -9,6 +9,7 @@ import ./main { play, wait_until }
 import ./notices { mail_after }
 import ./parties { any_limit, booking_of, change_size, drop_out, signed_up, sizes_in }
 import ./posting { call_off, edit_details, posted }
+import ./turnout { Turnout }
 import ./workshop { Listing, o_clock, sample_listing }
 
 with scenarios
@@ -161,6 +162,8 @@ test "a new start, date or zone clears the check-ins, and no other edit does" (m
     })
 
     expect roster(id) == ["1 ann4 seated"]
+    expect organizer_at("11:45").send(Server.desk.attendance(id)) is none
+    expect roster(id) == ["1 ann4 seated"]
   })
 }
 
@@ -190,6 +193,7 @@ test "last call gives a no-show's seats to those who have come" {
       "5 ed2 seated, here",
     ]
     expect olga.send(Server.catalog.one(id)).board.free_seats() == 1
+    expect olga.send(Server.desk.attendance(id)) == Turnout { attended: 9, no_shows: 6 }
     expect notes_in(id)[1] == "One wheelchair"
       and olga.send(Server.door.status(id)).last_call is none
     for refused in [olga.post_call(calling), olga.post_call(Server.door.undo_check_in(id, 1))] {
@@ -300,6 +304,7 @@ test "a walk-in passes a latecomer, and only organizers learn its name" {
     tallies = stored_rows("tallies")
     olga.send(Server.door.add_walk_in(id, "Flo", 1))
     expect roster(id)[4..] == ["6 bo6* waiting, 0 saved, here", "7 Flo1 seated, here"]
+    expect olga.send(Server.desk.attendance(id)) == Turnout { attended: 10, no_shows: 0 }
     expect stored_rows("tallies") == tallies and olga.send(Server.parties.my_workshops()).is_empty()
     expect olga.send(Server.catalog.one(id)).board.my_ticket is none
 

@@ -9,6 +9,8 @@ import ./door {
 }
 import ./main { play }
 import ./people { invited }
+import ./posting { posted }
+import ./workshop { Listing, o_clock, sample_listing }
 import ./catalog
 
 with scenarios, test_tabs
@@ -197,5 +199,52 @@ test "the door says who would be seated without the party that seats are saved f
     ]
     for button in ["Remove cy", "Remove party"] { tab.click(button) }
     expect roster(id).last() == "5 ed2 seated, here" and tab.count(css(".saved-seats")) == 0
+  })
+}
+
+test "the roster has who came and both counts, on screen and on paper" {
+  set_time_limit(2m)
+  play(() => {
+    (id, olga) = without_bo_and_cy()
+    make_last_call(olga, id)
+    olga.send(Server.door.add_walk_in(id, "W".repeat(100), 2))
+    tab = olga.open_tab("/desk/{id}/door")
+    for address in ["/desk/{id}/door", "/desk/{id}"] {
+      tab.visit(address)
+      expect screen_widths.filter(width => {
+        tab.resize(width, 2_000)
+        not tables_fit(tab, width)
+      }) == []
+    }
+
+    for is_printing in [false, true] {
+      tab.resize(720, 2_000)
+      tab.set_printing(is_printing)
+      expect tab.texts(css(".turnout")) == ["Attendance: 9 attended, 6 no-shows"]
+      expect tab.texts(css(".person")) == [
+        "ann ann@example.com Checked in",
+        "di di@example.com Checked in",
+        "ed ed@example.com Checked in",
+        "{"W".repeat(100)} Walk-in Checked in",
+        "bo bo@example.com One wheelchair Absent, had seats",
+        "cy cy@example.com Absent, was waiting",
+      ]
+      expect tables_fit(tab, 720)
+    }
+  })
+}
+
+test "the desk's past workshops have both counts, unless attendance wasn't recorded" {
+  play(() => {
+    unrecorded = posted(listing: Listing { ..sample_listing("Zines"), start_time: o_clock(9) })
+    (id, olga) = without_bo_and_cy()
+    make_last_call(olga, id)
+    tab = organizer_at("12:00").open_tab("/desk?period=past")
+    expect tab.texts(css("tbody tr")).filter(row => not row.is_blank()) == [
+      "Bookbinding Mar 6, 2027, 10:00 AM 9 6 Maker Room 10 9 0 0",
+      "Zines Mar 6, 2027, 9:00 AM Not recorded Maker Room 6 0 0 0",
+    ]
+    tab.visit("/desk/{unrecorded}")
+    expect tab.texts(css(".turnout")) == ["Attendance: not recorded"]
   })
 }

@@ -6,7 +6,7 @@ import time
 import extra/data_table { DataTable, column }
 import widgets/tabs
 import ../../src/catalog { Poster }
-import ../../src/desk { Period }
+import ../../src/desk { Period, Summary }
 import ./layout { Shell }
 
 data Row {
@@ -19,12 +19,14 @@ data Row {
   taken: Int,
   saved: Int,
   waiting: Int,
+  attended: Int?,
+  no_shows: Int?,
 }
 
 Row is fields.Fields
 
-fn row_for(poster: Poster) -> Row {
-  Poster { id, listing, stage, board, .. } = poster
+fn row_for(summary: Summary) -> Row {
+  Poster { id, listing, stage, board, .. } = summary.poster
   Row {
     id,
     title: listing.title,
@@ -35,11 +37,13 @@ fn row_for(poster: Poster) -> Row {
     taken: board.taken_seats(),
     saved: board.saved_seats(),
     waiting: board.waiting().sum(it => it.size),
+    attended: summary.turnout?.attended,
+    no_shows: summary.turnout?.no_shows,
   }
 }
 
 view DeskScreen(edit period: Period = :upcoming) at "/desk" in Shell {
-  live posters = await Server.desk.workshops(@period)
+  live summaries = await Server.desk.workshops(@period)
 
   <title>"Organizer's desk"</title>
   <header>
@@ -57,20 +61,24 @@ view DeskScreen(edit period: Period = :upcoming) at "/desk" in Shell {
       if tab is :upcoming { "Coming up" } else { "Past" }
     }
   </tabs.Tabs>
-  <tabs.Panel id="period"><WorkshopTable posters={@posters}/></tabs.Panel>
+  <tabs.Panel id="period">
+    <WorkshopTable summaries={@summaries} period={@period}/>
+  </tabs.Panel>
 }
 
-view WorkshopTable(posters: [Poster]) {
+view WorkshopTable(summaries: [Summary], period: Period) {
   live columns = [
     column("title", "Workshop", cell_class: "wrap"),
     column("when", "When"),
+    column("attended", "Attended", hidden: period is :upcoming),
+    column("no_shows", "No-shows", hidden: period is :upcoming),
     column("room", "Room", cell_class: "wrap"),
     column("seats", "Seats"),
     column("taken", "Taken"),
     column("saved", "Saved"),
     column("waiting", "People waiting"),
   ]
-  live table = data_table.table(posters.map(row_for), row => row.id, @columns)
+  live table = data_table.table(summaries.map(row_for), row => row.id, @columns)
 
   <DataTable table={@table} label="Workshops" empty="There are no workshops here yet.">
     view cell(row, field) {
@@ -80,6 +88,7 @@ view WorkshopTable(posters: [Poster]) {
           if row.is_canceled { " " <span class="badge danger">"Canceled"</span> }
         }
         "when" => "{locale.date(time.date(row.when))}, {locale.time(time.time_of_day(row.when))}"
+        "attended" if row.attended is none => <span class="muted">"Not recorded"</span>
         else => "{@table.cell_text(row, field)}"
       }
     }

@@ -13,6 +13,7 @@ import ./workshop_screen { WorkshopHeading }
 view RosterScreen(id: Text) at "/desk/{id}" in Shell {
   live poster = await Server.catalog.one(id)
   live guests = await Server.desk.guests(id)
+  live turnout = await Server.desk.attendance(id)
   live board = @poster.board
 
   <title>"Roster for {@poster.listing.title}"</title>
@@ -23,6 +24,14 @@ view RosterScreen(id: Text) at "/desk/{id}" in Shell {
     <div><dt>"People waiting"</dt><dd>"{@board.waiting().sum(it => it.size)}"</dd></div>
     <div><dt>"Pass limit"</dt><dd>"{@board.terms.pass_limit}"</dd></div>
   </dl>
+  <p class="turnout">
+    <strong>"Attendance: "</strong>
+    if @turnout is some(people) {
+      "{people.attended} attended, {people.no_shows.with_noun("no-show", "no-shows")}"
+    } else {
+      "not recorded"
+    }
+  </p>
   for group in Group.all if group is not :absent or @board.has_had_last_call {
     <h2>{group.label}</h2>
     <GuestTable poster={@poster} guests={@guests} group={group}/>
