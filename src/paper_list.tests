@@ -5,13 +5,15 @@ import random
 import sim
 import server/scenarios { Call, TestClient, kill, start }
 import ../share/board { Board, Booking, Place }
-import ../share/seating { Terms }
+import ../share/seating { Absence, Terms }
 import ./account { joined, signed_in }
 import ./catalog
 import ./desk
-import ./main { play }
+import ./door { LastCall }
+import ./main { play, wait_until }
 import ./parties { Forecast, full_workshop, race }
 import ./posting { Details }
+import ./turnout { Turnout }
 import ./workshop { sample_listing }
 
 with scenarios
@@ -37,6 +39,9 @@ data Row {
   note: Text = "",
   passes: Int = 0,
   is_seated: Bool = false,
+  is_here: Bool = false,
+  absence: Absence? = none,
+  is_walk_in: Bool = false,  // It's then only a namesake of that patron.
 }
 
 data Paper {
@@ -45,11 +50,12 @@ data Paper {
   largest: SmallParty? = none,
   rows: List<Row> = [],
   tickets_used: Int = 0,
+  has_had_last_call: Bool = false,
   just_passed: Map<Patron, Int> = Map(),  // How many parties each passed in the latest action.
 }
 
 fn Paper.row_of(self, who: Patron) -> Row? { @rows.first_where(it => it.who == who) }
-fn Paper.waiting(self) -> List<Row> { @rows.filter(it => not it.is_seated) }
+fn Paper.waiting(self) -> List<Row> { @rows.filter(it => not it.is_seated and it.absence is none) }
 fn Paper.empty_seats(self) -> Int { @seats - @rows.filter(it => it.is_seated).sum(it => it.size) }
 
 // Someone who has no party has ticket 0.
@@ -132,12 +138,22 @@ fn Paper.place_of(self, row: Row) -> Place {
     passes: row.passes,
     position: @waiting().find(row).map(index => index + 1),
     saved_seats: if is_saved_for { @empty_seats() } else { none },
+    absence: row.absence,
   }
 }
 
 fn Paper.boards(self) -> List<Board> {
   places = @rows.map(row => @place_of(row))
-  Patron.all.map(who => Board { terms: @terms(), places, my_ticket: @row_of(who)?.ticket })
+  Patron.all.map(who => {
+    own = @rows.first_where(it => it.who == who and not it.is_walk_in)
+    Board {
+      terms: @terms(),
+      places,
+      my_ticket: own?.ticket,
+      am_checked_in: own?.is_here == true,
+      has_had_last_call: @has_had_last_call,
+    }
+  })
 }
 
 // A workshop on the real server, and a client for each Patron.
@@ -255,6 +271,8 @@ fn Paper.after_each(self, outcomes: [(Action, Bool)]) -> Paper? {
   paper
 }
 
+const orders = [[0, 1, 2], [0, 2, 1], [1, 0, 2], [1, 2, 0], [2, 0, 1], [2, 1, 0]]
+
 test "three changes at once end as they would have one at a time" (seed: sim.Seed) {
   set_time_limit(2m)
   var rng = random.new(seed), actions: List<Action> = rivals
@@ -266,9 +284,215 @@ test "three changes at once end as they would have one at a time" (seed: sim.See
     expect statuses.all(status => status is 200 | 400 | 409)
 
     boards = library.boards()
-    orders = [[0, 1, 2], [0, 2, 1], [1, 0, 2], [1, 2, 0], [2, 0, 1], [2, 1, 0]]
     expect orders.any(order => {
       shown.after_each(order.map(i => (actions[i], statuses[i] == 200)))?.boards() == boards
+    })
+  })
+}
+
+// What's tried between the start and the end.
+type DoorAction =
+  | usual(Action)
+  | check_in(Patron)
+  | undo(Patron)
+  | walk_in(Patron, SmallParty)
+  | last_call
+
+// Returns none if the action is refused.
+fn Paper.at_door(self, action: DoorAction) -> Paper? {
+  var paper = copy self
+  match action {
+    :usual(:remove(who)) => return @after(:remove(who))
+    :usual(:leave(who)) => {
+      row = try @row_of(who)
+      return if row.is_walk_in or row.absence is not none { none } else { @after(:leave(who)) }
+    }
+    :usual(:set_size(who, size, _)) => {
+      row = try @row_of(who)
+      if row.is_walk_in or row.absence is not none or size > row.size { return none }
+      paper.set_size(who, size, "")
+    }
+    :usual(_) => return none
+    :check_in(who) => {
+      row = try @row_of(who)
+      if row.absence is not none {
+        paper.tickets_used += 1
+        paper.rows.retain(it => it.who != who)
+        paper.rows.push(Row { ..row, ticket: paper.tickets_used, absence: none })
+      }
+
+      paper.mark(who, true)
+    }
+    :undo(who) => {
+      if @has_had_last_call or @row_of(who) is none { return none }
+      paper.mark(who, false)
+    }
+    :walk_in(who, size) => {
+      if size > @seats or size > (@largest else size) { return none }
+      paper.tickets_used += 1
+      paper.rows.push(Row {
+        who,
+        ticket: paper.tickets_used,
+        size,
+        is_here: true,
+        is_walk_in: true,
+      })
+    }
+    :last_call => {
+      if @has_had_last_call { return none }
+      paper.has_had_last_call = true
+      for edit row in paper.rows {
+        if row.is_here { continue }
+        row.absence = if row.is_seated { Absence.lost_seats } else { Absence.lost_place }
+        row.is_seated = false
+      }
+    }
+  }
+
+  paper.offer_seats()
+  paper
+}
+
+fn Paper.mark(edit self, who: Patron, is_here: Bool) {
+  for edit row in @rows {
+    if row.who == who { row.is_here = is_here }
+  }
+}
+
+// The tickets that wait now, and would be seated after this action.
+fn Paper.seated_by(self, action: DoorAction) -> List<Int> {
+  after = @at_door(action) else return []
+  @waiting().filter(it => after.booking_of(it.who).is_seated).map(it => it.ticket)
+}
+
+fn Paper.last_call(self) -> LastCall {
+  absent = @rows.filter(it => not it.is_here).map(it => it.ticket)
+  LastCall { absent, seated: @seated_by(:last_call) }
+}
+
+fn Paper.turnout(self) -> Turnout? {
+  var people = Turnout { attended: 0, no_shows: 0 }
+  for row in @rows {
+    if row.is_here and row.is_seated { people.attended += row.size }
+    if row.absence == :lost_seats { people.no_shows += row.size }
+  }
+
+  if @has_had_last_call or @rows.any(it => it.is_here) { people } else { none }
+}
+
+fn Library.door_call_for(self, action: DoorAction, shown: Paper) -> Call {
+  match action {
+    :usual(usual) => @call_for(usual, shown)
+    :check_in(who) => @admin.new_call(Server.door.check_in(@id, shown.booking_of(who).ticket))
+    :undo(who) => @admin.new_call(Server.door.undo_check_in(@id, shown.booking_of(who).ticket))
+    :walk_in(who, size) => @admin.new_call(Server.door.add_walk_in(@id, who.name, size))
+    :last_call => @admin.new_call(Server.door.call_last(@id, Seen.of(shown.last_call())))
+  }
+}
+
+fn take_at_door(library: Library, edit paper: Paper, action: DoorAction) {
+  // The paper list tells its rows apart by name.
+  if action is :walk_in(who, _) and paper.row_of(who) is not none { return }
+
+  after = paper.at_door(action)
+  expect library.door_call_for(action, paper).send().status()
+    == if after is none { 400 } else { 200 }
+  paper = after else paper
+  expect library.boards() == paper.boards()
+  expect library.admin.send(Server.desk.attendance(library.id)) == paper.turnout()
+
+  status = library.admin.send(Server.door.status(library.id))
+  expect status.last_call == if paper.has_had_last_call { none } else { some(paper.last_call()) }
+  saving_for = paper.waiting().first_where(it => it.passes == paper.limit)
+  expect status.held_back
+    == (saving_for.map(it => paper.seated_by(:usual(:remove(it.who)))) else [])
+}
+
+type FewActions = List<Action> where it.size <= 8
+type DoorActions = List<DoorAction> where it.size <= 20
+
+test "the door does and foretells what a paper list would" (
+  limit: FewPasses,
+  earlier: FewActions,
+  have_come: [Bool; 6],
+  actions: DoorActions,
+) {
+  set_time_limit(2m)
+  play(() => {
+    (library, first) = open_both(limit)
+    var paper = first
+    for action in earlier {
+      _ = library.call_for(action, paper).send()
+      paper = paper.after(action) else paper
+    }
+
+    wait_until("2027-03-06T10:05:00Z")
+    for who in Patron.all {
+      if have_come[Int(who)] { take_at_door(library, edit paper, :check_in(who)) }
+    }
+
+    for action in actions { take_at_door(library, edit paper, action) }
+
+    kill()
+    start([])
+    expect library.admin.send(Server.desk.guests(library.id))
+        .map(it => (it.name, it.place, it.note, it.is_checked_in, it.is_walk_in))
+      == paper.rows.map(
+        row => (Text(row.who.name), paper.place_of(row), row.note, row.is_here, row.is_walk_in)
+      )
+  })
+}
+
+// Each of these changes who last call would make absent or seat.
+const door_rivals: [DoorAction] = [
+  :check_in(:bo),
+  :check_in(:cy),
+  :undo(:ann),
+  :undo(:di),
+  :walk_in(:ed, 2),
+  :usual(:leave(:ann)),
+  :usual(:remove(:di)),
+  :last_call,
+]
+
+// The same as `after_each`, for the door.
+fn Paper.at_door_each(self, outcomes: [(DoorAction, Bool)]) -> Paper? {
+  var paper = copy self
+  for (action, is_accepted) in outcomes {
+    is_stale = match action {
+      :usual(:leave(who) | :remove(who)) => paper.booking_of(who) != @booking_of(who)
+      :last_call => paper.last_call() != @last_call()
+      else => false
+    }
+
+    after = if is_stale { none } else { paper.at_door(action) }
+    if is_accepted != (after is not none) { return none }
+    paper = after else paper
+  }
+
+  paper
+}
+
+test "last call and two other changes at once end as they would have one at a time" (
+  seed: sim.Seed,
+) {
+  set_time_limit(2m)
+  var rng = random.new(seed), actions: List<DoorAction> = door_rivals
+  rng.shuffle(edit actions)
+  actions.insert(0, :last_call)
+  play(() => {
+    (library, first) = open_both(1)
+    var shown = first
+    wait_until("2027-03-06T10:05:00Z")
+    for who in [Patron.ann, Patron.di] { take_at_door(library, edit shown, :check_in(who)) }
+
+    racing = actions[..3].map(action => library.door_call_for(action, shown))
+    statuses = simulate(only: [], () => race(seed, racing)).map(reply => reply.status())
+    expect statuses.all(status => status is 200 | 400)
+
+    boards = library.boards()
+    expect orders.any(order => {
+      shown.at_door_each(order.map(i => (actions[i], statuses[i] == 200)))?.boards() == boards
     })
   })
 }
