@@ -1,17 +1,19 @@
 import calls { Edit, Seen }
+import time
 import server/access_test { Customer }
 import server/request_search
-import server/scenarios { TestClient, anonymous, checkpoint }
+import server/scenarios { TestClient, anonymous, checkpoint, wait }
 import server/two_worlds
 import ../share/seating { Terms }
 import ./account { joined, mailed_code, signed_in }
 import ./main { play }
 import ./people { id_of, invited }
 import ./desk
+import ./door { LastCall, check_in_all, make_last_call }
 import ./parties { any_limit, booking_of, change_size, drop_out, signed_up }
 import ./posting { Details, call_off, edit_details, posted }
 import ./reset
-import ./workshop { Audience }
+import ./workshop { Audience, Listing, o_clock, sample_listing }
 import ./catalog
 
 // This fails if a user can see or change what's another's, or use what's only for organizers. It
@@ -78,6 +80,60 @@ test "only organizers can tell what a patron's note says" with scenarios {
   })
 }
 
+test "only organizers and its own patron can tell that a party is checked in" with scenarios {
+  set_time_limit(5m)
+  ticket = each(1, 2)  // The first is seated, and the second waits.
+  two_worlds.run(play, worlds => {
+    (id, admin, cy) = (posted_soon(30m), signed_in("admin"), joined("cy"))
+    _ = (signed_up("ann", id, 2), signed_up("bo", id, 6))
+    check_in_all(admin, id, [ticket])
+    _ = worlds.secretly_either(
+      owner: admin,
+      outsiders: [cy, anonymous()],
+      () => admin.post_call(Server.door.check_in(id, ticket)),
+      () => admin.post_call(Server.door.undo_check_in(id, ticket)),
+    )
+    pry([cy, anonymous()], id)
+    try_everything(cy, id, "Hello")
+  })
+}
+
+test "only organizers can tell what a walk-in's name is" with scenarios {
+  set_time_limit(5m)
+  two_worlds.run(play, worlds => {
+    (id, admin, cy) = (posted_soon(30m), signed_in("admin"), joined("cy"))
+    _ = worlds.secretly_either(
+      owner: admin,
+      outsiders: [cy, anonymous()],
+      () => admin.post_call(Server.door.add_walk_in(id, "Flo", 2)),
+      () => admin.post_call(Server.door.add_walk_in(id, "Gus", 2)),
+    )
+    pry([cy, anonymous()], id)
+    try_everything(cy, id, "Hello")
+  })
+}
+
+// Posts a workshop that starts this soon, and goes on into the night.
+fn posted_soon(delay: Duration) -> Text {
+  starts = (Moment.checked_from_ms(checkpoint().at) else panic("that's the time now")) + delay
+  (date, start_time) = (time.date(starts), time.time_of_day(starts))
+  posted(listing: Listing { ..sample_listing(), date, start_time, end_time: o_clock(23) })
+}
+
+// Makes each call of the door's. It leaves this patron absent, in a workshop that's going on.
+fn run_a_door(admin: TestClient, patron: TestClient, name: Str) {
+  id = posted_soon(1m)
+  patron.send(Server.parties.sign_up(id, any_limit, 4, ""))
+  admin.send(Server.door.add_walk_in(id, "A friend of {name}", 3))
+  wait(1m)
+  make_last_call(admin, id)
+
+  later = posted_soon(50m)
+  patron.send(Server.parties.sign_up(later, any_limit, 4, ""))
+  check_in_all(admin, later, [1])
+  admin.send(Server.door.undo_check_in(later, 1))
+}
+
 // The proofs say nothing of a call that panics, or of a rule that's only checked.
 test "no request panics or breaks a rule" with scenarios {
   set_time_limit(5m)
@@ -100,6 +156,7 @@ fn set_up_line(name: Str) -> Customer {
   admin.send(Server.desk.remove(id, booking_of(late, id)))
   edit_details(id, it => { it.terms.seats = 7 })
   call_off(posted())
+  run_a_door(admin, early, name)
 
   (_, clerk_id) = invited("clerk-{name}")
   admin.send(Server.people.set_role(clerk_id, :organizer))
@@ -124,6 +181,10 @@ fn pry(outsiders: [TestClient], id: Str) {
       outsider.post_call(Server.posting.post(details)),
       outsider.post_call(Server.posting.update(id, Edit.of(details, roomier))),
       outsider.post_call(Server.posting.cancel(id, Seen.of(details.listing))),
+      outsider.post_call(Server.door.check_in(id, 1)),
+      outsider.post_call(Server.door.undo_check_in(id, 1)),
+      outsider.post_call(Server.door.add_walk_in(id, "Flo", 1)),
+      outsider.post_call(Server.door.call_last(id, Seen.of(LastCall { absent: [1], seated: [] }))),
     ]
     is_visitor = outsider.send(Server.account.my_profile()) is none
     expect refusals.all(reply => reply.status() == if is_visitor { 401 } else { 403 })
@@ -173,12 +234,13 @@ fn set_up_users(name: Str) -> Customer {
   }
 
   call_off(posted())
+  run_a_door(admin, user, name)
   admin.send(Server.people.invite("Guest", "guest-{name}@example.com", :patron))
 
   Customer {
     people: [user],
     staff: [copy admin, copy clerk],  // They may see every user's data.
-    staff_only: ["/_calls/people/*", "/_calls/posting/*", "/_calls/desk/*"],
+    staff_only: ["/_calls/people/*", "/_calls/posting/*", "/_calls/desk/*", "/_calls/door/*"],
     refused: [(signed_out, "/_calls/account/my_name"), (clerk, only_for_admins)],
     leavers: [(leaver, admin.new_call(Server.people.set_disabled(leaver_id, true)))],
   }
