@@ -228,7 +228,7 @@ pub fn is_door_step(was: Line, now: Line) -> Bool {
 }
 
 // Check-ins are given, or are undone before last call.
-fn is_check_in(was: Line, now: Line) -> Bool {
+pub fn is_check_in(was: Line, now: Line) -> Bool {
   only_check_ins_differ(was, now) and every i, party in now.parties {
     not was.has_had_last_call or party.is_checked_in() or not was.parties[i].is_checked_in()
   }
@@ -301,5 +301,19 @@ pub spec fn respects_others(was: Line, now: Line, user_id: Str) -> Bool {
     and never_rewinds_tickets(was, now)
     and keeps_to_largest_party(was, now)
     and leaves_door_alone(was, now)
+    and keeps_walk_ins(was, now)
+}
+
+// The same for a step at the door, where no party is the user's own.
+pub spec fn respects_everyone(was: Line, now: Line) -> Bool {
+  now.terms == was.terms
+    and every earlier in was.parties {
+      any party in now.parties { party.patron_id == earlier.patron_id }
+    }
+    and sets_no_size(was, now)
+    and keeps_places(was, now)
+    and sends_growth_to_back(was, now)
+    and never_rewinds_tickets(was, now)
+    and keeps_to_largest_party(was, now)
     and keeps_walk_ins(was, now)
 }

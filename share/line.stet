@@ -6,7 +6,7 @@ import ./seating {
   Absence, Attendance, Party, Seats, Terms, WalkInName, can_seat, fill_seats, seated_behind,
   seated_people, seats_behind, taken_seats,
 }
-import ./fairness { keeps_everyone, keeps_places, respects_others }
+import ./fairness { keeps_everyone, keeps_places, respects_everyone, respects_others }
 import ./passing { holds_seats, passes_fairly, passes_of, seats_of_passers, times_passed }
 
 // `parties` has the seated, waiting and absent. The `where` means that no code can make or save a
@@ -99,11 +99,29 @@ pub fn Line.after_joining(self, patron_id: Str, size: Seats) -> Line {
 
 // `id` stands in for a patron's.
 pub fn Line.after_walking_in(self, id: Str, name: WalkInName, size: Seats) -> Line {
+  claim succeeds
+    == (size <= @terms.seats
+      and fairness.is_within_largest(size, @terms)
+      and every party in @parties { party.patron_id != id })
+  claim if succeeds {
+    result.parties.last() is some(last) and last.walk_in_name == name and last.size == size
+  }
+
+  claim if succeeds {
+    fairness.is_walking_in(self, result) and respects_everyone(self, result)
+  }
+
+  claim if succeeds { passes_fairly(self, result) }
+
   ticket = @last_ticket + 1
   @with_newcomer(Party { ticket, patron_id: id, size, attendance: :checked_in, walk_in_name: name })
 }
 
 fn Line.with_newcomer(self, newcomer: Party) -> Line {
+  proved require newcomer.ticket == @last_ticket + 1
+    and newcomer.passes == 0
+    and newcomer.is_waiting()
+
   if @party_of(newcomer.patron_id) is not none { fail Refusal.already_signed_up }
   @check_new_size(newcomer.size)
   @settled(@terms, copy @parties + [newcomer], newcomer.ticket)
@@ -125,6 +143,9 @@ pub fn Line.after_leaving(self, patron_id: Str) -> Line {
 
   // This says where each other party has gone.
   prove others_moved_up(self, line, position)
+  prove others_came_from(self, line, position)
+  prove fairness.leaves_door_alone(self, line)
+  prove fairness.keeps_walk_ins(self, line)
   line
 }
 
@@ -163,7 +184,10 @@ pub fn Line.after_resizing(self, patron_id: Str, size: Seats) -> Line {
   prove others_moved_up(self, line, position)
   prove line.parties[@parties.size - 1].patron_id == patron_id
   prove fairness.only_removes_own(self, line, patron_id)
+  prove others_came_from(self, line, position)
   prove keeps_places(self, line)
+  prove fairness.leaves_door_alone(self, line)
+  prove fairness.keeps_walk_ins(self, line)
   line
 }
 
@@ -181,6 +205,14 @@ pub fn Line.with_terms(self, terms: Terms) -> Line {
 
   claim if succeeds { keeps_everyone(self, result) and keeps_places(self, result) }
   claim if succeeds { fairness.largest_party_moves_nobody(self, result) }
+  claim if succeeds {
+    every i, party in result.parties { party.attendance == @parties[i].attendance }
+  }
+
+  claim if succeeds {
+    fairness.leaves_door_alone(self, result) and fairness.keeps_walk_ins(self, result)
+  }
+
   claim if succeeds { passes_fairly(self, result) }
 
   taken = taken_seats(@parties)
@@ -204,15 +236,44 @@ pub fn Line.with_terms(self, terms: Terms) -> Line {
 // An absent party goes to the back with a new ticket, and keeps its size and its passes. Checking
 // in any other moves nobody.
 pub fn Line.after_checking_in(self, patron_id: Str) -> Line {
+  spec is_late = any party in @parties { party.patron_id == patron_id and party.is_absent() }
+  claim succeeds == any party in @parties { party.patron_id == patron_id }
+  claim if succeeds {
+    any party in result.parties { party.patron_id == patron_id and party.is_checked_in() }
+  }
+
+  claim if succeeds and is_late { fairness.is_late_arrival(self, result) }
+  claim if succeeds and not is_late { fairness.is_check_in(self, result) }
+  claim if succeeds { respects_everyone(self, result) }
+  claim if succeeds { passes_fairly(self, result) }
+
   position = @position_of(patron_id)
   if not @parties[position].is_absent() { return @with_attendance(position, :checked_in) }
 
   var parties = copy @parties
   late = Party { ..parties.remove(position), ticket: @last_ticket + 1, attendance: :checked_in }
-  @settled(@terms, parties + [late], late.ticket)
+  line = @settled(@terms, parties + [late], late.ticket)
+
+  // This says where each party has gone.
+  prove others_moved_up(self, line, position)
+  prove line.parties[@parties.size - 1].patron_id == patron_id
+  prove others_came_from(self, line, position)
+  prove fairness.only_removes_own(self, line, patron_id)
+  prove fairness.sets_no_size(self, line)
+  prove keeps_places(self, line)
+  prove fairness.keeps_walk_ins(self, line)
+  line
 }
 
 pub fn Line.after_undoing_check_in(self, patron_id: Str) -> Line {
+  claim succeeds
+    == (not @has_had_last_call and any party in @parties { party.patron_id == patron_id })
+  claim if succeeds {
+    any party in result.parties { party.patron_id == patron_id and not party.is_checked_in() }
+  }
+
+  claim if succeeds { fairness.is_check_in(self, result) }
+
   position = @position_of(patron_id)
   if @has_had_last_call { fail Refusal.had_last_call }
   if not @parties[position].is_checked_in() { return self }
@@ -220,6 +281,8 @@ pub fn Line.after_undoing_check_in(self, patron_id: Str) -> Line {
 }
 
 pub fn Line.without_check_ins(self) -> Line {
+  claim fairness.only_check_ins_differ(self, result) and fairness.clears_check_ins(self, result)
+
   parties = @parties.map(party => {
     if party.is_checked_in() { Party { ..party, attendance: :expected } } else { party }
   })
@@ -229,6 +292,14 @@ pub fn Line.without_check_ins(self) -> Line {
 
 // All the absent go at once, before any seat is offered, so none of them is passed or seated.
 pub fn Line.after_last_call(self) -> Line {
+  claim succeeds == not @has_had_last_call
+  claim if succeeds {
+    fairness.is_last_call(self, result) and respects_everyone(self, result)
+  }
+
+  claim if succeeds { fairness.last_call_spares_checked_in(self, result) }
+  claim if succeeds { passes_fairly(self, result) }
+
   if @has_had_last_call { fail Refusal.had_last_call }
   parties = @parties.map(party => if party.is_checked_in() { party } else { marked_absent(party) })
   Line { ..@settled(@terms, parties, @last_ticket), has_had_last_call: true }
@@ -240,9 +311,16 @@ fn marked_absent(party: Party) -> Party {
 }
 
 fn Line.with_attendance(self, position: Int, attendance: Attendance) -> Line {
+  proved require 0 <= position < @parties.size and not @parties[position].is_absent()
+  proved require attendance is not :absent(_)
+  claim fairness.only_check_ins_differ(self, result) and passes_fairly(self, result)
+
   var parties = copy @parties
   parties[position].attendance = attendance
-  Line { ..self, parties }
+  line = Line { ..self, parties }
+  proof passing.check_ins_pass_nobody(self, line, line)
+  proof passing.standing_still_passes_nobody(line)
+  line
 }
 
 // A size that's over both the seats and the largest party is told the smaller of them.
@@ -261,7 +339,7 @@ fn Line.position_of(self, patron_id: Str) -> Int {
 fn Line.settled(self, terms: Terms, take parties: List<Party>, last_ticket: Int) -> Line {
   proved require is_in_order(parties, last_ticket) and keeps_terms(parties, terms)
   proved require carries_over(self, parties)
-  claim result.terms == terms
+  claim result.terms == terms and result.last_ticket == last_ticket
   claim passes_fairly(self, result)
 
   spec offered = parties

@@ -1,5 +1,5 @@
 // What it means to be passed, in the plainest terms. Only claims use this, so none of it is built.
-import ./fairness { keeps_promised_limit }
+import ./fairness { keeps_promised_limit, only_check_ins_differ }
 import ./line { Line }
 import ./seating { Party, seated_people }
 
@@ -50,6 +50,15 @@ pub spec fn passes_fairly(was: Line, now: Line) -> Bool {
 }
 
 pub proof fn standing_still_passes_nobody(line: Line) { claim passes_fairly(line, line) }
+
+// Check-ins make no difference to who is passed, in this change or the next.
+pub proof fn check_ins_pass_nobody(was: Line, now: Line, next: Line) {
+  require only_check_ins_differ(was, now)
+  claim passes_fairly(was, next) == passes_fairly(now, next)
+
+  prove every ticket: Int { holds_seats(was, ticket) == holds_seats(now, ticket) }
+  prove every patron_id: Text { passes_of(was, patron_id) == passes_of(now, patron_id) }
+}
 
 // The brief's main promise. Take any run of saved lines in which a patron stays signed up, even if
 // they grow, or are absent for a while, and change tickets. Count the parties that really went by

@@ -2,6 +2,7 @@
 import calls { Seen }
 import server/backend { Now, Staff, Tx }
 import ../share/line { Line }
+import ../share/passing
 import ../share/seating { Seats, WalkInName }
 import ./access
 import ./changes
@@ -80,6 +81,17 @@ export mutation call_last(
   id: Text,
   seen: Seen<LastCall>,
 ) {
+  // Just those whom the organizer was shown become absent, or are seated.
+  claim if succeeds {
+    (old db).workshops.row(id) is some(was)
+      and db.workshops.row(id) is some(now)
+      and every party in now.line.parties {
+        is_newly_seated = party.is_seated and not passing.holds_seats(was.line, party.ticket)
+        party.is_absent() == seen.value.absent.has(party.ticket)
+          and is_newly_seated == seen.value.seated.has(party.ticket)
+      }
+  }
+
   saved = access.workshop_at_door(db, staff, id, tx.now)
   if tx.now < saved.starts { fail calls.invalid("Last call has to wait until the start.") }
   line = called_line(saved.line)
@@ -95,11 +107,17 @@ fn called_line(line: Line) -> Line {
 }
 
 fn outcome(was: Line, now: Line) -> LastCall {
+  claim every party in now.parties { result.absent.has(party.ticket) == party.is_absent() }
+
   absent = now.parties.filter(it => it.is_absent()).map(it => it.ticket)
   LastCall { absent, seated: newly_seated(was, now) }
 }
 
 fn newly_seated(was: Line, now: Line) -> List<Int> {
+  claim every party in now.parties {
+    result.has(party.ticket) == (party.is_seated and not passing.holds_seats(was, party.ticket))
+  }
+
   had_seats = Set.of(was.parties.filter(it => it.is_seated).map(it => it.ticket))
   now.parties.filter(it => it.is_seated and not had_seats.has(it.ticket)).map(it => it.ticket)
 }

@@ -52,12 +52,11 @@ export mutation update(
   saved = access.open_workshop(db, id, tx.now)
   Details { listing, time_zone, terms } = change.over(details_of(saved))
   starts = start_of(listing, time_zone, tx.now)
-  var line = saved.line.with_terms(terms) catch refusal { fail refusals.explain(refusal) }
-  if (listing.date, listing.start_time, time_zone)
-      != (saved.listing.date, saved.listing.start_time, saved.time_zone) {
-    line = line.without_check_ins()
-  }
-
+  is_rescheduled = (listing.date, listing.start_time, time_zone)
+    != (saved.listing.date, saved.listing.start_time, saved.time_zone)
+  kept = if is_rescheduled { saved.line.without_check_ins() } else { copy saved.line }
+  line = kept.with_terms(terms) catch refusal { fail refusals.explain(refusal) }
+  proof passing.check_ins_pass_nobody(saved.line, kept, line)
   changes.save(edit db, edit tx, id, saved, Workshop { ..saved, listing, time_zone, starts, line })
   Details { listing, time_zone, terms }
 }

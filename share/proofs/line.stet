@@ -47,9 +47,18 @@ spec fn others_moved_up(was: Line, now: Line, position: Int) -> Bool {
   }
 }
 
+// The same, by their new positions.
+spec fn others_came_from(was: Line, now: Line, position: Int) -> Bool {
+  every i in 0..was.parties.size - 1 {
+    is_same_party(was.parties[if i < position { i } else { i + 1 }], now.parties[i])
+  }
+}
+
 spec fn is_same_party(was: Party, now: Party) -> Bool {
   now.patron_id == was.patron_id
     and now.ticket == was.ticket
     and now.size == was.size
+    and now.attendance == was.attendance
+    and now.walk_in_name == was.walk_in_name
     and (now.is_seated or not was.is_seated)
 }
