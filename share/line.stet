@@ -145,7 +145,7 @@ pub fn Line.after_leaving(self, patron_id: Str) -> Line {
   prove others_moved_up(self, line, position)
   prove others_came_from(self, line, position)
   prove fairness.leaves_door_alone(self, line)
-  prove fairness.keeps_walk_ins(self, line)
+  proof walk_ins_stay(self, line, position)
   line
 }
 
@@ -187,7 +187,7 @@ pub fn Line.after_resizing(self, patron_id: Str, size: Seats) -> Line {
   prove others_came_from(self, line, position)
   prove keeps_places(self, line)
   prove fairness.leaves_door_alone(self, line)
-  prove fairness.keeps_walk_ins(self, line)
+  proof walk_ins_stay(self, line, position)
   line
 }
 
@@ -261,7 +261,7 @@ pub fn Line.after_checking_in(self, patron_id: Str) -> Line {
   prove fairness.only_removes_own(self, line, patron_id)
   prove fairness.sets_no_size(self, line)
   prove keeps_places(self, line)
-  prove fairness.keeps_walk_ins(self, line)
+  proof walk_ins_stay(self, line, position)
   line
 }
 

@@ -62,3 +62,18 @@ spec fn is_same_party(was: Party, now: Party) -> Bool {
     and now.walk_in_name == was.walk_in_name
     and (now.is_seated or not was.is_seated)
 }
+
+// The party at this position has left, or has gone to the back as the same kind of party.
+proof fn walk_ins_stay(was: Line, now: Line, position: Int) {
+  require 0 <= position < was.parties.size
+    and was.parties.size - 1 <= now.parties.size <= was.parties.size
+  require others_came_from(was, now, position)
+  require if now.parties.size == was.parties.size {
+    (earlier, last) = (was.parties[position], now.parties[was.parties.size - 1])
+    last.patron_id == earlier.patron_id
+      and last.walk_in_name == earlier.walk_in_name
+      and (last.size == earlier.size or not last.is_walk_in())
+  }
+
+  claim fairness.keeps_walk_ins(was, now)
+}
