@@ -8,7 +8,7 @@ import ../share/seating { Party }
 import ./refusals
 import ./roles { Role }
 import ./state { Note, State }
-import ./workshop { Workshop }
+import ./workshop { Workshop, longest_workshop }
 import ./events { Entry }
 import ../share/board { Place, places_in }
 
@@ -16,9 +16,6 @@ import ../share/board { Place, places_in }
 pub fn upcoming_workshops(db: State, now: Moment) -> List<(Text, Workshop)> {
   db.workshops.all_by(it => it.starts).after(now).to_list()
 }
-
-// A workshop ends on the day that it starts, however the clocks change.
-const longest_workshop = 48h
 
 // The workshops that are going on now. The earliest comes first.
 pub fn started_workshops(db: State, now: Moment) -> List<(Text, Workshop)> {

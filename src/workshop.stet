@@ -42,12 +42,19 @@ pub fn Workshop.ends(self) -> Moment {
   }
 }
 
+// A workshop ends on the day that it starts, however the clocks change.
+pub const longest_workshop = 48h
+
 pub fn Workshop.stage(self, now: Moment) -> Stage {
   claim (result is :open) == (not @is_canceled and now < @starts)
-  claim (result is :started) == (not @is_canceled and @starts <= now < @ends())
+  claim (result is :started)
+    == (not @is_canceled and @starts <= now < @ends() and now < @starts + 48h)
 
   if @is_canceled { return :canceled }
-  if now < @starts { :open } else if now < @ends() { :started } else { :ended }
+  if now < @starts { return :open }
+
+  // The first test saves loading a zone for each of the Desk's past workshops.
+  if now >= @starts + longest_workshop or now >= @ends() { :ended } else { :started }
 }
 
 pub fn Workshop.is_door_open(self, now: Moment) -> Bool {

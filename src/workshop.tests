@@ -55,3 +55,13 @@ test "a workshop ends when its own clocks say, even if they change while it's on
   expect end_in_chicago(11, 7, 5, 4) == "2027-11-07T10:00:00.000Z"
   expect end_in_chicago(11, 7, 5, 1) == "2027-11-07T06:00:00.000Z"  // 1:00 comes twice.
 }
+
+test "a workshop that lasts all of the longest day is going on until its end" {
+  date = time.Date { year: 2027, month: 11, day: 7 }
+  end_time = time.TimeOfDay { ..o_clock(23), minute: 59 }
+  listing = Listing { ..sample_listing(), date, start_time: o_clock(0), end_time }
+  starts = date.at(o_clock(5))
+  workshop = Workshop { ..sample_workshop(), listing, time_zone: "America/Chicago", starts }
+  expect workshop.stage(starts + 24h + 58m) is :started
+  expect workshop.stage(starts + each(24h + 59m, 48h)) is :ended
+}
