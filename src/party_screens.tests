@@ -206,7 +206,9 @@ test "once a workshop has started, its page lets a party shrink or leave, but no
     expect tab.is_disabled("One more")
     for button in ["One fewer", "Save size"] { tab.click(button) }
     expect sizes_in(id) == ([3, 2], [5, 2])
-    for button in ["Give up our seats", "Leave"] { tab.click(button) }
+    tab.click("Give up our seats")
+    expect tab.is_visible("The workshop has started, so you can't sign up again.")
+    tab.click("Leave")
     expect sizes_in(id) == ([2, 2], [5]) and tab.is_visible("Sign-up is closed")
   })
 }

@@ -46,7 +46,12 @@ view OwnParty(poster: Poster, place: Place) {
   action leave() {
     skip if running
 
-    detail = "If you sign up again, you'll start at the back of the line."
+    detail = if poster.stage is :open {
+      "If you sign up again, you'll start at the back of the line."
+    } else {
+      "The workshop has started, so you can't sign up again."
+    }
+
     if await dialog.confirm(
       "{@leaving}?",
       detail: detail,

@@ -51,7 +51,7 @@ view EditWorkshopScreen(id: Text) at "/desk/{id}/edit" in Shell {
   <hgroup>
     <h1>"Edit {@saved.listing.title}"</h1>
     <p>
-      "If you change the room, the date, the times or the zone, we'll email everyone who signed up."
+      "If you change the room, the date, the times or the zone, we'll email everyone who signed up. A new date, start or zone also clears any check-ins."
     </p>
   </hgroup>
   <form
