@@ -36,7 +36,13 @@ pub data Party {
 pub fn Party.is_walk_in(self) -> Bool { @walk_in_name is not none }
 pub fn Party.is_checked_in(self) -> Bool { @attendance is :checked_in }
 pub fn Party.is_absent(self) -> Bool { @attendance is :absent(_) }
-pub fn Party.is_waiting(self) -> Bool { not @is_seated and not @is_absent() }
+
+// The code and its claims both use this, so it has a claim of its own.
+pub fn Party.is_waiting(self) -> Bool {
+  claim result == (not @is_seated and @attendance is :expected | :checked_in)
+
+  not @is_seated and not @is_absent()
+}
 
 // How many people would come. This is for claims, so keep it apart from the code's own sum below.
 pub spec fn seated_people(parties: [Party]) -> Int {
