@@ -2,6 +2,7 @@
 
 ## Open questions
 - **May an absent party's patron shrink it or leave?** For now they can't until it's checked in, since it has nothing to give up and that would rewrite the count of no-shows. An organizer can still remove it, which takes it out of that count.
+- **Which limit does a latecomer wait under?** For now it's the one that the workshop started with, which its patron's page shows while it's absent. That may be higher than when they signed up, if it was raised while they had seats.
 
 ## Rules that must always hold
 ### The line
@@ -52,12 +53,13 @@
 - Between the start and the end, patrons can still shrink or leave, and organizers can remove a party. The workshop stays among the upcoming ones on the Desk and in My seats until it ends, but leaves the public list at its start.
 - The door finds a party by any part of its name, or by its whole ticket number.
 - A walk-in has a name of up to 100 characters that isn't blank. Until last call, its check-in can be undone or cleared like any other.
-- A latecomer may be over the largest party. It waits under the limit that the workshop started with, which its patron's page shows while it's absent.
+- A latecomer may be over the largest party. Its patron gets the usual mail if it's seated, or if seats are saved for it.
 - Saved seats stay saved after last call. The door then says who would be seated if their party were removed.
 - The roster and the Desk's past workshops count people. Attended is those seated and checked in, and no-shows is those still absent who had seats at last call. With nobody checked in and no last call, attendance is not recorded.
 - A patron is emailed when someone else's change seats their party, starts saving seats for it or removes it, and when their workshop is moved or canceled. Mail that has stopped being true before it's sent is dropped. That includes news of saved seats, or of getting in, once the workshop has ended.
 - A patron whose party loses its seats at last call gets one email, which is dropped if they've since checked in. One who only loses a place in line gets none.
 - When someone else's cut leaves a party with fewer saved seats, its patron gets one email, with the number that's saved when it's sent. It's dropped if seats are no longer being saved for them, or if as many are saved as before the cut.
 - Nobody is emailed about a change that they made themselves.
+- A canceled workshop keeps any check-ins that it had, and its roster counts them.
 - A canceled workshop stays in the list, marked as canceled, until it would have started.
 - Disabling an account leaves its parties where they are, for an organizer to remove.
