@@ -71,6 +71,10 @@ export mutation remove(staff: Staff, edit db: State, edit tx: Tx, id: Text, seen
   seen.check_unchanged(Booking(party))
 
   line = saved.line.after_leaving(party.patron_id) catch refusal { fail refusals.explain(refusal) }
+  prove every other in saved.line.parties {
+    (other.ticket != party.ticket) == any kept in line.parties { kept.patron_id == other.patron_id }
+  }
+
   changes.save(edit db, edit tx, id, saved, Workshop { ..saved, line })
   db.notes.remove((id, party.patron_id))
 }
