@@ -1,8 +1,7 @@
 # Notes
 
 ## Open questions
-- **May an absent party's patron shrink it or leave?** For now they can't until it's checked in, since it has nothing to give up and that would rewrite the count of no-shows. An organizer can still remove it, which takes it out of that count.
-- **Which limit does a latecomer wait under?** For now it's the one that the workshop started with, which its patron's page shows while it's absent. That may be higher than when they signed up, if it was raised while they had seats.
+- **May chairs take a party past anyone who is ahead of it?** The ticket offers them to any waiting party that's checked in, but doesn't lift rules 2 and 4. So for now they're refused if a party that's waiting ahead is at the limit, or is no larger, even one that isn't checked in. The organizer is told its ticket, and can seat it first, remove it, or make last call if it hasn't come.
 
 ## Rules that must always hold
 ### The line
@@ -14,7 +13,7 @@
 6. A party keeps its seats and its ticket unless it grows, leaves, is removed or is absent at last call. Editing or canceling a workshop removes nobody.
 7. A party that grows goes to the back. It keeps its passes, and gives up any seats. One that shrinks keeps its place.
 8. No party signs up, walks in or grows beyond the largest party then in force, and changing that number moves nobody.
-9. Deleting notes is the only change to a workshop that has ended or been canceled. From its start, nobody signs up, grows, writes a note, edits it or cancels it.
+9. Deleting notes is the only change to a workshop that has ended or been canceled. From its start, nobody signs up, grows, writes a note, edits it or cancels it, and only chairs change its seats.
 
 ### Who may do what
 10. Only the person who signed up can change a party's size. Not even an organizer can, and nobody can sign up in another's name. Nobody can resize a walk-in.
@@ -25,11 +24,12 @@
 15. Each account makes at most 200 sign-ups and changes of size in a day, which ends at midnight UTC. That never stops them from leaving.
 
 ### The door
-16. Only organizers check parties in, add walk-ins and call last call, and only while the door is open: from an hour before the start until the end, and never for a canceled workshop. The rules of the line hold there too.
+16. Only organizers check parties in, add walk-ins, add chairs and call last call, and only while the door is open: from an hour before the start until the end, and never for a canceled workshop. The rules of the line hold there too.
 17. Checking in a seated or waiting party moves nobody. It survives a change of size, and can be undone until last call. Changing the date, the start time or the zone clears every check-in.
 18. Last call is made at most once, from the start, and never automatically. Just the parties that aren't checked in become absent, so it never takes seats or a place from one that is. It's refused if who would be absent, or who would be seated, isn't what the organizer was shown.
 19. An absent party has no seats, no place and no seats saved, and isn't passed. Checking it in sends it to the back with a new ticket, its size and its passes. Nobody gives seats back.
 20. A walk-in joins at the back, checked in. It gets no mail, isn't the organizer's own party, and spends no allowance.
+21. Chairs are only added in a step that seats the party they're for, which was waiting and checked in, and never more than it needs: its size, less the empty seats, saved or not. They're refused if that isn't the number that the organizer was shown.
 
 ### Who may see what
 - **Visitors** see the workshops, their seats, their lines and each line's history. A party appears there as a ticket number and a size, and never by name.
@@ -53,6 +53,10 @@
 - Between the start and the end, patrons can still shrink or leave, and organizers can remove a party. The workshop stays among the upcoming ones on the Desk and in My seats until it ends, but leaves the public list at its start.
 - The door finds a party by any part of its name, or by its whole ticket number.
 - A walk-in has a name of up to 100 characters that isn't blank. Until last call, its check-in can be undone or cleared like any other.
+- An absent party's patron can't shrink it or leave until it's checked in. An organizer can remove it, which takes it out of the count of no-shows.
+- A latecomer waits under the limit that the workshop started with, even if that's higher than when it signed up with seats.
+- After a walk-in is added or a latecomer is checked in, the door says that it's seated, or gives its position in line.
+- Chairs can't take a workshop over 500 seats. They stay as ordinary seats, so a copy of the workshop has them too. The history gives the new number of seats, and then the seating.
 - A latecomer may be over the largest party. Its patron gets the usual mail if it's seated, or if seats are saved for it.
 - Saved seats stay saved after last call. The door then says who would be seated if their party were removed.
 - The roster and the Desk's past workshops count people. Attended is those seated and checked in, and no-shows is those still absent who had seats at last call. With nobody checked in and no last call, attendance is not recorded.
