@@ -271,6 +271,23 @@ pub fn is_walking_in(was: Line, now: Line) -> Bool {
     and now.parties.all(party => party.patron_id == added.patron_id or was_there(was, party))
 }
 
+// The room gains just the seats that one checked-in party was short of, and only that party is
+// seated. Nobody comes or goes, and no other term changes.
+pub fn is_adding_chairs(was: Line, now: Line) -> Bool {
+  chairs = now.terms.seats - was.terms.seats
+  empty_seats = was.terms.seats - was.parties.filter(it => it.is_seated).sum(it => it.size)
+  chairs > 0
+    and now.terms == Terms { ..was.terms, seats: now.terms.seats }
+    and keeps_everyone(was, now)
+    and any i, earlier in was.parties {
+      earlier.is_waiting()
+        and earlier.is_checked_in()
+        and now.parties[i].is_seated
+        and chairs == earlier.size - empty_seats
+        and every j, party in now.parties { j == i or party.is_seated == was.parties[j].is_seated }
+    }
+}
+
 // This party had the same ticket, size and attendance.
 fn was_there(was: Line, party: Party) -> Bool {
   was.parties.any(it => {

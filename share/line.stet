@@ -76,6 +76,11 @@ pub type Refusal =
   | is_absent
   | is_walk_in
   | had_last_call
+  | already_seated
+  | not_checked_in
+  | behind_party_at_limit(ticket: Int)
+  | behind_party_that_fits(ticket: Int)
+  | too_many_seats(seats: Int)
 
 pub fn Line.party_of(self, patron_id: Str) -> Party? {
   @parties.first_where(party => party.patron_id == patron_id)
@@ -308,6 +313,48 @@ pub fn Line.after_last_call(self) -> Line {
 fn marked_absent(party: Party) -> Party {
   loss = if party.is_seated { Absence.lost_seats } else { Absence.lost_place }
   Party { ..party, is_seated: false, attendance: :absent(loss) }
+}
+
+// Adds just the seats that a waiting party is short of. They're offered to the line like any
+// others, so this is refused unless the party may pass everyone who waits ahead of it.
+pub fn Line.after_adding_chairs(self, patron_id: Str) -> Line {
+  claim succeeds == any party in @parties {
+    party.patron_id == patron_id
+      and party.is_waiting()
+      and party.is_checked_in()
+      and seated_people(@parties) + party.size <= 500
+      and every ahead in @parties {
+        if ahead.ticket < party.ticket and ahead.is_waiting() {
+          ahead.size > party.size and ahead.passes < @terms.pass_limit
+        }
+      }
+  }
+
+  claim if succeeds {
+    every i, party in result.parties {
+      party.is_seated == (@parties[i].is_seated or party.patron_id == patron_id)
+    }
+  }
+
+  // No chair is left empty, so the party couldn't have done with fewer.
+  claim if succeeds { seated_people(result.parties) == result.terms.seats }
+  claim if succeeds { fairness.is_adding_chairs(self, result) }
+  claim if succeeds { passes_fairly(self, result) }
+
+  position = @position_of(patron_id)
+  party = @parties[position]
+  if party.is_seated { fail Refusal.already_seated }
+  if not party.is_checked_in() { fail Refusal.not_checked_in }
+  for ahead in @parties[..position] {
+    if ahead.is_at_limit(@terms) { fail Refusal.behind_party_at_limit(ahead.ticket) }
+    if ahead.is_waiting() and ahead.size <= party.size {
+      fail Refusal.behind_party_that_fits(ahead.ticket)
+    }
+  }
+
+  needed = taken_seats(@parties) + party.size
+  seats = Seats.of(needed) else fail Refusal.too_many_seats(needed)
+  @settled(Terms { ..@terms, seats }, @parties, @last_ticket)
 }
 
 fn Line.with_attendance(self, position: Int, attendance: Attendance) -> Line {

@@ -135,3 +135,34 @@ test "a latecomer goes to the back with its passes, and nobody gives seats back"
   expect drawn(line.after_checking_in("ann")) == "di2 | cy5* ann4"
   expect drawn(called.after_checking_in("ann").after_checking_in("cy")) == "di2 ann4 | cy5*"
 }
+
+fn all_checked_in(line: Line) -> Line {
+  with_check_ins(line, line.parties.map(it => it.patron_id[..]))
+}
+
+test "chairs make up what a party is short of, counting the seats that are saved for it" {
+  (was, seats, after) = each(
+    (full_line(), 11, "ann4 bo2 cy5 | di2"),
+    (full_line().after_resizing("bo", 1), 10, "ann4 bo1 cy5 | di2"),
+    (full_line(pass_limit: 0).after_leaving("bo"), 9, "ann4 cy5 | di2"),
+  )
+  line = all_checked_in(was).after_adding_chairs("cy")
+  expect line.terms.seats == seats and drawn(line) == after
+}
+
+test "chairs take a party past a larger one, and the pass is counted" {
+  line = with_check_ins(full_line(), ["di"]).after_adding_chairs("di")
+  expect line.terms.seats == 8 and drawn(line) == "ann4 bo2 di2 | cy5*"
+}
+
+test "chairs take nobody past a party that's at the limit, even if there's room already" {
+  was = each(full_line(pass_limit: 0), full_line(pass_limit: 0).after_leaving("bo"))
+  expect all_checked_in(was).after_adding_chairs("di") fails Refusal.behind_party_at_limit(3)
+}
+
+test "chairs take nobody past a party that's no larger, unless it's absent" {
+  was = with_check_ins(full_line().after_joining("ed", each(2, 3)), ["ann", "bo", "cy", "ed"])
+  expect was.after_adding_chairs("ed") fails Refusal.behind_party_that_fits(4)
+  expect was.after_last_call().after_adding_chairs("ed").parties.map(it => it.passes)
+    == [0, 0, 1, 0, 0]
+}
