@@ -9,7 +9,7 @@ import ./account { joined, mailed_code, signed_in }
 import ./main { play }
 import ./people { id_of, invited }
 import ./desk
-import ./door { LastCall, check_in_all, make_last_call }
+import ./door { LastCall, check_in_all, make_last_call, pull_up_chairs }
 import ./parties { any_limit, booking_of, change_size, drop_out, signed_up }
 import ./posting { Details, call_off, edit_details, posted }
 import ./reset
@@ -132,6 +132,8 @@ fn run_a_door(admin: TestClient, patron: TestClient, name: Str) {
   patron.send(Server.parties.sign_up(later, any_limit, 4, ""))
   check_in_all(admin, later, [1])
   admin.send(Server.door.undo_check_in(later, 1))
+  admin.send(Server.door.add_walk_in(later, "A cousin of {name}", 3))
+  pull_up_chairs(admin, later, 2)
 }
 
 // The proofs say nothing of a call that panics, or of a rule that's only checked.
@@ -184,6 +186,8 @@ fn pry(outsiders: [TestClient], id: Str) {
       outsider.post_call(Server.door.check_in(id, 1)),
       outsider.post_call(Server.door.undo_check_in(id, 1)),
       outsider.post_call(Server.door.add_walk_in(id, "Flo", 1)),
+      outsider.post_call(Server.door.chairs_needed(id, 1)),
+      outsider.post_call(Server.door.add_chairs(id, 1, Seen.of(1))),
       outsider.post_call(Server.door.call_last(id, Seen.of(LastCall { absent: [1], seated: [] }))),
     ]
     is_visitor = outsider.send(Server.account.my_profile()) is none

@@ -1,9 +1,10 @@
 // How organizers run the door on the day.
 import calls { Seen }
 import server/backend { Now, Staff, Tx }
+import ../share/fairness
 import ../share/line { Line }
 import ../share/passing
-import ../share/seating { Seats, WalkInName }
+import ../share/seating { Party, Seats, WalkInName }
 import ./access
 import ./changes
 import ./refusals
@@ -72,6 +73,46 @@ export mutation add_walk_in(
   }
 
   changes.save(edit db, edit tx, id, saved, Workshop { ..saved, line })
+}
+
+// How many chairs it takes to seat this party. It's refused whenever adding them would be.
+export query chairs_needed(staff: Staff, db: State, now: Now, id: Text, ticket: Int) -> Int {
+  saved = access.workshop_at_door(db, staff, id, now)
+  line = with_chairs(saved.line, access.party_with_ticket(saved, staff, ticket))
+  line.terms.seats - saved.line.terms.seats
+}
+
+export mutation add_chairs(
+  staff: Staff,
+  edit db: State,
+  edit tx: Tx,
+  id: Text,
+  ticket: Int,
+  chairs: Seen<Int>,
+) {
+  // Before the start, `State.rules` would take any new seats for an edit. So this says that the
+  // door has opened, and that the chairs are those that were shown, for the party that was chosen.
+  claim if succeeds {
+    (old db).workshops.row(id) is some(was)
+      and db.workshops.row(id) is some(now)
+      and tx.now >= was.starts - 1h
+      and fairness.is_adding_chairs(was.line, now.line)
+      and now.line.terms.seats == was.line.terms.seats + chairs.value
+      and passing.holds_seats(now.line, ticket)
+      and not passing.holds_seats(was.line, ticket)
+  }
+
+  saved = access.workshop_at_door(db, staff, id, tx.now)
+  line = with_chairs(saved.line, access.party_with_ticket(saved, staff, ticket))
+  chairs.check_unchanged(
+    line.terms.seats - saved.line.terms.seats,
+    message: "The number of chairs that it takes has just changed. Please look again.",
+  )
+  changes.save(edit db, edit tx, id, saved, Workshop { ..saved, line })
+}
+
+fn with_chairs(line: Line, party: Party) -> Line {
+  line.after_adding_chairs(party.patron_id) catch refusal { fail refusals.explain(refusal) }
 }
 
 export mutation call_last(

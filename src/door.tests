@@ -1,5 +1,6 @@
-// Most of these scenes are the cases in the ticket that added the door.
+// Most of these scenes are the cases in the tickets that added the door and its chairs.
 import calls { Seen }
+import sim
 import server/scenarios { TestClient, anonymous, kill, set_peer, start, stored_rows }
 import ../share/seating { Seats }
 import ./account { joined, signed_in }
@@ -7,7 +8,8 @@ import ./catalog
 import ./desk { Guest, notes_in }
 import ./main { play, wait_until }
 import ./notices { mail_after }
-import ./parties { any_limit, booking_of, change_size, drop_out, signed_up, sizes_in }
+import ./parties { any_limit, booking_of, change_size, drop_out, race, signed_up, sizes_in }
+import ./people { invited }
 import ./posting { call_off, edit_details, posted }
 import ./turnout { Turnout }
 import ./workshop { Listing, o_clock, sample_listing }
@@ -385,5 +387,178 @@ test "saved seats stay saved after last call, until their party goes or fits" {
     }
 
     expect olga.send(Server.door.status(id)).held_back.is_empty()
+  })
+}
+
+// Asks how many chairs it takes, and confirms.
+pub fn pull_up_chairs(organizer: TestClient, id: Str, ticket: Int) {
+  chairs = organizer.send(Server.door.chairs_needed(id, ticket))
+  organizer.send(Server.door.add_chairs(id, ticket, Seen.of(chairs)))
+}
+
+pub fn seats_in(id: Str) -> Int { anonymous().send(Server.catalog.one(id)).board.terms.seats }
+
+// Ann's 7 are seated, and Bo's 5 wait. Both have come.
+pub fn two_chairs_short(clock: Str = "10:05") -> (Text, TestClient) {
+  id = workshop_with([7, 5])
+  olga = organizer_at(clock)
+  check_in_all(olga, id, [1, 2])
+  (id, olga)
+}
+
+// Why an organizer can neither ask about chairs nor add this many. It checks that nothing changes.
+fn chairs_refusal(organizer: TestClient, id: Str, ticket: Int, chairs: Int) -> Text {
+  before = (stored_rows("workshops"), stored_rows("history"))
+  organizer.send(Server.door.add_chairs(id, ticket, Seen.of(chairs))) catch refusal {
+    expect organizer.send(Server.door.chairs_needed(id, ticket)) fails e
+      and e.message == refusal.message
+    expect (stored_rows("workshops"), stored_rows("history")) == before
+    return refusal.message
+  }
+
+  panic("the chairs were added")
+}
+
+test "chairs seat a waiting party, before or after the start" {
+  play(() => {
+    (id, olga) = two_chairs_short(each("09:30", "10:05"))
+    expect olga.send(Server.door.chairs_needed(id, 2)) == 2
+    expect mail_after(() => olga.send(Server.door.add_chairs(id, 2, Seen.of(2))))
+      == ["bo: Your whole party has seats"]
+
+    if each(false, true) {
+      kill()
+      start([])
+    }
+
+    expect seats_in(id) == 12 and roster(id) == ["1 ann7 seated, here", "2 bo5 seated, here"]
+    expect olga.send(Server.catalog.history(id, "")).items[..3].map(it => it.event).reversed()
+      == [:signed_up(2, 5), :seats_set(12), :seated(2, 5, [])]
+    expect olga.send(Server.desk.attendance(id)) == Turnout { attended: 12, no_shows: 0 }
+  })
+}
+
+test "after last call, chairs make up the seats that are saved, and nobody jumps ahead of them" {
+  play(() => {
+    (id, olga) = saving_for_cy()
+    expect chairs_refusal(olga, id, 5, each(0, 2))
+      == "Ticket 3 is ahead in line and is at the pass limit, so it has to be seated first."
+    olga.send(Server.door.add_chairs(id, 3, Seen.of(3)))
+    expect seats_in(id) == 13
+    expect roster(id)[2..] == ["3 cy5* seated, here", "4 di2 seated, here", "5 ed2 waiting, here"]
+    olga.send(Server.door.add_chairs(id, 5, Seen.of(2)))
+    expect olga.send(Server.desk.attendance(id)) == Turnout { attended: 15, no_shows: 4 }
+  })
+}
+
+test "chairs for a smaller party count as a pass, and then stay" {
+  play(() => {
+    id = workshop_with([9, 5, 3])
+    olga = organizer_at("10:05")
+    check_in_all(olga, id, [2, 3])
+    expect mail_after(() => olga.send(Server.door.add_chairs(id, 3, Seen.of(2))))
+      == ["bo: Nobody can pass your party now", "cy: Your whole party has seats"]
+    expect roster(id) == ["1 ann9 seated", "2 bo5* waiting, 0 saved, here", "3 cy3 seated, here"]
+    change_size(signed_in("ann"), id, 4)
+    expect roster(id) == ["1 ann4 seated", "2 bo5* seated, here", "3 cy3 seated, here"]
+    expect seats_in(id) == 12
+  })
+}
+
+test "chairs are refused behind a party that would fit in them, until it's seated or absent" {
+  play(() => {
+    id = workshop_with([9, each(3, 5), 5])
+    olga = organizer_at("10:05")
+    check_in_all(olga, id, [1, 3])
+    expect chairs_refusal(olga, id, 3, 4)
+      == "Ticket 2 is ahead in line and would fit in those seats, so it has to be seated first."
+    make_last_call(olga, id)
+    olga.send(Server.door.add_chairs(id, 3, Seen.of(4)))
+    expect roster(id)[2] == "3 cy5 seated, here"
+  })
+}
+
+test "chairs are refused if their number has changed, and only one organizer adds them" (
+  seed: sim.Seed,
+) {
+  play(() => {
+    _ = invited("pat", :organizer)
+    ((id, olga), pat) = (two_chairs_short(), signed_in("pat"))
+    expect olga.send(Server.door.chairs_needed(id, 2)) == 2
+    change_size(signed_in("ann"), id, 6)
+    expect olga.send(Server.door.add_chairs(id, 2, Seen.of(2))) fails e
+      and e.message == "The number of chairs that it takes has just changed. Please look again."
+    expect seats_in(id) == 10 and roster(id)[1] == "2 bo5 waiting, here"
+
+    expect [olga, pat].map(it => it.send(Server.door.chairs_needed(id, 2))) == [1, 1]
+    racing = [olga, pat].map(it => it.new_call(Server.door.add_chairs(id, 2, Seen.of(1))))
+    replies = simulate(only: [], () => race(seed, racing)).sorted_by(reply => reply.status())
+    expect replies.map(reply => reply.status()) == [200, 400]
+    expect replies[1].body.contains("That party already has its seats.") and seats_in(id) == 11
+  })
+}
+
+test "chairs are only for a waiting party that's checked in, and only an organizer adds them" {
+  play(() => {
+    (id, olga) = two_chairs_short()
+    expect chairs_refusal(olga, id, 1, 4) == "That party already has its seats."
+    expect chairs_refusal(olga, id, 3, 2) == "That party has just left, or taken a new ticket."
+    expect signed_in("bo").send(Server.door.add_chairs(id, 2, Seen.of(2))) fails e
+      and e.kind is :forbidden
+    expect edit_details(id, it => { it.terms.seats = 12 }) fails e
+      and e.message == "This workshop has already started."
+
+    olga.send(Server.door.undo_check_in(id, 2))
+    if each(false, true) { make_last_call(olga, id) }
+    expect chairs_refusal(olga, id, 2, 2) == "That party has to be checked in first."
+  })
+}
+
+test "chairs need an open door" {
+  play(() => {
+    (id, olga) = two_chairs_short("09:30")
+    if each(false, true) {
+      call_off(id)
+      expect chairs_refusal(olga, id, 2, 2) == "This workshop has been canceled."
+    } else {
+      expect chairs_refusal(organizer_at("11:00"), id, 2, 2)
+        == "This workshop has ended, so its list is closed."
+    }
+
+    early = posted(listing: Listing {
+      ..sample_listing(),
+      start_time: o_clock(22),
+      end_time: o_clock(23),
+    })
+
+    expect chairs_refusal(signed_in("admin"), early, 1, 1)
+      == "The door opens an hour before the start."
+  })
+}
+
+test "chairs stop at 500 seats" {
+  play(() => {
+    id = posted(seats: 499)
+    _ = (signed_up("ann", id, 498), signed_up("bo", id, 3))
+    olga = organizer_at("10:05")
+    check_in_all(olga, id, [2])
+    expect chairs_refusal(olga, id, 2, 2)
+      == "That would make 501 seats, and a workshop can't have more than 500."
+    change_size(signed_in("bo"), id, 2)
+    olga.send(Server.door.add_chairs(id, 2, Seen.of(1)))
+    expect seats_in(id) == 500 and roster(id)[1] == "2 bo2 seated, here"
+  })
+}
+
+test "a walk-in takes chairs, with no mail" {
+  play(() => {
+    id = workshop_with([9])
+    olga = organizer_at("10:05")
+    for (name, size) in [("Flo", 1), ("Gus", 2)] {
+      olga.send(Server.door.add_walk_in(id, name, size))
+    }
+
+    expect mail_after(() => olga.send(Server.door.add_chairs(id, 3, Seen.of(2)))).is_empty()
+    expect roster(id)[2] == "3 Gus2 seated, here" and seats_in(id) == 12
   })
 }

@@ -148,6 +148,7 @@ pub State is saved_state.Stored {
       (some(earlier), some(later)) => is_open(earlier, tx.now)
         or (has_same_setup(earlier, later)
           and fairness.nobody_signs_up_or_grows(earlier.line, later.line))
+        or only_adds_chairs(earlier, later)
       (some(removed), none) => is_open(removed, tx.now)
       (none, _) => true
     })
@@ -301,6 +302,11 @@ fn has_no_notes_left(after: State, id: Str, was: Line, now: Line) -> Bool {
 // Whether everything that an organizer decides is the same in both.
 fn has_same_setup(was: Workshop, now: Workshop) -> Bool {
   now == Workshop { ..was, line: now.line } and now.line.terms == was.line.terms
+}
+
+// This is the only way that the seats change from the start.
+fn only_adds_chairs(was: Workshop, now: Workshop) -> Bool {
+  now == Workshop { ..was, line: now.line } and fairness.is_adding_chairs(was.line, now.line)
 }
 
 fn is_rescheduled(was: Workshop, now: Workshop) -> Bool {

@@ -276,6 +276,46 @@ test "only an organizer adds a walk-in, at the door and checked in" {
     == "the door only changes a line by its own steps"
 }
 
+test "only an organizer adds chairs, and not once the workshop has ended" {
+  was = with_check_ins(full_line(), ["cy"])
+  line = was.after_adding_chairs("cy")
+  expect broken_at_door("olga", was, line) is none
+  expect broken_at_door("cy", was, line) == "only an organizer posts, edits or cancels"
+
+  workshop = Workshop { ..sample_workshop(), line }
+  expect broken_rule("olga", workshop.starts + 2h, was: was, db => db.workshops.put("1", workshop))
+    == "a workshop that has ended or been canceled never changes"
+}
+
+test "from the start, seats are only added for one checked-in party, and just what it needs" {
+  (was, terms) = (with_check_ins(full_line(), ["cy"]), full_line().terms)
+  (earlier, line) = each(
+    (was, was.with_terms(Terms { ..terms, seats: 7 })),   // Nobody is seated.
+    (was, was.with_terms(Terms { ..terms, seats: 8 })),   // Di isn't checked in.
+    (was, was.with_terms(Terms { ..terms, seats: 12 })),  // A chair is left over.
+    (was, was.with_terms(Terms { ..terms, seats: 13 })),  // Both are seated.
+    (was, was.with_terms(Terms { ..terms, seats: 11, largest_party: 5 })),
+    (was, was.after_adding_chairs("cy").after_leaving("di")),
+    (
+      was.after_resizing("bo", 1),
+      was.after_resizing("bo", 1).with_terms(Terms { ..terms, seats: 5 }),
+    ),
+  )
+  expect broken_at_door("olga", earlier, line)
+    == "from the start, nobody signs up, grows, edits or cancels"
+}
+
+test "no other edit comes in with chairs" {
+  was = with_check_ins(full_line(), ["cy"])
+  chairs = Workshop { ..sample_workshop(), line: was.after_adding_chairs("cy") }
+  saved = each(
+    Workshop { ..chairs, listing: sample_listing("Zines") },
+    Workshop { ..chairs, is_canceled: true },
+  )
+  expect broken_rule("olga", saved.starts, was: was, db => db.workshops.put("1", saved))
+    == "from the start, nobody signs up, grows, edits or cancels"
+}
+
 test "nobody resizes a walk-in, or makes one of a patron's party" {
   was = full_line().after_walking_in("w", "Flo", 2)
   expect was.after_resizing("w", 1) fails _
