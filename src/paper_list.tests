@@ -297,6 +297,7 @@ type DoorAction =
   | undo(Patron)
   | walk_in(Patron, SmallParty)
   | last_call
+  | add_chairs(Patron)
 
 // Returns none if the action is refused.
 fn Paper.at_door(self, action: DoorAction) -> Paper? {
@@ -347,11 +348,23 @@ fn Paper.at_door(self, action: DoorAction) -> Paper? {
         row.is_seated = false
       }
     }
+    :add_chairs(who) => {
+      chosen = try @waiting().first_where(it => it.who == who and it.is_here)
+      passed = @waiting().filter(it => it.ticket < chosen.ticket)
+      if passed.any(it => it.passes == @limit or it.size <= chosen.size) { return none }
+      paper.seats += @shortfall(who)
+      for edit row in paper.rows {
+        if passed.has(row) { row.passes += 1 }
+        if row.who == who { row.is_seated = true }
+      }
+    }
   }
 
   paper.offer_seats()
   paper
 }
+
+fn Paper.shortfall(self, who: Patron) -> Int { @booking_of(who).size - @empty_seats() }
 
 fn Paper.mark(edit self, who: Patron, is_here: Bool) {
   for edit row in @rows {
@@ -387,6 +400,9 @@ fn Library.door_call_for(self, action: DoorAction, shown: Paper) -> Call {
     :undo(who) => @admin.new_call(Server.door.undo_check_in(@id, shown.booking_of(who).ticket))
     :walk_in(who, size) => @admin.new_call(Server.door.add_walk_in(@id, who.name, size))
     :last_call => @admin.new_call(Server.door.call_last(@id, Seen.of(shown.last_call())))
+    :add_chairs(who) => @admin.new_call(
+      Server.door.add_chairs(@id, shown.booking_of(who).ticket, Seen.of(shown.shortfall(who)))
+    )
   }
 }
 
@@ -406,6 +422,14 @@ fn take_at_door(library: Library, edit paper: Paper, action: DoorAction) {
   saving_for = paper.waiting().first_where(it => it.passes == paper.limit)
   expect status.held_back
     == (saving_for.map(it => paper.seated_by(:usual(:remove(it.who)))) else [])
+  for row in paper.waiting() {
+    asking = Server.door.chairs_needed(library.id, row.ticket)
+    if paper.at_door(:add_chairs(row.who)) is none {
+      expect library.admin.send(asking) fails e and e.kind is :invalid
+    } else {
+      expect library.admin.send(asking) == paper.shortfall(row.who)
+    }
+  }
 }
 
 type FewActions = List<Action> where it.size <= 8
@@ -460,8 +484,10 @@ fn Paper.at_door_each(self, outcomes: [(DoorAction, Bool)]) -> Paper? {
   var paper = copy self
   for (action, is_accepted) in outcomes {
     is_stale = match action {
-      :usual(:leave(who) | :remove(who)) => paper.booking_of(who) != @booking_of(who)
+      :usual(:set_size(who, _, _) | :leave(who) | :remove(who)) =>
+        paper.booking_of(who) != @booking_of(who)
       :last_call => paper.last_call() != @last_call()
+      :add_chairs(who) => paper.shortfall(who) != @shortfall(who)
       else => false
     }
 
@@ -473,20 +499,18 @@ fn Paper.at_door_each(self, outcomes: [(DoorAction, Bool)]) -> Paper? {
   paper
 }
 
-test "last call and two other changes at once end as they would have one at a time" (
-  seed: sim.Seed,
-) {
-  set_time_limit(2m)
-  var rng = random.new(seed), actions: List<DoorAction> = door_rivals
+// Races this action against two of its rivals, once these patrons are checked in.
+fn race_at_door(seed: sim.Seed, have_come: [Patron], action: DoorAction, others: [DoorAction]) {
+  var rng = random.new(seed), actions: List<DoorAction> = others
   rng.shuffle(edit actions)
-  actions.insert(0, :last_call)
+  actions.insert(0, action)
   play(() => {
     (library, first) = open_both(1)
     var shown = first
     wait_until("2027-03-06T10:05:00Z")
-    for who in [Patron.ann, Patron.di] { take_at_door(library, edit shown, :check_in(who)) }
+    for who in have_come { take_at_door(library, edit shown, :check_in(who)) }
 
-    racing = actions[..3].map(action => library.door_call_for(action, shown))
+    racing = actions[..3].map(it => library.door_call_for(it, shown))
     statuses = simulate(only: [], () => race(seed, racing)).map(reply => reply.status())
     expect statuses.all(status => status is 200 | 400)
 
@@ -495,4 +519,27 @@ test "last call and two other changes at once end as they would have one at a ti
       shown.at_door_each(order.map(i => (actions[i], statuses[i] == 200)))?.boards() == boards
     })
   })
+}
+
+test "last call and two other changes at once end as they would have one at a time" (
+  seed: sim.Seed,
+) {
+  set_time_limit(2m)
+  race_at_door(seed, [:ann, :di], :last_call, door_rivals)
+}
+
+// Each of these changes how many chairs Di takes, or whether she may have them.
+const chair_rivals: [DoorAction] = [
+  :add_chairs(:cy),
+  :add_chairs(:di),
+  :undo(:di),
+  :usual(:set_size(:ann, 3, true)),
+  :usual(:set_size(:cy, 2, true)),
+  :usual(:leave(:bo)),
+  :last_call,
+]
+
+test "chairs and two other changes at once end as they would have one at a time" (seed: sim.Seed) {
+  set_time_limit(2m)
+  race_at_door(seed, [:ann, :cy, :di], :add_chairs(:di), chair_rivals)
 }
