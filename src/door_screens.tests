@@ -1,13 +1,14 @@
 // What organizers and patrons see and do on the day.
-import test_tabs { BrowserTab, css, role }
+import test_tabs { BrowserTab, becomes_true, css, role }
 import server/scenarios { anonymous, wait }
 import ./account { signed_in }
 import ./desk { screen_widths, tables_fit }
 import ./door {
-  check_in_all, make_last_call, organizer_at, roster, saving_for_cy, without_bo_and_cy,
-  workshop_with,
+  check_in_all, make_last_call, organizer_at, roster, saving_for_cy, seats_in, two_chairs_short,
+  without_bo_and_cy, workshop_with,
 }
 import ./main { play }
+import ./parties { change_size }
 import ./people { invited }
 import ./posting { posted }
 import ./workshop { Listing, o_clock, sample_listing }
@@ -33,7 +34,7 @@ test "an organizer finds a party by name or ticket, and checks it in" {
       }
 
       tab.click("Check in ed")
-      expect rows(tab) == ["ed ed@example.com Checked in Undo 5 2 0"]
+      expect rows(tab) == ["ed ed@example.com Checked in Undo 5 2 0 Add chairs"]
       expect roster(id)[4] == "5 ed2 waiting, here"
       tab.click("Undo check-in for ed")
       expect roster(id)[4] == "5 ed2 waiting"
@@ -146,7 +147,7 @@ test "an organizer makes last call, and then lets in a latecomer and a walk-in" 
       "di di@example.com Checked in 4 3",
       "ed ed@example.com Checked in 5 2",
       "Flo Walk-in Checked in 7 1",
-      "bo bo@example.com One wheelchair Checked in 6 6 1 0",
+      "bo bo@example.com One wheelchair Checked in 6 6 1 0 Add chairs",
       "cy cy@example.com Absent, was waiting 3 5 0 Check in",
     ]
     expect listed(tab, "Held back") == ["Nobody"]
@@ -246,5 +247,90 @@ test "the desk's past workshops have both counts, unless attendance wasn't recor
     ]
     tab.visit("/desk/{unrecorded}")
     expect tab.texts(css(".turnout")) == ["Attendance: not recorded"]
+  })
+}
+
+// Whether all of this is inside a window of this size, with no scrolling.
+fn is_in_view(tab: BrowserTab, target: Str, width: Int, height: Int) -> Bool {
+  box = tab.bounding_box(target)
+  0.0 <= box.x <= F64(width) - box.width and 0.0 <= box.y <= F64(height) - box.height
+}
+
+test "an organizer is shown how many chairs it takes, and confirms" {
+  play(() => {
+    (id, olga) = two_chairs_short()
+    tab = olga.open_tab("/desk/{id}/door")
+    expect rows(tab) == [
+      "ann ann@example.com Checked in Undo 1 7",
+      "bo bo@example.com Checked in Undo 2 5 0 Add chairs",
+    ]
+    tab.click("Add chairs for bo")
+    expect tab.is_visible("Add 2 chairs for bo's party?")
+    tab.click("Cancel")
+    expect seats_in(id) == 10
+
+    tab.click("Add chairs for bo")
+    tab.set_network(each(:ok, :lost_reply(1)))
+    tab.click("Add 2 chairs")
+    expect becomes_true(20s, () => tab.is_visible("bo's party is seated."))
+    expect tab.is_visible("Seats: 12 taken, 0 saved, 0 free")
+      and not tab.is_visible("Add chairs for bo")
+    tab.click("Roster")
+    expect tab.texts(css(".turnout")) == ["Attendance: 12 attended, 0 no-shows"]
+    tab.visit("/workshops/{id}")
+    expect tab.texts(css(".entry p"))[..2].reversed()
+      == ["An organizer changed the room to 12 seats.", "Ticket 2 got 5 seats."]
+  })
+}
+
+test "an organizer whose chairs are refused is told why, even once the party's row has gone" {
+  set_time_limit(2m)
+  play(() => {
+    _ = invited("pat", :organizer)
+    (id, olga) = two_chairs_short()
+    tab = olga.open_tab("/desk/{id}/door")
+    tab.resize(360, 640)
+    tab.click("Add chairs for bo")
+    change_size(signed_in("ann"), id, 6)
+    wait(5s)
+    tab.click("Add 2 chairs")
+    changed = css("[role=alert]", showing: "The number of chairs that it takes has just changed.")
+    expect is_in_view(tab, changed, 360, 640) and seats_in(id) == 10
+
+    other = signed_in("pat").open_tab("/desk/{id}/door")
+    for it in [tab, other] { it.click("Add chairs for bo") }
+    expect not tab.is_visible(changed)
+    other.click("Add 1 chair")
+    wait(5s)
+    tab.click("Add 1 chair")
+    seated = css("[role=alert]", showing: "That party already has its seats.")
+    expect is_in_view(tab, seated, 360, 640) and seats_in(id) == 11
+  })
+}
+
+test "an organizer is told who has to be seated first, and isn't asked to confirm" {
+  play(() => {
+    (id, olga) = saving_for_cy()
+    tab = olga.open_tab("/desk/{id}/door")
+    tab.click("Add chairs for ed")
+    expect tab.is_visible(
+      "Ticket 3 is ahead in line and is at the pass limit, so it has to be seated first."
+    )
+    expect not tab.is_visible(css("dialog")) and seats_in(id) == 10
+    tab.click("Roster")
+    expect not tab.is_visible("Add chairs for cy")
+  })
+}
+
+test "Add chairs needs no scrolling sideways, from a phone up" {
+  set_time_limit(2m)
+  play(() => {
+    (id, olga) = saving_for_cy()
+    olga.send(Server.door.add_walk_in(id, "W".repeat(100), 2))
+    tab = olga.open_tab("/desk/{id}/door")
+    expect screen_widths.filter(width => {
+      tab.resize(width, 2_000)
+      not (tables_fit(tab, width) and is_in_view(tab, "Add chairs for cy", width, 2_000))
+    }) == []
   })
 }

@@ -19,8 +19,11 @@ pub fn explain(refusal: Refusal) -> CallError {
     :had_last_call => "Last call has already been made."
     :already_seated => "That party already has its seats."
     :not_checked_in => "That party has to be checked in first."
-    :behind_party_at_limit(ticket) => "Ticket {ticket} is ahead in line and is at the pass limit, so it has to be seated first."
-    :behind_party_that_fits(ticket) => "Ticket {ticket} is ahead in line and would fit in those seats, so it has to be seated first."
-    :too_many_seats(seats) => "That would make {seats} seats, and a workshop can't have more than 500."
+    :behind_party_at_limit(ticket) =>
+      "Ticket {ticket} is ahead in line and is at the pass limit, so it has to be seated first."
+    :behind_party_that_fits(ticket) =>
+      "Ticket {ticket} is ahead in line and would fit in those seats, so it has to be seated first."
+    :too_many_seats(seats) =>
+      "That would make {seats} seats, and a workshop can't have more than 500."
   })
 }

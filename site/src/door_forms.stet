@@ -1,4 +1,4 @@
-// The door's two dialogs, for last call and for adding a walk-in.
+// The door's dialogs, for last call and for adding a walk-in or chairs.
 import calls
 import widgets/dialog
 import widgets/toasts
@@ -65,6 +65,26 @@ pub view WalkInDialog(id: Str, terms: Terms, on.close) {
       <footer>
         <button type="button" on.click={on.close()}>"Cancel"</button>
         <button class="primary">"Add party"</button>
+      </footer>
+    </form>
+  </dialog.Dialog>
+}
+
+// How many chairs a party took when the organizer asked.
+pub data ChairOffer { ticket: Int, name: Text, chairs: Int }
+
+// `dialog.confirm` would close along with the party's row, if another organizer seated it first.
+// This stays, so that the answer is refused and the organizer is told why.
+pub view ChairsDialog(offer: ChairOffer, on.accept, on.close) {
+  live chairs = offer.chairs.with_noun("chair", "chairs")
+
+  <dialog.Dialog aria-label="Confirm chairs" on.close={on.close()}>
+    <form on.submit={on.accept()}>
+      <h2>"Add {@chairs} for {offer.name}'s party?"</h2>
+      <p>"The party is seated at once, and the workshop keeps the extra seats."</p>
+      <footer>
+        <button type="button" on.click={on.close()}>"Cancel"</button>
+        <button class="primary">"Add {@chairs}"</button>
       </footer>
     </form>
   </dialog.Dialog>

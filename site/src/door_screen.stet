@@ -1,12 +1,14 @@
-// Where an organizer finds each party as it arrives and checks it in, adds walk-ins, and makes last
-// call.
+// Where an organizer finds each party as it arrives and checks it in, adds walk-ins and chairs,
+// and makes last call.
+import calls
 import icons { Icon }
 import text_search
+import widgets/toasts
 import ../../share/board { Place }
 import ../../src/catalog
 import ../../src/desk { Guest }
 import ../../src/door
-import ./door_forms { LastCallDialog, PartyList, WalkInDialog }
+import ./door_forms { ChairOffer, ChairsDialog, LastCallDialog, PartyList, WalkInDialog }
 import ./guest_table { Group, GuestTable, group_of }
 import ./layout { Shell }
 import ./wording
@@ -19,7 +21,26 @@ view DoorScreen(id: Text) at "/desk/{id}/door" in Shell {
   var search = ""
   var is_adding = false
   var is_calling = false
+  var chair_offer: ChairOffer? = none
   live found = @guests.filter(guest => is_match(guest, @search.trim()))
+
+  action offer_chairs(ticket: Int, name: Text) {
+    restart if running
+
+    chairs = await Server.door.chairs_needed(id, ticket)
+    @chair_offer = ChairOffer { ticket, name, chairs }
+  }
+
+  // A refusal means that the offer is out of date, so its dialog closes either way.
+  action add_chairs(offer: ChairOffer) {
+    overlap if running
+
+    @chair_offer = none
+
+    // allow(unchecked-edit): This is the number in the dialog, and no refresh changes it.
+    await Server.door.add_chairs(id, offer.ticket, calls.Seen.of(offer.chairs))
+    toasts.show("{offer.name}'s party is seated.")
+  }
 
   <title>"Door for {@poster.listing.title}"</title>
   <header>
@@ -61,6 +82,9 @@ view DoorScreen(id: Text) at "/desk/{id}/door" in Shell {
   if @is_calling and @status.last_call is some(outcome) {
     <LastCallDialog id={id} outcome={outcome} guests={@guests} on.close={@is_calling = false}/>
   }
+  if @chair_offer is some(offer) {
+    <ChairsDialog offer={offer} on.accept={add_chairs(offer)} on.close={@chair_offer = none}/>
+  }
   if @board.has_had_last_call and @board.saving_for() is some(place) {
     <SavedSeats place={place} held_back={@status.held_back} guests={@guests}/>
   }
@@ -79,7 +103,13 @@ view DoorScreen(id: Text) at "/desk/{id}/door" in Shell {
   }
   for group in Group.all if @found.any(guest => group_of(guest) == group) {
     <h2>{group.label}</h2>
-    <GuestTable poster={@poster} guests={@found} group={group} is_at_door={true}/>
+    <GuestTable
+      poster={@poster}
+      guests={@found}
+      group={group}
+      is_at_door={true}
+      on.add_chairs={offer_chairs(value.0, value.1)}
+    />
   }
 }
 

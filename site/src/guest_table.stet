@@ -56,7 +56,7 @@ fn row_for(guest: Guest) -> Row {
   }
 }
 
-// At the door, the positions give up their room to the Check in buttons.
+// At the door, the positions give up their room to the buttons.
 fn columns_for(group: Group, is_at_door: Bool) -> List<Column> {
   are_waiting = group is :waiting
   [
@@ -66,11 +66,17 @@ fn columns_for(group: Group, is_at_door: Bool) -> List<Column> {
     column("position", "Position", hidden: not are_waiting or is_at_door, width: 88),
     column("passes", "Passed", hidden: group is :seated, width: 84),
     column("saved_seats", "Saved", hidden: not are_waiting, width: 76),
-    data_table.actions_column("Actions", width: if is_at_door { 152 } else { 56 }),
+    data_table.actions_column("Actions", width: if is_at_door { 168 } else { 56 }),
   ]
 }
 
-pub view GuestTable(poster: Poster, guests: [Guest], group: Group, is_at_door: Bool = false) {
+pub view GuestTable(
+  poster: Poster,
+  guests: [Guest],
+  group: Group,
+  is_at_door: Bool = false,
+  on.add_chairs: (Int, Text),
+) {
   live rows = guests.filter(it => group_of(it) == group).map(row_for)
   live columns = columns_for(group, is_at_door)
   live table = data_table.table(@rows, row => "{row.ticket}", @columns, is_paged: false)
@@ -85,6 +91,14 @@ pub view GuestTable(poster: Poster, guests: [Guest], group: Group, is_at_door: B
         />
         "actions" => <div class="guest-buttons">
           if is_at_door and not row.is_checked_in { <CheckInButton id={poster.id} row={row}/> }
+          if is_at_door and row.is_checked_in and group is :waiting {
+            <button
+              aria-label="Add chairs for {row.name}"
+              on.click={on.add_chairs((row.ticket, row.name))}
+            >
+              "Add chairs"
+            </button>
+          }
           if poster.stage.is_line_moving() { <RemoveButton id={poster.id} row={row}/> }
         </div>
         else => "{@table.cell_text(row, field)}"
