@@ -18,8 +18,8 @@
 h1 { font-size: 2rem; line-height: 1.2 }
 h2 { font: 700 1.4rem/1.25 var(--font-heading); letter-spacing: normal }
 
-/* What people write may be one long word, such as a link. */
-h1, dialog h2, td.wrap { overflow-wrap: anywhere }
+/* What people write may be one long word, such as a link. A toast has `data-kind`. */
+h1, dialog h2, td.wrap, [data-kind] { overflow-wrap: anywhere }
 
 /* Cards and dialogs space what's in them with gaps. */
 :is(.card, dialog) :where(h2, p) { margin-block: 0 }

@@ -124,7 +124,7 @@ fn posted_soon(delay: Duration) -> Text {
 fn run_a_door(admin: TestClient, patron: TestClient, name: Str) {
   id = posted_soon(1m)
   patron.send(Server.parties.sign_up(id, any_limit, 4, ""))
-  admin.send(Server.door.add_walk_in(id, "A friend of {name}", 3))
+  _ = admin.send(Server.door.add_walk_in(id, "A friend of {name}", 3))
   wait(1m)
   make_last_call(admin, id)
 
@@ -132,7 +132,7 @@ fn run_a_door(admin: TestClient, patron: TestClient, name: Str) {
   patron.send(Server.parties.sign_up(later, any_limit, 4, ""))
   check_in_all(admin, later, [1])
   admin.send(Server.door.undo_check_in(later, 1))
-  admin.send(Server.door.add_walk_in(later, "A cousin of {name}", 3))
+  _ = admin.send(Server.door.add_walk_in(later, "A cousin of {name}", 3))
   pull_up_chairs(admin, later, 2)
 }
 

@@ -1,6 +1,7 @@
 // How organizers run the door on the day.
 import calls { Seen }
 import server/backend { Now, Staff, Tx }
+import ../share/board { Place, places_in }
 import ../share/fairness
 import ../share/line { Line }
 import ../share/passing
@@ -38,8 +39,15 @@ fn held_back(line: Line) -> List<Int> {
   newly_seated(line, without)
 }
 
-// This takes just a ticket, since a party has come whatever its size or place has become.
-export mutation check_in(staff: Staff, edit db: State, edit tx: Tx, id: Text, ticket: Int) {
+// This takes just a ticket, since a party has come whatever its size or place has become. It
+// returns a latecomer's new place, and none for any other party, which hasn't moved.
+export mutation check_in(
+  staff: Staff,
+  edit db: State,
+  edit tx: Tx,
+  id: Text,
+  ticket: Int,
+) -> Place? {
   saved = access.workshop_at_door(db, staff, id, tx.now)
   party = access.party_with_ticket(saved, staff, ticket)
   line = saved.line.after_checking_in(party.patron_id) catch refusal {
@@ -47,6 +55,7 @@ export mutation check_in(staff: Staff, edit db: State, edit tx: Tx, id: Text, ti
   }
 
   changes.save(edit db, edit tx, id, saved, Workshop { ..saved, line })
+  if party.is_absent() { newest_place(line) } else { none }
 }
 
 export mutation undo_check_in(staff: Staff, edit db: State, edit tx: Tx, id: Text, ticket: Int) {
@@ -59,6 +68,7 @@ export mutation undo_check_in(staff: Staff, edit db: State, edit tx: Tx, id: Tex
   changes.save(edit db, edit tx, id, saved, Workshop { ..saved, line })
 }
 
+// Returns the new party's place.
 export mutation add_walk_in(
   staff: Staff,
   edit db: State,
@@ -66,13 +76,18 @@ export mutation add_walk_in(
   id: Text,
   name: WalkInName,
   size: Seats,
-) {
+) -> Place {
   saved = access.workshop_at_door(db, staff, id, tx.now)
   line = saved.line.after_walking_in(tx.new_id(), name, size) catch refusal {
     fail refusals.explain(refusal)
   }
 
   changes.save(edit db, edit tx, id, saved, Workshop { ..saved, line })
+  newest_place(line)
+}
+
+fn newest_place(line: Line) -> Place {
+  places_in(line).last() else panic("a party has just joined the back")
 }
 
 // How many chairs it takes to seat this party. It's refused whenever adding them would be.

@@ -34,7 +34,7 @@ pub fn organizer_at(clock: Str) -> TestClient {
 }
 
 pub fn check_in_all(organizer: TestClient, id: Str, tickets: [Int]) {
-  for ticket in tickets { organizer.send(Server.door.check_in(id, ticket)) }
+  for ticket in tickets { _ = organizer.send(Server.door.check_in(id, ticket)) }
 }
 
 // Each party's ticket, name, size and standing, with a star for each pass.
@@ -278,7 +278,7 @@ test "a latecomer keeps its passes and its size, even over the largest party" {
 
     expect olga.send(Server.door.add_walk_in(id, "Flo", 5)) fails e
       and e.message == "This workshop only takes parties of up to 4."
-    olga.send(Server.door.add_walk_in(id, "Flo", 1))
+    _ = olga.send(Server.door.add_walk_in(id, "Flo", 1))
     expect roster(id)[3..] == ["5 bo5* waiting, 1 saved, here", "6 Flo1 waiting, here"]
   })
 }
@@ -304,7 +304,7 @@ test "a walk-in passes a latecomer, and only organizers learn its name" {
     check_in_all(organizer_at("10:15"), id, [2])
     expect roster(id).last() == "6 bo6 waiting, here"
     tallies = stored_rows("tallies")
-    olga.send(Server.door.add_walk_in(id, "Flo", 1))
+    _ = olga.send(Server.door.add_walk_in(id, "Flo", 1))
     expect roster(id)[4..] == ["6 bo6* waiting, 0 saved, here", "7 Flo1 seated, here"]
     expect olga.send(Server.desk.attendance(id)) == Turnout { attended: 10, no_shows: 0 }
     expect stored_rows("tallies") == tallies and olga.send(Server.parties.my_workshops()).is_empty()
@@ -350,7 +350,7 @@ test "a walk-in is passed and removed like any other, with no mail" {
     id = workshop_with([6])
     olga = organizer_at("09:30")
     olga.send(Server.parties.sign_up(id, any_limit, 1, "Mine"))
-    for size in [5, 1] { olga.send(Server.door.add_walk_in(id, "Flo", size)) }
+    for size in [5, 1] { _ = olga.send(Server.door.add_walk_in(id, "Flo", size)) }
     expect roster(id)[1..]
       == ["2 Admin1 seated", "3 Flo5* waiting, 2 saved, here", "4 Flo1 seated, here"]
 
@@ -555,7 +555,7 @@ test "a walk-in takes chairs, with no mail" {
     id = workshop_with([9])
     olga = organizer_at("10:05")
     for (name, size) in [("Flo", 1), ("Gus", 2)] {
-      olga.send(Server.door.add_walk_in(id, name, size))
+      _ = olga.send(Server.door.add_walk_in(id, name, size))
     }
 
     expect mail_after(() => olga.send(Server.door.add_chairs(id, 3, Seen.of(2)))).is_empty()

@@ -208,7 +208,7 @@ test "the roster has who came and both counts, on screen and on paper" {
   play(() => {
     (id, olga) = without_bo_and_cy()
     make_last_call(olga, id)
-    olga.send(Server.door.add_walk_in(id, "W".repeat(100), 2))
+    _ = olga.send(Server.door.add_walk_in(id, "W".repeat(100), 2))
     tab = olga.open_tab("/desk/{id}/door")
     for address in ["/desk/{id}/door", "/desk/{id}"] {
       tab.visit(address)
@@ -326,11 +326,66 @@ test "Add chairs needs no scrolling sideways, from a phone up" {
   set_time_limit(2m)
   play(() => {
     (id, olga) = saving_for_cy()
-    olga.send(Server.door.add_walk_in(id, "W".repeat(100), 2))
+    _ = olga.send(Server.door.add_walk_in(id, "W".repeat(100), 2))
     tab = olga.open_tab("/desk/{id}/door")
     expect screen_widths.filter(width => {
       tab.resize(width, 2_000)
       not (tables_fit(tab, width) and is_in_view(tab, "Add chairs for cy", width, 2_000))
     }) == []
+  })
+}
+
+fn toast(text: Str) -> Text { css("[data-kind]", showing: text) }
+
+fn walk_in(tab: BrowserTab, name: Str, size: Int) {
+  tab.click("Add a walk-in")
+  tab.type("Name", name)
+  tab.type("People", "{size}")
+  tab.click("Add party")
+}
+
+test "on a phone, the door says where a walk-in or a latecomer stands, with no scrolling" {
+  set_time_limit(2m)
+  play(() => {
+    id = workshop_with([9])
+    tab = organizer_at("10:05").open_tab("/desk/{id}/door")
+    tab.resize(360, 640)
+    walk_in(tab, "Flo", 1)
+    expect is_in_view(tab, toast("Flo's party is seated."), 360, 640)
+    walk_in(tab, "Gus", 2)
+    expect is_in_view(tab, toast("Gus's party is 1st in line."), 360, 640)
+
+    wait(1m)
+    for button in ["Add chairs for Gus", "Add 2 chairs", "Last call", "Make last call"] {
+      tab.click(button)
+    }
+
+    expect roster(id) == ["1 ann9 absent", "2 Flo1 seated, here", "3 Gus2 seated, here"]
+    tab.click("Check in ann")
+    expect is_in_view(tab, toast("ann's party is seated."), 360, 640)
+
+    wait(1m)
+    walk_in(tab, "W".repeat(100), 2)
+    long = toast("{"W".repeat(100)}'s party is 1st in line.")
+    expect is_in_view(tab, long, 360, 640) and not tab.overflows_horizontally(long)
+  })
+}
+
+test "a latecomer's position is given even if its row goes before the reply comes" {
+  play(() => {
+    (id, olga) = saving_for_cy()
+    tab = olga.open_tab("/desk/{id}/door")
+    tab.set_network(each(:ok, :lost_reply(1)), only: "check_in")
+    tab.click("Check in bo")
+    expect becomes_true(20s, () => tab.is_visible("bo's party is 3rd in line."))
+  })
+}
+
+test "checking in a party that doesn't move says nothing of its place" {
+  play(() => {
+    id = workshop_with([9, 2])
+    tab = organizer_at("10:05").open_tab("/desk/{id}/door")
+    for name in ["ann", "bo"] { tab.click("Check in {name}") }
+    expect not tab.screen().contains("party is")
   })
 }

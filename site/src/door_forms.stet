@@ -2,10 +2,11 @@
 import calls
 import widgets/dialog
 import widgets/toasts
-import ../../share/seating { Terms }
+import ../../share/seating { Seats, Terms, WalkInName }
 import ../../src/desk { Guest }
 import ../../src/door { LastCall }
 import ./layout { Field }
+import ./wording
 
 pub view LastCallDialog(id: Str, outcome: LastCall, guests: [Guest], on.close) {
   live decision = calls.deciding_on(outcome)
@@ -46,13 +47,17 @@ pub view PartyList(label: Str, tickets: [Int], guests: [Guest]) {
 }
 
 pub view WalkInDialog(id: Str, terms: Terms, on.close) {
+  fn add(name: WalkInName, size: Seats) {
+    place = await Server.door.add_walk_in(id, name, size)
+    toasts.show(wording.arrival(name, place))
+  }
+
   <dialog.Dialog aria-label="New walk-in" on.close={on.close()}>
     // allow(unchecked-edit): It only adds a party, and starts from nothing that's saved.
     <form
       data-never-store=""
       on.submit={
-        await Server.door.add_walk_in(id, form)
-        toasts.show("The walk-in has been added and checked in.")
+        await add(form)
         on.close()
       }
     >

@@ -4,11 +4,13 @@ import fields
 import icons { Icon }
 import extra/data_table { Column, column }
 import widgets/dialog
+import widgets/toasts
 import ../../share/board { Booking }
 import ../../share/seating { Absence }
 import ../../src/catalog { Poster }
 import ../../src/desk { Guest }
 import ../../src/door
+import ./wording
 
 pub table Group | label: Str | if_empty: Str {
   seated        | "Coming"   | "Nobody has signed up."
@@ -143,7 +145,14 @@ view Marks(id: Str, row: Row, may_undo: Bool) {
 }
 
 view CheckInButton(id: Str, row: Row) {
-  <button aria-label="Check in {row.name}" on.click={await Server.door.check_in(id, row.ticket)}>
+  <button
+    aria-label="Check in {row.name}"
+    on.click={
+      if await Server.door.check_in(id, row.ticket) is some(place) {
+        toasts.show(wording.arrival(row.name, place))
+      }
+    }
+  >
     "Check in"
   </button>
 }

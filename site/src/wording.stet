@@ -61,6 +61,11 @@ pub fn door_advice(board: Board, place: Place) -> Str {
   }
 }
 
+// What the door says of a party that has just joined the back of the line.
+pub fn arrival(name: Str, place: Place) -> Text {
+  "{name}'s party is {if place.position is some(position) { "{ordinal(position)} in line" } else { "seated" }}."
+}
+
 // How a party stood when its workshop ended or was canceled, or once it's absent.
 pub fn ending(place: Place) -> Text {
   if place.absence is not none { return "Your party of {place.size} was absent" }
