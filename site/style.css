@@ -69,6 +69,21 @@ fieldset[name=code] { display: contents }
   .guest-table :is(th, td) + :is(th, td) { padding-inline-start: 0; padding-inline-end: 0.25rem }
 }
 
+/* The Desk has up to nine columns. They only fit if headings and dates can take two lines. */
+@media screen and (width > 48rem) {
+  .desk-table :is(th, td) { padding-block: 0.25rem; white-space: normal }
+  .desk-table th button { height: auto; min-height: 1.75rem; text-align: inherit; white-space: inherit }
+  .desk-table td.wrap { min-width: 5rem }
+  .desk-when > span { white-space: nowrap }
+}
+
+/* On a tablet, only the column that it's sorted by has room for an arrow. */
+@media screen and (48rem < width <= 64rem) {
+  .desk-table :is(th, td) { font-size: 0.875rem }
+  .desk-table :is(th, td) + :is(th, td) { padding-inline: 0.5rem }
+  .desk-table th:not([aria-sort$=ending]) svg { display: none }
+}
+
 @media print {
   .screen-only { display: none }
 

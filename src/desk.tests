@@ -1,6 +1,7 @@
 import test_tabs { BrowserTab, css }
 import server/scenarios { wait }
 import ./account { signed_in }
+import ./door
 import ./main { play, wait_until }
 import ./parties { booking_of, change_size, drop_out, full_workshop, signed_up, sizes_in }
 import ./posting { call_off, edit_details, posted }
@@ -206,6 +207,40 @@ test "the roster needs no scrolling sideways, from a phone up" {
     expect screen_widths.filter(width => {
       tab.resize(width, 2_000)
       not tables_fit(tab, width)
+    }) == []
+  })
+}
+
+test "the desk needs no scrolling sideways, from a phone up" {
+  set_time_limit(2m)
+  play(() => {
+    _ = full_workshop()
+    long = Listing { ..sample_listing("W".repeat(100)), room: "W".repeat(80) }
+    crowded = posted(seats: 500, listing: long)
+    for name in ["ed", "flo", "gus"] { _ = signed_up(name, crowded, 500) }
+    call_off(posted(listing: Listing {
+      ..sample_listing("Intergenerational watercolors"),
+      room: "Children's activity room",
+    }))
+
+    period = each("past", "upcoming")
+    if period == "past" {
+      wait_until("2027-03-06T10:05:00Z")
+      _ = signed_in("admin").send(Server.door.check_in(crowded, 1))
+      wait_until("2027-03-06T12:00:00Z")
+    }
+
+    tab = signed_in("admin").open_tab("/desk?period={period}")
+    tab.resize(1_200, 2_000)
+    tab.click(css("th button", text: "Seats"))  // Its arrow takes room too.
+    whole = rows(tab, "Workshops")
+    expect whole.size == 3
+    expect screen_widths.filter(width => {
+      tab.resize(width, 2_000)
+      boxes = tab.bounding_boxes(css("td"))
+      boxes.any(box => box.x < 0.0 or box.x + box.width > F64(width))
+        or tab.overflows_horizontally(css("html, .desk-table"))
+        or rows(tab, "Workshops") != whole
     }) == []
   })
 }

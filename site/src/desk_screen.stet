@@ -69,7 +69,7 @@ view DeskScreen(edit period: Period = :upcoming) at "/desk" in Shell {
 view WorkshopTable(summaries: [Summary], period: Period) {
   live columns = [
     column("title", "Workshop", cell_class: "wrap"),
-    column("when", "When"),
+    column("when", "When", cell_class: "desk-when"),
     column("attended", "Attended", hidden: period is :upcoming),
     column("no_shows", "No-shows", hidden: period is :upcoming),
     column("room", "Room", cell_class: "wrap"),
@@ -80,14 +80,18 @@ view WorkshopTable(summaries: [Summary], period: Period) {
   ]
   live table = data_table.table(summaries.map(row_for), row => row.id, @columns)
 
-  <DataTable table={@table} label="Workshops" empty="There are no workshops here yet.">
+  <DataTable table={@table} label="Workshops" empty="There are no workshops here yet." class="desk-table">
     view cell(row, field) {
       match field {
         "title" => {
           <a class="row-link" href="/desk/{row.id}">{row.title}</a>
           if row.is_canceled { " " <span class="badge danger">"Canceled"</span> }
         }
-        "when" => "{locale.date(time.date(row.when))}, {locale.time(time.time_of_day(row.when))}"
+        "when" => {
+          <span>"{locale.date(time.date(row.when))},"</span>
+          " "
+          <span>{locale.time(time.time_of_day(row.when))}</span>
+        }
         "attended" if row.attended is none => <span class="muted">"Not recorded"</span>
         else => "{@table.cell_text(row, field)}"
       }
