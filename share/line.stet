@@ -338,7 +338,15 @@ pub fn Line.after_adding_chairs(self, patron_id: Str) -> Line {
 
   // No chair is left empty, so the party couldn't have done with fewer.
   claim if succeeds { seated_people(result.parties) == result.terms.seats }
-  claim if succeeds { fairness.is_adding_chairs(self, result) }
+  claim if succeeds {
+    fairness.is_adding_chairs(self, result) and keeps_places(self, result)
+  }
+
+  claim if succeeds {
+    fairness.leaves_door_alone(self, result) and fairness.keeps_walk_ins(self, result)
+  }
+
+  claim if succeeds { result.last_ticket == @last_ticket }
   claim if succeeds { passes_fairly(self, result) }
 
   position = @position_of(patron_id)
@@ -354,7 +362,11 @@ pub fn Line.after_adding_chairs(self, patron_id: Str) -> Line {
 
   needed = taken_seats(@parties) + party.size
   seats = Seats.of(needed) else fail Refusal.too_many_seats(needed)
-  @settled(Terms { ..@terms, seats }, @parties, @last_ticket)
+  terms = Terms { ..@terms, seats }
+  prove seating.is_first_and_fills(@parties, terms, position)
+  line = @settled(terms, @parties, @last_ticket)
+  prove seating.has_filled_alone(@parties, line.parties, terms, position)
+  line
 }
 
 fn Line.with_attendance(self, position: Int, attendance: Attendance) -> Line {

@@ -84,6 +84,11 @@ pub fn fill_seats(edit parties: List<Party>, terms: Terms) {
   // If nobody can be seated, nothing changes.
   claim if every i in 0..was.size { not can_seat(was, terms, i) } { parties == was }
 
+  // If the first party that can be seated fills the room, it's the only one.
+  claim every first in 0..was.size {
+    if is_first_and_fills(was, terms, first) { has_filled_alone(was, parties, terms, first) }
+  }
+
   // The room is never overfilled, and nobody is passed more often than the limit.
   claim if taken_seats(was) <= terms.seats { taken_seats(parties) <= terms.seats }
   claim every i, party in parties {
@@ -119,6 +124,15 @@ pub fn fill_seats(edit parties: List<Party>, terms: Terms) {
     invariant every i in 0..position { not can_seat(parties, terms, i) }
     invariant are_passes_counted(was, parties) and are_passers_smaller(was, parties)
     invariant are_passed_too_large(was, parties, terms)
+    invariant every first in 0..was.size {
+      if is_first_and_fills(was, terms, first) {
+        if position <= first {
+          parties == was
+        } else {
+          has_filled_alone(was, parties, terms, first)
+        }
+      }
+    }
 
     if can_seat(parties, terms, position) { seat(edit parties, position) }
   }
@@ -164,6 +178,18 @@ pub spec fn seated_behind(parties: [Party], position: Int) -> Int {
 
 pub spec fn seats_behind(parties: [Party], position: Int) -> Int {
   parties[position + 1..].sum(party => if party.is_seated { party.size } else { 0 })
+}
+
+// Whether this party takes just the empty seats, and nobody ahead of it can be seated.
+pub spec fn is_first_and_fills(parties: [Party], terms: Terms, position: Int) -> Bool {
+  can_seat(parties, terms, position)
+    and taken_seats(parties) + parties[position].size == terms.seats
+    and every ahead in 0..position { not can_seat(parties, terms, ahead) }
+}
+
+pub spec fn has_filled_alone(was: [Party], now: [Party], terms: Terms, position: Int) -> Bool {
+  taken_seats(now) == terms.seats
+    and every i, party in now { party.is_seated == (was[i].is_seated or i == position) }
 }
 
 spec fn are_passes_counted(was: [Party], now: [Party]) -> Bool {

@@ -80,7 +80,12 @@ view WorkshopTable(summaries: [Summary], period: Period) {
   ]
   live table = data_table.table(summaries.map(row_for), row => row.id, @columns)
 
-  <DataTable table={@table} label="Workshops" empty="There are no workshops here yet." class="desk-table">
+  <DataTable
+    table={@table}
+    label="Workshops"
+    empty="There are no workshops here yet."
+    class="desk-table"
+  >
     view cell(row, field) {
       match field {
         "title" => {
