@@ -37,3 +37,41 @@ Each was tried. All but the first follow README.md or NOTES.md, but could hurt s
 - **Strangers and odd input:** a patron or a visitor asking about chairs, joining with an invited address, control characters and emoji in a mail's subject, the year 9999, unknown zones, made-up history cursors, and accents and curly apostrophes in the door's search.
 
 Not tried: a real mail relay, restoring a backup, an upgrade from an earlier release, or any browser but Chromium.
+
+## January 8, 2027, a second review, at 070d889
+This one looked where the first didn't: at patrons' screens, mail, accounts and upgrades. It found three more bugs, all on patrons' screens, and only the first is serious. The code hasn't changed, so the first review's bugs are still open too.
+
+### Bugs, worst first
+**1. A family can lose its seats by an agreement that it gave for another size.**
+- Input: a workshop has 10 seats, and Ann (4) and Bo (5) are seated. On a phone, Ann opens Change size, picks 6, and ticks "Give up our 4 seats and wait". She thinks again and picks 5. The box goes, and the dialog says "There's room. You'd be in right away." Cy signs up for the last seat, and Ann taps Save size a moment later.
+- Right answer: nothing is saved, and Ann keeps her 4 seats until she agrees to wait as a party of 5. README.md says that a seated party only loses its seats by growing if its patron agreed to that. That's what happens if she never ticked the box at 6.
+- What happened: the box came back already ticked, and the tap was saved. Ann lost her seats, and waits as ticket 4 with a party of 5.
+- Seen in Chromium on the built server, by touch at 390 by 844 and 360 by 640, with the tap 0.3 seconds or 1 second after Cy's sign-up. At 1200 by 900 the box came back ticked too, but the button had moved from under the pointer, so it took a second click.
+
+**2. If it's open as the workshop starts, the question about leaving still says that you can sign up again.**
+- Input: Ann (4) and Bo (6) have the 10 seats, and Cy (4) waits. Just before the start, Ann presses Give up our seats. She presses Leave a few seconds after the start.
+- Right answer: before it's saved, she's told "The workshop has started, so you can't sign up again", as she is if she opens the question after the start (rule 9).
+- What happened: it still said "If you sign up again, you'll start at the back of the line." She left, Cy got her seats, and her screen said "Sign-up is closed".
+
+**3. The public search doesn't find a title as it's shown, if it was entered with two spaces.** This is the first review's bug 3, on another screen.
+- Input: post `Sock  Puppet Theater`, with two spaces after Sock. Its card says "Sock Puppet Theater". Search the first screen for "Sock Puppet".
+- Right answer: its card. The Desk's search finds it by those words.
+- What happened: "No workshops match that."
+
+### For the owner to decide
+Each was tried, and could fairly be what's wanted.
+- **Should an expired invitation stop someone from joining?** A patron was invited, and didn't answer for eight days. Creating an account was then refused, with "ask to be invited again", and Forgot your password sent nothing. NOTES.md says that anyone can join.
+- **Should a walk-in keep its seats when the workshop moves to another day?** Flo (8) walked in before the start, and Ann (4) waited. The workshop was put off for a week. Flo can't be mailed, but still held 8 of the 10 seats, and Ann still waited.
+- **Should mail about a move be dropped if the move is undone?** While the relay was down, the room was changed and changed back. Ann then got two mails that said "This workshop's time or place has changed", each with the time and room that she already had.
+- **Should checking in a latecomer ask first?** The first review's bug 1 needs no double tap if there are two organizers. When one checks in Ed, Cy's button moves to where Di's was on the other's screen. A tap there was refused half a second later, but at 0.9 seconds it seated Cy for good.
+
+### What else was tried, with nothing found
+- **Mail, through an SMTP server on this machine:** with 10 of 24 addresses refused or full, the other 14 got theirs in about a second. Mail that the relay put off came five minutes later, even after `kill -9`.
+- **Upgrades:** data from bf9f15c and from 61a4e7e kept its line, notes, history and sessions. From 61a4e7e, queued mail was still sent and an open page kept following its line.
+- **The data folder:** the server refuses to start if its log is cut in half, or if another server has the folder.
+- **Accounts:** two admins demoting each other at once (40 times, and one was always left), joining twice with an address in different case, and an ADMIN_EMAIL that a patron, an invitee or a disabled admin has. After signing out, Back shows nothing private.
+- **Old screens and slow pages:** leaving or growing just as the party is seated, editing a note as its party is removed, two organizers editing at once, and signing up before the script has come.
+- **Size:** a Desk with 5,000 past workshops opened in 0.4 seconds. An 800-entry history, read to its end while the line moved, lost and repeated nothing. A 400-party roster printed to PDF down to its last row, and a dark screen prints dark on white.
+- **Odd input:** all 418 zones that Node lists, browsers in seven languages, malformed numbers on the posting form, and made-up addresses.
+
+Not tried: a relay that needs TLS or a login, or any browser but Chromium. Nor was restoring a backup, since `stet deploy backup` can't make out/backup on this machine.
