@@ -4,6 +4,7 @@ import server/scenarios { TestClient, wait }
 import ../share/stage { Stage }
 import ./account { join_by_form, joined, signed_in }
 import ./desk { notes_in }
+import ./door { roster, workshop_with }
 import ./main { play }
 import ./parties { any_limit, change_size, drop_out, full_workshop, signed_up, sizes_in }
 import ./posting { call_off, edit_details, posted }
@@ -144,6 +145,47 @@ test "a seated party has to agree before growing costs it its seats" {
     tab.click("Give up our 2 seats and wait")
     tab.click("Save size")
     expect ticket(tab) == ["You're 2nd in line", "0 of 1", "0 of 3"]
+  })
+}
+
+const agreement = "Give up our 4 seats and wait"
+
+// Of 10 seats, Ann has 4 and Bo has 5. Ann has picked 6, and ticked the box.
+fn agreed_at_six() -> (Text, BrowserTab) {
+  id = workshop_with([4, 5])
+  tab = open_workshop(signed_in("ann"), id)
+  tab.click("Change size")
+  expect forecast_for(tab, 6) == "You'd be 1st in line."
+  tab.click(agreement)
+  (id, tab)
+}
+
+test "a tick for one size doesn't come back for another when the last seat goes" {
+  play(() => {
+    (id, tab) = agreed_at_six()
+    expect forecast_for(tab, 5) == "There's room. You'd be in right away."
+    _ = signed_up("cy", id, 1)
+    wait(2s)
+    expect not tab.is_checked(agreement) and tab.is_disabled("Save size")
+    tab.press_in(agreement, "enter")
+    expect roster(id) == ["1 ann4 seated", "2 bo5 seated", "3 cy1 seated"]
+
+    for button in [agreement, "Save size"] { tab.click(button) }
+    expect roster(id) == ["2 bo5 seated", "3 cy1 seated", "4 ann5 waiting"]
+  })
+}
+
+test "a new size clears the tick, and going back doesn't restore it" {
+  play(() => {
+    (id, tab) = agreed_at_six()
+    for size in [7, 6] {
+      expect forecast_for(tab, size) == "You'd be 1st in line." and not tab.is_checked(agreement)
+    }
+
+    expect forecast_for(tab, 5) == "There's room. You'd be in right away."
+    expect not tab.is_visible(agreement)
+    tab.click("Save size")
+    expect roster(id) == ["2 bo5 seated", "3 ann5 seated"]
   })
 }
 
