@@ -6,7 +6,7 @@ import ./account { join_by_form, joined, signed_in }
 import ./desk { notes_in }
 import ./door { roster, workshop_with }
 import ./main { play }
-import ./parties { any_limit, change_size, drop_out, full_workshop, signed_up, sizes_in }
+import ./parties { any_limit, change_size, drop_out, full_workshop, place_of, signed_up, sizes_in }
 import ./posting { call_off, edit_details, posted }
 import ./workshop { Listing, o_clock, sample_listing }
 
@@ -186,6 +186,63 @@ test "a new size clears the tick, and going back doesn't restore it" {
     expect not tab.is_visible(agreement)
     tab.click("Save size")
     expect roster(id) == ["2 bo5 seated", "3 ann5 seated"]
+  })
+}
+
+// A party of 5 fits unless Cy has the last seat, and a larger one never does.
+type Larger = Int where 5 <= it <= 7
+type Wavering = pick(Larger) | tap_box | cy_comes_or_goes | reopen(Larger) | reload(Larger)
+type Waverings = List<Wavering> where it.size <= 10
+
+test "whatever comes before Save size, a party only waits at a size that it has just agreed to" (
+  steps: Waverings,
+) {
+  set_time_limit(2m)
+  play(() => {
+    ((id, tab), ann, cy) = (agreed_at_six(), signed_in("ann"), joined("cy"))
+    var size = 6, has_cy = false, has_agreed = true
+    for step in steps {
+      match step {
+        :pick(picked) => (size, has_agreed) = (picked, has_agreed and picked == size)
+        :reopen(picked) | :reload(picked) => {
+          if step is :reload(_) { tab.reload() } else { tab.click("Cancel") }
+          tab.click("Change size")
+          (size, has_agreed) = (picked, false)
+        }
+        :tap_box => if tab.is_visible(agreement) {
+          tab.click(agreement)
+          has_agreed = not has_agreed
+        }
+        :cy_comes_or_goes => {
+          if has_cy {
+            drop_out(cy, id)
+          } else {
+            cy.send(Server.parties.sign_up(id, any_limit, 1, ""))
+          }
+
+          has_cy = not has_cy
+        }
+      }
+
+      if tab.value(size_field) != "{size}" { tab.type(size_field, "{size}") }
+      wait(2s)
+      if size == 5 and not has_cy {
+        expect not tab.is_visible(agreement)
+        has_agreed = false
+      } else {
+        expect tab.is_checked(agreement) == has_agreed
+      }
+    }
+
+    if tab.is_enabled("Save size") { tab.click("Save size") }
+    place = place_of(ann, id)
+    if size == 5 and not has_cy {
+      expect place.size == 5 and place.is_seated()
+    } else if has_agreed {
+      expect place.size == size and not place.is_seated()
+    } else {
+      expect (place.ticket, place.size) == (1, 4) and place.is_seated()
+    }
   })
 }
 
