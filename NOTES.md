@@ -11,7 +11,7 @@
 4. No party is passed more often than the workshop's limit, counting passes from before an absence, or starts to wait under a higher limit than its patron's screen showed. Once it's at the limit, nobody behind it is seated until it is. The limit isn't raised while anyone waits, or lowered below a party's passes.
 5. A seat is never left free if a waiting party could take it by these rules.
 6. A party keeps its seats and its ticket unless it grows, leaves, is removed or is absent at last call. Editing or canceling a workshop removes nobody.
-7. A party that grows goes to the back. It keeps its passes, and gives up any seats. One that shrinks keeps its place.
+7. A party that grows goes to the back. It keeps its passes, and gives up any seats. A seated party only ends up waiting that way if its patron agreed to that for the very size that's saved. One that shrinks keeps its place.
 8. No party signs up, walks in or grows beyond the largest party then in force, and changing that number moves nobody.
 9. Deleting notes is the only change to a workshop that has ended or been canceled. From its start, nobody signs up, grows, writes a note, edits it or cancels it, and only chairs change its seats.
 
@@ -43,6 +43,7 @@
 - A party can't be larger than the workshop, since it would hold up the line for ever.
 - A workshop's largest party is 1 to 500, or blank for none. A new form starts at 8, a copy takes the original's, and a workshop that was posted without one has none. Changing it shows in the history.
 - Patrons see the largest party before they choose a size, and a refusal gives it. If the workshop has fewer seats than that, both give the seats instead.
+- A seated patron agrees to wait by ticking a box. The tick is cleared whenever the size changes or the box goes away.
 - A party that's already larger keeps its size, ticket, passes and seats, is seated in its turn, and may shrink to any smaller size.
 - Seats can't be cut below those that are taken, or below the size of a waiting party. Seats that are being saved can be cut.
 - A workshop starts in the future, and ends later on the same day, in its own time zone. The form's zone starts as the device's, or the original's for a copy. An unknown zone is refused.

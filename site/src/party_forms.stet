@@ -39,6 +39,13 @@ pub view ResizeDialog(poster: Poster, place: Place, on.close) {
   // They agree with a checkbox, since a button's words could change just as it's being pressed.
   var may_lose_seats = false
 
+  // A tick is for one size, and only lasts while its box is in sight.
+  task clear_tick {
+    restart on @size, @loses_seats
+
+    @may_lose_seats = false
+  }
+
   <dialog.Dialog aria-label="Your party's size" on.close={on.close()}>
     <form
       on.submit={
