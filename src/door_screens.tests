@@ -1,5 +1,5 @@
 // What organizers and patrons see and do on the day.
-import test_tabs { BrowserTab, becomes_true, css, role }
+import test_tabs { BoundingBox, BrowserTab, becomes_true, css, role }
 import server/scenarios { anonymous, wait }
 import ./account { signed_in }
 import ./desk { screen_widths, tables_fit }
@@ -387,5 +387,92 @@ test "checking in a party that doesn't move says nothing of its place" {
     tab = organizer_at("10:05").open_tab("/desk/{id}/door")
     for name in ["ann", "bo"] { tab.click("Check in {name}") }
     expect not tab.screen().contains("party is")
+  })
+}
+
+// Ann, Bo, Cy, Di and Ed had 2 seats each. An organizer has checked in Ann and Bo with a tap each,
+// and made last call.
+fn three_absent() -> (Text, BrowserTab) {
+  id = workshop_with([2, 2, 2, 2, 2])
+  tab = organizer_at("10:05").open_tab("/desk/{id}/door")
+  for button in ["Check in ann", "Check in bo", "Last call", "Make last call"] { tab.click(button) }
+  expect roster(id)[1..] == ["2 bo2 seated, here", "3 cy2 absent", "4 di2 absent", "5 ed2 absent"]
+  (id, tab)
+}
+
+fn question(tab: BrowserTab) -> List<Text> { tab.texts(css("dialog :is(h2, p)")) }
+
+fn question_about(name: Str, ticket: Int, size: Int) -> List<Text> {
+  [
+    "Check in {name}'s party of {size}?",
+    "Ticket {ticket} was absent at last call, so it goes to the back of the line. This can't be undone.",
+  ]
+}
+
+// Taps the middle of where something was, whatever is there now.
+fn tap_spot(tab: BrowserTab, spot: BoundingBox) {
+  page = tab.bounding_box(css("html"))
+  tab.finger_down(
+    css("html"),
+    spot.x + spot.width / 2.0 - page.x,
+    spot.y + spot.height / 2.0 - page.y,
+  )
+  tab.finger_up()
+}
+
+test "Check in asks about an absent party, so a stray tap seats no other" {
+  set_time_limit(2m)
+  play(() => {
+    (id, tab) = three_absent()
+    (width, height) = each((390, 844), (800, 1100), (1200, 900))
+    tab.resize(width, height)
+    before = roster(id)
+    tab.tap("Check in di")
+    expect question(tab) == question_about("di", 4, 2)
+    tab.tap("Cancel")
+    wait(1s)
+    expect roster(id) == before
+
+    tab.tap("Check in di")
+    spot = tab.bounding_box(each("Check in di", "Check in party"))
+    wait(1s)
+    tab.tap("Check in party")
+    expect tab.is_visible("di's party is seated.")
+    wait(500ms)
+    tap_spot(tab, spot)
+    wait(5s)
+    expect roster(id)[2..] == ["3 cy2 absent", "5 ed2 absent", "6 di2 seated, here"]
+    tab.visit("/desk/{id}")
+    expect tab.texts(css(".turnout")) == ["Attendance: 6 attended, 4 no-shows"]
+  })
+}
+
+test "the question about an absent party stays its own while another organizer checks people in" {
+  play(() => {
+    _ = invited("pat", :organizer)
+    (id, olga) = three_absent()
+    pat = signed_in("pat").open_tab("/desk/{id}/door")
+    olga.click("Check in di")
+    for button in ["Check in ed", "Check in party"] { pat.click(button) }
+    wait(5s)
+    expect question(olga) == question_about("di", 4, 2)
+    olga.click("Check in party")
+    wait(5s)
+    expect roster(id)[2..] == ["3 cy2 absent", "6 ed2 seated, here", "7 di2 seated, here"]
+
+    for tab in [olga, pat] { tab.click("Check in cy") }
+
+    // Either both answers are on their way at once, or Cy's row has gone before Pat answers.
+    is_at_once = each(true, false)
+    if is_at_once { olga.set_network(:late_request(1s), only: "check_in") }
+    olga.click("Check in party")
+    if not is_at_once { wait(5s) }
+    expect question(pat) == question_about("cy", 3, 2)
+    pat.click("Check in party")
+    wait(3s)
+    (first, second) = if is_at_once { (pat, olga) } else { (olga, pat) }
+    expect not first.has_text(css("body"), "taken a new ticket")
+    expect second.is_visible("That party has just left, or taken a new ticket.")
+    expect roster(id)[2..] == ["6 ed2 seated, here", "7 di2 seated, here", "8 cy2 seated, here"]
   })
 }
