@@ -15,6 +15,11 @@ import ./roster_screen
 import ./desk_screen
 import ./door_screen
 import ./how_it_works_screen
+import ./guest_table
+import ../../src/door
+
+// Checking in an absent party can't be undone, so no other part of the page checks anyone in.
+claim never uses door.check_in except [guest_table.CheckInButton]
 
 // The page's settings, which an ordinary app leaves as they are.
 const config = site.Config {}

@@ -144,7 +144,10 @@ view Marks(id: Str, row: Row, may_undo: Bool) {
   </span>
 }
 
-view CheckInButton(id: Str, row: Row) {
+pub view CheckInButton(id: Str, row: Row) {
+  // One tap checks in just this row's party, and never one that's shown as absent.
+  claim before Server.door.check_in(_, ticket) { ticket == row.ticket and row.absence is none }
+
   <button
     aria-label="Check in {row.name}"
     on.click={
