@@ -27,7 +27,7 @@
 16. Only organizers check parties in, add walk-ins, add chairs and call last call, and only while the door is open: from an hour before the start until the end, and never for a canceled workshop. The rules of the line hold there too.
 17. Checking in a seated or waiting party moves nobody. It survives a change of size, and can be undone until last call. Changing the date, the start time or the zone clears every check-in.
 18. Last call is made at most once, from the start, and never automatically. Just the parties that aren't checked in become absent, so it never takes seats or a place from one that is. It's refused if who would be absent, or who would be seated, isn't what the organizer was shown.
-19. An absent party has no seats, no place and no seats saved, and isn't passed. Checking it in sends it to the back with a new ticket, its size and its passes. Nobody gives seats back.
+19. An absent party has no seats, no place and no seats saved, and isn't passed. Checking it in sends it to the back with a new ticket, its size and its passes. Nobody gives seats back. A party that the door shows as absent is only checked in once an organizer has confirmed it by name.
 20. A walk-in joins at the back, checked in. It gets no mail, isn't the organizer's own party, and spends no allowance.
 21. Chairs are only added in a step that seats the party they're for, which was waiting and checked in, and never more than it needs: its size, less the empty seats, saved or not. They're refused if that isn't the number that the organizer was shown.
 
@@ -55,6 +55,7 @@
 - The door finds a party by any part of its name, or by its whole ticket number.
 - A walk-in has a name of up to 100 characters that isn't blank. Until last call, its check-in can be undone or cleared like any other.
 - An absent party's patron can't shrink it or leave until it's checked in. An organizer can remove it, which takes it out of the count of no-shows.
+- Check in on an absent party asks first, giving its name, ticket and size, and saying that it can't be undone. On any other it's one tap, even if last call is made before that tap arrives.
 - A latecomer waits under the limit that the workshop started with, even if that's higher than when it signed up with seats.
 - After a walk-in is added or a latecomer is checked in, the door says that it's seated, or gives its position in line.
 - Chairs can't take a workshop over 500 seats. They stay as ordinary seats, so a copy of the workshop has them too. The history gives the new number of seats, and then the seating.

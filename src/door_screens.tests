@@ -132,7 +132,7 @@ test "an organizer makes last call, and then lets in a latecomer and a walk-in" 
     expect not tab.is_visible(role(:button, "Last call"))
       and not tab.is_visible("Undo check-in for ann")
 
-    tab.click("Check in bo")
+    for button in ["Check in bo", "Check in party"] { tab.click(button) }
     tab.click("Add a walk-in")
     tab.type("Name", "Flo")
     tab.type("People", "11")
@@ -361,7 +361,7 @@ test "on a phone, the door says where a walk-in or a latecomer stands, with no s
     }
 
     expect roster(id) == ["1 ann9 absent", "2 Flo1 seated, here", "3 Gus2 seated, here"]
-    tab.click("Check in ann")
+    for button in ["Check in ann", "Check in party"] { tab.click(button) }
     expect is_in_view(tab, toast("ann's party is seated."), 360, 640)
 
     wait(1m)
@@ -376,7 +376,7 @@ test "a latecomer's position is given even if its row goes before the reply come
     (id, olga) = saving_for_cy()
     tab = olga.open_tab("/desk/{id}/door")
     tab.set_network(each(:ok, :lost_reply(1)), only: "check_in")
-    tab.click("Check in bo")
+    for button in ["Check in bo", "Check in party"] { tab.click(button) }
     expect becomes_true(20s, () => tab.is_visible("bo's party is 3rd in line."))
   })
 }
@@ -448,6 +448,7 @@ test "Check in asks about an absent party, so a stray tap seats no other" {
 }
 
 test "the question about an absent party stays its own while another organizer checks people in" {
+  set_time_limit(2m)
   play(() => {
     _ = invited("pat", :organizer)
     (id, olga) = three_absent()
@@ -474,5 +475,18 @@ test "the question about an absent party stays its own while another organizer c
     expect not first.has_text(css("body"), "taken a new ticket")
     expect second.is_visible("That party has just left, or taken a new ticket.")
     expect roster(id)[2..] == ["6 ed2 seated, here", "7 di2 seated, here", "8 cy2 seated, here"]
+  })
+}
+
+test "one tap still checks a party in if last call is made while it's on the way" {
+  play(() => {
+    id = workshop_with([4, 6])
+    olga = organizer_at("10:05")
+    tab = olga.open_tab("/desk/{id}/door")
+    tab.set_network(:late_request(2s), only: "check_in")
+    tab.click("Check in bo")
+    make_last_call(olga, id)
+    expect becomes_true(20s, () => tab.is_visible("bo's party is seated."))
+    expect roster(id) == ["1 ann4 absent", "3 bo6 seated, here"]
   })
 }

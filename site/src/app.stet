@@ -15,11 +15,12 @@ import ./roster_screen
 import ./desk_screen
 import ./door_screen
 import ./how_it_works_screen
+import ./door_forms
 import ./guest_table
 import ../../src/door
 
 // Checking in an absent party can't be undone, so no other part of the page checks anyone in.
-claim never uses door.check_in except [guest_table.CheckInButton]
+claim never uses door.check_in except [guest_table.check_in_at_once, door_forms.LatecomerDialog]
 
 // The page's settings, which an ordinary app leaves as they are.
 const config = site.Config {}

@@ -1,4 +1,4 @@
-// The door's dialogs, for last call and for adding a walk-in or chairs.
+// The door's dialogs, for last call, for a latecomer, and for adding a walk-in or chairs.
 import calls
 import widgets/dialog
 import widgets/toasts
@@ -44,6 +44,34 @@ pub view PartyList(label: Str, tickets: [Int], guests: [Guest]) {
       </li>
     }
   </ul>
+}
+
+// An absent party, as it was shown when the organizer chose it.
+pub data Latecomer { ticket: Int, name: Text, size: Int }
+
+// The rows move whenever anyone is checked in, so a tap may have landed on the wrong one. Like
+// ChairsDialog, this stays if another organizer is quicker.
+pub view LatecomerDialog(id: Str, party: Latecomer, on.close) {
+  <dialog.Dialog aria-label="Confirm check-in" on.close={on.close()}>
+    <form
+      on.submit={
+        if await Server.door.check_in(id, party.ticket) is some(place) {
+          toasts.show(wording.arrival(party.name, place))
+        }
+
+        on.close()
+      }
+    >
+      <h2>"Check in {party.name}'s party of {party.size}?"</h2>
+      <p>
+        "Ticket {party.ticket} was absent at last call, so it goes to the back of the line. This can't be undone."
+      </p>
+      <footer>
+        <button type="button" on.click={on.close()}>"Cancel"</button>
+        <button class="primary">"Check in party"</button>
+      </footer>
+    </form>
+  </dialog.Dialog>
 }
 
 pub view WalkInDialog(id: Str, terms: Terms, on.close) {

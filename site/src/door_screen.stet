@@ -8,7 +8,9 @@ import ../../share/board { Place }
 import ../../src/catalog
 import ../../src/desk { Guest }
 import ../../src/door
-import ./door_forms { ChairOffer, ChairsDialog, LastCallDialog, PartyList, WalkInDialog }
+import ./door_forms {
+  ChairOffer, ChairsDialog, LastCallDialog, Latecomer, LatecomerDialog, PartyList, WalkInDialog,
+}
 import ./guest_table { Group, GuestTable, group_of }
 import ./layout { Shell }
 import ./wording
@@ -22,6 +24,7 @@ view DoorScreen(id: Text) at "/desk/{id}/door" in Shell {
   var is_adding = false
   var is_calling = false
   var chair_offer: ChairOffer? = none
+  var latecomer: Latecomer? = none
   live found = @guests.filter(guest => is_match(guest, @search.trim()))
 
   action offer_chairs(ticket: Int, name: Text) {
@@ -82,6 +85,9 @@ view DoorScreen(id: Text) at "/desk/{id}/door" in Shell {
   if @is_calling and @status.last_call is some(outcome) {
     <LastCallDialog id={id} outcome={outcome} guests={@guests} on.close={@is_calling = false}/>
   }
+  if @latecomer is some(party) {
+    <LatecomerDialog id={id} party={party} on.close={@latecomer = none}/>
+  }
   if @chair_offer is some(offer) {
     <ChairsDialog offer={offer} on.accept={add_chairs(offer)} on.close={@chair_offer = none}/>
   }
@@ -109,6 +115,7 @@ view DoorScreen(id: Text) at "/desk/{id}/door" in Shell {
       group={group}
       is_at_door={true}
       on.add_chairs={offer_chairs(value.0, value.1)}
+      on.come_late={@latecomer = value}
     />
   }
 }

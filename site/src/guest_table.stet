@@ -10,6 +10,7 @@ import ../../share/seating { Absence }
 import ../../src/catalog { Poster }
 import ../../src/desk { Guest }
 import ../../src/door
+import ./door_forms { Latecomer }
 import ./wording
 
 pub table Group | label: Str | if_empty: Str {
@@ -78,6 +79,7 @@ pub view GuestTable(
   group: Group,
   is_at_door: Bool = false,
   on.add_chairs: (Int, Text),
+  on.come_late: Latecomer,
 ) {
   live rows = guests.filter(it => group_of(it) == group).map(row_for)
   live columns = columns_for(group, is_at_door)
@@ -92,7 +94,9 @@ pub view GuestTable(
           may_undo={is_at_door and not poster.board.has_had_last_call}
         />
         "actions" => <div class="guest-buttons">
-          if is_at_door and not row.is_checked_in { <CheckInButton id={poster.id} row={row}/> }
+          if is_at_door and not row.is_checked_in {
+            <CheckInButton id={poster.id} row={row} on.come_late={on.come_late(value)}/>
+          }
           if is_at_door and row.is_checked_in and group is :waiting {
             <button
               aria-label="Add chairs for {row.name}"
@@ -144,20 +148,30 @@ view Marks(id: Str, row: Row, may_undo: Bool) {
   </span>
 }
 
-pub view CheckInButton(id: Str, row: Row) {
-  // One tap checks in just this row's party, and never one that's shown as absent.
-  claim before Server.door.check_in(_, ticket) { ticket == row.ticket and row.absence is none }
-
+view CheckInButton(id: Str, row: Row, on.come_late: Latecomer) {
   <button
     aria-label="Check in {row.name}"
     on.click={
-      if await Server.door.check_in(id, row.ticket) is some(place) {
-        toasts.show(wording.arrival(row.name, place))
+      if row.absence is none {
+        await check_in_at_once(id, row)
+      } else {
+        on.come_late(Latecomer { ticket: row.ticket, name: row.name, size: row.size })
       }
     }
   >
     "Check in"
   </button>
+}
+
+// One tap checks in just this row's party, and never one that's shown as absent. It may still be a
+// latecomer, if last call has only just been made.
+pub fn check_in_at_once(id: Str, row: Row) {
+  proved require row.absence is none
+  claim before Server.door.check_in(_, ticket) { ticket == row.ticket }
+
+  if await Server.door.check_in(id, row.ticket) is some(place) {
+    toasts.show(wording.arrival(row.name, place))
+  }
 }
 
 view RemoveButton(id: Str, row: Row) {
