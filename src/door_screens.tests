@@ -1,6 +1,7 @@
 // What organizers and patrons see and do on the day.
 import test_tabs { BoundingBox, BrowserTab, becomes_true, css, role }
 import server/scenarios { anonymous, wait }
+import ../share/seating { Seats }
 import ./account { signed_in }
 import ./desk { screen_widths, tables_fit }
 import ./door {
@@ -8,7 +9,7 @@ import ./door {
   without_bo_and_cy, workshop_with,
 }
 import ./main { play }
-import ./parties { change_size }
+import ./parties { change_size, signed_up }
 import ./people { invited }
 import ./posting { posted }
 import ./workshop { Listing, o_clock, sample_listing }
@@ -488,5 +489,37 @@ test "one tap still checks a party in if last call is made while it's on the way
     make_last_call(olga, id)
     expect becomes_true(20s, () => tab.is_visible("bo's party is seated."))
     expect roster(id) == ["1 ann4 absent", "3 bo6 seated, here"]
+  })
+}
+
+// This many parties of 1 are seated and haven't come, and as many walk-ins of 1 wait.
+fn all_no_shows(count: Seats) -> (Text, BrowserTab) {
+  id = posted(seats: count, listing: Listing { ..sample_listing(), end_time: o_clock(11) })
+  for i in 0..count { _ = signed_up("patron{i}", id, 1) }
+  olga = organizer_at("10:05")
+  for i in 0..count { _ = olga.send(Server.door.add_walk_in(id, "Walker {i}", 1)) }
+  (id, olga.open_tab("/desk/{id}/door"))
+}
+
+test "on a phone, last call's question opens at its warning" {
+  set_time_limit(2m)
+  play(() => {
+    (id, tab) = all_no_shows(10)
+    tab.resize(360, 640)
+    tab.tap("Last call")
+    warning = css("dialog p", showing: "This can't be undone")
+    for words in [css("h2", text: "Make last call?"), warning, css("h3", text: "Would be absent")] {
+      expect is_in_view(tab, words, 360, 640)
+    }
+
+    expect not is_in_view(tab, "Make last call", 360, 640)
+    tab.scroll_by(css("dialog"), 0.0, 1_000.0)
+    expect is_in_view(tab, "Make last call", 360, 640)
+    tab.tap("Make last call")
+    expect roster(id) == List.filled_by(20, i => if i < 10 {
+      Text("{i + 1} patron{i}1 absent")
+    } else {
+      Text("{i + 1} Walker {i - 10}1 seated, here")
+    })
   })
 }
