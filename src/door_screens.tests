@@ -493,7 +493,7 @@ test "one tap still checks a party in if last call is made while it's on the way
 }
 
 // This many parties of 1 are seated and haven't come, and as many walk-ins of 1 wait.
-fn all_no_shows(count: Seats) -> (Text, BrowserTab) {
+pub fn all_no_shows(count: Seats) -> (Text, BrowserTab) {
   id = posted(seats: count, listing: Listing { ..sample_listing(), end_time: o_clock(11) })
   for i in 0..count { _ = signed_up("patron{i}", id, 1) }
   olga = organizer_at("10:05")
