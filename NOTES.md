@@ -60,6 +60,7 @@
 - After a walk-in is added or a latecomer is checked in, the door says that it's seated, or gives its position in line.
 - Chairs can't take a workshop over 500 seats. They stay as ordinary seats, so a copy of the workshop has them too. The history gives the new number of seats, and then the seating.
 - A latecomer may be over the largest party. Its patron gets the usual mail if it's seated, or if seats are saved for it.
+- Last call's question opens at its top, with its warning in sight, however long its lists are.
 - Saved seats stay saved after last call. The door then says who would be seated if their party were removed.
 - The roster and the Desk's past workshops count people. Attended is those seated and checked in, and no-shows is those still absent who had seats at last call. With nobody checked in and no last call, attendance is not recorded.
 - A patron is emailed when someone else's change seats their party, starts saving seats for it or removes it, and when their workshop is moved or canceled. Mail that has stopped being true before it's sent is dropped. That includes news of saved seats, or of getting in, once the workshop has ended.

@@ -25,6 +25,11 @@ h1, dialog h2, td.wrap, [data-kind] { overflow-wrap: anywhere }
 :is(.card, dialog) :where(h2, p) { margin-block: 0 }
 .card hgroup > p, dialog.confirm p { margin-top: 0.375rem }
 
+/* `dialog.confirm` opens at its buttons, so its longest question has to fit a phone on its side. */
+@media (max-height: 30rem) {
+  dialog.confirm h2 { font-size: 1rem }
+}
+
 .brand { font: 700 1.2rem var(--font-heading) }
 
 /* An organizer's five links fill the top bar. As it narrows, their name gives way, and then the icons. */

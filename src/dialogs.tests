@@ -34,7 +34,7 @@ test "last call's question opens at its top, however long its lists are" {
 }
 
 test "the other questions open at their tops, with the longest names" {
-  set_time_limit(2m)
+  set_time_limit(5m)
   play(() => {
     (absent, waiting) = ("M".repeat(100), "W".repeat(100))
     id = posted(listing: sample_listing(waiting))

@@ -18,7 +18,7 @@ pub view LastCallDialog(id: Str, outcome: LastCall, guests: [Guest], on.close) {
         on.close()
       }
     >
-      <h2>"Make last call?"</h2>
+      <Question>"Make last call?"</Question>
       <p>"Each party that isn't checked in loses its seats or its place. This can't be undone."</p>
       <h3>"Would be absent"</h3>
       <PartyList label="Would be absent" tickets={outcome.absent} guests={guests}/>
@@ -30,6 +30,12 @@ pub view LastCallDialog(id: Str, outcome: LastCall, guests: [Guest], on.close) {
       </footer>
     </form>
   </dialog.Dialog>
+}
+
+// A dialog's heading, which takes the focus. Otherwise the first button would, and a long dialog
+// would open scrolled down to it.
+view Question(children: view()) {
+  <h2 tabindex="-1" autofocus>children()</h2>
 }
 
 pub view PartyList(label: Str, tickets: [Int], guests: [Guest]) {
@@ -62,7 +68,7 @@ pub view LatecomerDialog(id: Str, party: Latecomer, on.close) {
         on.close()
       }
     >
-      <h2>"Check in {party.name}'s party of {party.size}?"</h2>
+      <Question>"Check in {party.name}'s party of {party.size}?"</Question>
       <p>
         "Ticket {party.ticket} was absent at last call, so it goes to the back of the line. This can't be undone."
       </p>
@@ -113,7 +119,7 @@ pub view ChairsDialog(offer: ChairOffer, on.accept, on.close) {
 
   <dialog.Dialog aria-label="Confirm chairs" on.close={on.close()}>
     <form on.submit={on.accept()}>
-      <h2>"Add {@chairs} for {offer.name}'s party?"</h2>
+      <Question>"Add {@chairs} for {offer.name}'s party?"</Question>
       <p>"The party is seated at once, and the workshop keeps the extra seats."</p>
       <footer>
         <button type="button" on.click={on.close()}>"Cancel"</button>
