@@ -7,6 +7,7 @@ import ./main { play }
 import ./parties { signed_up }
 import ./posting { posted }
 import ./workshop { sample_listing }
+import ./people
 
 with scenarios, test_tabs
 
@@ -39,6 +40,45 @@ test "the public list and the Desk find a title that was entered with two spaces
     for search in ["Sock Puppet", "Puppet  Theater"] {
       expect found(list, ".poster h3", search) == ["Sock Puppet Theater"]
       expect found(desk, ".row-link", search) == ["Sock Puppet Theater"]
+    }
+  })
+}
+
+// Each of these looks like a space between two words.
+const gaps: [Str] = [" ", "   ", "\u{a0}", " \u{3000} "]
+
+test "every search finds the same, however its words were spaced when entered or typed" {
+  set_time_limit(2m)
+  play(() => {
+    name = " Mary Ann Lee".replace(" ", gaps[each(0..gaps.size)])
+    id = posted(listing: sample_listing(name))
+    _ = posted(listing: sample_listing("Annie Lee"))
+    olga = organizer_at("09:30")
+    for walk_in in [name, "Annie Lee"] { _ = olga.send(Server.door.add_walk_in(id, walk_in, 1)) }
+    olga.send(Server.people.invite(name, "guest@example.com", :patron))
+
+    tab = olga.open_tab("/")
+    screens: [(Text, Str)] = [
+      ("/", ".poster h3"),
+      ("/desk", ".row-link"),
+      ("/desk/{id}/door", ".person"),
+      ("/people", "td:first-child"),
+    ]
+
+    for (address, selector) in screens {
+      tab.visit(address)
+      for gap in gaps {
+        shown = found(tab, selector, " Mary Ann Lee ".replace(" ", gap))
+        expect shown.map(it => it.contains("Mary")) == [true]
+      }
+
+      expect found(tab, selector, "MaryAnn") == []
+    }
+
+    tab.visit("/desk/new")
+    for gap in gaps {
+      tab.type("Time zone", " port of spain ".replace(" ", gap))
+      expect tab.texts(css("[role=option]")) == ["America/Port_of_Spain"]
     }
   })
 }
