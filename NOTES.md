@@ -53,6 +53,7 @@
 - A waiting party is seated as soon as its turn comes. There's no offer to accept.
 - Between the start and the end, patrons can still shrink or leave, and organizers can remove a party. The workshop stays among the upcoming ones on the Desk and in My seats until it ends, but leaves the public list at its start.
 - The door finds a party by any part of its name, or by its whole ticket number.
+- In any search, a run of spaces counts as one, in what's typed and in what's searched.
 - A walk-in has a name of up to 100 characters that isn't blank. Until last call, its check-in can be undone or cleared like any other.
 - An absent party's patron can't shrink it or leave until it's checked in. An organizer can remove it, which takes it out of the count of no-shows.
 - Check in on an absent party asks first, giving its name, ticket and size, and saying that it can't be undone. On any other it's one tap, even if last call is made before that tap arrives.

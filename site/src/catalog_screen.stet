@@ -1,9 +1,9 @@
 // The first screen, which lists the workshops that are coming up.
-import text_search
 import ../../src/catalog
 import ../../src/workshop { Audience, Listing }
 import ./layout { Shell }
 import ./poster_card { PosterGrid }
+import ./searching
 import ./wording
 
 view CatalogScreen(edit search: Text = "", edit age: Audience = :all_ages) at "/" in Shell {
@@ -39,5 +39,5 @@ fn suits(listing: Listing, age: Audience) -> Bool {
 }
 
 fn mentions(listing: Listing, search: Str) -> Bool {
-  text_search.contains("{listing.title} {listing.description} {listing.room}", search.trim())
+  searching.contains("{listing.title} {listing.description} {listing.room}", search)
 }

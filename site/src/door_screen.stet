@@ -2,7 +2,6 @@
 // and makes last call.
 import calls
 import icons { Icon }
-import text_search
 import widgets/toasts
 import ../../share/board { Place }
 import ../../src/catalog
@@ -13,6 +12,7 @@ import ./door_forms {
 }
 import ./guest_table { Group, GuestTable, group_of }
 import ./layout { Shell }
+import ./searching
 import ./wording
 
 view DoorScreen(id: Text) at "/desk/{id}/door" in Shell {
@@ -135,5 +135,5 @@ view SavedSeats(place: Place, held_back: [Int], guests: [Guest]) {
 
 // A ticket has to match in full, or 5 would find 15 too.
 fn is_match(guest: Guest, search: Str) -> Bool {
-  search.to_int() == guest.place.ticket or text_search.contains(guest.name, search)
+  search.to_int() == guest.place.ticket or searching.contains(guest.name, search)
 }

@@ -9,6 +9,7 @@ import ../../src/posting { Details }
 import ../../src/workshop { Audience, Listing }
 import ../../share/seating { Terms }
 import ./layout { Field, Shell }
+import ./searching
 import ./wording
 
 // A copy has everything but the original's date.
@@ -102,7 +103,7 @@ view ListingFields(edit listing: Draft<Listing>, edit time_zone: Draft<Text>) {
 // There are some 600 zones, so this only suggests the first that match.
 view TimeZoneField(edit time_zone: Draft<Text>) {
   live known = Server.posting.time_zones()
-  live wanted = @time_zone.text().trim().replace(" ", "_")
+  live wanted = searching.single_spaced(@time_zone.text()).replace(" ", "_")
   live matches = (@known else []).filter(name => text_search.contains(name, @wanted))
 
   <div>
