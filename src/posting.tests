@@ -47,7 +47,7 @@ fn fill_in(tab: BrowserTab) {
   tab.type("Largest party", "")
 }
 
-fn open_tab_in(time_zone: Str, address: Str) -> BrowserTab {
+pub fn open_tab_in(time_zone: Str, address: Str) -> BrowserTab {
   tab = open_blank_tab(browser: time_zone)
   tab.set_time_zone(time_zone)
   tab.visit(address)

@@ -1,12 +1,13 @@
 // Each search finds things by the words that its screen shows.
 import test_tabs { BrowserTab, css, open_tab }
+import time
 import server/scenarios { wait }
-import ./account { signed_in }
+import ./account { sign_in_by_form, signed_in }
 import ./door { organizer_at, workshop_with }
 import ./main { play }
 import ./parties { signed_up }
-import ./posting { posted }
-import ./workshop { sample_listing }
+import ./posting { open_tab_in, posted }
+import ./workshop { Listing, o_clock, sample_listing }
 import ./people
 
 with scenarios, test_tabs
@@ -80,5 +81,33 @@ test "every search finds the same, however its words were spaced when entered or
       tab.type("Time zone", " port of spain ".replace(" ", gap))
       expect tab.texts(css("[role=option]")) == ["America/Port_of_Spain"]
     }
+  })
+}
+
+// Posts a workshop with 12 seats, for this day of March and this hour in its own zone.
+fn post_in(time_zone: Str, day: Int, hour: Int, title: Str = "Bookbinding") {
+  date = time.Date { year: 2027, month: 3, day }
+  start_time = o_clock(hour)
+  listing = Listing { ..sample_listing(title), date, start_time, end_time: start_time.plus(30m) }
+  _ = posted(seats: 12, listing: listing, time_zone: time_zone)
+}
+
+fn desk_in(time_zone: Str) -> BrowserTab {
+  tab = open_tab_in(time_zone, "/desk")
+  sign_in_by_form(tab, "admin", "a-password")
+  tab
+}
+
+test "the Desk finds a workshop in Sydney or Honolulu by the date in its row, and not the next" {
+  set_time_limit(2m)
+  play(() => {
+    (zone, hour, shown) = each<(Text, Int, Text)>(
+      ("Australia/Sydney", 14, "Mar 15, 2027, 2:00 PM"),
+      ("Pacific/Honolulu", 9, "Mar 15, 2027, 9:00 AM"),
+    )
+    post_in(zone, 15, hour)
+    tab = desk_in(each("Australia/Sydney", "Pacific/Honolulu", "UTC"))
+    expect found(tab, "td.desk-when", "Mar 15") == [shown]
+    for search in ["Mar 14", "Mar 16"] { expect found(tab, "td.desk-when", search) == [] }
   })
 }
