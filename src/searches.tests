@@ -85,10 +85,10 @@ test "every search finds the same, however its words were spaced when entered or
 }
 
 // Posts a workshop with 12 seats, for this day of March and this hour in its own zone.
-fn post_in(time_zone: Str, day: Int, hour: Int, title: Str = "Bookbinding") {
+fn post_in(time_zone: Str, day: Int, hour: Int) {
   date = time.Date { year: 2027, month: 3, day }
   start_time = o_clock(hour)
-  listing = Listing { ..sample_listing(title), date, start_time, end_time: start_time.plus(30m) }
+  listing = Listing { ..sample_listing(), date, start_time, end_time: start_time.plus(30m) }
   _ = posted(seats: 12, listing: listing, time_zone: time_zone)
 }
 
@@ -109,5 +109,42 @@ test "the Desk finds a workshop in Sydney or Honolulu by the date in its row, an
     tab = desk_in(each("Australia/Sydney", "Pacific/Honolulu", "UTC"))
     expect found(tab, "td.desk-when", "Mar 15") == [shown]
     for search in ["Mar 14", "Mar 16"] { expect found(tab, "td.desk-when", search) == [] }
+  })
+}
+
+// These include the two that are farthest from UTC.
+const zones: [Str] = ["Pacific/Pago_Pago", "UTC", "Asia/Kolkata", "Pacific/Kiritimati"]
+
+test "in any zone and at any hour, a day finds just the Desk's rows that show it, in order of time" {
+  set_time_limit(2m)
+  play(() => {
+    days = [13, 14, 15, 16]
+    for i, zone in zones {
+      for hour in [23, 0, 14, 9] { post_in(zone, days[i], hour) }
+    }
+
+    tab = desk_in(zones[each(0..zones.size)])
+    tab.click(css("th button", text: "When"))
+    for day in days {
+      shown =
+        ["12:00 AM", "9:00 AM", "2:00 PM", "11:00 PM"].map(it => Text("Mar {day}, 2027, {it}"))
+      for search in ["Mar {day}", "Mar {day}, 2027"] {
+        expect found(tab, "td.desk-when", search) == shown
+      }
+    }
+
+    tab.click(css("th button", text: "When"))
+    expect tab.texts(css("td.desk-when span + span"))
+      == ["11:00 PM", "2:00 PM", "9:00 AM", "12:00 AM"]
+
+    // An hour isn't taken for a day.
+    for day in [9, 11, 17, 23] { expect found(tab, "td.desk-when", "Mar {day}") == [] }
+  })
+}
+
+test "the Desk doesn't take a month's number for a day" {
+  play(() => {
+    post_in("UTC", 15, 10)
+    expect found(desk_in("UTC"), "td.desk-when", "Mar 3") == []
   })
 }
