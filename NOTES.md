@@ -31,6 +31,9 @@
 20. A walk-in joins at the back, checked in. It gets no mail, isn't the organizer's own party, and spends no allowance.
 21. Chairs are only added in a step that seats the party they're for, which was waiting and checked in, and never more than it needs: its size, less the empty seats, saved or not. They're refused if that isn't the number that the organizer was shown.
 
+### Searching
+22. A search finds a party by its name, and a workshop by its title, as the screen shows them. On the Desk, that goes for its date too.
+
 ### Who may see what
 - **Visitors** see the workshops, their seats, their lines and each line's history. A party appears there as a ticket number and a size, and never by name.
 - **Patrons** also see which party is theirs, whether it's checked in, and their own note. Anyone can join as a patron.
@@ -54,6 +57,7 @@
 - Between the start and the end, patrons can still shrink or leave, and organizers can remove a party. The workshop stays among the upcoming ones on the Desk and in My seats until it ends, but leaves the public list at its start.
 - The door finds a party by any part of its name, or by its whole ticket number.
 - In any search, a run of spaces counts as one, in what's typed and in what's searched.
+- The Desk's search goes by the date in the row, whatever the zone of the workshop or the device, and not by its time. Each word may be in any part of a row, so "Mar 12" also finds a March workshop with 12 seats, and "Mar 27" any in March 2027.
 - A walk-in has a name of up to 100 characters that isn't blank. Until last call, its check-in can be undone or cleared like any other.
 - An absent party's patron can't shrink it or leave until it's checked in. An organizer can remove it, which takes it out of the count of no-shows.
 - Check in on an absent party asks first, giving its name, ticket and size, and saying that it can't be undone. On any other it's one tap, even if last call is made before that tap arrives.

@@ -14,6 +14,7 @@ data Row {
   title: Text,
   is_canceled: Bool,
   when: Moment,  // This is the time on the library's clock, as though that were in UTC.
+  date: Text,
   room: Text,
   seats: Int,
   taken: Int,
@@ -32,6 +33,7 @@ fn row_for(summary: Summary) -> Row {
     title: listing.title,
     is_canceled: stage is :canceled,
     when: listing.date.at(listing.start_time),
+    date: locale.date(listing.date),
     room: listing.room,
     seats: board.terms.seats,
     taken: board.taken_seats(),
@@ -69,7 +71,8 @@ view DeskScreen(edit period: Period = :upcoming) at "/desk" in Shell {
 view WorkshopTable(summaries: [Summary], period: Period) {
   live columns = [
     column("title", "Workshop", cell_class: "wrap"),
-    column("when", "When", cell_class: "desk-when"),
+    // The search reads the date that's shown. It would move `when` to the device's zone.
+    column("when", "When", cell_class: "desk-when", searchable: false, also_shows: ["date"]),
     column("attended", "Attended", hidden: period is :upcoming),
     column("no_shows", "No-shows", hidden: period is :upcoming),
     column("room", "Room", cell_class: "wrap"),
@@ -93,7 +96,7 @@ view WorkshopTable(summaries: [Summary], period: Period) {
           if row.is_canceled { " " <span class="badge danger">"Canceled"</span> }
         }
         "when" => {
-          <span>"{locale.date(time.date(row.when))},"</span>
+          <span>"{row.date},"</span>
           " "
           <span>{locale.time(time.time_of_day(row.when))}</span>
         }
