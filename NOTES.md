@@ -1,7 +1,7 @@
 # Notes
 
 ## Open questions
-- **May chairs take a party past anyone who is ahead of it?** The ticket offers them to any waiting party that's checked in, but doesn't lift rules 2 and 4. So for now they're refused if a party that's waiting ahead is at the limit, or is no larger, even one that isn't checked in. The organizer is told its ticket, and can seat it first, remove it, or make last call if it hasn't come.
+- **Should the Desk's search take a date as a whole?** It finds each word in any part of a row, so "Mar 12" also finds a March workshop with 12 seats, and "Mar 27" finds any in March 2027. For now that stays. "Mar 27, 2027" finds just that day.
 
 ## Rules that must always hold
 ### The line
@@ -29,7 +29,7 @@
 18. Last call is made at most once, from the start, and never automatically. Just the parties that aren't checked in become absent, so it never takes seats or a place from one that is. It's refused if who would be absent, or who would be seated, isn't what the organizer was shown.
 19. An absent party has no seats, no place and no seats saved, and isn't passed. Checking it in sends it to the back with a new ticket, its size and its passes. Nobody gives seats back. A party that the door shows as absent is only checked in once an organizer has confirmed it by name.
 20. A walk-in joins at the back, checked in. It gets no mail, isn't the organizer's own party, and spends no allowance.
-21. Chairs are only added in a step that seats the party they're for, which was waiting and checked in, and never more than it needs: its size, less the empty seats, saved or not. They're refused if that isn't the number that the organizer was shown.
+21. Chairs are only added in a step that seats the party they're for, which was waiting and checked in, and never more than it needs: its size, less the empty seats, saved or not. They're refused if that isn't the number that the organizer was shown. They're also refused if a party that's waiting ahead is at the limit or is no larger, whether or not it's checked in.
 
 ### Searching
 22. A search finds a party by its name, and a workshop by its title, as the screen shows them. On the Desk, that goes for its date too.
@@ -57,21 +57,26 @@
 - Between the start and the end, patrons can still shrink or leave, and organizers can remove a party. The workshop stays among the upcoming ones on the Desk and in My seats until it ends, but leaves the public list at its start.
 - The door finds a party by any part of its name, or by its whole ticket number.
 - In any search, a run of spaces counts as one, in what's typed and in what's searched.
-- The Desk's search goes by the date in the row, whatever the zone of the workshop or the device, and not by its time. Each word may be in any part of a row, so "Mar 12" also finds a March workshop with 12 seats, and "Mar 27" any in March 2027.
+- The Desk's search goes by the date in the row, whatever the zone of the workshop or the device, and not by its time.
 - A walk-in has a name of up to 100 characters that isn't blank. Until last call, its check-in can be undone or cleared like any other.
+- A walk-in keeps its seats or its place when the workshop moves.
 - An absent party's patron can't shrink it or leave until it's checked in. An organizer can remove it, which takes it out of the count of no-shows.
 - Check in on an absent party asks first, giving its name, ticket and size, and saying that it can't be undone. On any other it's one tap, even if last call is made before that tap arrives.
 - A latecomer waits under the limit that the workshop started with, even if that's higher than when it signed up with seats.
 - After a walk-in is added or a latecomer is checked in, the door says that it's seated, or gives its position in line.
+- An organizer whose chairs are refused because of a party ahead is told its ticket.
 - Chairs can't take a workshop over 500 seats. They stay as ordinary seats, so a copy of the workshop has them too. The history gives the new number of seats, and then the seating.
 - A latecomer may be over the largest party. Its patron gets the usual mail if it's seated, or if seats are saved for it.
 - Last call's question opens at its top, with its warning in sight, however long its lists are.
 - Saved seats stay saved after last call. The door then says who would be seated if their party were removed.
 - The roster and the Desk's past workshops count people. Attended is those seated and checked in, and no-shows is those still absent who had seats at last call. With nobody checked in and no last call, attendance is not recorded.
+- A party that leaves early isn't counted as attended.
 - A patron is emailed when someone else's change seats their party, starts saving seats for it or removes it, and when their workshop is moved or canceled. Mail that has stopped being true before it's sent is dropped. That includes news of saved seats, or of getting in, once the workshop has ended.
+- Mail about a move is still sent if the move is undone.
 - A patron whose party loses its seats at last call gets one email, which is dropped if they've since checked in. One who only loses a place in line gets none.
 - When someone else's cut leaves a party with fewer saved seats, its patron gets one email, with the number that's saved when it's sent. It's dropped if seats are no longer being saved for them, or if as many are saved as before the cut.
 - Nobody is emailed about a change that they made themselves.
 - A canceled workshop keeps any check-ins that it had, and its roster counts them.
 - A canceled workshop stays in the list, marked as canceled, until it would have started.
+- An invitation that hasn't been accepted stops its address from joining until it's withdrawn, even once it has expired.
 - Disabling an account leaves its parties where they are, for an organizer to remove.

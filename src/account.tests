@@ -1,10 +1,10 @@
 // Scenes get their users from `joined`, `signed_in` and `join_by_form`, and from people.tests.
 import test_tabs { BrowserTab, open_tab }
 import server/scenarios {
-  Checkpoint, Reply, TestClient, anonymous, as_user, becomes_true, checkpoint, last_as_reply,
+  Checkpoint, Reply, TestClient, anonymous, as_user, becomes_true, checkpoint, last_as_reply, wait,
 }
 import ./main { play }
-import ./people { invited }
+import ./people { id_of, invited }
 
 // `Server.FILE.NAME(…)` makes the call that the page would. A client's `send` sends it and returns
 // the result, or fails as it would on the page. `post_call` returns the whole reply.
@@ -79,5 +79,21 @@ test "nobody joins without the code that was mailed to their address" with scena
     refusal = if anyone_may_join { "That code is wrong" } else { "You need an invitation" }
     expect post_join("bo", code).contains(refusal)
     expect anonymous().send(Server.account.sign_in("bo@example.com", "a-password")) fails _
+  })
+}
+
+test "an invitation stops its address from joining until it's withdrawn, even once it has expired"
+    with scenarios {
+  play(() => {
+    signed_in("admin").send(Server.people.invite("ann", "ann@example.com", :patron))
+    wait(each(1h, 192h))
+    since = checkpoint()
+    _ = post_join("ann", none)
+    expect post_join("ann", mailed_code("ann", since)).contains("invited again")
+
+    admin = signed_in("admin")
+    admin.send(Server.people.withdraw(id_of(admin, "ann")))
+    wait(1h)
+    expect joined("ann").send(Server.account.my_name()) == "ann"
   })
 }

@@ -362,6 +362,19 @@ test "a walk-in is passed and removed like any other, with no mail" {
   })
 }
 
+test "a walk-in keeps its seats or its place when the workshop moves" {
+  play(() => {
+    id = workshop_with([])
+    olga = organizer_at("09:30")
+    for (name, size) in [("Flo", 8), ("Gus", 4)] {
+      _ = olga.send(Server.door.add_walk_in(id, name, size))
+    }
+
+    edit_details(id, it => { it.listing.date.day = 13 })
+    expect roster(id) == ["1 Flo8 seated", "2 Gus4 waiting"]
+  })
+}
+
 // Ann's 6 and Bo's 4 were seated, and all but Bo came. Last call has seated Di's 2 past Cy's 5, so
 // Ed's 2 wait behind the seats that are saved for Cy.
 pub fn saving_for_cy() -> (Text, TestClient) {

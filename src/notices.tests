@@ -80,6 +80,20 @@ test "mail outlasts an outage and a restart, unless it has stopped being true" {
   })
 }
 
+test "held-up mail about a move is still sent if the move is undone" {
+  play(() => {
+    id = posted()
+    _ = signed_up("ann", id, 2)
+    set_peer("smtp", :down)
+    for day in [7, 6] {
+      edit_details(id, it => { it.listing.date.day = day })
+    }
+
+    moved = "ann: This workshop's time or place has changed"
+    expect mail_after(() => set_peer("smtp", :ok)) == [moved, moved]
+  })
+}
+
 // Which of the mails that might have been held up would still be sent.
 fn true_news(patron_id: Str, line: Line, is_canceled: Bool = false) -> List<News> {
   workshop = Workshop { ..sample_workshop(), line, is_canceled }
