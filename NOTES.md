@@ -1,7 +1,7 @@
 # Notes
 
 ## Open questions
-- **Should the Desk's search take a date as a whole?** It finds each word in any part of a row, so "Mar 12" also finds a March workshop with 12 seats, and "Mar 27" finds any in March 2027. For now that stays. "Mar 27, 2027" finds just that day.
+- **Should the Desk's search take a date as a whole?** It finds each word in any part of a row, so "Mar 5" also finds March 15, "Mar 12" a March workshop with 12 seats, and "Mar 27" any in March 2027. For now that stays, since no workshop is missed by its own date.
 
 ## Rules that must always hold
 ### The line
