@@ -2,7 +2,7 @@
 import calls { Seen }
 import sim
 import server/scenarios { TestClient, anonymous, kill, set_peer, start, stored_rows }
-import ../share/seating { Seats }
+import ../share/seating { PassLimit, Seats }
 import ./account { joined, signed_in }
 import ./catalog
 import ./desk { Guest, notes_in }
@@ -16,10 +16,10 @@ import ./workshop { Listing, o_clock, sample_listing }
 
 with scenarios
 
-// It runs from 10:00 to 11:00 on March 6, with 10 seats and a limit of 1. Ann, Bo, Cy, Di and Ed
-// sign up in that order, as far as the sizes go.
-pub fn workshop_with(sizes: [Seats], notes: [Str] = []) -> Text {
-  id = posted(seats: 10, listing: Listing { ..sample_listing(), end_time: o_clock(11) })
+// It runs from 10:00 to 11:00 on March 6, with 10 seats. Ann, Bo, Cy, Di and Ed sign up in that
+// order, as far as the sizes go.
+pub fn workshop_with(sizes: [Seats], notes: [Str] = [], pass_limit: PassLimit = 1) -> Text {
+  id = posted(seats: 10, pass_limit: pass_limit, listing: Listing { ..sample_listing(), end_time: o_clock(11) })
   for i, size in sizes {
     _ = signed_up(["ann", "bo", "cy", "di", "ed"][i], id, size, note: notes.get(i) else "")
   }

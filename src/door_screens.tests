@@ -160,6 +160,23 @@ test "an organizer makes last call, and then lets in a latecomer and a walk-in" 
   })
 }
 
+test "Last call is enabled at the start with no reload, and Not yet changes nothing" {
+  play(() => {
+    id = workshop_with([4, 6, 5])
+    olga = organizer_at("09:59")
+    check_in_all(olga, id, [1, 3])
+    (tab, too_soon) = (olga.open_tab("/desk/{id}/door"), "You can make it from the start.")
+    expect tab.is_disabled("Last call") and tab.is_visible(too_soon)
+    wait(65s)
+    expect tab.is_enabled("Last call") and not tab.is_visible(too_soon)
+
+    for button in ["Last call", "Not yet"] { tab.click(button) }
+    expect not tab.is_visible(css("dialog"))
+    expect roster(id) == ["1 ann4 seated, here", "2 bo6 seated", "3 cy5 waiting, here"]
+    expect not olga.send(Server.catalog.one(id)).board.has_had_last_call
+  })
+}
+
 test "last call is refused if another organizer checks someone in, whether or not the page has heard" {
   play(() => {
     id = workshop_with([4, 6, 5])
@@ -201,6 +218,45 @@ test "the door says who would be seated without the party that seats are saved f
     ]
     for button in ["Remove cy", "Remove party"] { tab.click(button) }
     expect roster(id).last() == "5 ed2 seated, here" and tab.count(css(".saved-seats")) == 0
+  })
+}
+
+test "Remove asks first, and only promises an email to a party that has a patron" {
+  play(() => {
+    id = workshop_with([4])
+    olga = organizer_at("10:05")
+    _ = olga.send(Server.door.add_walk_in(id, "Flo", 2))
+    (tab, warning) =
+      (olga.open_tab("/desk/{id}/door"), "The line moves at once, so this can't be undone.")
+    tab.click("Remove ann")
+    expect question(tab) == ["Remove ann's party of 4?", "We'll email them. {warning}"]
+    tab.click("Cancel")
+    tab.click("Remove Flo")
+    expect question(tab) == ["Remove Flo's party of 2?", warning]
+    tab.click("Cancel")
+    expect roster(id) == ["1 ann4 seated", "2 Flo2 seated, here"]
+  })
+}
+
+test "if everyone came, nobody is absent, and at the end each party is told how it stood" {
+  play(() => {
+    id = workshop_with([4, 6, 5])
+    olga = organizer_at("10:05")
+    check_in_all(olga, id, [1, 2, 3])
+    make_last_call(olga, id)
+    tab = olga.open_tab("/desk/{id}")
+    expect tab.texts(css("h2")) == ["Coming", "Waiting", "Absent"]
+    expect tab.is_visible("Nobody is absent.")
+    tab.close()
+
+    _ = organizer_at("11:00")
+    (ann, cy) =
+      (signed_in("ann").open_tab("/workshops/{id}"), signed_in("cy").open_tab("/workshops/{id}"))
+    expect [ann, cy].all(it => it.is_visible("The list closed when this workshop ended."))
+    expect ann.texts(css(".party")) == ["Your party of 4 was in"]
+    expect cy.texts(css(".party")) == ["Your party of 5 was still waiting"]
+    ann.visit("/my-seats")
+    expect ann.texts(css("h2, h3, .availability")) == ["Past and canceled", "Bookbinding", "Closed"]
   })
 }
 

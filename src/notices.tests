@@ -1,4 +1,6 @@
-import server/scenarios { TestClient, checkpoint, kill, last_as_reply, set_peer, start, wait }
+import server/scenarios {
+  OutgoingCall, TestClient, checkpoint, kill, last_as_reply, set_peer, start, wait,
+}
 import ../share/line { Line, full_line }
 import ../share/seating { Terms }
 import ./account { signed_in }
@@ -6,18 +8,24 @@ import ./desk
 import ./main { play }
 import ./parties { booking_of, change_size, drop_out, full_workshop, signed_up }
 import ./posting { call_off, edit_details, posted }
-import ./workshop { o_clock, sample_workshop }
+import ./workshop { Listing, o_clock, sample_listing, sample_workshop }
 
 with scenarios
 
 // Returns who was mailed during a step and the half hour after it, with each mail's first sentence.
 pub fn mail_after(step: fn()) -> List<Text> {
+  describe_mail(step, sent => Text(last_as_reply([sent]).body.cut('.').0))
+}
+
+// The same, with each mail's subject.
+fn subjects_after(step: fn()) -> List<Text> { describe_mail(step, sent => sent.header("subject")) }
+
+fn describe_mail(step: fn(), describe: fn(OutgoingCall) -> Text) -> List<Text> {
   since = checkpoint()
   step()
   wait(30m)
   ["admin", "ann", "bo", "cy", "di", "ed"].flat_map(name => {
-    since.outgoing_calls("MAIL {name}@example.com")
-      .map(sent => Text("{name}: {last_as_reply([sent]).body.cut('.').0}"))
+    since.outgoing_calls("MAIL {name}@example.com").map(sent => Text("{name}: {describe(sent)}"))
   })
 }
 
@@ -33,6 +41,26 @@ test "a patron is mailed when they get in, when seats are saved for them, and if
 
     // This seats Cy, who is looking at the screen.
     expect mail_after(() => change_size(full.cy, full.id, 4)).is_empty()
+  })
+}
+
+test "a subject has its news and the title, with a run of spaces as one" {
+  play(() => {
+    id = posted(seats: 6, listing: Listing {
+      ..sample_listing("Sock  Puppets"),
+      end_time: o_clock(11),
+    })
+
+    patrons =
+      [("ann", 4), ("bo", 2), ("cy", 5), ("di", 2)].map(((name, size)) => signed_up(name, id, size))
+    removing = Server.desk.remove(id, booking_of(patrons[1], id))
+    expect subjects_after(() => signed_in("admin").send(removing)) == [
+      "bo: You're off the list: Sock Puppets",
+      "cy: We're saving seats for you: Sock Puppets",
+      "di: You're in: Sock Puppets",
+    ]
+    expect subjects_after(() => call_off(id))
+      == ["ann: Canceled: Sock Puppets", "cy: Canceled: Sock Puppets", "di: Canceled: Sock Puppets"]
   })
 }
 

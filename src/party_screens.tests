@@ -79,6 +79,32 @@ test "a family watches its passes run out, its seats add up, and then gets in" {
   })
 }
 
+test "with a limit of 0, the screens say that nobody is passed" {
+  play(() => {
+    id = workshop_with([6, 5, 2], pass_limit: 0)
+    tab = signed_in("cy").open_tab("/")
+    expect tab.texts(css(".availability")) == ["Full · 2 parties waiting"]
+    tab.click("Bookbinding")
+    expect tab.is_visible("Nobody is passed. Seats are saved for whoever is first in line.")
+    expect ticket(tab) == ["You're 2nd in line", "0 of 0", "0 of 2"]
+    expect tab.texts(css(".outlook")) == [
+      "Nobody can pass you now. Seats are being saved for a party ahead of you first. We'll email you if you get in.",
+    ]
+  })
+}
+
+test "with a limit of 2, the screens give the free seats and the promise" {
+  play(() => {
+    _ = workshop_with([6, 5], pass_limit: 2)
+    tab = open_tab("/")
+    expect tab.texts(css(".availability")) == ["4 seats free · 1 party waiting"]
+    tab.click("Bookbinding")
+    expect tab.is_visible(
+      "A waiting party is passed at most twice. After that, seats are saved for it."
+    )
+  })
+}
+
 test "of two people who both see the last seats as free, the slower one waits" {
   play(() => {
     id = posted(seats: 1)
@@ -274,6 +300,19 @@ test "a patron leaves a note, and changes it without losing their ticket" {
     tab.type("Note for the organizers", "Hard of hearing")
     tab.click("Save note")
     expect tab.texts(css("q")) == ["Hard of hearing"] and tab.is_visible("Party of 1 · Ticket 1")
+  })
+}
+
+test "a note can have 300 characters, however many bytes they take, and no more" {
+  play(() => {
+    id = workshop_with([])
+    tab = open_workshop(joined("ann"), id)
+    tab.type("Note for the organizers", "é".repeat(301))
+    tab.click("Sign up")
+    expect tab.is_visible("Keep the note to 300 characters.") and roster(id).is_empty()
+    tab.type("Note for the organizers", "é".repeat(300))
+    tab.click("Sign up")
+    expect roster(id) == ["1 ann1 seated"] and notes_in(id) == ["é".repeat(300)]
   })
 }
 

@@ -1,6 +1,7 @@
 import test_tabs { open_tab }
 import server/scenarios { TestClient, anonymous, checkpoint }
-import ./account { mailed_code, signed_in }
+import ./account { mailed_code, sign_in_by_form, signed_in }
+import ./door { roster, workshop_with }
 import ./main { play }
 import ./people
 import ./reset
@@ -39,6 +40,23 @@ test "an admin invites someone as an organizer, demotes them, and disables them"
     office.click("Manage ann@example.com")
     office.click("Disable")
     expect ann.send(Server.people.list()) fails e and e.kind is :signed_out
+  })
+}
+
+test "a patron who is disabled and then enabled signs in, and still has her seats"
+    with scenarios, test_tabs {
+  play(() => {
+    id = workshop_with([4])
+    (office, tab) = (signed_in("admin").open_tab("/people"), open_tab("/my-seats"))
+    for button in ["Manage ann@example.com", "Disable"] { office.click(button) }
+    sign_in_by_form(tab, "ann", "a-password")
+    expect tab.is_visible("That account has been disabled.")
+
+    for button in ["Manage ann@example.com", "Enable"] { office.click(button) }
+    sign_in_by_form(tab, "ann", "a-password")
+    tab.click("Bookbinding")
+    expect tab.is_visible("You're in") and tab.is_visible("Party of 4 · Ticket 1")
+    expect roster(id) == ["1 ann4 seated"]
   })
 }
 
