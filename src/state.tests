@@ -72,6 +72,8 @@ test "a workshop that has ended never changes" {
     == "a workshop that has ended or been canceled never changes"
 }
 
+const start_rule = "from the start, nobody signs up, grows, cancels or edits, except to add chairs"
+
 test "from the start, nobody signs up, grows, edits or cancels" {
   workshop = sample_workshop()
   (user_id, saved) = each(
@@ -81,8 +83,7 @@ test "from the start, nobody signs up, grows, edits or cancels" {
     ("olga", Workshop { ..workshop, is_canceled: true }),
   )
   expect broken_rule(user_id, workshop.starts - 1ms, db => db.workshops.put("1", saved)) is none
-  expect broken_rule(user_id, workshop.starts, db => db.workshops.put("1", saved))
-    == "from the start, nobody signs up, grows, edits or cancels"
+  expect broken_rule(user_id, workshop.starts, db => db.workshops.put("1", saved)) == start_rule
 }
 
 test "only the person who signs up sets a party's size" {
@@ -301,8 +302,7 @@ test "from the start, seats are only added for one checked-in party, and just wh
       was.after_resizing("bo", 1).with_terms(Terms { ..terms, seats: 5 }),
     ),
   )
-  expect broken_at_door("olga", earlier, line)
-    == "from the start, nobody signs up, grows, edits or cancels"
+  expect broken_at_door("olga", earlier, line) == start_rule
 }
 
 test "no other edit comes in with chairs" {
@@ -313,7 +313,7 @@ test "no other edit comes in with chairs" {
     Workshop { ..chairs, is_canceled: true },
   )
   expect broken_rule("olga", saved.starts, was: was, db => db.workshops.put("1", saved))
-    == "from the start, nobody signs up, grows, edits or cancels"
+    == start_rule
 }
 
 test "nobody resizes a walk-in, or makes one of a patron's party" {
