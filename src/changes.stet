@@ -1,6 +1,7 @@
 // Every change to a posted workshop is saved here, along with what has to go with it.
 import server/backend { Tx }
 import server/jobs { Queue }
+import ../share/line { Line }
 import ./events { Entry }
 import ./state { State }
 import ./workshop { Workshop }
@@ -20,4 +21,9 @@ pub fn save(edit db: State, edit tx: Tx, id: Str, was: Workshop, now: Workshop) 
       Outbox {}.add(edit tx, id, Notice { workshop_id: id, patron_id, news })
     }
   }
+}
+
+// The same, for a change to nothing but its line.
+pub fn save_line(edit db: State, edit tx: Tx, id: Str, was: Workshop, take line: Line) {
+  save(edit db, edit tx, id, was, Workshop { ..was, line })
 }

@@ -9,7 +9,6 @@ import ./changes
 import ./refusals
 import ./state { database, State }
 import ./turnout { Turnout }
-import ./workshop { Workshop }
 
 pub type Period = upcoming | past
 
@@ -70,11 +69,11 @@ export mutation remove(staff: Staff, edit db: State, edit tx: Tx, id: Text, seen
   party = access.party_with_ticket(saved, staff, seen.value.ticket)
   seen.check_unchanged(Booking(party))
 
-  line = saved.line.after_leaving(party.patron_id) catch refusal { fail refusals.explain(refusal) }
+  line = refusals.explained(() => saved.line.after_leaving(party.patron_id))
   prove every other in saved.line.parties {
     (other.ticket != party.ticket) == any kept in line.parties { kept.patron_id == other.patron_id }
   }
 
-  changes.save(edit db, edit tx, id, saved, Workshop { ..saved, line })
+  changes.save_line(edit db, edit tx, id, saved, line)
   db.notes.remove((id, party.patron_id))
 }

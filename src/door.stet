@@ -5,12 +5,11 @@ import ../share/board { Place, places_in }
 import ../share/fairness
 import ../share/line { Line }
 import ../share/passing
-import ../share/seating { Party, Seats, WalkInName }
+import ../share/seating { Seats, WalkInName }
 import ./access
 import ./changes
 import ./refusals
 import ./state { State }
-import ./workshop { Workshop }
 
 // The tickets of those who would become absent at last call, and of those who would be seated.
 pub data LastCall { absent: List<Int>, seated: List<Int> }
@@ -28,7 +27,11 @@ export query status(_: Staff, db: State, now: Now, id: Text) -> Door {
   can_call = saved.stage(now) is :started and not line.has_had_last_call
   Door {
     is_open: saved.is_door_open(now),
-    last_call: if can_call { outcome(line, called_line(line)) } else { none },
+    last_call: if can_call {
+      outcome(line, refusals.explained(() => line.after_last_call()))
+    } else {
+      none
+    },
     held_back: held_back(line),
   }
 }
@@ -50,22 +53,16 @@ export mutation check_in(
 ) -> Place? {
   saved = access.workshop_at_door(db, staff, id, tx.now)
   party = access.party_with_ticket(saved, staff, ticket)
-  line = saved.line.after_checking_in(party.patron_id) catch refusal {
-    fail refusals.explain(refusal)
-  }
-
-  changes.save(edit db, edit tx, id, saved, Workshop { ..saved, line })
+  line = refusals.explained(() => saved.line.after_checking_in(party.patron_id))
+  changes.save_line(edit db, edit tx, id, saved, line)
   if party.is_absent() { newest_place(line) } else { none }
 }
 
 export mutation undo_check_in(staff: Staff, edit db: State, edit tx: Tx, id: Text, ticket: Int) {
   saved = access.workshop_at_door(db, staff, id, tx.now)
   party = access.party_with_ticket(saved, staff, ticket)
-  line = saved.line.after_undoing_check_in(party.patron_id) catch refusal {
-    fail refusals.explain(refusal)
-  }
-
-  changes.save(edit db, edit tx, id, saved, Workshop { ..saved, line })
+  line = refusals.explained(() => saved.line.after_undoing_check_in(party.patron_id))
+  changes.save_line(edit db, edit tx, id, saved, line)
 }
 
 // Returns the new party's place.
@@ -78,11 +75,8 @@ export mutation add_walk_in(
   size: Seats,
 ) -> Place {
   saved = access.workshop_at_door(db, staff, id, tx.now)
-  line = saved.line.after_walking_in(tx.new_id(), name, size) catch refusal {
-    fail refusals.explain(refusal)
-  }
-
-  changes.save(edit db, edit tx, id, saved, Workshop { ..saved, line })
+  line = refusals.explained(() => saved.line.after_walking_in(tx.new_id(), name, size))
+  changes.save_line(edit db, edit tx, id, saved, line)
   newest_place(line)
 }
 
@@ -93,7 +87,8 @@ fn newest_place(line: Line) -> Place {
 // How many chairs it takes to seat this party. It's refused whenever adding them would be.
 export query chairs_needed(staff: Staff, db: State, now: Now, id: Text, ticket: Int) -> Int {
   saved = access.workshop_at_door(db, staff, id, now)
-  line = with_chairs(saved.line, access.party_with_ticket(saved, staff, ticket))
+  party = access.party_with_ticket(saved, staff, ticket)
+  line = refusals.explained(() => saved.line.after_adding_chairs(party.patron_id))
   line.terms.seats - saved.line.terms.seats
 }
 
@@ -118,16 +113,13 @@ export mutation add_chairs(
   }
 
   saved = access.workshop_at_door(db, staff, id, tx.now)
-  line = with_chairs(saved.line, access.party_with_ticket(saved, staff, ticket))
+  party = access.party_with_ticket(saved, staff, ticket)
+  line = refusals.explained(() => saved.line.after_adding_chairs(party.patron_id))
   chairs.check_unchanged(
     line.terms.seats - saved.line.terms.seats,
     message: "The number of chairs that it takes has just changed. Please look again.",
   )
-  changes.save(edit db, edit tx, id, saved, Workshop { ..saved, line })
-}
-
-fn with_chairs(line: Line, party: Party) -> Line {
-  line.after_adding_chairs(party.patron_id) catch refusal { fail refusals.explain(refusal) }
+  changes.save_line(edit db, edit tx, id, saved, line)
 }
 
 export mutation call_last(
@@ -150,16 +142,12 @@ export mutation call_last(
 
   saved = access.workshop_at_door(db, staff, id, tx.now)
   if tx.now < saved.starts { fail calls.invalid("Last call has to wait until the start.") }
-  line = called_line(saved.line)
+  line = refusals.explained(() => saved.line.after_last_call())
   seen.check_unchanged(
     outcome(saved.line, line),
     message: "Who would be absent or seated has just changed. Please look again.",
   )
-  changes.save(edit db, edit tx, id, saved, Workshop { ..saved, line })
-}
-
-fn called_line(line: Line) -> Line {
-  line.after_last_call() catch refusal { fail refusals.explain(refusal) }
+  changes.save_line(edit db, edit tx, id, saved, line)
 }
 
 fn outcome(was: Line, now: Line) -> LastCall {

@@ -19,7 +19,11 @@ with scenarios
 // It runs from 10:00 to 11:00 on March 6, with 10 seats. Ann, Bo, Cy, Di and Ed sign up in that
 // order, as far as the sizes go.
 pub fn workshop_with(sizes: [Seats], notes: [Str] = [], pass_limit: PassLimit = 1) -> Text {
-  id = posted(seats: 10, pass_limit: pass_limit, listing: Listing { ..sample_listing(), end_time: o_clock(11) })
+  id = posted(seats: 10, pass_limit: pass_limit, listing: Listing {
+    ..sample_listing(),
+    end_time: o_clock(11),
+  })
+
   for i, size in sizes {
     _ = signed_up(["ann", "bo", "cy", "di", "ed"][i], id, size, note: notes.get(i) else "")
   }

@@ -26,11 +26,11 @@ pub data Forecast { place: Place, parties_passed: Int }
 // Says what would happen if the user signed up with this size, or changed to it.
 export query forecast(user: User, db: State, now: Now, id: Text, size: Seats) -> Forecast {
   line = workshop_for_size(db, user, id, size, now).line
-  after = if line.party_of(user.id) is none {
-    joined_line(line, user, size)
+  after = refusals.explained(() => if line.party_of(user.id) is none {
+    line.after_joining(user.id, size)
   } else {
-    resized_line(line, user, size)
-  }
+    line.after_resizing(user.id, size)
+  })
 
   board = Board(after, user.id)
   place = board.mine() else panic("the party has just been placed")
@@ -53,10 +53,10 @@ export mutation sign_up(
   claim if succeeds { is_seated_or_promised(db, id, user.id, shown_limit) }
 
   saved = access.open_workshop(db, id, tx.now)
-  line = joined_line(saved.line, user, size)
+  line = refusals.explained(() => saved.line.after_joining(user.id, size))
   check_promise(line, user, shown_limit)
   allowance.spend(edit db, user, tx.now)
-  changes.save(edit db, edit tx, id, saved, Workshop { ..saved, line })
+  changes.save_line(edit db, edit tx, id, saved, line)
   db.notes.put((id, user.id), Private(user.id, note))
 }
 
@@ -82,7 +82,7 @@ export mutation resize(
   party = access.own_party(saved, user)
   seen.check_unchanged(Booking(party))
 
-  line = resized_line(saved.line, user, size)
+  line = refusals.explained(() => saved.line.after_resizing(user.id, size))
   if party.is_seated and line.party_of(user.id)?.is_seated == false and not may_lose_seats {
     fail calls.invalid(
       "The line has moved, and a party of {size} would now have to wait. You still have your seats."
@@ -91,14 +91,14 @@ export mutation resize(
 
   check_promise(line, user, shown_limit)
   allowance.spend(edit db, user, tx.now)
-  changes.save(edit db, edit tx, id, saved, Workshop { ..saved, line })
+  changes.save_line(edit db, edit tx, id, saved, line)
 }
 
 export mutation leave(user: User, edit db: State, edit tx: Tx, id: Text, seen: Seen<Booking>) {
   saved = access.moving_workshop(db, id, tx.now)
   seen.check_unchanged(Booking(access.own_party(saved, user)))
-  line = saved.line.after_leaving(user.id) catch refusal { fail refusals.explain(refusal) }
-  changes.save(edit db, edit tx, id, saved, Workshop { ..saved, line })
+  line = refusals.explained(() => saved.line.after_leaving(user.id))
+  changes.save_line(edit db, edit tx, id, saved, line)
   db.notes.remove((id, user.id))
 }
 
@@ -144,14 +144,6 @@ fn check_promise(line: Line, user: User, shown_limit: PassLimit) {
       "The limit has changed, and a waiting party can now be passed {times}. Try again if you still want to wait."
     )
   }
-}
-
-fn joined_line(line: Line, user: User, size: Seats) -> Line {
-  line.after_joining(user.id, size) catch refusal { fail refusals.explain(refusal) }
-}
-
-fn resized_line(line: Line, user: User, size: Seats) -> Line {
-  line.after_resizing(user.id, size) catch refusal { fail refusals.explain(refusal) }
 }
 
 spec fn saved_party(db: State, id: Str, patron_id: Str) -> Party? {

@@ -55,7 +55,7 @@ export mutation update(
   is_rescheduled = (listing.date, listing.start_time, time_zone)
     != (saved.listing.date, saved.listing.start_time, saved.time_zone)
   kept = if is_rescheduled { saved.line.without_check_ins() } else { copy saved.line }
-  line = kept.with_terms(terms) catch refusal { fail refusals.explain(refusal) }
+  line = refusals.explained(() => kept.with_terms(terms))
   proof passing.check_ins_pass_nobody(saved.line, kept, line)
   changes.save(edit db, edit tx, id, saved, Workshop { ..saved, listing, time_zone, starts, line })
   Details { listing, time_zone, terms }

@@ -1,6 +1,11 @@
 // Puts a line's refusals into words.
 import calls { CallError }
-import ../share/line { Refusal }
+import ../share/line { Line, Refusal }
+
+// Returns the line that a change gives, or fails with the reason that the page shows.
+pub fn explained(change: fn() -> Line fails Refusal) -> Line {
+  change() catch refusal { fail explain(refusal) }
+}
 
 pub fn explain(refusal: Refusal) -> CallError {
   calls.invalid(match refusal {
