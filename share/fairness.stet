@@ -143,6 +143,7 @@ pub fn only_passes_too_large(was: Line, now: Line) -> Bool {
   })
 }
 
+// This judges the code that `Line.seated_since` is part of, so it doesn't call that.
 fn newly_seated(was: Line, now: Line) -> List<Party> {
   claim result == now.parties.filter(it => it.is_seated and not holds_seats(was, it.ticket))
 

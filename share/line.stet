@@ -86,6 +86,17 @@ pub fn Line.party_of(self, patron_id: Str) -> Party? {
   @parties.first_where(party => party.patron_id == patron_id)
 }
 
+// The parties that have seats, under tickets that had none in the earlier line.
+pub fn Line.seated_since(self, was: Line) -> List<Party> {
+  claim every party in @parties {
+    result.any(it => it.ticket == party.ticket)
+      == (party.is_seated and not holds_seats(was, party.ticket))
+  }
+
+  had_seats = Set.of(was.parties.filter(it => it.is_seated).map(it => it.ticket))
+  @parties.filter(it => it.is_seated and not had_seats.has(it.ticket))
+}
+
 // A newcomer starts at the back, so taking an empty seat counts as passing everyone who waits.
 pub fn Line.after_joining(self, patron_id: Str, size: Seats) -> Line {
   claim succeeds

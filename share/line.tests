@@ -68,6 +68,17 @@ test "the last ticket isn't given out again after its party leaves" {
   expect line.after_resizing("cy", 6).parties.last()?.ticket == 5
 }
 
+test "a party is newly seated if it was waiting, is new, or has grown into seats" {
+  line = full_line()
+  expect line.seated_since(line).is_empty()
+  expect line.after_leaving("bo").seated_since(line).map(it => it.ticket) == [4]
+  expect line.after_resizing("ann", 3).seated_since(line).is_empty()
+
+  roomy = line.with_terms(Terms { seats: 20, pass_limit: 1 })
+  expect roomy.after_joining("ed", 1).seated_since(roomy).map(it => it.ticket) == [5]
+  expect roomy.after_resizing("ann", 5).seated_since(roomy).map(it => it.ticket) == [5]
+}
+
 test "mistakes are refused" {
   line = full_line()
   expect line.after_joining("di", 1) fails Refusal.already_signed_up

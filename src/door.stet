@@ -39,7 +39,7 @@ export query status(_: Staff, db: State, now: Now, id: Text) -> Door {
 fn held_back(line: Line) -> List<Int> {
   saving_for = line.parties.first_where(it => it.is_at_limit(line.terms)) else return []
   without = line.after_leaving(saving_for.patron_id) catch _ { panic("it's in this line") }
-  newly_seated(line, without)
+  without.seated_since(line).map(it => it.ticket)
 }
 
 // This takes just a ticket, since a party has come whatever its size or place has become. It
@@ -115,6 +115,7 @@ export mutation add_chairs(
   saved = access.workshop_at_door(db, staff, id, tx.now)
   party = access.party_with_ticket(saved, staff, ticket)
   line = refusals.explained(() => saved.line.after_adding_chairs(party.patron_id))
+  prove passing.holds_seats(line, ticket) and not passing.holds_seats(saved.line, ticket)
   chairs.check_unchanged(
     line.terms.seats - saved.line.terms.seats,
     message: "The number of chairs that it takes has just changed. Please look again.",
@@ -154,14 +155,5 @@ fn outcome(was: Line, now: Line) -> LastCall {
   claim every party in now.parties { result.absent.has(party.ticket) == party.is_absent() }
 
   absent = now.parties.filter(it => it.is_absent()).map(it => it.ticket)
-  LastCall { absent, seated: newly_seated(was, now) }
-}
-
-fn newly_seated(was: Line, now: Line) -> List<Int> {
-  claim every party in now.parties {
-    result.has(party.ticket) == (party.is_seated and not passing.holds_seats(was, party.ticket))
-  }
-
-  had_seats = Set.of(was.parties.filter(it => it.is_seated).map(it => it.ticket))
-  now.parties.filter(it => it.is_seated and not had_seats.has(it.ticket)).map(it => it.ticket)
+  LastCall { absent, seated: now.seated_since(was).map(it => it.ticket) }
 }

@@ -44,7 +44,7 @@ pub fn between(was: Line, now: Line, user_id: Str) -> List<Event> {
     }
   }
 
-  events + outcomes(Board(was, none), Board(now, none))
+  events + outcomes(was, now)
 }
 
 fn change_to(earlier: Party, now: Line, user_id: Str) -> Event? {
@@ -61,14 +61,13 @@ fn change_to(earlier: Party, now: Line, user_id: Str) -> Event? {
   }
 }
 
-fn outcomes(was: Board, now: Board) -> List<Event> {
-  had_seats = Set.of(was.seated().map(it => it.ticket))
-  waiting = now.waiting().map(it => it.ticket)
-  var events = now.seated()
-    .filter(it => not had_seats.has(it.ticket))
+fn outcomes(was: Line, now: Line) -> List<Event> {
+  board = Board(now, none)
+  waiting = board.waiting().map(it => it.ticket)
+  var events = now.seated_since(was)
     .map(it => Event.seated(it.ticket, it.size, waiting.filter(ticket => ticket < it.ticket)))
 
-  if now.saving_for() is some(place) and was.saving_for()?.ticket != place.ticket {
+  if board.saving_for() is some(place) and Board(was, none).saving_for()?.ticket != place.ticket {
     events.push(:saving_began(place.ticket, place.size))
   }
 

@@ -35,8 +35,8 @@ export query forecast(user: User, db: State, now: Now, id: Text, size: Seats) ->
   board = Board(after, user.id)
   place = board.mine() else panic("the party has just been placed")
   ahead = board.waiting().count(other => other.ticket < place.ticket)
-  had_seats = line.parties.any(party => party.ticket == place.ticket and party.is_seated)
-  Forecast { place, parties_passed: if place.is_seated() and not had_seats { ahead } else { 0 } }
+  gets_seats = after.seated_since(line).any(party => party.ticket == place.ticket)
+  Forecast { place, parties_passed: if gets_seats { ahead } else { 0 } }
 }
 
 // `shown_limit` is the pass limit that the patron's screen promised them.
