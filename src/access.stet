@@ -37,13 +37,13 @@ pub fn workshop(db: State, id: Str) -> Workshop {
 
 // Returns a workshop that can still be edited and signed up for.
 pub fn open_workshop(db: State, id: Str, now: Moment) -> Workshop {
-  saved = moving_workshop(db, id, now)
+  saved = unfinished_workshop(db, id, now)
   if saved.stage(now) is :started { fail calls.invalid("This workshop has already started.") }
   saved
 }
 
-// Returns a workshop whose line is still moving.
-pub fn moving_workshop(db: State, id: Str, now: Moment) -> Workshop {
+// Returns a workshop that hasn't ended or been canceled, so its line can still change.
+pub fn unfinished_workshop(db: State, id: Str, now: Moment) -> Workshop {
   saved = workshop(db, id)
   match saved.stage(now) {
     :open | :started => saved
@@ -54,7 +54,7 @@ pub fn moving_workshop(db: State, id: Str, now: Moment) -> Workshop {
 
 // Only organizers work the door.
 pub fn workshop_at_door(db: State, _: Staff, id: Str, now: Moment) -> Workshop {
-  saved = moving_workshop(db, id, now)
+  saved = unfinished_workshop(db, id, now)
   if not saved.is_door_open(now) {
     fail calls.invalid("The door opens an hour before the start.")
   }

@@ -65,7 +65,7 @@ export mutation remove(staff: Staff, edit db: State, edit tx: Tx, id: Text, seen
       }
   }
 
-  saved = access.moving_workshop(db, id, tx.now)
+  saved = access.unfinished_workshop(db, id, tx.now)
   party = access.party_with_ticket(saved, staff, seen.value.ticket)
   seen.check_unchanged(Booking(party))
 

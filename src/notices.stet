@@ -84,14 +84,15 @@ fn has_moved(was: Workshop, now: Workshop) -> Bool {
 // Mail can be held up. This keeps "You're in" from reaching a party that has since left its seats.
 pub fn Notice.is_still_true(self, workshop: Workshop, now: Moment) -> Bool {
   party = workshop.line.party_of(@patron_id)
-  is_moving = workshop.stage(now).is_line_moving()
+  is_unfinished = workshop.stage(now).is_line_moving()
   match @news {
     :canceled => true
     :removed => party is none
     :lost_seats => party?.is_absent() == true
     :moved => party is not none and not workshop.is_canceled
-    :seated => party?.is_seated == true and is_moving
-    :saving_began => Board(workshop.line, @patron_id).mine()?.saved_seats is not none and is_moving
-    :saved_seats_cut(had) => has_fewer_saved(workshop.line, @patron_id, had) and is_moving
+    :seated => party?.is_seated == true and is_unfinished
+    :saving_began =>
+      Board(workshop.line, @patron_id).mine()?.saved_seats is not none and is_unfinished
+    :saved_seats_cut(had) => has_fewer_saved(workshop.line, @patron_id, had) and is_unfinished
   }
 }

@@ -95,7 +95,7 @@ export mutation resize(
 }
 
 export mutation leave(user: User, edit db: State, edit tx: Tx, id: Text, seen: Seen<Booking>) {
-  saved = access.moving_workshop(db, id, tx.now)
+  saved = access.unfinished_workshop(db, id, tx.now)
   seen.check_unchanged(Booking(access.own_party(saved, user)))
   line = refusals.explained(() => saved.line.after_leaving(user.id))
   changes.save_line(edit db, edit tx, id, saved, line)
@@ -130,7 +130,7 @@ export mutation delete_note(user: User, edit db: State, id: Text, seen: Seen<Not
 
 // A party can shrink until the end, but only sign up or grow until the start.
 fn workshop_for_size(db: State, user: User, id: Str, size: Seats, now: Moment) -> Workshop {
-  saved = access.moving_workshop(db, id, now)
+  saved = access.unfinished_workshop(db, id, now)
   if saved.line.party_of(user.id) is some(party) and size <= party.size { return saved }
   access.open_workshop(db, id, now)
 }
