@@ -10,33 +10,27 @@ import ./seating { Party, Terms }
 // Every party but the user's own was there before, at the same size. This and the next two leave
 // walk-ins to `keeps_walk_ins` and `is_door_step`.
 pub fn only_sets_own_size(was: Line, now: Line, user_id: Str) -> Bool {
-  now.parties.all(party => {
-    party.patron_id == user_id
-      or party.is_walk_in()
-      or was.parties.any(
-        earlier => earlier.patron_id == party.patron_id and earlier.size == party.size
-      )
-  })
+  now.parties.all(
+    party => party.patron_id == user_id or party.is_walk_in() or was_there_at_this_size(was, party)
+  )
 }
 
 // Every party was there before, at the same size.
 pub fn sets_no_size(was: Line, now: Line) -> Bool {
-  now.parties.all(party => {
-    party.is_walk_in()
-      or was.parties.any(
-        earlier => earlier.patron_id == party.patron_id and earlier.size == party.size
-      )
-  })
+  now.parties.all(party => party.is_walk_in() or was_there_at_this_size(was, party))
 }
 
 // Every party was there before, and none is larger.
 pub fn nobody_signs_up_or_grows(was: Line, now: Line) -> Bool {
-  now.parties.all(party => {
-    party.is_walk_in()
-      or was.parties.any(
-        earlier => earlier.patron_id == party.patron_id and party.size <= earlier.size
-      )
-  })
+  now.parties.all(party => party.is_walk_in() or was_there_and_has_not_grown(was, party))
+}
+
+fn was_there_at_this_size(was: Line, party: Party) -> Bool {
+  was.parties.any(earlier => earlier.patron_id == party.patron_id and earlier.size == party.size)
+}
+
+fn was_there_and_has_not_grown(was: Line, party: Party) -> Bool {
+  was.parties.any(earlier => earlier.patron_id == party.patron_id and party.size <= earlier.size)
 }
 
 // No party becomes a walk-in or stops being one, and a walk-in keeps its name and its size.
@@ -83,12 +77,9 @@ pub fn keeps_places(was: Line, now: Line) -> Bool {
 
 // A party that's new or has grown is behind every ticket that was given out before.
 pub fn sends_growth_to_back(was: Line, now: Line) -> Bool {
-  now.parties.all(party => {
-    party.ticket > was.last_ticket
-      or was.parties.any(
-        earlier => earlier.patron_id == party.patron_id and party.size <= earlier.size
-      )
-  })
+  now.parties.all(
+    party => party.ticket > was.last_ticket or was_there_and_has_not_grown(was, party)
+  )
 }
 
 // The count of tickets hasn't gone back. With the two rules above, a party either has the ticket
@@ -167,12 +158,9 @@ pub fn is_within_largest(size: Int, terms: Terms) -> Bool {
 
 // A party that's over the largest size was there before, and hasn't grown.
 pub fn keeps_to_largest_party(was: Line, now: Line) -> Bool {
-  now.parties.all(party => {
-    is_within_largest(party.size, now.terms)
-      or was.parties.any(
-        earlier => earlier.patron_id == party.patron_id and party.size <= earlier.size
-      )
-  })
+  now.parties.all(
+    party => is_within_largest(party.size, now.terms) or was_there_and_has_not_grown(was, party)
+  )
 }
 
 // If the largest party is the only term that has changed, every party is where it was.
@@ -259,7 +247,9 @@ pub fn is_late_arrival(was: Line, now: Line) -> Bool {
     and was.parties.any(
       it => it.patron_id == late.patron_id and it.is_absent() and it.size == late.size
     )
-    and now.parties.all(party => party.patron_id == late.patron_id or was_there(was, party))
+    and now.parties.all(
+      party => party.patron_id == late.patron_id or was_there_unchanged(was, party)
+    )
 }
 
 // The last party is a new walk-in, and is checked in. Nobody else has come or gone.
@@ -269,7 +259,9 @@ pub fn is_walking_in(was: Line, now: Line) -> Bool {
     and now.parties.size == was.parties.size + 1
     and added.is_checked_in()
     and added.is_walk_in()
-    and now.parties.all(party => party.patron_id == added.patron_id or was_there(was, party))
+    and now.parties.all(
+      party => party.patron_id == added.patron_id or was_there_unchanged(was, party)
+    )
 }
 
 // The room gains just the seats that one checked-in party was short of, and only that party is
@@ -290,7 +282,7 @@ pub fn is_adding_chairs(was: Line, now: Line) -> Bool {
 }
 
 // This party had the same ticket, size and attendance.
-fn was_there(was: Line, party: Party) -> Bool {
+fn was_there_unchanged(was: Line, party: Party) -> Bool {
   was.parties.any(it => {
     (it.patron_id, it.ticket, it.size, it.attendance)
       == (party.patron_id, party.ticket, party.size, party.attendance)
@@ -309,26 +301,24 @@ pub fn last_call_spares_checked_in(was: Line, now: Line) -> Bool {
   })
 }
 
-// The rules about whose party may change and where it goes, for a Line's methods to claim.
-pub spec fn respects_others(was: Line, now: Line, user_id: Str) -> Bool {
-  now.terms == was.terms
-    and only_sets_own_size(was, now, user_id)
-    and only_removes_own(was, now, user_id)
-    and keeps_places(was, now)
-    and sends_growth_to_back(was, now)
-    and never_rewinds_tickets(was, now)
-    and keeps_to_largest_party(was, now)
+// These gather the rules above, for a Line's methods to claim. Here one patron's party may come, go
+// or change its size, and nobody's attendance changes.
+pub spec fn is_fair_change_to_one_party(was: Line, now: Line, patron_id: Str) -> Bool {
+  keeps_terms_and_order(was, now)
+    and only_sets_own_size(was, now, patron_id)
+    and only_removes_own(was, now, patron_id)
     and leaves_door_alone(was, now)
-    and keeps_walk_ins(was, now)
 }
 
-// The same for a step at the door, where no party is the user's own.
-pub spec fn respects_everyone(was: Line, now: Line) -> Bool {
+// Here attendance may change and a walk-in may come, but no party goes or changes its size.
+pub spec fn is_fair_change_at_door(was: Line, now: Line) -> Bool {
+  keeps_terms_and_order(was, now) and sets_no_size(was, now) and every earlier in was.parties {
+    any party in now.parties { party.patron_id == earlier.patron_id }
+  }
+}
+
+spec fn keeps_terms_and_order(was: Line, now: Line) -> Bool {
   now.terms == was.terms
-    and every earlier in was.parties {
-      any party in now.parties { party.patron_id == earlier.patron_id }
-    }
-    and sets_no_size(was, now)
     and keeps_places(was, now)
     and sends_growth_to_back(was, now)
     and never_rewinds_tickets(was, now)

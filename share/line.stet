@@ -6,7 +6,9 @@ import ./seating {
   Absence, Attendance, Party, Seats, Terms, WalkInName, can_seat, fill_seats, seated_behind,
   seated_people, seats_behind, taken_seats,
 }
-import ./fairness { keeps_everyone, keeps_places, respects_everyone, respects_others }
+import ./fairness {
+  is_fair_change_at_door, is_fair_change_to_one_party, keeps_everyone, keeps_places,
+}
 import ./passing { holds_seats, passes_fairly, passes_of, seats_of_passers, times_passed }
 
 // `parties` has the seated, waiting and absent. The `where` means that no code can make or save a
@@ -107,7 +109,7 @@ pub fn Line.after_joining(self, patron_id: Str, size: Seats) -> Line {
     result.parties.last() is some(last) and last.patron_id == patron_id and last.size == size
   }
 
-  claim if succeeds { respects_others(self, result, patron_id) }
+  claim if succeeds { is_fair_change_to_one_party(self, result, patron_id) }
   claim if succeeds { passes_fairly(self, result) }
 
   @with_newcomer(Party { ticket: @last_ticket + 1, patron_id, size })
@@ -124,7 +126,7 @@ pub fn Line.after_walking_in(self, id: Str, name: WalkInName, size: Seats) -> Li
   }
 
   claim if succeeds {
-    fairness.is_walking_in(self, result) and respects_everyone(self, result)
+    fairness.is_walking_in(self, result) and is_fair_change_at_door(self, result)
   }
 
   claim if succeeds { passes_fairly(self, result) }
@@ -149,7 +151,7 @@ pub fn Line.after_leaving(self, patron_id: Str) -> Line {
     every party in result.parties { party.patron_id != patron_id }
   }
 
-  claim if succeeds { respects_others(self, result, patron_id) }
+  claim if succeeds { is_fair_change_to_one_party(self, result, patron_id) }
   claim if succeeds { passes_fairly(self, result) }
 
   position = @position_of(patron_id)
@@ -180,7 +182,7 @@ pub fn Line.after_resizing(self, patron_id: Str, size: Seats) -> Line {
     any party in result.parties { party.patron_id == patron_id and party.size == size }
   }
 
-  claim if succeeds { respects_others(self, result, patron_id) }
+  claim if succeeds { is_fair_change_to_one_party(self, result, patron_id) }
   claim if succeeds { passes_fairly(self, result) }
 
   position = @position_of(patron_id)
@@ -260,7 +262,7 @@ pub fn Line.after_checking_in(self, patron_id: Str) -> Line {
 
   claim if succeeds and is_late { fairness.is_late_arrival(self, result) }
   claim if succeeds and not is_late { fairness.is_check_in(self, result) }
-  claim if succeeds { respects_everyone(self, result) }
+  claim if succeeds { is_fair_change_at_door(self, result) }
   claim if succeeds { passes_fairly(self, result) }
 
   position = @position_of(patron_id)
@@ -310,7 +312,7 @@ pub fn Line.without_check_ins(self) -> Line {
 pub fn Line.after_last_call(self) -> Line {
   claim succeeds == not @has_had_last_call
   claim if succeeds {
-    fairness.is_last_call(self, result) and respects_everyone(self, result)
+    fairness.is_last_call(self, result) and is_fair_change_at_door(self, result)
   }
 
   claim if succeeds { fairness.last_call_spares_checked_in(self, result) }
