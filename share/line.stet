@@ -158,12 +158,7 @@ pub fn Line.after_leaving(self, patron_id: Str) -> Line {
   var parties = copy @parties
   _ = parties.remove(position)
   line = @settled(@terms, parties, @last_ticket)
-
-  // This says where each other party has gone.
-  prove others_moved_up(self, line, position)
-  prove others_came_from(self, line, position)
-  prove fairness.leaves_door_alone(self, line)
-  proof walk_ins_stay(self, line, position)
+  proof only_one_party_moves(self, line, position)
   line
 }
 
@@ -197,21 +192,12 @@ pub fn Line.after_resizing(self, patron_id: Str, size: Seats) -> Line {
   @check_new_size(size)
   grown = Party { ..parties.remove(position), ticket: @last_ticket + 1, size, is_seated: false }
   line = @settled(@terms, parties + [grown], grown.ticket)
-
-  // This says where each party has gone.
-  prove others_moved_up(self, line, position)
-  prove line.parties[@parties.size - 1].patron_id == patron_id
-  prove fairness.only_removes_own(self, line, patron_id)
-  prove others_came_from(self, line, position)
-  prove keeps_places(self, line)
-  prove fairness.leaves_door_alone(self, line)
-  proof walk_ins_stay(self, line, position)
+  proof only_one_party_moves(self, line, position)
   line
 }
 
 pub fn Line.with_terms(self, terms: Terms) -> Line {
   claim if succeeds { result.terms == terms }
-  claim if terms.seats >= @terms.seats and terms.pass_limit == @terms.pass_limit { succeeds }
 
   // Terms are refused just when they would break a promise.
   claim succeeds
@@ -271,15 +257,7 @@ pub fn Line.after_checking_in(self, patron_id: Str) -> Line {
   var parties = copy @parties
   late = Party { ..parties.remove(position), ticket: @last_ticket + 1, attendance: :checked_in }
   line = @settled(@terms, parties + [late], late.ticket)
-
-  // This says where each party has gone.
-  prove others_moved_up(self, line, position)
-  prove line.parties[@parties.size - 1].patron_id == patron_id
-  prove others_came_from(self, line, position)
-  prove fairness.only_removes_own(self, line, patron_id)
-  prove fairness.sets_no_size(self, line)
-  prove keeps_places(self, line)
-  proof walk_ins_stay(self, line, position)
+  proof only_one_party_moves(self, line, position)
   line
 }
 

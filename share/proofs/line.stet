@@ -63,17 +63,33 @@ spec fn is_same_party(was: Party, now: Party) -> Bool {
     and (now.is_seated or not was.is_seated)
 }
 
-// The party at this position has left, or has gone to the back as the same kind of party.
-proof fn walk_ins_stay(was: Line, now: Line, position: Int) {
-  require 0 <= position < was.parties.size
-    and was.parties.size - 1 <= now.parties.size <= was.parties.size
-  require others_came_from(was, now, position)
-  require if now.parties.size == was.parties.size {
-    (earlier, last) = (was.parties[position], now.parties[was.parties.size - 1])
-    last.patron_id == earlier.patron_id
-      and last.walk_in_name == earlier.walk_in_name
-      and (last.size == earlier.size or not last.is_walk_in())
-  }
+// The party at this position is now last, because it has grown or has come late.
+spec fn has_gone_to_back(was: Line, now: Line, position: Int) -> Bool {
+  (earlier, last) = (was.parties[position], now.parties[was.parties.size - 1])
+  has_grown =
+    last.size > earlier.size and last.attendance == earlier.attendance and not last.is_walk_in()
+  is_late = last.size == earlier.size and earlier.is_absent() and last.is_checked_in()
+  last.patron_id == earlier.patron_id
+    and last.walk_in_name == earlier.walk_in_name
+    and last.ticket > was.last_ticket
+    and (has_grown or is_late)
+}
 
-  claim fairness.keeps_walk_ins(was, now)
+// When the party at this position leaves or goes to the back, that's fair to all the others.
+proof fn only_one_party_moves(was: Line, now: Line, position: Int) {
+  require 0 <= position < was.parties.size and now.has_had_last_call == was.has_had_last_call
+
+  spec has_left = now.parties.size == was.parties.size - 1
+
+  require has_left
+    or (now.parties.size == was.parties.size and has_gone_to_back(was, now, position))
+  require others_moved_up(was, now, position) and others_came_from(was, now, position)
+
+  claim keeps_places(was, now) and fairness.keeps_walk_ins(was, now)
+  claim fairness.only_removes_own(was, now, was.parties[position].patron_id)
+  claim if not has_left and now.parties[was.parties.size - 1].size == was.parties[position].size {
+    fairness.sets_no_size(was, now)
+  } else {
+    fairness.leaves_door_alone(was, now)
+  }
 }
