@@ -1,5 +1,6 @@
 // What organizers see of the workshops and of who is coming, and how they remove a party.
 import calls { Seen }
+import fields
 import server/backend { Now, Staff, Tx, User }
 import ../share/board { Booking, Place }
 import ./access
@@ -38,6 +39,8 @@ pub data Guest {
   is_checked_in: Bool,
   is_walk_in: Bool,
 }
+
+pub Guest is fields.Fields  // so that a table's columns can name its fields
 
 // Returns every party, in the order of their tickets. Email addresses are kept with the accounts,
 // which a query that takes `db` can't read.

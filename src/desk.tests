@@ -29,6 +29,24 @@ test "an organizer watches who is coming and who is waiting" {
   })
 }
 
+test "the roster sorts each figure as a number" {
+  play(() => {
+    id = posted(seats: 12)
+    for (name, size) in [("ann", 12), ("di", 10), ("bo", 2), ("cy", 9)] {
+      _ = signed_up(name, id, size)
+    }
+
+    tab = signed_in("admin").open_tab("/desk/{id}")
+    for (heading, order) in [
+      ("People", "bo cy di"), ("Ticket", "di bo cy"), ("Name", "bo cy di"),
+      ("Position", "di bo cy"),
+    ] {
+      tab.click(css("table[aria-label=Waiting] th button", text: heading))
+      expect rows(tab, "Waiting").map(row => Text(row.cut(' ').0)).join(" ") == order
+    }
+  })
+}
+
 test "an organizer removes a party, and its note goes with it" {
   play(() => {
     full = full_workshop()

@@ -15,12 +15,11 @@ import ./roster_screen
 import ./desk_screen
 import ./door_screen
 import ./how_it_works_screen
-import ./door_forms
-import ./guest_table
+import ./check_in
 import ../../src/door
 
 // Checking in an absent party can't be undone, so no other part of the page checks anyone in.
-claim never uses door.check_in except [guest_table.check_in_at_once, door_forms.LatecomerDialog]
+claim never uses door.check_in except [check_in.check_in_at_once, check_in.LatecomerDialog]
 
 // The page's settings, which an ordinary app leaves as they are.
 const config = site.Config {}

@@ -1,4 +1,4 @@
-// The door's dialogs, for last call, for a latecomer, and for adding a walk-in or chairs.
+// The door's dialogs, for last call, and for adding a walk-in or chairs.
 import calls
 import widgets/dialog
 import widgets/toasts
@@ -34,7 +34,7 @@ pub view LastCallDialog(id: Str, outcome: LastCall, guests: [Guest], on.close) {
 
 // A dialog's heading, which takes the focus. Otherwise the first button would, and a long dialog
 // would open scrolled down to it.
-view Question(children: view()) {
+pub view Question(children: view()) {
   <h2 tabindex="-1" autofocus>children()</h2>
 }
 
@@ -50,34 +50,6 @@ pub view PartyList(label: Str, tickets: [Int], guests: [Guest]) {
       </li>
     }
   </ul>
-}
-
-// An absent party, as it was shown when the organizer chose it.
-pub data Latecomer { ticket: Int, name: Text, size: Int }
-
-// The rows move whenever anyone is checked in, so a tap may have landed on the wrong one. Like
-// ChairsDialog, this stays if another organizer is quicker.
-pub view LatecomerDialog(id: Str, party: Latecomer, on.close) {
-  <dialog.Dialog aria-label="Confirm check-in" on.close={on.close()}>
-    <form
-      on.submit={
-        if await Server.door.check_in(id, party.ticket) is some(place) {
-          toasts.show(wording.arrival(party.name, place))
-        }
-
-        on.close()
-      }
-    >
-      <Question>"Check in {party.name}'s party of {party.size}?"</Question>
-      <p>
-        "Ticket {party.ticket} was absent at last call, so it goes to the back of the line. This can't be undone."
-      </p>
-      <footer>
-        <button type="button" on.click={on.close()}>"Cancel"</button>
-        <button class="primary">"Check in party"</button>
-      </footer>
-    </form>
-  </dialog.Dialog>
 }
 
 pub view WalkInDialog(id: Str, terms: Terms, on.close) {
@@ -110,7 +82,7 @@ pub view WalkInDialog(id: Str, terms: Terms, on.close) {
 }
 
 // How many chairs a party took when the organizer asked.
-pub data ChairOffer { ticket: Int, name: Text, chairs: Int }
+pub data ChairOffer { guest: Guest, chairs: Int }
 
 // `dialog.confirm` would close along with the party's row, if another organizer seated it first.
 // This stays, so that the answer is refused and the organizer is told why.
@@ -119,7 +91,7 @@ pub view ChairsDialog(offer: ChairOffer, on.accept, on.close) {
 
   <dialog.Dialog aria-label="Confirm chairs" on.close={on.close()}>
     <form on.submit={on.accept()}>
-      <Question>"Add {@chairs} for {offer.name}'s party?"</Question>
+      <Question>"Add {@chairs} for {offer.guest.name}'s party?"</Question>
       <p>"The party is seated at once, and the workshop keeps the extra seats."</p>
       <footer>
         <button type="button" on.click={on.close()}>"Cancel"</button>

@@ -4,12 +4,11 @@ import calls
 import icons { Icon }
 import widgets/toasts
 import ../../share/board { Place }
-import ../../src/catalog
+import ../../src/catalog { Poster }
 import ../../src/desk { Guest }
 import ../../src/door
-import ./door_forms {
-  ChairOffer, ChairsDialog, LastCallDialog, Latecomer, LatecomerDialog, PartyList, WalkInDialog,
-}
+import ./check_in { CheckInButton, LatecomerDialog, UndoButton }
+import ./door_forms { ChairOffer, ChairsDialog, LastCallDialog, PartyList, WalkInDialog }
 import ./guest_table { Group, GuestTable, group_of }
 import ./layout { Shell }
 import ./searching
@@ -24,14 +23,14 @@ view DoorScreen(id: Text) at "/desk/{id}/door" in Shell {
   var is_adding = false
   var is_calling = false
   var chair_offer: ChairOffer? = none
-  var latecomer: Latecomer? = none
+  var latecomer: Guest? = none
   live found = @guests.filter(guest => is_match(guest, @search.trim()))
 
-  action offer_chairs(ticket: Int, name: Text) {
+  action offer_chairs(guest: Guest) {
     restart if running
 
-    chairs = await Server.door.chairs_needed(id, ticket)
-    @chair_offer = ChairOffer { ticket, name, chairs }
+    chairs = await Server.door.chairs_needed(id, guest.place.ticket)
+    @chair_offer = ChairOffer { guest, chairs }
   }
 
   // A refusal means that the offer is out of date, so its dialog closes either way.
@@ -41,8 +40,8 @@ view DoorScreen(id: Text) at "/desk/{id}/door" in Shell {
     @chair_offer = none
 
     // allow(unchecked-edit): This is the number in the dialog, and no refresh changes it.
-    await Server.door.add_chairs(id, offer.ticket, calls.Seen.of(offer.chairs))
-    toasts.show("{offer.name}'s party is seated.")
+    await Server.door.add_chairs(id, offer.guest.place.ticket, calls.Seen.of(offer.chairs))
+    toasts.show("{offer.guest.name}'s party is seated.")
   }
 
   <title>"Door for {@poster.listing.title}"</title>
@@ -85,8 +84,8 @@ view DoorScreen(id: Text) at "/desk/{id}/door" in Shell {
   if @is_calling and @status.last_call is some(outcome) {
     <LastCallDialog id={id} outcome={outcome} guests={@guests} on.close={@is_calling = false}/>
   }
-  if @latecomer is some(party) {
-    <LatecomerDialog id={id} party={party} on.close={@latecomer = none}/>
+  if @latecomer is some(guest) {
+    <LatecomerDialog id={id} guest={guest} on.close={@latecomer = none}/>
   }
   if @chair_offer is some(offer) {
     <ChairsDialog offer={offer} on.accept={add_chairs(offer)} on.close={@chair_offer = none}/>
@@ -109,15 +108,46 @@ view DoorScreen(id: Text) at "/desk/{id}/door" in Shell {
   }
   for group in Group.all if @found.any(guest => group_of(guest) == group) {
     <h2>{group.label}</h2>
-    <GuestTable
+    <DoorTable
       poster={@poster}
       guests={@found}
       group={group}
-      is_at_door={true}
-      on.add_chairs={offer_chairs(value.0, value.1)}
+      on.add_chairs={offer_chairs(value)}
       on.come_late={@latecomer = value}
     />
   }
+}
+
+// The roster's table, in which the positions give up their room to the door's buttons.
+view DoorTable(
+  poster: Poster,
+  guests: [Guest],
+  group: Group,
+  on.add_chairs: Guest,
+  on.come_late: Guest,
+) {
+  <GuestTable
+    poster={poster}
+    guests={guests}
+    group={group}
+    shows_positions={false}
+    buttons_width={168}
+  >
+    view buttons(guest) {
+      if not guest.is_checked_in {
+        <CheckInButton id={poster.id} guest={guest} on.come_late={on.come_late(guest)}/>
+      } else if group is :waiting {
+        <button aria-label="Add chairs for {guest.name}" on.click={on.add_chairs(guest)}>
+          "Add chairs"
+        </button>
+      }
+    }
+
+    // This is away from Check in, so that a double tap can't undo it.
+    view if_checked_in(guest) {
+      if not poster.board.has_had_last_call { <UndoButton id={poster.id} guest={guest}/> }
+    }
+  </GuestTable>
 }
 
 // Saved seats stay saved unless an organizer removes their party, so this says what that would do.
