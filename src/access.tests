@@ -5,16 +5,20 @@ import server/request_search
 import server/scenarios { TestClient, anonymous, checkpoint, wait }
 import server/two_worlds
 import ../share/seating { Terms }
-import ./account { joined, mailed_code, signed_in }
-import ./main { play }
-import ./people { id_of, invited }
+import ./account
+import ./catalog
 import ./desk
-import ./door { LastCall, check_in_all, make_last_call, pull_up_chairs }
-import ./parties { any_limit, booking_of, change_size, drop_out, signed_up }
-import ./posting { Details, call_off, edit_details, posted }
+import ./door { LastCall }
+import ./main { play }
+import ./parties
+import ./people
+import ./posting { Details }
 import ./reset
 import ./workshop { Audience, Listing, o_clock, sample_listing }
-import ./catalog
+import ./helpers/accounts { id_of, invited, joined, mailed_code, signed_in }
+import ./helpers/on_the_day { check_in_all, make_last_call, pull_up_chairs }
+import ./helpers/patrons { any_limit, booking_of, change_size, drop_out, signed_up }
+import ./helpers/workshops { call_off, edit_details, posted }
 
 // This fails if a user can see or change what's another's, or use what's only for organizers. It
 // finds each export by itself, so the list has only what the app is meant to share.

@@ -1,9 +1,11 @@
 import server/scenarios { anonymous, kill, start, wait }
-import ./account { joined }
 import ./catalog
 import ./main { play }
-import ./parties { any_limit, change_size, drop_out, signed_up, sizes_in }
-import ./posting { posted }
+import ./parties
+import ./helpers/accounts { joined }
+import ./helpers/patrons { any_limit, change_size, drop_out, signed_up }
+import ./helpers/results { sizes_in }
+import ./helpers/workshops { posted }
 
 with scenarios
 

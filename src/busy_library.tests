@@ -3,11 +3,12 @@
 import test_tabs { css }
 import time
 import server/scenarios { TestClient }
-import ./account { joined, signed_in }
 import ./main { play }
-import ./parties { any_limit, drop_out }
-import ./posting { posted }
+import ./parties
 import ./workshop { Audience, Listing, o_clock }
+import ./helpers/accounts { joined, signed_in }
+import ./helpers/patrons { any_limit, drop_out }
+import ./helpers/workshops { posted }
 
 fn listing(
   title: Str,

@@ -2,9 +2,9 @@ import test_tabs { BrowserTab, css, open_tab }
 import time
 import server/scenarios { wait }
 import ./main { play }
-import ./posting { call_off, posted }
 import ./workshop { Audience, sample_listing }
-import ./parties { change_size, drop_out, full_workshop, signed_up }
+import ./helpers/patrons { change_size, drop_out, signed_up }
+import ./helpers/workshops { call_off, full_workshop, posted }
 
 with scenarios, test_tabs
 

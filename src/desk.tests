@@ -1,11 +1,15 @@
 import test_tabs { BrowserTab, css }
 import server/scenarios { wait }
-import ./account { signed_in }
 import ./door
-import ./main { play, wait_until }
-import ./parties { booking_of, change_size, drop_out, full_workshop, signed_up, sizes_in }
-import ./posting { call_off, edit_details, posted }
+import ./main { play }
+import ./parties
 import ./workshop { Listing, o_clock, sample_listing }
+import ./helpers/accounts { signed_in }
+import ./helpers/clock { wait_until }
+import ./helpers/patrons { booking_of, change_size, drop_out, signed_up }
+import ./helpers/results { notes_in, sizes_in }
+import ./helpers/screens { screen_widths, tables_fit }
+import ./helpers/workshops { call_off, edit_details, full_workshop, posted }
 
 with scenarios, test_tabs
 
@@ -59,11 +63,6 @@ test "an organizer removes a party, and its note goes with it" {
     expect sizes_in(full.id) == ([2, 2], [])
     expect full.cy.send(Server.parties.my_note(full.id)) == ""
   })
-}
-
-// The notes on the roster, in the order of the tickets.
-pub fn notes_in(id: Str) -> List<Text> {
-  signed_in("admin").send(Server.desk.guests(id)).map(it => it.note)
 }
 
 test "the parties that stay keep their notes through a removal, a move and a cancellation" {
@@ -202,18 +201,6 @@ test "an everyday address stays whole on the roster, whatever is beside it" {
     }
   })
 }
-
-// Whether each table's cells and buttons are all inside the window, with no scrolling sideways.
-pub fn tables_fit(tab: BrowserTab, width: Int) -> Bool {
-  boxes = tab.bounding_boxes(css(".guest-table :is(td, td button)"))
-  not boxes.is_empty()
-    and boxes.all(box => box.x >= 0.0 and box.x + box.width <= F64(width))
-    and not tab.overflows_horizontally(css("html"))
-    and not tab.overflows_horizontally(css(".guest-table:has(table[aria-label=Waiting])"))
-}
-
-// These include both sides of each width at which the layout changes.
-pub const screen_widths: [Int] = [360, 600, 768, 769, 800, 1024, 1025, 1200]
 
 test "the roster needs no scrolling sideways, from a phone up" {
   set_time_limit(2m)

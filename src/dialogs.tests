@@ -1,12 +1,13 @@
 // A dialog scrolls to whatever it focuses, which can put its question out of sight.
 import test_tabs { BrowserTab, css }
 import server/scenarios { wait }
-import ./door { make_last_call, organizer_at }
-import ./door_screens { all_no_shows }
+import ./door
 import ./main { play }
-import ./parties { any_limit }
-import ./posting { posted }
+import ./parties
 import ./workshop { sample_listing }
+import ./helpers/on_the_day { all_no_shows, make_last_call, organizer_at }
+import ./helpers/patrons { any_limit }
+import ./helpers/workshops { posted }
 
 with scenarios, test_tabs
 

@@ -1,79 +1,25 @@
-// Most of these scenes are the cases in the tickets that added the door and its chairs.
+// What the server does at the door. door_screens.tests has what people see of it.
 import calls { Seen }
 import sim
 import server/scenarios { TestClient, anonymous, kill, set_peer, start, stored_rows }
-import ../share/seating { PassLimit, Seats }
-import ./account { joined, signed_in }
 import ./catalog
-import ./desk { Guest, notes_in }
-import ./main { play, wait_until }
-import ./notices { mail_after }
-import ./parties { any_limit, booking_of, change_size, drop_out, race, signed_up, sizes_in }
-import ./people { invited }
-import ./posting { call_off, edit_details, posted }
+import ./desk
+import ./main { play }
+import ./parties
 import ./turnout { Turnout }
 import ./workshop { Listing, o_clock, sample_listing }
+import ./helpers/accounts { invited, signed_in }
+import ./helpers/clock { wait_until }
+import ./helpers/on_the_day {
+  check_in_all, last_call_shown, make_last_call, organizer_at, saving_for_cy, two_chairs_short,
+  without_bo_and_cy,
+}
+import ./helpers/patrons { any_limit, booking_of, change_size, drop_out, signed_up }
+import ./helpers/races { race }
+import ./helpers/results { mail_after, notes_in, roster, seats_in }
+import ./helpers/workshops { call_off, edit_details, posted, workshop_with }
 
 with scenarios
-
-// It runs from 10:00 to 11:00 on March 6, with 10 seats. Ann, Bo, Cy, Di and Ed sign up in that
-// order, as far as the sizes go.
-pub fn workshop_with(sizes: [Seats], notes: [Str] = [], pass_limit: PassLimit = 1) -> Text {
-  id = posted(seats: 10, pass_limit: pass_limit, listing: Listing {
-    ..sample_listing(),
-    end_time: o_clock(11),
-  })
-
-  for i, size in sizes {
-    _ = signed_up(["ann", "bo", "cy", "di", "ed"][i], id, size, note: notes.get(i) else "")
-  }
-
-  id
-}
-
-// Lets time pass until this time on the day, and signs an organizer in.
-pub fn organizer_at(clock: Str) -> TestClient {
-  wait_until("2027-03-06T{clock}:00Z")
-  signed_in("admin")
-}
-
-pub fn check_in_all(organizer: TestClient, id: Str, tickets: [Int]) {
-  for ticket in tickets { _ = organizer.send(Server.door.check_in(id, ticket)) }
-}
-
-// Each party's ticket, name, size and standing, with a star for each pass.
-pub fn roster(id: Str) -> List<Text> { signed_in("admin").send(Server.desk.guests(id)).map(drawn) }
-
-fn drawn(guest: Guest) -> Text {
-  place = guest.place
-  var words = Text("{place.ticket} {guest.name}{place.size}{"*".repeat(place.passes)}")
-  words.add(match (place.absence, place.position) {
-    (some(_), _) => " absent"
-    (none, some(_)) => " waiting"
-    (none, none) => " seated"
-  })
-
-  if place.saved_seats is some(saved) { words.add(", {saved} saved") }
-  if guest.is_checked_in { words.add(", here") }
-  words
-}
-
-pub fn last_call_shown(organizer: TestClient, id: Str) -> LastCall {
-  organizer.send(Server.door.status(id)).last_call else panic("last call isn't offered")
-}
-
-pub fn make_last_call(organizer: TestClient, id: Str) {
-  organizer.send(Server.door.call_last(id, Seen.of(last_call_shown(organizer, id))))
-}
-
-// It's 10:05. Ann's 4 and Bo's 6 are seated, and Cy's 5, Di's 3 and Ed's 2 wait. Ann, Di and Ed
-// have come.
-pub fn without_bo_and_cy() -> (Text, TestClient) {
-  id = workshop_with([4, 6, 5, 3, 2], notes: ["", "One wheelchair"])
-  olga = organizer_at("10:05")
-  check_in_all(olga, id, [1, 4, 5])
-  (id, olga)
-}
 
 fn public_view(viewer: TestClient, id: Str) -> (catalog.Poster, catalog.History) {
   (viewer.send(Server.catalog.one(id)), viewer.send(Server.catalog.history(id, "")))
@@ -379,16 +325,6 @@ test "a walk-in keeps its seats or its place when the workshop moves" {
   })
 }
 
-// Ann's 6 and Bo's 4 were seated, and all but Bo came. Last call has seated Di's 2 past Cy's 5, so
-// Ed's 2 wait behind the seats that are saved for Cy.
-pub fn saving_for_cy() -> (Text, TestClient) {
-  id = workshop_with([6, 4, 5, 2, 2])
-  olga = organizer_at("10:05")
-  check_in_all(olga, id, [1, 3, 4, 5])
-  make_last_call(olga, id)
-  (id, olga)
-}
-
 test "saved seats stay saved after last call, until their party goes or fits" {
   play(() => {
     ((id, olga), cy) = (saving_for_cy(), signed_in("cy"))
@@ -405,22 +341,6 @@ test "saved seats stay saved after last call, until their party goes or fits" {
 
     expect olga.send(Server.door.status(id)).held_back.is_empty()
   })
-}
-
-// Asks how many chairs it takes, and confirms.
-pub fn pull_up_chairs(organizer: TestClient, id: Str, ticket: Int) {
-  chairs = organizer.send(Server.door.chairs_needed(id, ticket))
-  organizer.send(Server.door.add_chairs(id, ticket, Seen.of(chairs)))
-}
-
-pub fn seats_in(id: Str) -> Int { anonymous().send(Server.catalog.one(id)).board.terms.seats }
-
-// Ann's 7 are seated, and Bo's 5 wait. Both have come.
-pub fn two_chairs_short(clock: Str = "10:05") -> (Text, TestClient) {
-  id = workshop_with([7, 5])
-  olga = organizer_at(clock)
-  check_in_all(olga, id, [1, 2])
-  (id, olga)
 }
 
 // Why an organizer can neither ask about chairs nor add this many. It checks that nothing changes.

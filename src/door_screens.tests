@@ -1,19 +1,19 @@
 // What organizers and patrons see and do on the day.
 import test_tabs { BoundingBox, BrowserTab, becomes_true, css, role }
 import server/scenarios { anonymous, wait }
-import ../share/seating { Seats }
-import ./account { signed_in }
-import ./desk { screen_widths, tables_fit }
-import ./door {
-  check_in_all, make_last_call, organizer_at, roster, saving_for_cy, seats_in, two_chairs_short,
-  without_bo_and_cy, workshop_with,
-}
-import ./main { play }
-import ./parties { change_size, signed_up }
-import ./people { invited }
-import ./posting { posted }
-import ./workshop { Listing, o_clock, sample_listing }
 import ./catalog
+import ./door
+import ./main { play }
+import ./workshop { Listing, o_clock, sample_listing }
+import ./helpers/accounts { invited, signed_in }
+import ./helpers/on_the_day {
+  all_no_shows, check_in_all, make_last_call, organizer_at, saving_for_cy, two_chairs_short,
+  without_bo_and_cy,
+}
+import ./helpers/patrons { change_size }
+import ./helpers/results { roster, seats_in }
+import ./helpers/screens { screen_widths, tables_fit }
+import ./helpers/workshops { posted, workshop_with }
 
 with scenarios, test_tabs
 
@@ -546,15 +546,6 @@ test "one tap still checks a party in if last call is made while it's on the way
     expect becomes_true(20s, () => tab.is_visible("bo's party is seated."))
     expect roster(id) == ["1 ann4 absent", "3 bo6 seated, here"]
   })
-}
-
-// This many parties of 1 are seated and haven't come, and as many walk-ins of 1 wait.
-pub fn all_no_shows(count: Seats) -> (Text, BrowserTab) {
-  id = posted(seats: count, listing: Listing { ..sample_listing(), end_time: o_clock(11) })
-  for i in 0..count { _ = signed_up("patron{i}", id, 1) }
-  olga = organizer_at("10:05")
-  for i in 0..count { _ = olga.send(Server.door.add_walk_in(id, "Walker {i}", 1)) }
-  (id, olga.open_tab("/desk/{id}/door"))
 }
 
 test "on a phone, last call's question opens at its warning" {

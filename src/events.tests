@@ -3,8 +3,8 @@ import server/scenarios { wait }
 import ../share/line { full_line }
 import ../share/seating { Terms }
 import ./main { play }
-import ./parties { change_size, drop_out, full_workshop, signed_up }
-import ./posting { edit_details }
+import ./helpers/patrons { change_size, drop_out, signed_up }
+import ./helpers/workshops { edit_details, full_workshop }
 
 test "leaving is told apart from being removed" {
   without_di = full_line().after_leaving("di")

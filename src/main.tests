@@ -1,7 +1,6 @@
 // Scenes run the real main on a simulated network, disk and clock.
-import time
 import server/scenarios
-import ./account { joined }  // so that stet eval has it
+import ./helpers/accounts { joined }  // so that stet eval has it
 
 // Starts the server and runs a scene.
 pub fn play(scene: fn()) {
@@ -14,10 +13,4 @@ pub fn play(scene: fn()) {
   ]
 
   scenarios.run(main, settings: settings, scene)
-}
-
-// Lets time pass until the server's clock shows this, as in "2027-03-06T10:00:00Z".
-pub fn wait_until(moment: Str) {
-  target = time.parse(moment) else panic("that isn't a time")
-  scenarios.wait(Duration.from_ms(target.ms() - scenarios.checkpoint().at))
 }

@@ -1,33 +1,15 @@
-import server/scenarios {
-  OutgoingCall, TestClient, checkpoint, kill, last_as_reply, set_peer, start, wait,
-}
+import server/scenarios { TestClient, checkpoint, kill, last_as_reply, set_peer, start, wait }
 import ../share/line { Line, full_line }
 import ../share/seating { Terms }
-import ./account { signed_in }
 import ./desk
 import ./main { play }
-import ./parties { booking_of, change_size, drop_out, full_workshop, signed_up }
-import ./posting { call_off, edit_details, posted }
 import ./workshop { Listing, o_clock, sample_listing, sample_workshop }
+import ./helpers/accounts { signed_in }
+import ./helpers/patrons { booking_of, change_size, drop_out, signed_up }
+import ./helpers/results { mail_after, subjects_after }
+import ./helpers/workshops { call_off, edit_details, full_workshop, posted }
 
 with scenarios
-
-// Returns who was mailed during a step and the half hour after it, with each mail's first sentence.
-pub fn mail_after(step: fn()) -> List<Text> {
-  describe_mail(step, sent => Text(last_as_reply([sent]).body.cut('.').0))
-}
-
-// The same, with each mail's subject.
-fn subjects_after(step: fn()) -> List<Text> { describe_mail(step, sent => sent.header("subject")) }
-
-fn describe_mail(step: fn(), describe: fn(OutgoingCall) -> Text) -> List<Text> {
-  since = checkpoint()
-  step()
-  wait(30m)
-  ["admin", "ann", "bo", "cy", "di", "ed"].flat_map(name => {
-    since.outgoing_calls("MAIL {name}@example.com").map(sent => Text("{name}: {describe(sent)}"))
-  })
-}
 
 test "a patron is mailed when they get in, when seats are saved for them, and if they're removed" {
   play(() => {

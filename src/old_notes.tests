@@ -1,11 +1,13 @@
 import calls { Edit, Seen }
-import server/scenarios { anonymous, count_files_containing, kill, start, stored_rows, wait }
-import ./account { signed_in }
-import ./desk { notes_in }
-import ./main { play, wait_until }
-import ./parties { signed_up }
-import ./posting { call_off, edit_details, posted }
+import server/scenarios { count_files_containing, kill, start, stored_rows, wait }
+import ./main { play }
+import ./parties
 import ./workshop { Listing, o_clock, sample_listing }
+import ./helpers/accounts { signed_in }
+import ./helpers/clock { wait_until }
+import ./helpers/patrons { signed_up }
+import ./helpers/results { notes_in }
+import ./helpers/workshops { call_off, edit_details, posted }
 
 with scenarios
 

@@ -6,15 +6,18 @@ import sim
 import server/scenarios { Call, TestClient, kill, start }
 import ../share/board { Board, Booking, Place }
 import ../share/seating { Absence, Terms }
-import ./account { joined, signed_in }
 import ./catalog
 import ./desk
 import ./door { LastCall }
-import ./main { play, wait_until }
-import ./parties { Forecast, full_workshop, race }
+import ./main { play }
+import ./parties { Forecast }
 import ./posting { Details }
 import ./turnout { Turnout }
 import ./workshop { sample_listing }
+import ./helpers/accounts { joined, signed_in }
+import ./helpers/clock { wait_until }
+import ./helpers/races { race }
+import ./helpers/workshops { full_workshop }
 
 with scenarios
 

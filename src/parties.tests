@@ -1,57 +1,15 @@
-import random
 import sim
-import tasks
-import server/scenarios { Call, Reply, TestClient, anonymous, kill, start, stored_rows, wait }
-import ./account { joined, signed_in }
-import ./catalog
-import ./main { play }
-import ./people { id_of }
-import ./posting { call_off, edit_details, posted }
+import server/scenarios { anonymous, kill, start, stored_rows, wait }
 import ./desk
+import ./main { play }
+import ./people
+import ./helpers/accounts { id_of, joined, signed_in }
+import ./helpers/patrons { any_limit, booking_of, change_size, drop_out, place_of, signed_up }
+import ./helpers/races { race }
+import ./helpers/results { sizes_in }
+import ./helpers/workshops { FullWorkshop, call_off, edit_details, full_workshop, posted }
 
 with scenarios
-
-// No workshop has a higher limit, so a call that was shown this one is never refused for it.
-pub const any_limit: PassLimit = 20
-
-// Has a new patron sign up.
-pub fn signed_up(name: Str, id: Str, size: Seats, note: Note = "") -> TestClient {
-  patron = joined(name)
-  patron.send(Server.parties.sign_up(id, any_limit, size, note))
-  patron
-}
-
-pub data FullWorkshop { id: Text, ann: TestClient, bo: TestClient, cy: TestClient, di: TestClient }
-
-// Six seats. Ann's 4 and Bo's 2 have them, and Cy's 5 and Di's 2 are waiting.
-pub fn full_workshop(pass_limit: Int = 1) -> FullWorkshop {
-  id = posted(seats: 6, pass_limit: pass_limit)
-  (ann, bo) = (signed_up("ann", id, 4), signed_up("bo", id, 2))
-  (cy, di) = (signed_up("cy", id, 5, note: "One wheelchair"), signed_up("di", id, 2))
-  FullWorkshop { id, ann, bo, cy, di }
-}
-
-pub fn place_of(patron: TestClient, id: Str) -> Place {
-  patron.send(Server.catalog.one(id)).board.mine() else panic("they have no party")
-}
-
-pub fn booking_of(patron: TestClient, id: Str) -> Seen<Booking> {
-  Seen.of(place_of(patron, id).booking())
-}
-
-pub fn drop_out(patron: TestClient, id: Str) {
-  patron.send(Server.parties.leave(id, booking_of(patron, id)))
-}
-
-pub fn change_size(patron: TestClient, id: Str, size: Seats) {
-  patron.send(Server.parties.resize(id, any_limit, booking_of(patron, id), size, true))
-}
-
-// The sizes of the seated parties, and then those of the waiting.
-pub fn sizes_in(id: Str) -> (List<Seats>, List<Seats>) {
-  board = anonymous().send(Server.catalog.one(id)).board
-  (board.seated().map(it => it.size), board.waiting().map(it => it.size))
-}
 
 test "a party's passes and saved seats last through a restart" {
   play(() => {
@@ -64,17 +22,6 @@ test "a party's passes and saved seats last through a restart" {
     expect place_of(cy, id) == Place { ticket: 3, size: 5, passes: 1, position: 1, saved_seats: 4 }
     drop_out(di, id)
     expect sizes_in(id) == ([5, 1], [])
-  })
-}
-
-// Sends the calls within a few milliseconds, so that they overlap. By itself, `simulate` tries only
-// a few orders of a whole server's tasks. It picks others for each seed, which also sets the gaps.
-pub fn race(seed: sim.Seed, racing: [Call]) -> List<Reply> {
-  var rng = random.new(seed)
-  delays = List.filled_by(racing.size, _ => 1ms * rng.below(3))
-  tasks.map_index(racing.size, i => {
-    wait(delays[i])
-    racing[i].send()
   })
 }
 

@@ -2,13 +2,13 @@
 import test_tabs { BrowserTab, css, open_tab }
 import server/scenarios { TestClient, wait }
 import ../share/stage { Stage }
-import ./account { join_by_form, joined, signed_in }
-import ./desk { notes_in }
-import ./door { roster, workshop_with }
 import ./main { play }
-import ./parties { any_limit, change_size, drop_out, full_workshop, place_of, signed_up, sizes_in }
-import ./posting { call_off, edit_details, posted }
+import ./parties
 import ./workshop { Listing, o_clock, sample_listing }
+import ./helpers/accounts { join_by_form, joined, signed_in }
+import ./helpers/patrons { any_limit, change_size, drop_out, place_of, signed_up }
+import ./helpers/results { notes_in, roster, sizes_in }
+import ./helpers/workshops { call_off, edit_details, full_workshop, posted, workshop_with }
 
 with scenarios, test_tabs
 

@@ -1,39 +1,18 @@
-import test_tabs { BrowserTab, css, open_blank_tab }
+import test_tabs { BrowserTab, css }
 import time
-import server/scenarios { TestClient, anonymous, checkpoint, last_as_reply, wait }
-import ../share/seating { PassLimit, Seats }
-import ./account { joined, sign_in_by_form, signed_in }
+import server/scenarios { anonymous, checkpoint, last_as_reply, wait }
+import ../share/seating { Seats }
 import ./catalog
-import ./main { play, wait_until }
-import ./parties { any_limit, signed_up }
+import ./main { play }
+import ./parties
 import ./workshop { o_clock, sample_listing, sample_workshop }
+import ./helpers/accounts { joined, sign_in_by_form, signed_in }
+import ./helpers/clock { wait_until }
+import ./helpers/patrons { any_limit, signed_up }
+import ./helpers/screens { open_tab_in }
+import ./helpers/workshops { edit_details, posted }
 
 with scenarios
-
-// Has the admin post a workshop, and returns its id.
-pub fn posted(
-  seats: Seats = 6,
-  pass_limit: PassLimit = 1,
-  largest_party: Seats? = none,
-  listing: Listing = sample_listing(),
-  time_zone: Str = "UTC",
-) -> Text {
-  terms = Terms { seats, pass_limit, largest_party }
-  signed_in("admin").send(Server.posting.post(Details { listing, time_zone, terms }))
-}
-
-pub fn edit_details(id: Str, make_edit: fn(edit Details)) {
-  admin = signed_in("admin")
-  saved = admin.send(Server.posting.details(id))
-  var edited = copy saved
-  make_edit(edit edited)
-  _ = admin.send(Server.posting.update(id, Edit.of(saved, edited)))
-}
-
-pub fn call_off(id: Str) {
-  admin = signed_in("admin")
-  admin.send(Server.posting.cancel(id, Seen.of(admin.send(Server.posting.details(id)).listing)))
-}
 
 fn fill_in(tab: BrowserTab) {
   tab.type("Title", "Bookbinding")
@@ -45,13 +24,6 @@ fn fill_in(tab: BrowserTab) {
   tab.type("Seats", "6")
   tab.type("Pass limit", "1")
   tab.type("Largest party", "")
-}
-
-pub fn open_tab_in(time_zone: Str, address: Str) -> BrowserTab {
-  tab = open_blank_tab(browser: time_zone)
-  tab.set_time_zone(time_zone)
-  tab.visit(address)
-  tab
 }
 
 fn upcoming_ids() -> List<Text> { anonymous().send(Server.catalog.upcoming()).map(it => it.id) }

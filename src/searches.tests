@@ -2,13 +2,15 @@
 import test_tabs { BrowserTab, css, open_tab }
 import time
 import server/scenarios { wait }
-import ./account { sign_in_by_form, signed_in }
-import ./door { organizer_at, workshop_with }
+import ./door
 import ./main { play }
-import ./parties { signed_up }
-import ./posting { open_tab_in, posted }
-import ./workshop { Listing, o_clock, sample_listing }
 import ./people
+import ./workshop { Listing, o_clock, sample_listing }
+import ./helpers/accounts { sign_in_by_form, signed_in }
+import ./helpers/on_the_day { organizer_at }
+import ./helpers/patrons { signed_up }
+import ./helpers/screens { open_tab_in }
+import ./helpers/workshops { posted, workshop_with }
 
 with scenarios, test_tabs
 

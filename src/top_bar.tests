@@ -1,10 +1,9 @@
 // The bar with the app's name, its links and the account menu.
 import test_tabs { BrowserTab, css, open_tab }
 import server/scenarios
-import ./account { signed_in }
 import ./main { play }
-import ./people { invited }
-import ./posting { posted }
+import ./helpers/accounts { invited, signed_in }
+import ./helpers/workshops { posted }
 
 with scenarios, test_tabs
 
