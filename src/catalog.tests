@@ -3,6 +3,7 @@ import time
 import server/scenarios { wait }
 import ./main { play }
 import ./workshop { Audience, sample_listing }
+import ./helpers/clock { wait_until }
 import ./helpers/patrons { change_size, drop_out, signed_up }
 import ./helpers/workshops { call_off, full_workshop, posted }
 
@@ -29,7 +30,7 @@ test "workshops are listed soonest first, until they start" {
     expect tab.has_text(css(".poster", showing: "Puppets"), "Tuesday")
 
     tab.close()
-    wait(25h)
+    wait_until("2027-03-02T10:00:00Z")
     expect open_tab("/").texts(css(".poster h3")) == ["Taxes", "Zines"]
   })
 }

@@ -5,17 +5,13 @@ import ./main { play }
 import ./parties
 import ./workshop { Listing, o_clock, sample_listing }
 import ./helpers/accounts { signed_in }
-import ./helpers/clock { wait_until }
+import ./helpers/clock { wait_until, wait_until_end }
 import ./helpers/patrons { booking_of, change_size, drop_out, signed_up }
 import ./helpers/results { notes_in, sizes_in }
-import ./helpers/screens { screen_widths, tables_fit }
+import ./helpers/screens { is_within_width, rows, tables_fit, widths_that_fail }
 import ./helpers/workshops { call_off, edit_details, full_workshop, posted }
 
 with scenarios, test_tabs
-
-fn rows(tab: BrowserTab, table: Str) -> List<Text> {
-  tab.texts(css("table[aria-label={table}] tbody tr")).filter(row => not row.is_blank())
-}
 
 test "an organizer watches who is coming and who is waiting" {
   play(() => {
@@ -27,8 +23,8 @@ test "an organizer watches who is coming and who is waiting" {
     wait(5s)
 
     expect tab.texts(css(".stats dd")) == ["4 of 6", "2", "8", "1"]
-    expect rows(tab, "Coming") == ["bo bo@example.com 2 2", "di di@example.com 4 2"]
-    expect rows(tab, "Waiting")
+    expect rows(tab, label: "Coming") == ["bo bo@example.com 2 2", "di di@example.com 4 2"]
+    expect rows(tab, label: "Waiting")
       == ["cy cy@example.com One wheelchair 3 5 1 1 2", "ed ed@example.com 5 3 2 0"]
   })
 }
@@ -46,7 +42,7 @@ test "the roster sorts each figure as a number" {
       ("Position", "di bo cy"),
     ] {
       tab.click(css("table[aria-label=Waiting] th button", text: heading))
-      expect rows(tab, "Waiting").map(row => Text(row.cut(' ').0)).join(" ") == order
+      expect rows(tab, label: "Waiting").map(row => Text(row.cut(' ').0)).join(" ") == order
     }
   })
 }
@@ -149,9 +145,9 @@ test "the desk has each workshop's figures, among the upcoming until it ends" {
     )
     wait_until(moment)
     tab = signed_in("admin").open_tab("/desk")
-    expect rows(tab, "Workshops") == upcoming
+    expect rows(tab, label: "Workshops") == upcoming
     tab.click("Past")
-    expect rows(tab, "Workshops") == past.map(row => row.replace("AM", "AM Not recorded"))
+    expect rows(tab, label: "Workshops") == past.map(row => row.replace("AM", "AM Not recorded"))
   })
 }
 
@@ -180,8 +176,8 @@ test "a short address stays whole on the printed roster" {
     tab.resize(720, 960)
     tab.set_printing(true)
     expect is_on_one_line(tab, "Priya@example.com")
-    size = tab.bounding_box(css("td", text: "5"))
-    expect size.x + size.width <= 720.0 and not tab.overflows_horizontally(css("html"))
+    expect is_within_width(tab.bounding_box(css("td", text: "5")), 720)
+    expect not tab.overflows_horizontally(css("html"))
   })
 }
 
@@ -209,10 +205,7 @@ test "the roster needs no scrolling sideways, from a phone up" {
     drop_out(full.ann, full.id)
     _ = signed_up("w".repeat(64), full.id, 6, note: "W".repeat(300))
     tab = signed_in("admin").open_tab("/desk/{full.id}")
-    expect screen_widths.filter(width => {
-      tab.resize(width, 2_000)
-      not tables_fit(tab, width)
-    }) == []
+    expect widths_that_fail(tab, width => tables_fit(tab, width)) == []
   })
 }
 
@@ -232,20 +225,18 @@ test "the desk needs no scrolling sideways, from a phone up" {
     if period == "past" {
       wait_until("2027-03-06T10:05:00Z")
       _ = signed_in("admin").send(Server.door.check_in(crowded, 1))
-      wait_until("2027-03-06T12:00:00Z")
+      wait_until_end()
     }
 
     tab = signed_in("admin").open_tab("/desk?period={period}")
     tab.resize(1_200, 2_000)
     tab.click(css("th button", text: "Seats"))  // Its arrow takes room too.
-    whole = rows(tab, "Workshops")
+    whole = rows(tab, label: "Workshops")
     expect whole.size == 3
-    expect screen_widths.filter(width => {
-      tab.resize(width, 2_000)
-      boxes = tab.bounding_boxes(css("td"))
-      boxes.any(box => box.x < 0.0 or box.x + box.width > F64(width))
-        or tab.overflows_horizontally(css("html, .desk-table"))
-        or rows(tab, "Workshops") != whole
+    expect widths_that_fail(tab, width => {
+      tab.bounding_boxes(css("td")).all(box => is_within_width(box, width))
+        and not tab.overflows_horizontally(css("html, .desk-table"))
+        and rows(tab, label: "Workshops") == whole
     }) == []
   })
 }

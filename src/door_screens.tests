@@ -12,14 +12,10 @@ import ./helpers/on_the_day {
 }
 import ./helpers/patrons { change_size }
 import ./helpers/results { roster, seats_in }
-import ./helpers/screens { screen_widths, tables_fit }
+import ./helpers/screens { is_in_view, rows, tables_fit, widths_that_fail }
 import ./helpers/workshops { posted, workshop_with }
 
 with scenarios, test_tabs
-
-fn rows(tab: BrowserTab) -> List<Text> {
-  tab.texts(css(".guest-table tbody tr")).filter(row => not row.is_blank())
-}
 
 test "an organizer finds a party by name or ticket, and checks it in" {
   set_time_limit(2m)
@@ -67,10 +63,7 @@ test "the door needs no scrolling sideways, from a phone up" {
     olga = organizer_at("10:05")
     check_in_all(olga, id, [1, 4])
     tab = olga.open_tab("/desk/{id}/door")
-    expect screen_widths.filter(width => {
-      tab.resize(width, 2_000)
-      not tables_fit(tab, width)
-    }) == []
+    expect widths_that_fail(tab, width => tables_fit(tab, width)) == []
   })
 }
 
@@ -269,10 +262,7 @@ test "the roster has who came and both counts, on screen and on paper" {
     tab = olga.open_tab("/desk/{id}/door")
     for address in ["/desk/{id}/door", "/desk/{id}"] {
       tab.visit(address)
-      expect screen_widths.filter(width => {
-        tab.resize(width, 2_000)
-        not tables_fit(tab, width)
-      }) == []
+      expect widths_that_fail(tab, width => tables_fit(tab, width)) == []
     }
 
     for is_printing in [false, true] {
@@ -298,19 +288,13 @@ test "the desk's past workshops have both counts, unless attendance wasn't recor
     (id, olga) = without_bo_and_cy()
     make_last_call(olga, id)
     tab = organizer_at("12:00").open_tab("/desk?period=past")
-    expect tab.texts(css("tbody tr")).filter(row => not row.is_blank()) == [
+    expect rows(tab) == [
       "Bookbinding Mar 6, 2027, 10:00 AM 9 6 Maker Room 10 9 0 0",
       "Zines Mar 6, 2027, 9:00 AM Not recorded Maker Room 6 0 0 0",
     ]
     tab.visit("/desk/{unrecorded}")
     expect tab.texts(css(".turnout")) == ["Attendance: not recorded"]
   })
-}
-
-// Whether all of this is inside a window of this size, with no scrolling.
-fn is_in_view(tab: BrowserTab, target: Str, width: Int, height: Int) -> Bool {
-  box = tab.bounding_box(target)
-  0.0 <= box.x <= F64(width) - box.width and 0.0 <= box.y <= F64(height) - box.height
 }
 
 test "an organizer is shown how many chairs it takes, and confirms" {
@@ -385,10 +369,10 @@ test "Add chairs needs no scrolling sideways, from a phone up" {
     (id, olga) = saving_for_cy()
     _ = olga.send(Server.door.add_walk_in(id, "W".repeat(100), 2))
     tab = olga.open_tab("/desk/{id}/door")
-    expect screen_widths.filter(width => {
-      tab.resize(width, 2_000)
-      not (tables_fit(tab, width) and is_in_view(tab, "Add chairs for cy", width, 2_000))
-    }) == []
+    expect widths_that_fail(
+      tab,
+      width => tables_fit(tab, width) and is_in_view(tab, "Add chairs for cy", width, 2_000),
+    ) == []
   })
 }
 

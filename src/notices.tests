@@ -5,6 +5,7 @@ import ./desk
 import ./main { play }
 import ./workshop { Listing, o_clock, sample_listing, sample_workshop }
 import ./helpers/accounts { signed_in }
+import ./helpers/clock { wait_until_start }
 import ./helpers/patrons { booking_of, change_size, drop_out, signed_up }
 import ./helpers/results { mail_after, subjects_after }
 import ./helpers/workshops { call_off, edit_details, full_workshop, posted }
@@ -49,7 +50,7 @@ test "a subject has its news and the title, with a run of spaces as one" {
 test "the usual mail goes on after the start" {
   play(() => {
     id = full_workshop().id
-    wait(121h)
+    wait_until_start()
     expect mail_after(() => drop_out(signed_in("bo"), id))
       == ["cy: Nobody can pass your party now", "di: Your whole party has seats"]
   })

@@ -1,9 +1,10 @@
 import sim
-import server/scenarios { anonymous, kill, start, stored_rows, wait }
+import server/scenarios { anonymous, kill, start, stored_rows }
 import ./desk
 import ./main { play }
 import ./people
 import ./helpers/accounts { id_of, joined, signed_in }
+import ./helpers/clock { wait_until_end, wait_until_start }
 import ./helpers/patrons { any_limit, booking_of, change_size, drop_out, place_of, signed_up }
 import ./helpers/races { race }
 import ./helpers/results { sizes_in }
@@ -180,7 +181,7 @@ test "nothing changes once a workshop has ended or been canceled" {
   play(() => {
     id = posted()
     (ann, reason) = (signed_up("ann", id, 2), each("has ended", "been canceled"))
-    if reason == "been canceled" { call_off(id) } else { wait(123h) }
+    if reason == "been canceled" { call_off(id) } else { wait_until_end() }
 
     expect joined("bo").send(Server.parties.sign_up(id, any_limit, 1, "")) fails e
       and e.message.contains(reason)
@@ -197,7 +198,7 @@ test "nothing changes once a workshop has ended or been canceled" {
 test "between the start and the end, parties can only shrink, leave and be removed" {
   play(() => {
     (id, reason) = (full_workshop().id, "This workshop has already started.")
-    wait(121h)
+    wait_until_start()
     (ann, bo, cy, ed) = (signed_in("ann"), signed_in("bo"), signed_in("cy"), joined("ed"))
 
     expect ed.send(Server.parties.sign_up(id, any_limit, 1, "")) fails e and e.message == reason

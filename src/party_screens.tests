@@ -6,6 +6,7 @@ import ./main { play }
 import ./parties
 import ./workshop { Listing, o_clock, sample_listing }
 import ./helpers/accounts { join_by_form, joined, signed_in }
+import ./helpers/clock { wait_until_end, wait_until_start }
 import ./helpers/patrons { any_limit, change_size, drop_out, place_of, signed_up }
 import ./helpers/results { notes_in, roster, sizes_in }
 import ./helpers/workshops { call_off, edit_details, full_workshop, posted, workshop_with }
@@ -320,8 +321,8 @@ test "a patron deletes their note, even once the workshop has closed" (stage: St
   play(() => {
     id = posted()
     _ = (signed_up("ann", id, 2, note: "Deaf"), signed_up("bo", id, 2, note: "Late"))
-    if stage is :started { wait(121h) }
-    if stage is :ended { wait(123h) }
+    if stage is :started { wait_until_start() }
+    if stage is :ended { wait_until_end() }
     if stage is :canceled { call_off(id) }
 
     tab = open_workshop(signed_in("ann"), id)
@@ -336,7 +337,7 @@ test "a patron deletes their note, even once the workshop has closed" (stage: St
 test "once a workshop has started, its page lets a party shrink or leave, but not grow" {
   play(() => {
     id = full_workshop().id
-    wait(121h)
+    wait_until_start()
     tab = signed_in("ann").open_tab("/my-seats")
     expect tab.texts(css("h2, .standing")) == ["Your party of 4 is in"]
     tab.click("Bookbinding")

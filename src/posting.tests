@@ -179,10 +179,10 @@ test "a workshop that's moved closes at its new time" {
     (sooner, later) = (posted(), posted())
     edit_details(sooner, it => { it.listing.date.day = 2 })
     edit_details(later, it => { it.listing.date.day = 9 })
-    wait(26h)
+    wait_until("2027-03-02T11:00:00Z")
     expect joined("ann").send(Server.parties.sign_up(sooner, any_limit, 1, "")) fails e
       and e.message.contains("already started")
-    wait(120h)
+    wait_until("2027-03-07T11:00:00Z")
     expect joined("bo").send(Server.parties.sign_up(later, any_limit, 1, "")) succeeds
     expect upcoming_ids() == [later]
   })

@@ -3,6 +3,7 @@ import test_tabs { BrowserTab, css, open_tab }
 import server/scenarios
 import ./main { play }
 import ./helpers/accounts { invited, signed_in }
+import ./helpers/screens { is_within_width }
 import ./helpers/workshops { posted }
 
 with scenarios, test_tabs
@@ -11,7 +12,7 @@ with scenarios, test_tabs
 fn are_whole(tab: BrowserTab, selector: Str, count: Int, width: Int) -> Bool {
   boxes = tab.bounding_boxes(css(selector))
   boxes.size == count
-    and boxes.all(box => box.x >= 0.0 and box.x + box.width <= F64(width))
+    and boxes.all(box => is_within_width(box, width))
     and boxes.all(box => boxes.count(other => other.overlaps(box)) == 1)
     and not tab.overflows_horizontally(css(selector))
 }

@@ -7,3 +7,7 @@ pub fn wait_until(moment: Str) {
   target = time.parse(moment) else panic("that isn't a time")
   scenarios.wait(Duration.from_ms(target.ms() - scenarios.checkpoint().at))
 }
+
+// These go by `sample_listing`, which is what `posted` uses unless it's given another.
+pub fn wait_until_start() { wait_until("2027-03-06T10:00:00Z") }
+pub fn wait_until_end() { wait_until("2027-03-06T12:00:00Z") }
