@@ -53,6 +53,7 @@ data Paper {
   largest: SmallParty? = none,
   rows: List<Row> = [],
   tickets_used: Int = 0,
+  has_started: Bool = false,
   has_had_last_call: Bool = false,
   just_passed: Map<Patron, Int> = Map(),  // How many parties each passed in the latest action.
 }
@@ -241,59 +242,7 @@ test "the server does and foretells what a paper list would" (limit: FewPasses, 
   })
 }
 
-// Each of these frees seats, wants them, or changes something that another depends on.
-const rivals: [Action] = [
-  :leave(:ann),
-  :leave(:bo),
-  :leave(:di),
-  :remove(:cy),
-  :set_size(:bo, 3, false),
-  :set_size(:cy, 4, true),
-  :set_size(:di, 3, true),
-  :set_size(:ed, 1, true),
-  :set_size(:ed, 2, true),
-  :set_seats(9),
-  :set_largest(2),
-]
-
-// Takes the actions one at a time, though all were chosen from this list. Returns none unless just
-// those that are marked as accepted would be.
-fn Paper.after_each(self, outcomes: [(Action, Bool)]) -> Paper? {
-  var paper = copy self
-  for (action, is_accepted) in outcomes {
-    is_stale = match action {
-      :set_size(who, _, _) | :leave(who) | :remove(who) => paper.booking_of(who) != @booking_of(who)
-      else => paper.terms() != @terms()
-    }
-
-    after = if is_stale { none } else { paper.after(action) }
-    if is_accepted != (after is not none) { return none }
-    paper = after else paper
-  }
-
-  paper
-}
-
-const orders = [[0, 1, 2], [0, 2, 1], [1, 0, 2], [1, 2, 0], [2, 0, 1], [2, 1, 0]]
-
-test "three changes at once end as they would have one at a time" (seed: sim.Seed) {
-  set_time_limit(2m)
-  var rng = random.new(seed), actions: List<Action> = rivals
-  rng.shuffle(edit actions)
-  play(() => {
-    (library, shown) = open_both(1)
-    racing = actions[..3].map(action => library.call_for(action, shown))
-    statuses = simulate(only: [], () => race(seed, racing)).map(reply => reply.status())
-    expect statuses.all(status => status is 200 | 400 | 409)
-
-    boards = library.boards()
-    expect orders.any(order => {
-      shown.after_each(order.map(i => (actions[i], statuses[i] == 200)))?.boards() == boards
-    })
-  })
-}
-
-// What's tried between the start and the end.
+// What's tried between the start and the end. A race before the start has only `usual` ones.
 type DoorAction =
   | usual(Action)
   | check_in(Patron)
@@ -435,6 +384,13 @@ fn take_at_door(library: Library, edit paper: Paper, action: DoorAction) {
   }
 }
 
+// Lets time pass until just after the start, and checks these patrons in.
+fn open_door(library: Library, edit paper: Paper, have_come: [Patron]) {
+  wait_until("2027-03-06T10:05:00Z")
+  paper.has_started = true
+  for who in have_come { take_at_door(library, edit paper, :check_in(who)) }
+}
+
 type FewActions = List<Action> where it.size <= 8
 type DoorActions = List<DoorAction> where it.size <= 20
 
@@ -453,11 +409,7 @@ test "the door does and foretells what a paper list would" (
       paper = paper.after(action) else paper
     }
 
-    wait_until("2027-03-06T10:05:00Z")
-    for who in Patron.all {
-      if have_come[Int(who)] { take_at_door(library, edit paper, :check_in(who)) }
-    }
-
+    open_door(library, edit paper, Patron.all.filter(who => have_come[Int(who)]))
     for action in actions { take_at_door(library, edit paper, action) }
 
     kill()
@@ -467,6 +419,87 @@ test "the door does and foretells what a paper list would" (
       == paper.rows.map(
         row => (Text(row.who.name), paper.place_of(row), row.note, row.is_here, row.is_walk_in)
       )
+  })
+}
+
+// Returns none if an action is refused, or depends on something that has changed since `shown`.
+fn Paper.after_choosing(self, action: DoorAction, shown: Paper) -> Paper? {
+  is_stale = match action {
+    :usual(:set_size(who, _, _) | :leave(who) | :remove(who)) =>
+      @booking_of(who) != shown.booking_of(who)
+    :usual(_) => @terms() != shown.terms()
+    :last_call => @last_call() != shown.last_call()
+    :add_chairs(who) => @shortfall(who) != shown.shortfall(who)
+    else => false
+  }
+
+  if is_stale { return none }
+  if action is :usual(usual) and not @has_started { @after(usual) } else { @at_door(action) }
+}
+
+// Takes the actions one at a time, though all were chosen from this list. Returns none unless just
+// those that are marked as accepted would be.
+fn Paper.after_each(self, outcomes: [(DoorAction, Bool)]) -> Paper? {
+  var paper = copy self
+  for (action, is_accepted) in outcomes {
+    after = paper.after_choosing(action, self)
+    if is_accepted != (after is not none) { return none }
+    paper = after else paper
+  }
+
+  paper
+}
+
+const orders = [[0, 1, 2], [0, 2, 1], [1, 0, 2], [1, 2, 0], [2, 0, 1], [2, 1, 0]]
+
+// Sends the first three actions at once, and checks that some order of them explains the result.
+fn check_race(seed: sim.Seed, library: Library, shown: Paper, actions: [DoorAction]) {
+  racing = actions[..3].map(action => library.door_call_for(action, shown))
+  statuses = simulate(only: [], () => race(seed, racing)).map(reply => reply.status())
+  expect statuses.all(status => status is 200 | 400 or (status == 409 and not shown.has_started))
+
+  boards = library.boards()
+  expect orders.any(order => {
+    shown.after_each(order.map(i => (actions[i], statuses[i] == 200)))?.boards() == boards
+  })
+}
+
+fn shuffled(seed: sim.Seed, take actions: List<DoorAction>) -> List<DoorAction> {
+  var rng = random.new(seed)
+  rng.shuffle(edit actions)
+  actions
+}
+
+// Each of these frees seats, wants them, or changes something that another depends on.
+const rivals: [Action] = [
+  :leave(:ann),
+  :leave(:bo),
+  :leave(:di),
+  :remove(:cy),
+  :set_size(:bo, 3, false),
+  :set_size(:cy, 4, true),
+  :set_size(:di, 3, true),
+  :set_size(:ed, 1, true),
+  :set_size(:ed, 2, true),
+  :set_seats(9),
+  :set_largest(2),
+]
+
+test "three changes at once end as they would have one at a time" (seed: sim.Seed) {
+  set_time_limit(2m)
+  play(() => {
+    (library, shown) = open_both(1)
+    check_race(seed, library, shown, shuffled(seed, rivals.map(it => DoorAction.usual(it))))
+  })
+}
+
+// Races this action against two of its rivals, once these patrons are checked in.
+fn race_at_door(seed: sim.Seed, have_come: [Patron], action: DoorAction, others: [DoorAction]) {
+  play(() => {
+    (library, first) = open_both(1)
+    var shown = first
+    open_door(library, edit shown, have_come)
+    check_race(seed, library, shown, [action] + shuffled(seed, others))
   })
 }
 
@@ -481,48 +514,6 @@ const door_rivals: [DoorAction] = [
   :usual(:remove(:di)),
   :last_call,
 ]
-
-// The same as `after_each`, for the door.
-fn Paper.at_door_each(self, outcomes: [(DoorAction, Bool)]) -> Paper? {
-  var paper = copy self
-  for (action, is_accepted) in outcomes {
-    is_stale = match action {
-      :usual(:set_size(who, _, _) | :leave(who) | :remove(who)) =>
-        paper.booking_of(who) != @booking_of(who)
-      :last_call => paper.last_call() != @last_call()
-      :add_chairs(who) => paper.shortfall(who) != @shortfall(who)
-      else => false
-    }
-
-    after = if is_stale { none } else { paper.at_door(action) }
-    if is_accepted != (after is not none) { return none }
-    paper = after else paper
-  }
-
-  paper
-}
-
-// Races this action against two of its rivals, once these patrons are checked in.
-fn race_at_door(seed: sim.Seed, have_come: [Patron], action: DoorAction, others: [DoorAction]) {
-  var rng = random.new(seed), actions: List<DoorAction> = others
-  rng.shuffle(edit actions)
-  actions.insert(0, action)
-  play(() => {
-    (library, first) = open_both(1)
-    var shown = first
-    wait_until("2027-03-06T10:05:00Z")
-    for who in have_come { take_at_door(library, edit shown, :check_in(who)) }
-
-    racing = actions[..3].map(it => library.door_call_for(it, shown))
-    statuses = simulate(only: [], () => race(seed, racing)).map(reply => reply.status())
-    expect statuses.all(status => status is 200 | 400)
-
-    boards = library.boards()
-    expect orders.any(order => {
-      shown.at_door_each(order.map(i => (actions[i], statuses[i] == 200)))?.boards() == boards
-    })
-  })
-}
 
 test "last call and two other changes at once end as they would have one at a time" (
   seed: sim.Seed,
