@@ -216,7 +216,7 @@ fn try_everything(patron: TestClient, id: Str, note: Str) {
   patron.send(Server.parties.sign_up(id, any_limit, 2, note))
 }
 
-// List what a lower role may use after `except`, so that a route that's added later is refused too.
+// What organizers may use comes after `except`, so that a route that's added later is refused too.
 const only_for_admins = """
   /_calls/people/* except /_calls/people/list /_calls/people/invite /_calls/people/withdraw
   /_calls/people/set_disabled

@@ -35,6 +35,8 @@ export mutation post(_: Staff, edit db: State, edit tx: Tx, posted: Details) -> 
   Details { listing, time_zone, terms } = posted
   starts = start_of(listing, time_zone, tx.now)
   id = tx.new_id()
+
+  // allow(slow-guard): Line's `where` loops over its parties, and a new line has none.
   db.workshops.insert(id, Workshop { listing, time_zone, starts, line: Line { terms } })
   id
 }

@@ -1,5 +1,4 @@
-// The page. Each screen is a view with an address. To add one, write it in a file of its own and
-// import that file here.
+// The page. Each screen is a view with an address, and is only served if its file is imported here.
 import calls { CallError }
 import site
 import ./layout { Shell }
@@ -21,7 +20,7 @@ import ../../src/door
 // Checking in an absent party can't be undone, so no other part of the page checks anyone in.
 claim never uses door.check_in except [check_in.check_in_at_once, check_in.LatecomerDialog]
 
-// The page's settings, which an ordinary app leaves as they are.
+// The page uses Stet's default settings.
 const config = site.Config {}
 
 // This takes a screen's place if there's no such address, or if a query that the screen awaits is
