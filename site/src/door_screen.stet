@@ -4,12 +4,13 @@ import calls
 import icons { Icon }
 import widgets/toasts
 import ../../share/board { Place }
-import ../../src/catalog { Poster }
+import ../../src/catalog
 import ../../src/desk { Guest }
 import ../../src/door
-import ./check_in { CheckInButton, LatecomerDialog, UndoButton }
+import ./check_in { LatecomerDialog }
 import ./door_forms { ChairOffer, ChairsDialog, LastCallDialog, PartyList, WalkInDialog }
-import ./guest_table { Group, GuestTable, group_of }
+import ./door_table { DoorTable }
+import ./guest_table { Group, group_of }
 import ./layout { Shell }
 import ./searching
 import ./wording
@@ -116,38 +117,6 @@ view DoorScreen(id: Text) at "/desk/{id}/door" in Shell {
       on.come_late={@latecomer = value}
     />
   }
-}
-
-// The roster's table, in which the positions give up their room to the door's buttons.
-view DoorTable(
-  poster: Poster,
-  guests: [Guest],
-  group: Group,
-  on.add_chairs: Guest,
-  on.come_late: Guest,
-) {
-  <GuestTable
-    poster={poster}
-    guests={guests}
-    group={group}
-    shows_positions={false}
-    buttons_width={168}
-  >
-    view buttons(guest) {
-      if not guest.is_checked_in {
-        <CheckInButton id={poster.id} guest={guest} on.come_late={on.come_late(guest)}/>
-      } else if group is :waiting {
-        <button aria-label="Add chairs for {guest.name}" on.click={on.add_chairs(guest)}>
-          "Add chairs"
-        </button>
-      }
-    }
-
-    // This is away from Check in, so that a double tap can't undo it.
-    view if_checked_in(guest) {
-      if not poster.board.has_had_last_call { <UndoButton id={poster.id} guest={guest}/> }
-    }
-  </GuestTable>
 }
 
 // Saved seats stay saved unless an organizer removes their party, so this says what that would do.

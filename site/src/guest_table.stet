@@ -1,4 +1,4 @@
-// A table of a workshop's seated, waiting or absent parties, for the roster and the door.
+// The roster's table of seated, waiting or absent parties, and the parts that the door's shares.
 import calls
 import icons { Icon }
 import extra/data_table { Column, Width, column }
@@ -17,7 +17,7 @@ pub fn group_of(guest: Guest) -> Group {
   if guest.place.is_seated() { :seated } else { :waiting }
 }
 
-fn columns_for(group: Group, shows_positions: Bool, buttons_width: Width) -> List<Column> {
+pub fn columns_for(group: Group, shows_positions: Bool, buttons_width: Width) -> List<Column> {
   are_waiting = group is :waiting
   [
     column("name", "Name", cell_class: "wrap"),
@@ -30,29 +30,19 @@ fn columns_for(group: Group, shows_positions: Bool, buttons_width: Width) -> Lis
   ]
 }
 
-// Shows those of the guests who are in this group. `buttons` is drawn before each party's Remove,
-// and `if_checked_in` beside the badge that says so.
-pub view GuestTable(
-  poster: Poster,
-  guests: [Guest],
-  group: Group,
-  shows_positions: Bool = true,
-  buttons_width: Width = 56,
-  buttons: view(Guest) = view(_) {},
-  if_checked_in: view(Guest) = view(_) {},
-) {
+pub fn row_id(guest: Guest) -> Text { "{guest.place.ticket}" }
+
+// Shows those of the guests who are in this group.
+pub view RosterTable(poster: Poster, guests: [Guest], group: Group) {
   live rows = guests.filter(it => group_of(it) == group)
-  live columns = columns_for(group, shows_positions, buttons_width)
-  live table = data_table.table(@rows, guest => "{guest.place.ticket}", @columns, is_paged: false)
+  live columns = columns_for(group, shows_positions: true, buttons_width: 56)
+  live table = data_table.table(@rows, row_id, @columns, is_paged: false)
 
   <data_table.Table table={@table} label={group.label} empty={group.if_empty} class="guest-table">
     view cell(guest, field) {
       match field {
-        "name" => <Person guest={guest}>if_checked_in(guest)</Person>
-        "actions" => <div class="guest-buttons">
-          buttons(guest)
-          if poster.stage.is_line_moving() { <RemoveButton id={poster.id} guest={guest}/> }
-        </div>
+        "name" => <Person guest={guest}/>
+        "actions" => <Buttons poster={poster} guest={guest}/>
         else => "{@table.cell_text(guest, field)}"
       }
     }
@@ -60,8 +50,8 @@ pub view GuestTable(
 }
 
 // The note goes under the name, since a tablet has no room for a column of them. `children` is
-// drawn if the party is checked in.
-view Person(guest: Guest, children: view()) {
+// drawn beside the badge of a party that's checked in.
+pub view Person(guest: Guest, children: view() = view() {}) {
   <div class="person">
     {guest.name}
     <small class="muted">{guest.email}</small>
@@ -80,6 +70,14 @@ view Person(guest: Guest, children: view()) {
         }
       </span>
     }
+  </div>
+}
+
+// `children` comes before Remove.
+pub view Buttons(poster: Poster, guest: Guest, children: view() = view() {}) {
+  <div class="guest-buttons">
+    children()
+    if poster.stage.is_line_moving() { <RemoveButton id={poster.id} guest={guest}/> }
   </div>
 }
 

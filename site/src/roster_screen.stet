@@ -6,7 +6,7 @@ import widgets/menus
 import ../../src/catalog { Poster }
 import ../../src/desk
 import ../../src/posting
-import ./guest_table { Group, GuestTable }
+import ./guest_table { Group, RosterTable }
 import ./layout { Shell }
 import ./workshop_screen { WorkshopHeading }
 
@@ -34,7 +34,7 @@ view RosterScreen(id: Text) at "/desk/{id}" in Shell {
   </p>
   for group in Group.all if group is not :absent or @board.has_had_last_call {
     <h2>{group.label}</h2>
-    <GuestTable poster={@poster} guests={@guests} group={group}/>
+    <RosterTable poster={@poster} guests={@guests} group={group}/>
   }
 }
 
