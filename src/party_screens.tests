@@ -9,6 +9,7 @@ import ./helpers/accounts { join_by_form, joined, signed_in }
 import ./helpers/clock { wait_until_end, wait_until_start }
 import ./helpers/patrons { any_limit, change_size, drop_out, place_of, signed_up }
 import ./helpers/results { notes_in, roster, sizes_in }
+import ./helpers/screens { ticket }
 import ./helpers/workshops { call_off, edit_details, full_workshop, posted, workshop_with }
 
 with scenarios, test_tabs
@@ -16,12 +17,6 @@ with scenarios, test_tabs
 const size_field = "How many are coming, counting you?"
 
 fn open_workshop(patron: TestClient, id: Str) -> BrowserTab { patron.open_tab("/workshops/{id}") }
-
-// Returns the ticket's headline, and for a party that waits, its passes and its saved seats.
-fn ticket(tab: BrowserTab) -> List<Text> {
-  wait(2s)
-  tab.texts(css(".ticket h2, .ticket dd"))
-}
 
 fn forecast_for(tab: BrowserTab, size: Int) -> Text {
   tab.type(size_field, "{size}")

@@ -1,5 +1,6 @@
 // Opening a screen, reading it, and measuring what's on it.
 import test_tabs { BoundingBox, BrowserTab, css, open_blank_tab }
+import server/scenarios { wait }
 
 pub fn open_tab_in(time_zone: Str, address: Str) -> BrowserTab {
   tab = open_blank_tab(browser: time_zone)
@@ -12,6 +13,12 @@ pub fn open_tab_in(time_zone: Str, address: Str) -> BrowserTab {
 pub fn rows(tab: BrowserTab, label: Str? = none) -> List<Text> {
   table: Text = if label is some(name) { "table[aria-label={name}]" } else { "table" }
   tab.texts(css("{table} tbody tr")).filter(row => not row.is_blank())
+}
+
+// Returns the ticket's headline, and for a party that waits, its passes and its saved seats.
+pub fn ticket(tab: BrowserTab) -> List<Text> {
+  wait(2s)
+  tab.texts(css(".ticket h2, .ticket dd"))
 }
 
 // These include both sides of each width at which the layout changes.
